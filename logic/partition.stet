@@ -1,0 +1,36 @@
+// Splits the worlds into groups that look alike. That describes both what an agent can observe and
+// what value a variable has.
+
+// A world's position in the list that the user gave.
+pub type World = u32
+
+// Two worlds are in the same group if they have the same label.
+pub type Partition { pub readonly labels: List<u32>, pub readonly group_count: Size }
+  claim every label in @labels { label < @group_count }
+
+// Takes a key for each world, and puts two worlds in the same group if their keys are equal.
+pub fn Partition.of<K: Key + Owned + Copy>(keys: [K]) -> Partition {
+  claim result.labels.size == keys.size
+  claim every a in 0..keys.size {
+    every b in 0..keys.size {
+      (result.labels[a] == result.labels[b]) == (keys[a] == keys[b])
+    }
+  }
+
+  var label_of = Map<K, u32>(), labels = List<u32>()
+  for at, key in keys {
+    invariant labels.size == at
+    invariant every done in 0..at { label_of.get(keys[done]) == labels[done] }
+    invariant every _, label in label_of { label < label_of.size }
+    invariant every a, label in label_of {
+      every b, other in label_of {
+        if label == other { a == b }
+      }
+    }
+
+    next = u32(label_of.size)
+    labels.push(label_of.get_or_insert(key, next))
+  }
+
+  Partition { labels, group_count: label_of.size }
+}
