@@ -2,49 +2,43 @@
 
 pub module
 
+import ./logic/meaning { holds }
+import ./logic/model { Model }
 import ./logic/partition { Partition, World }
+import ./logic/statement
+import ./logic/truth { truths_of }
 
-pub type SetupError = actual_not_listed | name_taken(Text)
+pub type Statement = statement.Statement
+pub type NameTaken = model.NameTaken
+pub type UnknownName = model.UnknownName
 
-SetupError is Shown {
-  fn text(self) -> Text {
-    match self {
-      :actual_not_listed => "the actual world isn't one of the worlds"
-      :name_taken(name) => "the name \"{name}\" is already in use"
-    }
-  }
+pub data ActualNotListed {}
+
+ActualNotListed is Shown {
+  fn text(self) -> Text { "the actual world isn't one of the worlds" }
 }
 
-pub type UnknownName = agent(Text)
-
-UnknownName is Shown {
-  fn text(self) -> Text {
-    match self {
-      :agent(name) => "there's no agent named \"{name}\""
-    }
-  }
-}
+pub data Answer { is_true: Bool }
 
 // Some possible worlds, each a value of your own type W, and the agents who wonder which is actual.
 pub type Situation<W: Owned + Copy + Equal> {
   values: List<W>,
-  agents: Map<Text, Partition>,
+  model: Model,
   worlds: List<World>,
   actual: World,
 }
   claim @worlds.has(@actual)
-  claim every world in @worlds { world < @values.size }
-  claim every _, view in @agents { view.labels.size == @values.size }
+  claim @model.world_count == @values.size and @model.has_worlds(@worlds)
 
-pub fn Situation.new(take worlds: List<W>, actual: W) -> Situation<W> fails SetupError {
+pub fn Situation.new(take worlds: List<W>, actual: W) -> Situation<W> fails ActualNotListed {
   claim fails == not worlds.has(actual)
   claim if succeeds {
     result.remaining() == old worlds and result.actual_world() == actual
   }
 
-  position = worlds.find(actual) else fail :actual_not_listed
+  position = worlds.find(actual) else fail ActualNotListed {}
   all = List.filled_by(worlds.size, at => World(at))
-  Situation { values: worlds, agents: Map(), worlds: all, actual: World(position) }
+  Situation { model: Model.new(worlds.size), values: worlds, worlds: all, actual: World(position) }
 }
 
 // Adds an agent who can tell two worlds apart exactly when `observe` differs in them.
@@ -52,9 +46,13 @@ pub fn Situation.add_agent<W: Owned + Copy + Equal, K: Key + Owned + Copy>(
   edit self,
   name: Str,
   observe: pure fn(W) -> K,
-) fails SetupError {
-  if @agents.has(name) { fail :name_taken(name) }
-  @agents[name] = Partition.of(@values.map(observe))
+) fails NameTaken {
+  @model.add_agent(name, Partition.of(@values.map(observe)))
+}
+
+// Adds something that's true in some worlds, which statements can then call `:fact(name)`.
+pub fn Situation.add_fact(edit self, name: Str, is_true: pure fn(W) -> Bool) fails NameTaken {
+  @model.add_fact(name, @values.map(is_true))
 }
 
 pub fn Situation.actual_world(self) -> W { @values[@actual] }
@@ -64,13 +62,23 @@ pub fn Situation.remaining(self) -> List<W> { @worlds.map(world => @values[world
 
 // Returns the remaining worlds that the agent can't tell from the actual one, which is among them.
 pub fn Situation.possible_for(self, agent: Str) -> List<W> fails UnknownName {
-  view = @agents.get(agent) else fail :agent(agent)
+  view = @model.view_of(agent)
   @worlds.filter(world => view.labels[world] == view.labels[@actual]).map(world => @values[world])
 }
 
 // Splits the remaining worlds into the groups that the agent can't tell apart.
 pub fn Situation.groups_for(self, agent: Str) -> List<List<W>> fails UnknownName {
-  view = @agents.get(agent) else fail :agent(agent)
+  view = @model.view_of(agent)
   groups = @worlds.group_by(world => view.labels[world])
   groups.map((_, group) => group.map(world => @values[world]))
+}
+
+// Says whether a statement is true in the actual world.
+pub fn Situation.ask(self, question: Statement) -> Answer fails UnknownName {
+  claim succeeds == @model.defines(question)
+  claim if succeeds { result.is_true == holds(@model, @worlds, question, @actual) }
+
+  @model.check_names(question)
+  here = @worlds.find(@actual) else panic("the actual world is never removed")
+  Answer { is_true: truths_of(@model, @worlds, question)[here] }
 }

@@ -1,8 +1,13 @@
+const first: Statement = :fact("first is heads")
+const second: Statement = :fact("second is heads")
+
 // Ann sees the first of two coins, and Bo sees the second.
 fn two_coins(actual: Str) -> Situation<Text> {
   var coins = Situation<Text>.new(["HH", "HT", "TH", "TT"], actual)
   coins.add_agent("Ann", world => world[0])
   coins.add_agent("Bo", world => world[1])
+  coins.add_fact("first is heads", world => world[0] == 'H')
+  coins.add_fact("second is heads", world => world[1] == 'H')
   coins
 }
 
@@ -16,14 +21,46 @@ test "an agent considers possible the worlds that look like the actual one" {
 }
 
 test "the actual world has to be one of the worlds" {
-  expect two_coins("on edge") fails :actual_not_listed
-  expect Situation<Int>.new([], 0) fails :actual_not_listed
+  expect two_coins("on edge") fails ActualNotListed {}
+  expect Situation<Int>.new([], 0) fails ActualNotListed {}
 }
 
 test "an agent can't be added twice, or used before it's added" {
   var coins = two_coins("HT")
-  expect coins.add_agent("Ann", _ => 0) fails :name_taken("Ann")
+  expect coins.add_agent("Ann", _ => 0) fails NameTaken { name: "Ann" }
   expect coins.possible_for("Ann") == ["HH", "HT"]
   expect coins.possible_for("Cy") fails :agent("Cy")
   expect coins.groups_for("Cy") fails :agent("Cy")
+}
+
+test "facts combine with not, all and any" {
+  coins = two_coins("HT")
+  expect coins.ask(first).is_true and not coins.ask(second).is_true
+  expect coins.ask(:all([first, :not(second)])).is_true
+  expect not coins.ask(:all([first, second])).is_true
+  expect coins.ask(:any([second, first])).is_true
+  expect coins.ask(:all([])).is_true and not coins.ask(:any([])).is_true
+}
+
+test "an agent knows only what's true in every world that it considers possible" {
+  coins = two_coins("HT")
+  expect coins.ask(:knows("Ann", first)).is_true
+  expect not coins.ask(:knows("Bo", first)).is_true
+  expect not coins.ask(:knows("Bo", :not(first))).is_true
+}
+
+test "questions can be nested" {
+  coins = two_coins("HT")
+  ann_knows_her_coin: Statement = :any([:knows("Ann", first), :knows("Ann", :not(first))])
+  expect not coins.ask(:knows("Bo", :knows("Ann", first))).is_true
+  expect coins.ask(:knows("Bo", ann_knows_her_coin)).is_true
+  expect coins.ask(:knows("Ann", :not(:knows("Bo", first)))).is_true
+}
+
+test "a misspelled name is refused, even where it couldn't change the answer" {
+  var coins = two_coins("HT")
+  expect coins.ask(:any([first, :fact("frist")])) fails :fact("frist")
+  expect coins.ask(:not(:knows("Cy", first))) fails :agent("Cy")
+  expect coins.add_fact("first is heads", _ => false) fails NameTaken { name: "first is heads" }
+  expect coins.ask(first).is_true
 }

@@ -34,3 +34,7 @@ pub fn Partition.of<K: Key + Owned + Copy>(keys: [K]) -> Partition {
 
   Partition { labels, group_count: label_of.size }
 }
+
+pub spec fn Partition.are_alike(self, a: World, b: World) -> Bool {
+  @labels.get(a) == @labels.get(b)
+}

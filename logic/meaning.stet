@@ -1,0 +1,24 @@
+// What a statement means. These definitions are never run. The code is proved to agree with them,
+// so they're the part to review.
+
+import ./model { Model }
+import ./partition { World }
+import ./statement { Statement }
+
+// Whether the statement is true in the world `here`, when only `worlds` remain.
+pub spec fn holds(model: Model, worlds: [World], statement: Statement, here: World) -> Bool {
+  match statement {
+    :fact(name) => model.facts.get(name) is some(truths) and truths.get(here) == true
+    :not(inner) => not holds(model, worlds, inner, here)
+    :all(parts) => every part in parts { holds(model, worlds, part, here) }
+    :any(parts) => any part in parts { holds(model, worlds, part, here) }
+    :knows(agent, inner) => every there in worlds {
+      if confuses(model, agent, here, there) { holds(model, worlds, inner, there) }
+    }
+  }
+}
+
+// Whether the agent observes the same in both worlds.
+pub spec fn confuses(model: Model, agent: Str, a: World, b: World) -> Bool {
+  model.agents.get(agent) is some(view) and view.are_alike(a, b)
+}

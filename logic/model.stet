@@ -1,0 +1,79 @@
+// What each name stands for in each world. Announcements never change this.
+
+import ./partition { Partition, World }
+import ./statement { Statement }
+
+pub type Model {
+  pub readonly world_count: Size,
+  pub readonly agents: Map<Text, Partition>,
+  pub readonly facts: Map<Text, List<Bool>>,
+}
+  claim every _, view in @agents { view.labels.size == @world_count }
+  claim every _, truths in @facts { truths.size == @world_count }
+
+pub data NameTaken { name: Text }
+
+NameTaken is Shown {
+  fn text(self) -> Text { "the name \"{@name}\" is already in use" }
+}
+
+pub type UnknownName = agent(Text) | fact(Text)
+
+UnknownName is Shown {
+  fn text(self) -> Text {
+    match self {
+      :agent(name) => "there's no agent named \"{name}\""
+      :fact(name) => "there's no fact named \"{name}\""
+    }
+  }
+}
+
+pub fn Model.new(world_count: Size) -> Model { Model { world_count, agents: Map(), facts: Map() } }
+
+pub fn Model.add_agent(edit self, name: Str, take view: Partition) fails NameTaken {
+  require view.labels.size == @world_count
+
+  if @agents.has(name) { fail NameTaken { name } }
+  @agents[name] = view
+}
+
+pub fn Model.add_fact(edit self, name: Str, take truths: List<Bool>) fails NameTaken {
+  require truths.size == @world_count
+
+  if @facts.has(name) { fail NameTaken { name } }
+  @facts[name] = truths
+}
+
+pub fn Model.view_of(self, agent: Str) -> read Partition fails UnknownName {
+  @agents.get(agent) else fail :agent(agent)
+}
+
+// Fails if the statement uses a name that hasn't been added, even in a part that can't affect its
+// truth.
+pub fn Model.check_names(self, statement: Statement) fails UnknownName {
+  claim succeeds == @defines(statement)
+
+  match statement {
+    :fact(name) => if not @facts.has(name) { fail :fact(name) }
+    :not(inner) => @check_names(inner)
+    :all(parts) | :any(parts) => for part in parts { @check_names(part) }
+    :knows(agent, inner) => {
+      _ = @view_of(agent)
+      @check_names(inner)
+    }
+  }
+}
+
+// Whether every name in the statement has been added.
+pub spec fn Model.defines(self, statement: Statement) -> Bool {
+  match statement {
+    :fact(name) => @facts.has(name)
+    :not(inner) => @defines(inner)
+    :all(parts) | :any(parts) => every part in parts { @defines(part) }
+    :knows(agent, inner) => @agents.has(agent) and @defines(inner)
+  }
+}
+
+pub spec fn Model.has_worlds(self, worlds: [World]) -> Bool {
+  every world in worlds { world < @world_count }
+}

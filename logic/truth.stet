@@ -1,0 +1,78 @@
+// Works out a statement in all the remaining worlds at once. Each part of the statement takes a few
+// passes over the worlds, however deeply it's nested.
+
+import ./meaning { holds }
+import ./model { Model }
+import ./partition { Partition, World }
+import ./statement { Statement }
+
+// Returns whether the statement is true in each of `worlds`, in the same order.
+pub fn truths_of(model: Model, worlds: [World], statement: Statement) -> List<Bool> {
+  proved require model.has_worlds(worlds) and model.defines(statement)
+
+  claim result.size == worlds.size
+  claim every at, world in worlds { result[at] == holds(model, worlds, statement, world) }
+
+  match statement {
+    :fact(name) => {
+      truths = model.facts[name]
+      worlds.map(world => truths[world])
+    }
+    :not(inner) => truths_of(model, worlds, inner).map(is_true => not is_true)
+    :all(parts) => {
+      var truths = List.filled(worlds.size, true)
+      for done, part in parts {
+        invariant truths.size == worlds.size
+        invariant every at, world in worlds {
+          truths[at] == every earlier in 0..done { holds(model, worlds, parts[earlier], world) }
+        }
+
+        next = truths_of(model, worlds, part)
+        truths = List.filled_by(worlds.size, at => truths[at] & next[at])
+      }
+
+      truths
+    }
+    :any(parts) => {
+      var truths = List.filled(worlds.size, false)
+      for done, part in parts {
+        invariant truths.size == worlds.size
+        invariant every at, world in worlds {
+          truths[at] == any earlier in 0..done { holds(model, worlds, parts[earlier], world) }
+        }
+
+        next = truths_of(model, worlds, part)
+        truths = List.filled_by(worlds.size, at => truths[at] | next[at])
+      }
+
+      truths
+    }
+    :knows(agent, inner) => known(model.agents[agent], worlds, truths_of(model, worlds, inner))
+  }
+}
+
+// Returns, for each world, whether `truths` is true throughout that world's group.
+fn known(view: Partition, worlds: [World], truths: [Bool]) -> List<Bool> {
+  proved require truths.size == worlds.size and every world in worlds { world < view.labels.size }
+
+  claim result.size == worlds.size
+  claim every at, here in worlds {
+    result[at] == every other, there in worlds {
+      if view.are_alike(here, there) { truths[other] }
+    }
+  }
+
+  var is_known = List.filled(view.group_count, true)
+  for at, world in worlds {
+    invariant is_known.size == view.group_count
+    invariant every label in 0..view.group_count {
+      is_known[label] == every done in 0..at {
+        if view.labels[worlds[done]] == label { truths[done] }
+      }
+    }
+
+    if not truths[at] { is_known[view.labels[world]] = false }
+  }
+
+  worlds.map(world => is_known[view.labels[world]])
+}
