@@ -2,11 +2,11 @@
 
 pub module
 
-import ./logic/meaning { holds }
+import ./logic/meaning { holds, survivors }
 import ./logic/model { Model }
 import ./logic/partition { Partition, World }
 import ./logic/statement
-import ./logic/truth { truths_of }
+import ./logic/truth { after_saying, is_true_at }
 
 pub type Statement = statement.Statement
 pub type NameTaken = model.NameTaken
@@ -16,6 +16,12 @@ pub data ActualNotListed {}
 
 ActualNotListed is Shown {
   fn text(self) -> Text { "the actual world isn't one of the worlds" }
+}
+
+pub data FalseAnnouncement {}
+
+FalseAnnouncement is Shown {
+  fn text(self) -> Text { "the announcement is false in the actual world" }
 }
 
 pub data Answer { is_true: Bool }
@@ -79,6 +85,17 @@ pub fn Situation.ask(self, question: Statement) -> Answer fails UnknownName {
   claim if succeeds { result.is_true == holds(@model, @worlds, question, @actual) }
 
   @model.check_names(question)
-  here = @worlds.find(@actual) else panic("the actual world is never removed")
-  Answer { is_true: truths_of(@model, @worlds, question)[here] }
+  Answer { is_true: is_true_at(@model, @worlds, question, @actual) }
+}
+
+// Says something that everyone hears and believes, which removes the worlds where it was false. A
+// statement that's false in the actual world is refused.
+pub fn Situation.announce(edit self, said: Statement) fails UnknownName | FalseAnnouncement {
+  claim succeeds == (@model.defines(said) and holds(@model, old @worlds, said, @actual))
+  claim if succeeds { @worlds == survivors(@model, old @worlds, said) }
+  claim if fails { identical(self, old self) }
+  claim identical(self, Situation { ..old self, worlds: @worlds })
+
+  @model.check_names(said)
+  @worlds = after_saying(@model, @worlds, said, @actual) else fail FalseAnnouncement {}
 }

@@ -64,3 +64,36 @@ test "a misspelled name is refused, even where it couldn't change the answer" {
   expect coins.add_fact("first is heads", _ => false) fails NameTaken { name: "first is heads" }
   expect coins.ask(first).is_true
 }
+
+test "an announcement removes the worlds where it's false" {
+  var coins = two_coins("HT")
+  coins.announce(:any([first, second]))
+  expect coins.remaining() == ["HH", "HT", "TH"]
+  expect coins.possible_for("Bo") == ["HT"]
+  expect coins.ask(:knows("Bo", first)).is_true
+}
+
+test "an admission of ignorance can teach someone else" {
+  var coins = two_coins("HH")
+  coins.announce(:any([first, second]))
+  expect not coins.ask(:knows("Ann", second)).is_true
+  coins.announce(:not(:knows("Bo", first)))
+  expect coins.remaining() == ["HH", "TH"]
+  expect coins.ask(:knows("Ann", second)).is_true
+}
+
+test "a false announcement is refused, and changes nothing" {
+  var coins = two_coins("HT")
+  expect coins.announce(second) fails FalseAnnouncement { .. }
+  expect coins.announce(:knows("Bo", first)) fails FalseAnnouncement { .. }
+  expect coins.announce(:knows("Cy", first)) fails :agent("Cy")
+  expect coins.remaining() == ["HH", "HT", "TH", "TT"]
+}
+
+test "a true statement can become false by being said" {
+  var coins = two_coins("HT")
+  news: Statement = :all([first, :not(:knows("Bo", first))])
+  coins.announce(news)
+  expect coins.remaining() == ["HH", "HT"]
+  expect coins.announce(news) fails FalseAnnouncement { .. }
+}

@@ -22,3 +22,8 @@ pub spec fn holds(model: Model, worlds: [World], statement: Statement, here: Wor
 pub spec fn confuses(model: Model, agent: Str, a: World, b: World) -> Bool {
   model.agents.get(agent) is some(view) and view.are_alike(a, b)
 }
+
+// The worlds that remain once the statement has been announced.
+pub spec fn survivors(model: Model, worlds: [World], said: Statement) -> [World] {
+  worlds.filter(world => holds(model, worlds, said, world))
+}

@@ -1,10 +1,46 @@
 // Works out a statement in all the remaining worlds at once. Each part of the statement takes a few
 // passes over the worlds, however deeply it's nested.
 
-import ./meaning { holds }
+import ./meaning { holds, survivors }
 import ./model { Model }
 import ./partition { Partition, World }
 import ./statement { Statement }
+
+pub fn is_true_at(model: Model, worlds: [World], statement: Statement, here: World) -> Bool {
+  proved require model.has_worlds(worlds) and model.defines(statement) and worlds.has(here)
+
+  claim result == holds(model, worlds, statement, here)
+
+  truths_of(model, worlds, statement)[position_of(here, worlds)]
+}
+
+// Returns the worlds that would remain after an announcement, or none if it's false.
+pub fn after_saying(model: Model, worlds: [World], said: Statement, actual: World) -> List<World>? {
+  proved require model.has_worlds(worlds) and model.defines(said) and worlds.has(actual)
+
+  claim (result is not none) == holds(model, worlds, said, actual)
+  claim if result is some(left) {
+    left == survivors(model, worlds, said) and left.has(actual) and model.has_worlds(left)
+  }
+
+  truths = truths_of(model, worlds, said)
+  if not truths[position_of(actual, worlds)] { return none }
+
+  var left = List<World>()
+  for at, world in worlds {
+    invariant left == worlds[..at].filter(done => holds(model, worlds, said, done))
+
+    if truths[at] { left.push(world) }
+  }
+
+  left
+}
+
+pub fn position_of(world: World, worlds: [World]) -> Size {
+  proved require worlds.has(world)
+
+  worlds.find(world) else panic("the caller has proved that it's there")
+}
 
 // Returns whether the statement is true in each of `worlds`, in the same order.
 pub fn truths_of(model: Model, worlds: [World], statement: Statement) -> List<Bool> {
