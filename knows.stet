@@ -2,6 +2,7 @@
 
 pub module
 
+import ./logic/doubt { doubts_in, explains, is_genuine }
 import ./logic/meaning { holds, survivors }
 import ./logic/model { Model }
 import ./logic/partition { Partition, World }
@@ -9,6 +10,7 @@ import ./logic/statement
 import ./logic/truth { after_saying, is_true_at }
 
 pub type Statement = statement.Statement
+pub type Doubt<W: Owned> = doubt.Doubt<W>
 pub type NameTaken = model.NameTaken
 pub type UnknownName = model.UnknownName
 
@@ -24,7 +26,8 @@ FalseAnnouncement is Shown {
   fn text(self) -> Text { "the announcement is false in the actual world" }
 }
 
-pub data Answer { is_true: Bool }
+// There's a doubt for each "doesn't know" in the question, with the outer ones first.
+pub data Answer<W: Owned> { is_true: Bool, doubts: List<Doubt<W>> }
 
 // Some possible worlds, each a value of your own type W, and the agents who wonder which is actual.
 pub type Situation<W: Owned + Copy + Equal> {
@@ -79,17 +82,41 @@ pub fn Situation.groups_for(self, agent: Str) -> List<List<W>> fails UnknownName
   groups.map((_, group) => group.map(world => @values[world]))
 }
 
-// Says whether a statement is true in the actual world.
-pub fn Situation.ask(self, question: Statement) -> Answer fails UnknownName {
+// Says whether a statement is true in the actual world, and which worlds cause any doubts in it.
+pub fn Situation.ask(self, question: Statement) -> Answer<W> fails UnknownName {
   claim succeeds == @model.defines(question)
   claim if succeeds { result.is_true == holds(@model, @worlds, question, @actual) }
+  claim if succeeds {
+    any found: List<Doubt<World>> {
+      explains(@model, @worlds, found, question, @actual)
+        and found.size == result.doubts.size
+        and every at, each in found {
+          is_genuine(@model, @worlds, each) and @shows(each, result.doubts[at])
+        }
+    }
+  }
 
   @model.check_names(question)
-  Answer { is_true: is_true_at(@model, @worlds, question, @actual) }
+  found = doubts_in(@model, @worlds, question, @actual)
+  Answer {
+    is_true: is_true_at(@model, @worlds, question, @actual),
+    doubts: found.map(each => @with_values(each)),
+  }
+}
+
+fn Situation.with_values(self, found: Doubt<World>) -> Doubt<W> {
+  Doubt { statement: found.statement, from: @values[found.from], world: @values[found.world] }
+}
+
+// Whether `shown` is the same doubt as `found`, with the user's values in place of their positions.
+spec fn Situation.shows(self, found: Doubt<World>, shown: Doubt<W>) -> Bool {
+  shown.statement == found.statement
+    and @values.get(found.from) == shown.from
+    and @values.get(found.world) == shown.world
 }
 
 // Says something that everyone hears and believes, which removes the worlds where it was false. A
-// statement that's false in the actual world is refused.
+// statement that's false in the actual world is refused, and `ask` says why it's false.
 pub fn Situation.announce(edit self, said: Statement) fails UnknownName | FalseAnnouncement {
   claim succeeds == (@model.defines(said) and holds(@model, old @worlds, said, @actual))
   claim if succeeds { @worlds == survivors(@model, old @worlds, said) }

@@ -97,3 +97,36 @@ test "a true statement can become false by being said" {
   expect coins.remaining() == ["HH", "HT"]
   expect coins.announce(news) fails FalseAnnouncement { .. }
 }
+
+test "an answer of doesn't know comes with a world that causes the doubt" {
+  coins = two_coins("HT")
+  bo_knows: Statement = :knows("Bo", first)
+  doubt = Doubt<Text> { statement: bo_knows, from: "HT", world: "TT" }
+  expect coins.ask(bo_knows) == Answer { is_true: false, doubts: [doubt] }
+  expect coins.ask(:not(bo_knows)) == Answer { is_true: true, doubts: [doubt] }
+  expect coins.ask(:knows("Ann", first)).doubts.is_empty()
+}
+
+test "when something isn't so, the actual world is the reason that nobody knows it" {
+  expect two_coins("TT").ask(:knows("Ann", first)).doubts.map(doubt => doubt.world) == ["TT"]
+}
+
+test "a removed world is never given as a doubt" {
+  var numbers = Situation<Int>.new([1, 2, 3], 3)
+  numbers.add_agent("Ann", _ => 0)
+  for n in 1..=3 { numbers.add_fact("{n}", world => world == n) }
+  numbers.announce(:not(:fact("1")))
+  expect numbers.ask(:knows("Ann", :fact("3"))).doubts.map(doubt => doubt.world) == [2]
+}
+
+// The worlds that each doubt in the answer leads from and to.
+fn hops(coins: Situation<Text>, question: Statement) -> List<Text> {
+  coins.ask(question).doubts.map(doubt => "{doubt.from}>{doubt.world}")
+}
+
+test "each doesn't know in a larger question has its own doubt" {
+  coins = two_coins("HH")
+  expect hops(coins, :any([:knows("Ann", second), :knows("Bo", first)])) == ["HH>HT", "HH>TH"]
+  expect hops(coins, :knows("Ann", :knows("Bo", :any([first, second])))) == ["HH>HT", "HT>TT"]
+  expect hops(coins, :knows("Ann", :not(:knows("Bo", first)))) == ["HH>TH"]
+}

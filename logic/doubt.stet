@@ -1,0 +1,164 @@
+// Finds the worlds that cause each "doesn't know" in an answer.
+
+import ./meaning { confuses, holds }
+import ./model { Model }
+import ./partition { Partition, World }
+import ./statement { Statement }
+import ./truth { position_of, truths_of }
+
+// Why a statement about knowledge is false in the world `from`: `world` hasn't been ruled out.
+pub data Doubt<W: Owned> { statement: Statement, from: W, world: W }
+
+// Returns a doubt for each part of the statement that says someone knows, and is false. What's
+// inside such a part is explained next, in the world that causes the doubt.
+pub fn doubts_in(
+  model: Model,
+  worlds: [World],
+  statement: Statement,
+  here: World,
+) -> List<Doubt<World>> {
+  proved require model.has_worlds(worlds) and model.defines(statement) and worlds.has(here)
+
+  claim every doubt in result { is_genuine(model, worlds, doubt) }
+  claim explains(model, worlds, result, statement, here)
+
+  match statement {
+    :fact(_) => []
+    :not(inner) => doubts_in(model, worlds, inner, here)
+    :all(parts) | :any(parts) => {
+      var doubts = List<Doubt<World>>()
+      for at, part in parts {
+        invariant every doubt in doubts { is_genuine(model, worlds, doubt) }
+        invariant every done in 0..at { explains(model, worlds, doubts, parts[done], here) }
+
+        spec before = doubts
+        found = doubts_in(model, worlds, part, here)
+        proof more_doubts_still_explain(model, worlds, found, before + found, part, here)
+        prove every done in 0..at {
+          explains(model, worlds, before + found, parts[done], here)
+        } by {
+          more_doubts_still_explain(model, worlds, before, before + found, parts[done], here)
+        }
+
+        doubts.append(found)
+      }
+
+      doubts
+    }
+    :knows(_, inner) => {
+      doubt = doubt_about(model, worlds, statement, here)
+        else return doubts_in(model, worlds, inner, here)
+
+      deeper = doubts_in(model, worlds, inner, doubt.world)
+      proof more_doubts_still_explain(model, worlds, deeper, [doubt] + deeper, inner, doubt.world)
+      [doubt] + deeper
+    }
+  }
+}
+
+// Returns why a statement about knowledge is false, or none if it's true.
+fn doubt_about(model: Model, worlds: [World], statement: Statement, here: World) -> Doubt<World>? {
+  proved require model.has_worlds(worlds) and model.defines(statement) and worlds.has(here)
+
+  claim if statement is :knows(_, _) { (result is none) == holds(model, worlds, statement, here) }
+  claim if result is some(doubt) {
+    doubt.statement == statement and doubt.from == here and is_genuine(model, worlds, doubt)
+  }
+
+  world = match statement {
+    :fact(_) | :not(_) | :all(_) | :any(_) => return none
+    :knows(agent, inner) => {
+      truths = truths_of(model, worlds, inner)
+
+      // If the thing simply isn't so, that's the clearest reason.
+      if truths[position_of(here, worlds)] {
+        try first_alike(model.agents[agent], worlds, here, at => not truths[at])
+      } else {
+        here
+      }
+    }
+  }
+
+  Doubt { statement, from: here, world }
+}
+
+// Returns the first world that looks like `here`, and whose position passes the test.
+inline fn first_alike(
+  view: Partition,
+  worlds: [World],
+  here: World,
+  passes: pure fn(Size) -> Bool,
+) -> World? {
+  for at, there in worlds {
+    if view.labels[there] == view.labels[here] and passes(at) { return there }
+  }
+
+  none
+}
+
+// Whether the doubt's world still remains, is one that the agent can't rule out, and is at odds
+// with what the agent was said to know.
+pub spec fn is_genuine(model: Model, worlds: [World], doubt: Doubt<World>) -> Bool {
+  worlds.has(doubt.from) and worlds.has(doubt.world) and match doubt.statement {
+    :fact(_) | :not(_) | :all(_) | :any(_) => false
+    :knows(agent, inner) => confuses(model, agent, doubt.from, doubt.world)
+      and not holds(model, worlds, inner, doubt.world)
+  }
+}
+
+// Whether there's a doubt for every "doesn't know" in the statement.
+pub spec fn explains(
+  model: Model,
+  worlds: [World],
+  doubts: [Doubt<World>],
+  statement: Statement,
+  here: World,
+) -> Bool {
+  match statement {
+    :fact(_) => true
+    :not(inner) => explains(model, worlds, doubts, inner, here)
+    :all(parts) | :any(parts) => every part in parts { explains(model, worlds, doubts, part, here) }
+    :knows(_, inner) => if holds(model, worlds, statement, here) {
+      explains(model, worlds, doubts, inner, here)
+    } else {
+      any doubt in doubts {
+        doubt.statement == statement
+          and doubt.from == here
+          and explains(model, worlds, doubts, inner, doubt.world)
+      }
+    }
+  }
+}
+
+proof fn more_doubts_still_explain(
+  model: Model,
+  worlds: [World],
+  few: [Doubt<World>],
+  more: [Doubt<World>],
+  statement: Statement,
+  here: World,
+) {
+  require explains(model, worlds, few, statement, here)
+  require every doubt in few { more.has(doubt) }
+
+  claim explains(model, worlds, more, statement, here)
+
+  match statement {
+    :fact(_) => {}
+    :not(inner) => more_doubts_still_explain(model, worlds, few, more, inner, here)
+    :all(parts) | :any(parts) => {
+      prove every part in parts { explains(model, worlds, more, part, here) } by {
+        more_doubts_still_explain(model, worlds, few, more, part, here)
+      }
+    }
+    :knows(_, inner) => {
+      prove every there: World {
+        if explains(model, worlds, few, inner, there) {
+          explains(model, worlds, more, inner, there)
+        }
+      } by {
+        more_doubts_still_explain(model, worlds, few, more, inner, there)
+      }
+    }
+  }
+}
