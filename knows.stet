@@ -64,6 +64,15 @@ pub fn Situation.add_fact(edit self, name: Str, is_true: pure fn(W) -> Bool) fai
   @model.add_fact(name, @values.map(is_true))
 }
 
+// Adds something that has a value in each world, such as a card or a date, for `:knows_value`.
+pub fn Situation.add_variable<W: Owned + Copy + Equal, K: Key + Owned + Copy>(
+  edit self,
+  name: Str,
+  value_in: pure fn(W) -> K,
+) fails NameTaken {
+  @model.add_variable(name, Partition.of(@values.map(value_in)))
+}
+
 pub fn Situation.actual_world(self) -> W { @values[@actual] }
 
 // Returns the worlds that no announcement has removed, in the order that they were given.

@@ -8,6 +8,7 @@ fn two_coins(actual: Str) -> Situation<Text> {
   coins.add_agent("Bo", world => world[1])
   coins.add_fact("first is heads", world => world[0] == 'H')
   coins.add_fact("second is heads", world => world[1] == 'H')
+  coins.add_variable("both coins", world => world)
   coins
 }
 
@@ -129,4 +130,22 @@ test "each doesn't know in a larger question has its own doubt" {
   expect hops(coins, :any([:knows("Ann", second), :knows("Bo", first)])) == ["HH>HT", "HH>TH"]
   expect hops(coins, :knows("Ann", :knows("Bo", :any([first, second])))) == ["HH>HT", "HT>TT"]
   expect hops(coins, :knows("Ann", :not(:knows("Bo", first)))) == ["HH>TH"]
+}
+
+test "an agent knows whether something is so if it knows either way" {
+  coins = two_coins("TT")
+  expect coins.ask(:knows_whether("Ann", first)).is_true
+  expect coins.ask(:knows("Bo", :knows_whether("Ann", first))).is_true
+  expect not coins.ask(:knows_whether("Ann", second)).is_true
+  expect hops(coins, :knows_whether("Ann", second)) == ["TT>TH"]
+}
+
+test "an agent knows a value once every other value is ruled out" {
+  var coins = two_coins("HT")
+  expect hops(coins, :knows_value("Bo", "both coins")) == ["HT>TT"]
+  coins.announce(first)
+  expect coins.ask(:knows_value("Bo", "both coins")) == Answer { is_true: true, doubts: [] }
+  expect not coins.ask(:knows_value("Ann", "both coins")).is_true
+  expect coins.ask(:knows_value("Ann", "third coin")) fails :variable("third coin")
+  expect coins.add_variable("both coins", _ => 0) fails NameTaken { name: "both coins" }
 }

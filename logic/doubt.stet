@@ -1,6 +1,6 @@
 // Finds the worlds that cause each "doesn't know" in an answer.
 
-import ./meaning { confuses, holds }
+import ./meaning { confuses, has_same_value, holds }
 import ./model { Model }
 import ./partition { Partition, World }
 import ./statement { Statement }
@@ -45,13 +45,17 @@ pub fn doubts_in(
 
       doubts
     }
-    :knows(_, inner) => {
+    :knows(_, inner) | :knows_whether(_, inner) => {
       doubt = doubt_about(model, worlds, statement, here)
         else return doubts_in(model, worlds, inner, here)
 
       deeper = doubts_in(model, worlds, inner, doubt.world)
       proof more_doubts_still_explain(model, worlds, deeper, [doubt] + deeper, inner, doubt.world)
       [doubt] + deeper
+    }
+    :knows_value(_, _) => {
+      doubt = doubt_about(model, worlds, statement, here) else return []
+      [doubt]
     }
   }
 }
@@ -60,7 +64,10 @@ pub fn doubts_in(
 fn doubt_about(model: Model, worlds: [World], statement: Statement, here: World) -> Doubt<World>? {
   proved require model.has_worlds(worlds) and model.defines(statement) and worlds.has(here)
 
-  claim if statement is :knows(_, _) { (result is none) == holds(model, worlds, statement, here) }
+  claim if statement is not (:fact(_) | :not(_) | :all(_) | :any(_)) {
+    (result is none) == holds(model, worlds, statement, here)
+  }
+
   claim if result is some(doubt) {
     doubt.statement == statement and doubt.from == here and is_genuine(model, worlds, doubt)
   }
@@ -76,6 +83,15 @@ fn doubt_about(model: Model, worlds: [World], statement: Statement, here: World)
       } else {
         here
       }
+    }
+    :knows_whether(agent, inner) => {
+      truths = truths_of(model, worlds, inner)
+      is_true_here = truths[position_of(here, worlds)]
+      try first_alike(model.agents[agent], worlds, here, at => truths[at] != is_true_here)
+    }
+    :knows_value(agent, variable) => {
+      labels = model.variables[variable].labels
+      try first_alike(model.agents[agent], worlds, here, at => labels[worlds[at]] != labels[here])
     }
   }
 
@@ -103,6 +119,10 @@ pub spec fn is_genuine(model: Model, worlds: [World], doubt: Doubt<World>) -> Bo
     :fact(_) | :not(_) | :all(_) | :any(_) => false
     :knows(agent, inner) => confuses(model, agent, doubt.from, doubt.world)
       and not holds(model, worlds, inner, doubt.world)
+    :knows_whether(agent, inner) => confuses(model, agent, doubt.from, doubt.world)
+      and holds(model, worlds, inner, doubt.world) != holds(model, worlds, inner, doubt.from)
+    :knows_value(agent, variable) => confuses(model, agent, doubt.from, doubt.world)
+      and not has_same_value(model, variable, doubt.from, doubt.world)
   }
 }
 
@@ -118,7 +138,7 @@ pub spec fn explains(
     :fact(_) => true
     :not(inner) => explains(model, worlds, doubts, inner, here)
     :all(parts) | :any(parts) => every part in parts { explains(model, worlds, doubts, part, here) }
-    :knows(_, inner) => if holds(model, worlds, statement, here) {
+    :knows(_, inner) | :knows_whether(_, inner) => if holds(model, worlds, statement, here) {
       explains(model, worlds, doubts, inner, here)
     } else {
       any doubt in doubts {
@@ -127,6 +147,8 @@ pub spec fn explains(
           and explains(model, worlds, doubts, inner, doubt.world)
       }
     }
+    :knows_value(_, _) => holds(model, worlds, statement, here)
+      or any doubt in doubts { doubt.statement == statement and doubt.from == here }
   }
 }
 
@@ -144,14 +166,14 @@ proof fn more_doubts_still_explain(
   claim explains(model, worlds, more, statement, here)
 
   match statement {
-    :fact(_) => {}
+    :fact(_) | :knows_value(_, _) => {}
     :not(inner) => more_doubts_still_explain(model, worlds, few, more, inner, here)
     :all(parts) | :any(parts) => {
       prove every part in parts { explains(model, worlds, more, part, here) } by {
         more_doubts_still_explain(model, worlds, few, more, part, here)
       }
     }
-    :knows(_, inner) => {
+    :knows(_, inner) | :knows_whether(_, inner) => {
       prove every there: World {
         if explains(model, worlds, few, inner, there) {
           explains(model, worlds, more, inner, there)

@@ -15,12 +15,24 @@ pub spec fn holds(model: Model, worlds: [World], statement: Statement, here: Wor
     :knows(agent, inner) => every there in worlds {
       if confuses(model, agent, here, there) { holds(model, worlds, inner, there) }
     }
+    :knows_whether(agent, inner) => every there in worlds {
+      if confuses(model, agent, here, there) {
+        holds(model, worlds, inner, there) == holds(model, worlds, inner, here)
+      }
+    }
+    :knows_value(agent, variable) => every there in worlds {
+      if confuses(model, agent, here, there) { has_same_value(model, variable, here, there) }
+    }
   }
 }
 
 // Whether the agent observes the same in both worlds.
 pub spec fn confuses(model: Model, agent: Str, a: World, b: World) -> Bool {
   model.agents.get(agent) is some(view) and view.are_alike(a, b)
+}
+
+pub spec fn has_same_value(model: Model, variable: Str, a: World, b: World) -> Bool {
+  model.variables.get(variable) is some(values) and values.are_alike(a, b)
 }
 
 // The worlds that remain once the statement has been announced.

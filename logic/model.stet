@@ -7,9 +7,11 @@ pub type Model {
   pub readonly world_count: Size,
   pub readonly agents: Map<Text, Partition>,
   pub readonly facts: Map<Text, List<Bool>>,
+  pub readonly variables: Map<Text, Partition>,
 }
   claim every _, view in @agents { view.labels.size == @world_count }
   claim every _, truths in @facts { truths.size == @world_count }
+  claim every _, values in @variables { values.labels.size == @world_count }
 
 pub data NameTaken { name: Text }
 
@@ -17,18 +19,21 @@ NameTaken is Shown {
   fn text(self) -> Text { "the name \"{@name}\" is already in use" }
 }
 
-pub type UnknownName = agent(Text) | fact(Text)
+pub type UnknownName = agent(Text) | fact(Text) | variable(Text)
 
 UnknownName is Shown {
   fn text(self) -> Text {
     match self {
       :agent(name) => "there's no agent named \"{name}\""
       :fact(name) => "there's no fact named \"{name}\""
+      :variable(name) => "there's no variable named \"{name}\""
     }
   }
 }
 
-pub fn Model.new(world_count: Size) -> Model { Model { world_count, agents: Map(), facts: Map() } }
+pub fn Model.new(world_count: Size) -> Model {
+  Model { world_count, agents: Map(), facts: Map(), variables: Map() }
+}
 
 pub fn Model.add_agent(edit self, name: Str, take view: Partition) fails NameTaken {
   require view.labels.size == @world_count
@@ -44,6 +49,13 @@ pub fn Model.add_fact(edit self, name: Str, take truths: List<Bool>) fails NameT
   @facts[name] = truths
 }
 
+pub fn Model.add_variable(edit self, name: Str, take values: Partition) fails NameTaken {
+  require values.labels.size == @world_count
+
+  if @variables.has(name) { fail NameTaken { name } }
+  @variables[name] = values
+}
+
 pub fn Model.view_of(self, agent: Str) -> read Partition fails UnknownName {
   @agents.get(agent) else fail :agent(agent)
 }
@@ -57,9 +69,13 @@ pub fn Model.check_names(self, statement: Statement) fails UnknownName {
     :fact(name) => if not @facts.has(name) { fail :fact(name) }
     :not(inner) => @check_names(inner)
     :all(parts) | :any(parts) => for part in parts { @check_names(part) }
-    :knows(agent, inner) => {
+    :knows(agent, inner) | :knows_whether(agent, inner) => {
       _ = @view_of(agent)
       @check_names(inner)
+    }
+    :knows_value(agent, variable) => {
+      _ = @view_of(agent)
+      if not @variables.has(variable) { fail :variable(variable) }
     }
   }
 }
@@ -70,7 +86,8 @@ pub spec fn Model.defines(self, statement: Statement) -> Bool {
     :fact(name) => @facts.has(name)
     :not(inner) => @defines(inner)
     :all(parts) | :any(parts) => every part in parts { @defines(part) }
-    :knows(agent, inner) => @agents.has(agent) and @defines(inner)
+    :knows(agent, inner) | :knows_whether(agent, inner) => @agents.has(agent) and @defines(inner)
+    :knows_value(agent, variable) => @agents.has(agent) and @variables.has(variable)
   }
 }
 

@@ -84,6 +84,17 @@ pub fn truths_of(model: Model, worlds: [World], statement: Statement) -> List<Bo
       truths
     }
     :knows(agent, inner) => known(model.agents[agent], worlds, truths_of(model, worlds, inner))
+    :knows_whether(agent, inner) => {
+      settled(
+        model.agents[agent],
+        worlds,
+        truths_of(model, worlds, inner).map(is_true => u32(Int(is_true))),
+      )
+    }
+    :knows_value(agent, variable) => {
+      values = model.variables[variable]
+      settled(model.agents[agent], worlds, worlds.map(world => values.labels[world]))
+    }
   }
 }
 
@@ -111,4 +122,36 @@ fn known(view: Partition, worlds: [World], truths: [Bool]) -> List<Bool> {
   }
 
   worlds.map(world => is_known[view.labels[world]])
+}
+
+// Returns, for each world, whether `values` is the same throughout that world's group.
+fn settled(view: Partition, worlds: [World], values: [u32]) -> List<Bool> {
+  proved require values.size == worlds.size and every world in worlds { world < view.labels.size }
+
+  claim result.size == worlds.size
+  claim every at, here in worlds {
+    result[at] == every other, there in worlds {
+      if view.are_alike(here, there) { values[other] == values[at] }
+    }
+  }
+
+  // A group's values are all the same if each equals any one of them.
+  var sample = List.filled(view.group_count, u32(0))
+  for at, world in worlds {
+    invariant sample.size == view.group_count
+    invariant every done in 0..at {
+      any other in 0..at {
+        view.are_alike(worlds[done], worlds[other])
+          and sample[view.labels[worlds[done]]] == values[other]
+      }
+    }
+
+    sample[view.labels[world]] = values[at]
+  }
+
+  known(
+    view,
+    worlds,
+    List.filled_by(worlds.size, at => values[at] == sample[view.labels[worlds[at]]]),
+  )
 }

@@ -1,0 +1,52 @@
+// Published puzzles, whose answers don't come from this package.
+
+import knows { Situation, Statement }
+
+test "Cheryl's birthday is July 16" {
+  dates = [
+    ("May", 15),
+    ("May", 16),
+    ("May", 19),
+    ("June", 17),
+    ("June", 18),
+    ("July", 14),
+    ("July", 16),
+    ("August", 14),
+    ("August", 15),
+    ("August", 17),
+  ]
+
+  var puzzle =
+    Situation<(Text, Int)>.new(dates.map(((month, day)) => (Text(month), day)), ("July", 16))
+  puzzle.add_agent("Albert", date => date.0)
+  puzzle.add_agent("Bernard", date => date.1)
+  puzzle.add_variable("the date", date => date)
+  albert_knows: Statement = :knows_value("Albert", "the date")
+  bernard_knows: Statement = :knows_value("Bernard", "the date")
+
+  puzzle.announce(:all([:not(albert_knows), :knows("Albert", :not(bernard_knows))]))
+  expect puzzle.remaining().all(date => date.0 == "July" or date.0 == "August")
+  puzzle.announce(bernard_knows)
+  expect puzzle.remaining() == [("July", 16), ("August", 15), ("August", 17)]
+  puzzle.announce(albert_knows)
+  expect puzzle.remaining() == [("July", 16)]
+}
+
+test "in Freudenthal's sum and product puzzle, the numbers are 4 and 13" {
+  var pairs = List<(Int, Int)>()
+  for x in 2..100 {
+    for y in x + 1..=100 - x { pairs.push((x, y)) }
+  }
+
+  var puzzle = Situation<(Int, Int)>.new(pairs, (4, 13))
+  puzzle.add_agent("Sam", ((x, y)) => x + y)
+  puzzle.add_agent("Pat", ((x, y)) => x * y)
+  puzzle.add_variable("the numbers", pair => pair)
+
+  puzzle.announce(:knows("Sam", :not(:knows_value("Pat", "the numbers"))))
+  sums = puzzle.groups_for("Sam").map(group => group[0].0 + group[0].1)
+  expect sums == [11, 17, 23, 27, 29, 35, 37, 41, 47, 53]
+  puzzle.announce(:knows_value("Pat", "the numbers"))
+  puzzle.announce(:knows_value("Sam", "the numbers"))
+  expect puzzle.remaining() == [(4, 13)]
+}
