@@ -1,0 +1,174 @@
+// Finds the worlds from which some agents' doubts lead, one hop at a time, to a world where
+// something is false. It's common knowledge among them everywhere else.
+//
+// Worlds are referred to by their positions among those that remain, and agents by their positions
+// in `views`.
+
+import ./members { Members }
+
+// The agent can't tell this world from the world `to`.
+pub data Hop { agent: Size, to: Size }
+
+// The route goes on from where its first hop leads. It has no hops in a false world.
+pub data Route { length: Size, first: Hop? }
+
+// Returns a shortest route from each world to a false one, if there is any. This is a breadth-first
+// search back from all the false worlds, which visits each agent's group once.
+pub fn routes_to_false(views: [Members], truths: [Bool]) -> List<Route?> {
+  proved require every view in views { view.labels.size == truths.size }
+
+  claim are_sound(views, truths, result) and are_complete(views, result)
+
+  var routes: List<Route?> =
+    truths.map(is_true => if is_true { none } else { some(Route { length: 0, first: none }) })
+  var queue = List<Size>()
+  for at, is_true in truths {
+    invariant every queued in queue { queued < truths.size and routes[queued] is not none }
+    invariant every done in 0..at {
+      if routes[done] is not none { queue.has(done) }
+    }
+
+    if not is_true { queue.push(at) }
+  }
+
+  var is_visited = views.map(_ => List.filled(truths.size, false)), head = 0
+  while queue.get(head) is some(at) {
+    invariant 0 <= head <= queue.size
+      and are_sound(views, truths, routes)
+      and lists_reached(queue, routes)
+    invariant is_visited.size == views.size
+    invariant every agent, view in views { marks_spread(view, is_visited[agent], routes) }
+    invariant every done in 0..head {
+      every view in views { has_spread(view, routes, queue[done]) }
+    }
+
+    decreases routes.count(route => route is none) + queue.size - head
+
+    spec left = routes.count(route => route is none) + queue.size
+    for agent, view in views {
+      invariant head < queue.size
+        and queue[head] == at
+        and are_sound(views, truths, routes)
+        and lists_reached(queue, routes)
+      invariant is_visited.size == views.size
+      invariant every each, its_view in views { marks_spread(its_view, is_visited[each], routes) }
+      invariant every done in 0..head {
+        every each in views { has_spread(each, routes, queue[done]) }
+      }
+
+      invariant every done in 0..agent { has_spread(views[done], routes, at) }
+      invariant routes.count(route => route is none) + queue.size == left
+
+      if is_visited[agent][at] { continue }
+      spread(view, Hop { agent, to: at }, edit routes, edit queue, edit is_visited[agent])
+    }
+
+    head += 1
+  }
+
+  routes
+}
+
+// Gives a route that begins with `hop` to each world that has none, in the group that it leads to.
+fn spread(
+  view: Members,
+  hop: Hop,
+  edit routes: List<Route?>,
+  edit queue: List<Size>,
+  edit is_visited: List<Bool>,
+) {
+  proved require routes.size == view.labels.size
+    and hop.to < routes.size
+    and routes[hop.to] is not none
+  proved require lists_reached(queue, routes) and marks_spread(view, is_visited, routes)
+
+  claim only_gained(view, hop, old routes, routes) and has_spread(view, routes, hop.to)
+  claim lists_reached(queue, routes) and marks_spread(view, is_visited, routes)
+  claim (old queue).is_prefix_of(queue)
+  claim routes.count(route => route is none) + queue.size
+    == (old routes).count(route => route is none) + old queue.size
+
+  onward = routes[hop.to] else panic("a hop leads to a world that has a route")
+  route = Route { length: onward.length + 1, first: hop }
+  members = view.alike(hop.to)
+  for at, member in members {
+    invariant only_gained(view, hop, old routes, routes) and lists_reached(queue, routes)
+    invariant (old queue).is_prefix_of(queue)
+    invariant routes.count(each => each is none) + queue.size
+      == (old routes).count(each => each is none) + old queue.size
+    invariant is_visited.size == routes.size
+    invariant every other, mark in is_visited {
+      if mark {
+        (old is_visited)[other] or view.labels[other] == view.labels[hop.to]
+      }
+    }
+
+    invariant every done in 0..at { routes[members[done]] is not none }
+
+    is_visited[member] = true
+    if routes[member] is none {
+      routes[member] = route
+      queue.push(member)
+    }
+  }
+}
+
+// Whether every false world has a route, and every route really leads to a false world.
+pub spec fn are_sound(views: [Members], truths: [Bool], routes: [Route?]) -> Bool {
+  routes.size == truths.size and every at, entry in routes {
+    if entry is some(route) {
+      if route.first is some(hop) {
+        views.get(hop.agent) is some(view)
+          and view.labels.get(at) == view.labels.get(hop.to)
+          and routes.get(hop.to) is some(some(onward))
+          and onward.length < route.length
+      } else {
+        not truths[at]
+      }
+    } else {
+      truths[at]
+    }
+  }
+}
+
+// Whether every world that's one hop from a world with a route has one too.
+pub spec fn are_complete(views: [Members], routes: [Route?]) -> Bool {
+  every at, route in routes {
+    if route is not none {
+      every view in views { has_spread(view, routes, at) }
+    }
+  }
+}
+
+// Whether every world in the same group as the one at `at` has a route.
+pub spec fn has_spread(view: Members, routes: [Route?], at: Int) -> Bool {
+  every other, route in routes {
+    if view.labels.get(other) == view.labels.get(at) { route is not none }
+  }
+}
+
+spec fn marks_spread(view: Members, is_visited: [Bool], routes: [Route?]) -> Bool {
+  is_visited.size == routes.size and every at, mark in is_visited {
+    if mark { has_spread(view, routes, at) }
+  }
+}
+
+spec fn lists_reached(queue: [Size], routes: [Route?]) -> Bool {
+  (every at in queue { at < routes.size and routes[at] is not none })
+    and every at, route in routes {
+      if route is not none { queue.has(at) }
+    }
+}
+
+// Whether no route was changed, and each new one is the route from `hop.to` with `hop` before it.
+spec fn only_gained(view: Members, hop: Hop, before: [Route?], after: [Route?]) -> Bool {
+  after.size == before.size and every at, entry in after {
+    entry == before[at]
+      or (before[at] is none
+        and view.labels.get(at) == view.labels.get(hop.to)
+        and entry is some(route)
+        and route.first == hop
+        and before.get(hop.to) is some(some(onward))
+        and onward.length < route.length)
+  }
+}
