@@ -2,6 +2,7 @@
 
 pub module
 
+import ./logic/common
 import ./logic/doubt { doubts_in, explains, is_genuine }
 import ./logic/meaning { holds, survivors }
 import ./logic/model { Model }
@@ -11,6 +12,7 @@ import ./logic/truth { after_saying, is_true_at }
 
 pub type Statement = statement.Statement
 pub type Doubt<W: Owned> = doubt.Doubt<W>
+pub type Link<W: Owned> = common.Link<W>
 pub type NameTaken = model.NameTaken
 pub type UnknownName = model.UnknownName
 
@@ -114,7 +116,12 @@ pub fn Situation.ask(self, question: Statement) -> Answer<W> fails UnknownName {
 }
 
 fn Situation.with_values(self, found: Doubt<World>) -> Doubt<W> {
-  Doubt { statement: found.statement, from: @values[found.from], world: @values[found.world] }
+  Doubt {
+    statement: found.statement,
+    from: @values[found.from],
+    world: @values[found.world],
+    chain: found.chain.map(link => Link<W> { agent: link.agent, world: @values[link.world] }),
+  }
 }
 
 // Whether `shown` is the same doubt as `found`, with the user's values in place of their positions.
@@ -122,6 +129,10 @@ spec fn Situation.shows(self, found: Doubt<World>, shown: Doubt<W>) -> Bool {
   shown.statement == found.statement
     and @values.get(found.from) == shown.from
     and @values.get(found.world) == shown.world
+    and shown.chain.size == found.chain.size
+    and every at, link in found.chain {
+      shown.chain[at].agent == link.agent and @values.get(link.world) == shown.chain[at].world
+    }
 }
 
 // Says something that everyone hears and believes, which removes the worlds where it was false. A

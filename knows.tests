@@ -149,3 +149,26 @@ test "an agent knows a value once every other value is ruled out" {
   expect coins.ask(:knows_value("Ann", "third coin")) fails :variable("third coin")
   expect coins.add_variable("both coins", _ => 0) fails NameTaken { name: "both coins" }
 }
+
+test "what everyone knows isn't common knowledge until it's announced" {
+  var coins = two_coins("HH")
+  some_heads: Statement = :any([first, second])
+  is_common: Statement = :common_knowledge(["Ann", "Bo"], some_heads)
+  expect coins.ask(:all([:knows("Ann", some_heads), :knows("Bo", some_heads)])).is_true
+
+  [doubt] = coins.ask(is_common).doubts else panic("expected one doubt")
+  expect doubt.world == "TT"
+  expect doubt.chain == [Link { agent: "Bo", world: "TH" }, Link { agent: "Ann", world: "TT" }]
+
+  coins.announce(some_heads)
+  expect coins.ask(is_common) == Answer { is_true: true, doubts: [] }
+  expect coins.ask(:common_knowledge(["Ann", "Cy"], first)) fails :agent("Cy")
+}
+
+test "common knowledge among one agent is its knowledge, and among none is truth" {
+  coins = two_coins("HT")
+  expect coins.ask(:common_knowledge(["Ann"], first)).is_true
+  expect hops(coins, :common_knowledge(["Bo"], first)) == ["HT>TT"]
+  expect coins.ask(:common_knowledge([], first)).is_true
+  expect hops(coins, :common_knowledge([], second)) == ["HT>HT"]
+}

@@ -1,5 +1,6 @@
 // Finds the worlds that cause each "doesn't know" in an answer.
 
+import ./common { Link, chain_to_false, is_chain }
 import ./meaning { confuses, has_same_value, holds }
 import ./model { Model }
 import ./partition { Partition, World }
@@ -7,7 +8,14 @@ import ./statement { Statement }
 import ./truth { position_of, truths_of }
 
 // Why a statement about knowledge is false in the world `from`: `world` hasn't been ruled out.
-pub data Doubt<W: Owned> { statement: Statement, from: W, world: W }
+pub data Doubt<W: Owned> {
+  statement: Statement,
+  from: W,
+  world: W,
+
+  // For common knowledge, this is a shortest chain of agents' doubts from `from` to `world`.
+  chain: List<Link<W>> = [],
+}
 
 // Returns a doubt for each part of the statement that says someone knows, and is false. What's
 // inside such a part is explained next, in the world that causes the doubt.
@@ -45,7 +53,7 @@ pub fn doubts_in(
 
       doubts
     }
-    :knows(_, inner) | :knows_whether(_, inner) => {
+    :knows(_, inner) | :knows_whether(_, inner) | :common_knowledge(_, inner) => {
       doubt = doubt_about(model, worlds, statement, here)
         else return doubts_in(model, worlds, inner, here)
 
@@ -93,6 +101,11 @@ fn doubt_about(model: Model, worlds: [World], statement: Statement, here: World)
       labels = model.variables[variable].labels
       try first_alike(model.agents[agent], worlds, here, at => labels[worlds[at]] != labels[here])
     }
+    :common_knowledge(group, inner) => {
+      truths = truths_of(model, worlds, inner)
+      (chain, end) = try chain_to_false(model, worlds, group, truths, position_of(here, worlds))
+      return Doubt { statement, from: here, world: worlds[end], chain }
+    }
   }
 
   Doubt { statement, from: here, world }
@@ -123,6 +136,9 @@ pub spec fn is_genuine(model: Model, worlds: [World], doubt: Doubt<World>) -> Bo
       and holds(model, worlds, inner, doubt.world) != holds(model, worlds, inner, doubt.from)
     :knows_value(agent, variable) => confuses(model, agent, doubt.from, doubt.world)
       and not has_same_value(model, variable, doubt.from, doubt.world)
+    :common_knowledge(group, inner) => is_chain(
+      model, worlds, group, doubt.from, doubt.chain, doubt.world,
+    ) and not holds(model, worlds, inner, doubt.world)
   }
 }
 
@@ -138,7 +154,9 @@ pub spec fn explains(
     :fact(_) => true
     :not(inner) => explains(model, worlds, doubts, inner, here)
     :all(parts) | :any(parts) => every part in parts { explains(model, worlds, doubts, part, here) }
-    :knows(_, inner) | :knows_whether(_, inner) => if holds(model, worlds, statement, here) {
+    :knows(_, inner) | :knows_whether(_, inner) | :common_knowledge(_, inner) => if holds(
+      model, worlds, statement, here,
+    ) {
       explains(model, worlds, doubts, inner, here)
     } else {
       any doubt in doubts {
@@ -173,7 +191,7 @@ proof fn more_doubts_still_explain(
         more_doubts_still_explain(model, worlds, few, more, part, here)
       }
     }
-    :knows(_, inner) | :knows_whether(_, inner) => {
+    :knows(_, inner) | :knows_whether(_, inner) | :common_knowledge(_, inner) => {
       prove every there: World {
         if explains(model, worlds, few, inner, there) {
           explains(model, worlds, more, inner, there)

@@ -23,6 +23,9 @@ pub spec fn holds(model: Model, worlds: [World], statement: Statement, here: Wor
     :knows_value(agent, variable) => every there in worlds {
       if confuses(model, agent, here, there) { has_same_value(model, variable, here, there) }
     }
+    :common_knowledge(group, inner) => every there in worlds {
+      if are_connected(model, worlds, group, here, there) { holds(model, worlds, inner, there) }
+    }
   }
 }
 
@@ -33,6 +36,35 @@ pub spec fn confuses(model: Model, agent: Str, a: World, b: World) -> Bool {
 
 pub spec fn has_same_value(model: Model, variable: Str, a: World, b: World) -> Bool {
   model.variables.get(variable) is some(values) and values.are_alike(a, b)
+}
+
+// Whether someone in the group considers it possible that someone in it considers it possible, and
+// so on for any number of hops, that the world is `to`.
+pub spec fn are_connected(
+  model: Model,
+  worlds: [World],
+  group: [Text],
+  from: World,
+  to: World,
+) -> Bool {
+  any hops: Size { is_within(model, worlds, group, hops, from, to) }
+}
+
+pub spec fn is_within(
+  model: Model,
+  worlds: [World],
+  group: [Text],
+  hops: Int,
+  from: World,
+  to: World,
+) -> Bool {
+  decreases hops
+
+  if hops <= 0 { return from == to }
+  any next in worlds {
+    (any agent in group { confuses(model, agent, from, next) })
+      and is_within(model, worlds, group, hops - 1, next, to)
+  }
 }
 
 // The worlds that remain once the statement has been announced.

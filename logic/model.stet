@@ -77,6 +77,10 @@ pub fn Model.check_names(self, statement: Statement) fails UnknownName {
       _ = @view_of(agent)
       if not @variables.has(variable) { fail :variable(variable) }
     }
+    :common_knowledge(group, inner) => {
+      for agent in group { _ = @view_of(agent) }
+      @check_names(inner)
+    }
   }
 }
 
@@ -88,6 +92,8 @@ pub spec fn Model.defines(self, statement: Statement) -> Bool {
     :all(parts) | :any(parts) => every part in parts { @defines(part) }
     :knows(agent, inner) | :knows_whether(agent, inner) => @agents.has(agent) and @defines(inner)
     :knows_value(agent, variable) => @agents.has(agent) and @variables.has(variable)
+    :common_knowledge(group, inner) => @defines(inner)
+      and every agent in group { @agents.has(agent) }
   }
 }
 

@@ -6,4 +6,5 @@ pub type Statement =
   | any(List<Statement>)  // This is false if the list is empty.
   | knows(Text, Statement)
   | knows_whether(Text, Statement)  // The agent knows that it's true, or knows that it's false.
-  | knows_value(Text, Text)         // The agent knows which value the variable has.
+  | knows_value(Text, Text)  // The agent knows which value the variable has.
+  | common_knowledge(List<Text>, Statement)  // They all know it, all know that they do, and so on.

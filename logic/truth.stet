@@ -1,6 +1,7 @@
 // Works out a statement in all the remaining worlds at once. Each part of the statement takes a few
 // passes over the worlds, however deeply it's nested.
 
+import ./common { commonly_known }
 import ./meaning { holds, survivors }
 import ./model { Model }
 import ./partition { Partition, World }
@@ -95,6 +96,8 @@ pub fn truths_of(model: Model, worlds: [World], statement: Statement) -> List<Bo
       values = model.variables[variable]
       settled(model.agents[agent], worlds, worlds.map(world => values.labels[world]))
     }
+    :common_knowledge(group, inner) =>
+      commonly_known(model, worlds, group, truths_of(model, worlds, inner))
   }
 }
 

@@ -50,3 +50,22 @@ test "in Freudenthal's sum and product puzzle, the numbers are 4 and 13" {
   puzzle.announce(:knows_value("Sam", "the numbers"))
   expect puzzle.remaining() == [(4, 13)]
 }
+
+test "no number of messages lets the two generals agree to attack" {
+  // A world is how many messages arrived. Whoever sent the last one can't tell whether it did.
+  var generals = Situation<Int>.new(List.filled_by(101, n => n), 100)
+  generals.add_agent("North", arrived => arrived / 2)
+  generals.add_agent("South", arrived => (arrived + 1) / 2)
+  generals.add_fact("the order arrived", arrived => arrived > 0)
+
+  answer = generals.ask(:common_knowledge(["North", "South"], :fact("the order arrived")))
+  expect not answer.is_true
+  expect answer.doubts.map(doubt => (doubt.world, doubt.chain.size)) == [(0, 100)]
+
+  // Each message adds one more level of "knows that".
+  var nested: Statement = :fact("the order arrived")
+  for depth in 1..=100 {
+    nested = :knows(if depth % 2 == 1 { "North" } else { "South" }, nested)
+    expect generals.ask(nested).is_true == (depth < 100)
+  }
+}
