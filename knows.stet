@@ -1,4 +1,5 @@
-// Tracks the possible worlds that each of several agents can't tell apart.
+// Tracks the possible worlds that each of several agents can't tell apart, and searches for
+// announcements that leave the right agents knowing the right things.
 
 pub module
 
@@ -7,12 +8,14 @@ import ./logic/doubt { doubts_in, explains, is_genuine }
 import ./logic/meaning { holds, survivors }
 import ./logic/model { Model }
 import ./logic/partition { Partition, World }
+import ./logic/search { Problem }
 import ./logic/statement
 import ./logic/truth { after_saying, is_true_at }
 
 pub type Statement = statement.Statement
 pub type Doubt<W: Owned> = doubt.Doubt<W>
 pub type Link<W: Owned> = common.Link<W>
+pub type GaveUp = search.GaveUp
 pub type NameTaken = model.NameTaken
 pub type UnknownName = model.UnknownName
 
@@ -145,4 +148,34 @@ pub fn Situation.announce(edit self, said: Statement) fails UnknownName | FalseA
 
   @model.check_names(said)
   @worlds = after_saying(@model, @worlds, said, @actual) else fail FalseAnnouncement {}
+}
+
+// Finds a shortest series of announcements after which `goal` is true, and returns their positions
+// in `offers`, or none if no series can do it. An offer may be used whenever it's true, even again.
+//
+// The number of states, which are the different sets of worlds that can remain, may be exponential
+// in the number of offers. With `max_states`, the search gives up rather than try more than that.
+pub fn Situation.plan(
+  self,
+  offers: [Statement],
+  goal: Statement,
+  max_states: Size? = none,
+) -> List<Size>? fails UnknownName | GaveUp {
+  spec problem = Problem { model: @model, start: @worlds, actual: @actual, offers, goal }
+
+  claim if succeeds and result is some(plan) {
+    problem.is_solved_by(plan) and every other: List<Size> {
+      if problem.is_solved_by(other) { other.size >= plan.size }
+    }
+  }
+
+  claim if succeeds and result is none {
+    every plan: List<Size> { not problem.is_solved_by(plan) }
+  }
+
+  claim if max_states is none { succeeds == problem.is_well_formed() }
+
+  @model.check_names(goal)
+  for said in offers { @model.check_names(said) }
+  Problem { model: @model, start: @worlds, actual: @actual, offers, goal }.shortest_plan(max_states)
 }

@@ -172,3 +172,46 @@ test "common knowledge among one agent is its knowledge, and among none is truth
   expect coins.ask(:common_knowledge([], first)).is_true
   expect hops(coins, :common_knowledge([], second)) == ["HT>HT"]
 }
+
+test "a plan is a shortest series of true offers, and finding it changes nothing" {
+  coins = two_coins("HH")
+  goal: Statement = :all([:knows_value("Ann", "both coins"), :knows_value("Bo", "both coins")])
+  expect coins.plan([:not(first), first, second], goal) == [1, 2]
+  expect coins.plan([first, second, :all([first, second])], goal) == [2]
+  expect coins.remaining().size == 4
+}
+
+test "a goal that's already true needs no steps, and one that's out of reach has no plan" {
+  coins = two_coins("HH")
+  expect coins.plan([], first) is some([])
+  expect coins.plan([], :knows("Bo", first)) is none
+  expect coins.plan([second, :not(first), :any([first, second])], :knows("Bo", first)) is none
+}
+
+test "a plan can keep a secret" {
+  coins = two_coins("HH")
+  goal: Statement = :all([:knows("Bo", first), :not(:knows("Ann", second))])
+  expect coins.plan([:all([first, second]), first], goal) == [1]
+}
+
+test "a plan can use an offer that only becomes true along the way" {
+  coins = two_coins("HT")
+  offers: List<Statement> = [:knows("Bo", first), :any([first, second])]
+  expect coins.plan(offers, :knows("Ann", :not(second))) == [1, 0]
+}
+
+test "a plan refuses a misspelled name, even in an offer that it wouldn't need" {
+  coins = two_coins("HH")
+  expect coins.plan([first, :fact("third")], first) fails :fact("third")
+  expect coins.plan([], :knows("Cy", first)) fails :agent("Cy")
+}
+
+test "a search that reaches its limit gives up, and doesn't say that there's no plan" {
+  coins = two_coins("HH")
+  goal: Statement = :all([:knows("Bo", first), :knows("Ann", second)])
+  expect coins.plan([first, second], goal, max_states: 3) == [0, 1]
+  expect coins.plan([first, second], goal, max_states: 2) fails GaveUp {
+    max_states: 2,
+    steps_ruled_out: 1,
+  }
+}

@@ -24,6 +24,8 @@ pub fn after_saying(model: Model, worlds: [World], said: Statement, actual: Worl
     left == survivors(model, worlds, said) and left.has(actual) and model.has_worlds(left)
   }
 
+  claim if result is some(left) { left.size < worlds.size or left == worlds }
+
   truths = truths_of(model, worlds, said)
   if not truths[position_of(actual, worlds)] { return none }
 

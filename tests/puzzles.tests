@@ -69,3 +69,21 @@ test "no number of messages lets the two generals agree to attack" {
     expect generals.ask(nested).is_true == (depth < 100)
   }
 }
+
+test "k muddy children know after one hint and k - 1 rounds of nobody knowing" {
+  muddy_count = each(1..=6)
+  var children = Situation<Int>.new(List.filled_by(1 << 6, mud => mud), (1 << muddy_count) - 1)
+  var who_knows = List<Statement>()
+  for child in 0..6 {
+    children.add_agent("child {child}", mud => mud & ~(1 << child))
+    children.add_fact("{child} is muddy", mud => (mud & (1 << child)) != 0)
+    who_knows.push(:knows_whether("child {child}", :fact("{child} is muddy")))
+  }
+
+  children.add_fact("someone is muddy", mud => mud != 0)
+  nobody_knows: Statement = :not(:any(who_knows))
+  goal: Statement = :all(who_knows[..muddy_count])
+  expect children.plan([nobody_knows], goal) is none
+  expect children.plan([nobody_knows, :fact("someone is muddy")], goal)
+    == [1] + List<Size>.filled(muddy_count - 1, 0)
+}

@@ -1,0 +1,189 @@
+// A breadth-first search for announcements that make a goal true. A state is the list of worlds
+// that remain, so the different orders that lead to one state are only followed up once.
+
+import ./meaning { holds, survivors }
+import ./model { Model }
+import ./partition { World }
+import ./statement { Statement }
+import ./truth { after_saying, is_true_at }
+
+pub data Problem {
+  model: read Model,
+  start: [World],
+  actual: World,
+  offers: [Statement],
+  goal: read Statement,
+}
+
+// The search reached the caller's limit. Any plan has more steps than `steps_ruled_out`.
+pub data GaveUp { max_states: Size, steps_ruled_out: Size }
+
+GaveUp is Shown {
+  fn text(self) -> Text {
+    "the search gave up at max_states = {@max_states}, and any plan has more than "
+      + @steps_ruled_out.with_noun("step", "steps")
+  }
+}
+
+// A state, and the offers that lead to it from the start.
+data Node { worlds: List<World>, steps: List<Size> }
+
+// Returns the positions in `offers` of a shortest series that reaches the goal, if any does.
+pub fn Problem.shortest_plan(self, max_states: Size?) -> List<Size>? fails GaveUp {
+  proved require @is_well_formed()
+
+  claim if succeeds and result is some(plan) {
+    @is_solved_by(plan) and every other: List<Size> {
+      if @is_solved_by(other) { other.size >= plan.size }
+    }
+  }
+
+  claim if succeeds and result is none {
+    every plan: List<Size> { not @is_solved_by(plan) }
+  }
+
+  claim if max_states is none { succeeds }
+  claim if fails GaveUp(gave_up) {
+    every plan: List<Size> {
+      if @is_solved_by(plan) { plan.size > gave_up.steps_ruled_out }
+    }
+  }
+
+  if is_true_at(@model, @start, @goal, @actual) { return [] }
+
+  var frontier: List<Node> = [Node { worlds: @start, steps: [] }]
+  var seen = Set<List<World>>(), state_count = 0, depth: Size = 0
+  spec var visited: List<List<World>> = [@start]
+  while not frontier.is_empty() {
+    invariant @is_level(frontier, depth) and @is_tracked(visited, seen, frontier)
+    invariant @covers(visited, depth)
+    invariant every state in visited { is_in(state, frontier) or @is_expanded(state, visited) }
+    decreases @start.size - depth
+
+    var next = List<Node>()
+    spec earlier = visited
+    for at, node in frontier {
+      invariant @is_level(next, depth + 1) and @is_tracked(visited, seen, next)
+      invariant earlier.is_prefix_of(visited)
+      invariant every state in visited { earlier.has(state) or is_in(state, next) }
+      invariant every done in 0..at { @is_expanded(frontier[done].worlds, visited) }
+
+      for step, said in @offers {
+        invariant @is_level(next, depth + 1) and @is_tracked(visited, seen, next)
+        invariant earlier.is_prefix_of(visited)
+        invariant every state in visited { earlier.has(state) or is_in(state, next) }
+        invariant every done in 0..at { @is_expanded(frontier[done].worlds, visited) }
+        invariant every done in 0..step { @leads_into(node.worlds, @offers[done], visited) }
+
+        left = after_saying(@model, node.worlds, said, @actual) else continue
+        if left.size == node.worlds.size or seen.has(left) { continue }
+
+        state_count += 1
+        if max_states is some(limit) and state_count > limit {
+          fail GaveUp { max_states: limit, steps_ruled_out: depth }
+        }
+
+        steps = node.steps + [step]
+        prove steps[..depth] == node.steps
+        prove @outcome(steps) == left
+        if is_true_at(@model, left, @goal, @actual) { return steps }
+
+        spec visited = visited + [left]
+        seen.add(left)
+        next.push(Node { worlds: left, steps })
+      }
+    }
+
+    proof @one_step_further(earlier, visited, depth)
+
+    // States only shrink, so those that are too large to come up again needn't be kept.
+    largest = next.map(node => node.worlds.size).max() else 0
+    seen.retain(state => state.size < largest)
+    frontier = next
+    depth += 1
+  }
+
+  prove every plan: List<Size> { not @is_solved_by(plan) } by { @stays_within(visited, plan) }
+  none
+}
+
+// The worlds that remain after these offers are announced in turn, or none if one isn't on offer,
+// or is false when its turn comes.
+pub spec fn Problem.outcome(self, steps: [Size]) -> [World]? {
+  last = steps.last() else return @start
+  before = try @outcome(steps[..steps.size - 1])
+  said = try @offers.get(last)
+  if holds(@model, before, said, @actual) { survivors(@model, before, said) } else { none }
+}
+
+pub spec fn Problem.is_solved_by(self, steps: [Size]) -> Bool {
+  @outcome(steps) is some(left) and holds(@model, left, @goal, @actual)
+}
+
+pub spec fn Problem.is_well_formed(self) -> Bool {
+  @model.has_worlds(@start)
+    and @start.has(@actual)
+    and @model.defines(@goal)
+    and every said in @offers { @model.defines(said) }
+}
+
+// Whether each node is reached by its steps, of which there are `depth`.
+spec fn Problem.is_level(self, nodes: [Node], depth: Int) -> Bool {
+  every node in nodes {
+    node.steps.size == depth
+      and @outcome(node.steps) == node.worlds
+      and node.worlds.size + depth <= @start.size
+      and @model.has_worlds(node.worlds)
+      and node.worlds.has(@actual)
+  }
+}
+
+// Whether `visited` has every state that the search is holding, and none where the goal is true.
+spec fn Problem.is_tracked(
+  self,
+  visited: [List<World>],
+  seen: Set<List<World>>,
+  nodes: [Node],
+) -> Bool {
+  (every state in visited { not holds(@model, state, @goal, @actual) })
+    and (every state in seen { visited.has(state) })
+    and every node in nodes { visited.has(node.worlds) }
+}
+
+// Whether every series of at most `depth` announcements ends in one of the states.
+spec fn Problem.covers(self, states: [List<World>], depth: Int) -> Bool {
+  states.has(@start) and every steps: List<Size> {
+    if steps.size <= depth and @outcome(steps) is some(left) { states.has(left) }
+  }
+}
+
+spec fn Problem.is_expanded(self, state: [World], states: [List<World>]) -> Bool {
+  every said in @offers { @leads_into(state, said, states) }
+}
+
+spec fn Problem.leads_into(self, state: [World], said: Statement, states: [List<World>]) -> Bool {
+  if holds(@model, state, said, @actual) {
+    states.has(survivors(@model, state, said))
+  } else {
+    true
+  }
+}
+
+spec fn is_in(state: [World], nodes: [Node]) -> Bool {
+  any node in nodes { node.worlds == state }
+}
+
+proof fn Problem.one_step_further(self, earlier: [List<World>], later: [List<World>], depth: Size) {
+  require @covers(earlier, depth) and earlier.is_prefix_of(later)
+  require every state in earlier { @is_expanded(state, later) }
+
+  claim @covers(later, depth + 1)
+}
+
+proof fn Problem.stays_within(self, states: [List<World>], steps: [Size]) {
+  require states.has(@start) and every state in states { @is_expanded(state, states) }
+
+  claim if @outcome(steps) is some(left) { states.has(left) }
+
+  if not steps.is_empty() { @stays_within(states, steps[..steps.size - 1]) }
+}
