@@ -215,3 +215,14 @@ test "a search that reaches its limit gives up, and doesn't say that there's no 
     steps_ruled_out: 1,
   }
 }
+
+test "each failure says what went wrong" {
+  expect "{ActualNotListed {}}" == "the actual world isn't one of the worlds"
+  expect "{FalseAnnouncement {}}" == "the announcement is false in the actual world"
+  expect "{NameTaken { name: "Ann" }}" == "the name \"Ann\" is already in use"
+  expect "{UnknownName.agent("Cy")}" == "there's no agent named \"Cy\""
+  expect "{UnknownName.fact("rain")}" == "there's no fact named \"rain\""
+  expect "{UnknownName.variable("age")}" == "there's no variable named \"age\""
+  expect "{GaveUp { max_states: 9, steps_ruled_out: 2 }}"
+    == "the search gave up at max_states = 9, and any plan has more than 2 steps"
+}

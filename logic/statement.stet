@@ -8,3 +8,39 @@ pub type Statement =
   | knows_whether(Text, Statement)  // The agent knows that it's true, or knows that it's false.
   | knows_value(Text, Text)  // The agent knows which value the variable has.
   | common_knowledge(List<Text>, Statement)  // They all know it, all know that they do, and so on.
+
+Statement is Shown {
+  fn text(self) -> Text {
+    match self {
+      :fact(name) => name
+      :not(inner) => negated_text(inner)
+      :all(parts) => if parts.is_empty() { "true" } else { parts.map(nested_text).join(" and ") }
+      :any(parts) => if parts.is_empty() { "false" } else { parts.map(nested_text).join(" or ") }
+      :knows(agent, inner) => "{agent} knows that {nested_text(inner)}"
+      :knows_whether(agent, inner) => "{agent} knows whether {nested_text(inner)}"
+      :knows_value(agent, variable) => "{agent} knows {variable}"
+      :common_knowledge(group, inner) =>
+        "it's common knowledge among {group_text(group)} that {nested_text(inner)}"
+    }
+  }
+}
+
+fn negated_text(statement: Statement) -> Text {
+  match statement {
+    :knows(agent, inner) => "{agent} doesn't know that {nested_text(inner)}"
+    :knows_whether(agent, inner) => "{agent} doesn't know whether {nested_text(inner)}"
+    :knows_value(agent, variable) => "{agent} doesn't know {variable}"
+    :common_knowledge(group, inner) =>
+      "it isn't common knowledge among {group_text(group)} that {nested_text(inner)}"
+    :fact(_) | :not(_) | :all(_) | :any(_) => "it's false that {nested_text(statement)}"
+  }
+}
+
+// Only "and" and "or" get parentheses, so a "that" covers just the one statement that follows it.
+fn nested_text(statement: Statement) -> Text {
+  if statement is :all(_) | :any(_) { "({statement})" } else { "{statement}" }
+}
+
+fn group_text(group: [Text]) -> Text {
+  if group.is_empty() { "nobody" } else { group.join(", ") }
+}
