@@ -5,9 +5,9 @@ pub module
 
 import ./logic/common
 import ./logic/doubt { doubts_in, explains, is_genuine }
-import ./logic/meaning { holds, survivors }
+import ./logic/meaning { confuses, has_same_value, holds, survivors }
 import ./logic/model { Model }
-import ./logic/partition { Partition, World }
+import ./logic/partition { Partition, World, max_worlds }
 import ./logic/search { Problem }
 import ./logic/statement
 import ./logic/truth { after_saying, is_true_at }
@@ -42,9 +42,12 @@ pub type Situation<W: Owned + Copy + Equal> {
   actual: World,
 }
   claim @worlds.has(@actual)
+  claim @values.size <= max_worlds
   claim @model.world_count == @values.size and @model.has_worlds(@worlds)
 
 pub fn Situation.new(take worlds: List<W>, actual: W) -> Situation<W> fails ActualNotListed {
+  require worlds.size <= max_worlds
+
   claim fails == not worlds.has(actual)
   claim if succeeds {
     result.remaining() == old worlds and result.actual_world() == actual
@@ -61,11 +64,31 @@ pub fn Situation.add_agent<W: Owned + Copy + Equal, K: Key + Owned + Copy>(
   name: Str,
   observe: pure fn(W) -> K,
 ) fails NameTaken {
+  claim fails == (old @model).agents.has(name)
+  claim if fails { identical(self, old self) }
+  claim identical(self, Situation { ..old self, model: @model })
+  claim if succeeds {
+    every a, one in @values {
+      every b, other in @values {
+        confuses(@model, name, World(a), World(b)) == (observe(one) == observe(other))
+      }
+    }
+  }
+
   @model.add_agent(name, Partition.of(@values.map(observe)))
 }
 
 // Adds something that's true in some worlds, which statements can then call `:fact(name)`.
 pub fn Situation.add_fact(edit self, name: Str, is_true: pure fn(W) -> Bool) fails NameTaken {
+  claim fails == (old @model).facts.has(name)
+  claim if fails { identical(self, old self) }
+  claim identical(self, Situation { ..old self, model: @model })
+  claim if succeeds {
+    every at, value in @values {
+      holds(@model, @worlds, :fact(name), World(at)) == is_true(value)
+    }
+  }
+
   @model.add_fact(name, @values.map(is_true))
 }
 
@@ -75,16 +98,38 @@ pub fn Situation.add_variable<W: Owned + Copy + Equal, K: Key + Owned + Copy>(
   name: Str,
   value_in: pure fn(W) -> K,
 ) fails NameTaken {
+  claim fails == (old @model).variables.has(name)
+  claim if fails { identical(self, old self) }
+  claim identical(self, Situation { ..old self, model: @model })
+  claim if succeeds {
+    every a, one in @values {
+      every b, other in @values {
+        has_same_value(@model, name, World(a), World(b)) == (value_in(one) == value_in(other))
+      }
+    }
+  }
+
   @model.add_variable(name, Partition.of(@values.map(value_in)))
 }
 
 pub fn Situation.actual_world(self) -> W { @values[@actual] }
 
 // Returns the worlds that no announcement has removed, in the order that they were given.
-pub fn Situation.remaining(self) -> List<W> { @worlds.map(world => @values[world]) }
+pub fn Situation.remaining(self) -> List<W> {
+  claim result.has(@actual_world())
+
+  @worlds.map(world => @values[world])
+}
 
 // Returns the remaining worlds that the agent can't tell from the actual one, which is among them.
 pub fn Situation.possible_for(self, agent: Str) -> List<W> fails UnknownName {
+  claim succeeds == @model.agents.has(agent)
+  claim if succeeds {
+    result == @worlds
+      .filter(world => confuses(@model, agent, @actual, world))
+      .map(world => @values[world])
+  }
+
   view = @model.view_of(agent)
   @worlds.filter(world => view.labels[world] == view.labels[@actual]).map(world => @values[world])
 }
@@ -98,6 +143,7 @@ pub fn Situation.groups_for(self, agent: Str) -> List<List<W>> fails UnknownName
 
 // Says whether a statement is true in the actual world, and which worlds cause any doubts in it.
 pub fn Situation.ask(self, question: Statement) -> Answer<W> fails UnknownName {
+  claim terminates
   claim succeeds == @model.defines(question)
   claim if succeeds { result.is_true == holds(@model, @worlds, question, @actual) }
   claim if succeeds {
@@ -141,6 +187,7 @@ spec fn Situation.shows(self, found: Doubt<World>, shown: Doubt<W>) -> Bool {
 // Says something that everyone hears and believes, which removes the worlds where it was false. A
 // statement that's false in the actual world is refused, and `ask` says why it's false.
 pub fn Situation.announce(edit self, said: Statement) fails UnknownName | FalseAnnouncement {
+  claim terminates
   claim succeeds == (@model.defines(said) and holds(@model, old @worlds, said, @actual))
   claim if succeeds { @worlds == survivors(@model, old @worlds, said) }
   claim if fails { identical(self, old self) }
@@ -161,8 +208,9 @@ pub fn Situation.plan(
   goal: Statement,
   max_states: Size? = none,
 ) -> List<Size>? fails UnknownName | GaveUp {
-  spec problem = Problem { model: @model, start: @worlds, actual: @actual, offers, goal }
+  spec problem = @problem(offers, goal)
 
+  claim terminates
   claim if succeeds and result is some(plan) {
     problem.is_solved_by(plan) and every other: List<Size> {
       if problem.is_solved_by(other) { other.size >= plan.size }
@@ -177,5 +225,22 @@ pub fn Situation.plan(
 
   @model.check_names(goal)
   for said in offers { @model.check_names(said) }
-  Problem { model: @model, start: @worlds, actual: @actual, offers, goal }.shortest_plan(max_states)
+  @problem(offers, goal).shortest_plan(max_states)
+}
+
+internal fn Situation.problem(self, offers: [Statement], goal: Statement) -> Problem {
+  Problem { model: @model, start: @worlds, actual: @actual, offers, goal }
+}
+
+// Whether this is what `start` becomes when these offers are announced.
+internal spec fn Situation.is_partway(
+  self,
+  start: Situation<W>,
+  offers: [Statement],
+  goal: Statement,
+  steps: [Size],
+) -> Bool {
+  identical(@model, start.model)
+    and @actual == start.actual
+    and start.problem(offers, goal).outcome(steps) == @worlds
 }

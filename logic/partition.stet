@@ -4,6 +4,8 @@
 // A world's position in the list that the user gave.
 pub type World = u32
 
+pub const max_worlds = 0xffff_ffff
+
 // Two worlds are in the same group if they have the same label.
 pub type Partition { pub readonly labels: List<u32>, pub readonly group_count: Size }
   claim every label in @labels { label < @group_count }

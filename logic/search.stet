@@ -187,3 +187,15 @@ proof fn Problem.stays_within(self, states: [List<World>], steps: [Size]) {
 
   if not steps.is_empty() { @stays_within(states, steps[..steps.size - 1]) }
 }
+
+// If a series can be announced, then so can its first few steps.
+pub proof fn Problem.starts_well(self, steps: [Size], count: Size) {
+  require @outcome(steps) is not none and count <= steps.size
+
+  claim @outcome(steps[..count]) is not none
+
+  if count < steps.size {
+    @starts_well(steps[..steps.size - 1], count)
+    prove steps[..steps.size - 1][..count] == steps[..count]
+  }
+}

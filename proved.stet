@@ -1,0 +1,63 @@
+// Laws about several calls, stated as a user would see them. This file is only here for its proofs.
+
+import ./knows { Situation, Statement }
+
+// Nobody knows something that's false.
+pub proof fn knowledge_is_true(situation: Situation<Int>, agent: Text, statement: Statement) {
+  claim if situation.ask(:knows(agent, statement)) returns answer and answer.is_true {
+    if situation.ask(statement) returns plain { plain.is_true }
+  }
+}
+
+// An answer of "doesn't know" is never left without a doubt, which is about the actual world.
+pub proof fn ignorance_is_explained(situation: Situation<Int>, agent: Text, statement: Statement) {
+  claim if situation.ask(:knows(agent, statement)) returns answer and not answer.is_true {
+    any doubt in answer.doubts {
+      doubt.from == situation.actual_world() and situation.possible_for(agent).has(doubt.world)
+    }
+  }
+}
+
+// Whatever is said or refused, the actual world stays the same, and remains.
+pub fn say_anything(edit situation: Situation<Int>, statements: [Statement]) {
+  claim situation.actual_world() == (old situation).actual_world()
+  claim situation.remaining().has(situation.actual_world())
+
+  for said in statements {
+    invariant situation.actual_world() == (old situation).actual_world()
+
+    situation.announce(said) catch _ {}
+  }
+}
+
+// No announcement makes an agent forget a value that it knew.
+pub fn still_knows(
+  edit situation: Situation<Int>,
+  agent: Text,
+  variable: Text,
+  said: Statement,
+) -> Bool {
+  claim if succeeds { result }
+
+  knew = situation.ask(:knows_value(agent, variable)).is_true
+  situation.announce(said)
+  not knew or situation.ask(:knows_value(agent, variable)).is_true
+}
+
+// Announcing a plan's steps is never refused, and makes the goal true.
+pub fn follow_plan(edit situation: Situation<Int>, offers: [Statement], goal: Statement) -> Bool {
+  claim succeeds and result
+
+  plan = (situation.plan(offers, goal) catch _ { none }) else return true
+  spec start = situation
+  for at, step in plan {
+    invariant situation.is_partway(start, offers, goal, plan[..at])
+
+    proof start.problem(offers, goal).starts_well(plan, at + 1)
+    prove plan[..at + 1][..at] == plan[..at]
+    situation.announce(offers[step])
+  }
+
+  prove plan[..plan.size] == plan
+  situation.ask(goal).is_true
+}
