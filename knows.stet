@@ -3,6 +3,8 @@
 
 pub module
 
+must only panic explicitly
+
 import ./logic/common
 import ./logic/doubt { doubts_in, explains, is_genuine }
 import ./logic/meaning { confuses, has_same_value, holds, survivors }
@@ -165,6 +167,9 @@ pub fn Situation.ask(self, question: Statement) -> Answer<W> fails UnknownName {
 }
 
 fn Situation.with_values(self, found: Doubt<World>) -> Doubt<W> {
+  proved require found.from < @values.size and found.world < @values.size
+  proved require every link in found.chain { link.world < @values.size }
+
   Doubt {
     statement: found.statement,
     from: @values[found.from],

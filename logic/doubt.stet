@@ -128,18 +128,21 @@ inline fn first_alike(
 // Whether the doubt's world still remains, is one that the agent can't rule out, and is at odds
 // with what the agent was said to know.
 pub spec fn is_genuine(model: Model, worlds: [World], doubt: Doubt<World>) -> Bool {
-  worlds.has(doubt.from) and worlds.has(doubt.world) and match doubt.statement {
-    :fact(_) | :not(_) | :all(_) | :any(_) => false
-    :knows(agent, inner) => confuses(model, agent, doubt.from, doubt.world)
-      and not holds(model, worlds, inner, doubt.world)
-    :knows_whether(agent, inner) => confuses(model, agent, doubt.from, doubt.world)
-      and holds(model, worlds, inner, doubt.world) != holds(model, worlds, inner, doubt.from)
-    :knows_value(agent, variable) => confuses(model, agent, doubt.from, doubt.world)
-      and not has_same_value(model, variable, doubt.from, doubt.world)
-    :common_knowledge(group, inner) => is_chain(
-      model, worlds, group, doubt.from, doubt.chain, doubt.world,
-    ) and not holds(model, worlds, inner, doubt.world)
-  }
+  worlds.has(doubt.from)
+    and worlds.has(doubt.world)
+    and (every link in doubt.chain { worlds.has(link.world) })
+    and match doubt.statement {
+      :fact(_) | :not(_) | :all(_) | :any(_) => false
+      :knows(agent, inner) => confuses(model, agent, doubt.from, doubt.world)
+        and not holds(model, worlds, inner, doubt.world)
+      :knows_whether(agent, inner) => confuses(model, agent, doubt.from, doubt.world)
+        and holds(model, worlds, inner, doubt.world) != holds(model, worlds, inner, doubt.from)
+      :knows_value(agent, variable) => confuses(model, agent, doubt.from, doubt.world)
+        and not has_same_value(model, variable, doubt.from, doubt.world)
+      :common_knowledge(group, inner) => is_chain(
+        model, worlds, group, doubt.from, doubt.chain, doubt.world,
+      ) and not holds(model, worlds, inner, doubt.world)
+    }
 }
 
 // Whether there's a doubt for every "doesn't know" in the statement.

@@ -156,7 +156,7 @@ spec fn marks_spread(view: Members, is_visited: [Bool], routes: [Route?]) -> Boo
 spec fn lists_reached(queue: [Size], routes: [Route?]) -> Bool {
   (every at in queue { at < routes.size and routes[at] is not none })
     and every at, route in routes {
-      if route is not none { queue.has(at) }
+      if route is some(found) { queue.has(at) and found.length < queue.size }
     }
 }
 
