@@ -24,8 +24,6 @@ pub fn say_anything(edit situation: Situation<Int>, statements: [Statement]) {
   claim situation.remaining().has(situation.actual_world())
 
   for said in statements {
-    invariant situation.actual_world() == (old situation).actual_world()
-
     situation.announce(said) catch _ {}
   }
 }
@@ -54,10 +52,8 @@ pub fn follow_plan(edit situation: Situation<Int>, offers: [Statement], goal: St
     invariant situation.is_partway(start, offers, goal, plan[..at])
 
     proof start.problem(offers, goal).starts_well(plan, at + 1)
-    prove plan[..at + 1][..at] == plan[..at]
     situation.announce(offers[step])
   }
 
-  prove plan[..plan.size] == plan
   situation.ask(goal).is_true
 }

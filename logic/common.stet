@@ -54,7 +54,6 @@ pub fn chain_to_false(
   var chain = List<Link<World>>(), at = start, route = try routes[start]
   while route.first is some(hop) {
     invariant at < worlds.size and routes[at] == route
-    invariant is_chain(model, worlds, group, worlds[start], chain, worlds[at])
     decreases route.length
 
     chain.push(Link { agent: group[hop.agent], world: worlds[hop.to] })
@@ -71,11 +70,7 @@ fn views_of(model: Model, worlds: [World], group: [Text]) -> List<Members> {
   claim are_views_of(model, worlds, group, result)
 
   var views = List<Members>()
-  for at, agent in group {
-    invariant are_views_of(model, worlds, group[..at], views)
-
-    views.push(Members.new(model.agents[agent], worlds))
-  }
+  for agent in group { views.push(Members.new(model.agents[agent], worlds)) }
 
   views
 }
@@ -180,7 +175,6 @@ proof fn a_route_connects(
 
   if route.first is some(hop) and routes[hop.to] is some(onward) {
     a_route_connects(model, worlds, group, truths, views, routes, hop.to, onward)
-    prove confuses(model, group[hop.agent], worlds[at], worlds[hop.to])
     prove every end in 0..worlds.size {
       every hops: Size {
         if is_within(model, worlds, group, hops, worlds[hop.to], worlds[end]) {
@@ -188,8 +182,6 @@ proof fn a_route_connects(
         }
       }
     }
-  } else {
-    prove is_within(model, worlds, group, 0, worlds[at], worlds[at])
   }
 }
 

@@ -36,9 +36,6 @@ pub fn doubts_in(
     :all(parts) | :any(parts) => {
       var doubts = List<Doubt<World>>()
       for at, part in parts {
-        invariant every doubt in doubts { is_genuine(model, worlds, doubt) }
-        invariant every done in 0..at { explains(model, worlds, doubts, parts[done], here) }
-
         spec before = doubts
         found = doubts_in(model, worlds, part, here)
         proof more_doubts_still_explain(model, worlds, found, before + found, part, here)

@@ -20,8 +20,6 @@ pub fn Members.new(view: Partition, worlds: [World]) -> Members {
   labels = worlds.map(world => view.labels[world])
   var last = List<Size?>.filled(view.group_count, none), previous = List<Size?>()
   for at, label in labels {
-    invariant last.size == view.group_count and previous.size == at
-    invariant every done in 0..at { is_last_before(labels, labels[done], done, previous[done]) }
     invariant every each, member in last { is_last_before(labels, each, at, member) }
 
     previous.push(last[label])
@@ -44,7 +42,6 @@ pub fn Members.alike(self, member: Size) -> List<Size> {
   spec var end: Int = @labels.size
   while next is some(at) {
     invariant 0 <= end <= @labels.size and is_last_before(@labels, @labels[member], end, next)
-    invariant every other in found { other < @labels.size and @labels[other] == @labels[member] }
     invariant every other in end..@labels.size {
       if @labels[other] == @labels[member] { found.has(other) }
     }

@@ -36,13 +36,14 @@ pub fn routes_to_false(views: [Members], truths: [Bool]) -> List<Route?> {
     invariant 0 <= head <= queue.size
       and are_sound(views, truths, routes)
       and lists_reached(queue, routes)
-    invariant is_visited.size == views.size
     invariant every agent, view in views { marks_spread(view, is_visited[agent], routes) }
+
+    decreases routes.count(route => route is none) + queue.size - head
+
+    // The worlds before `head` have passed their routes on, so all have when the queue runs out.
     invariant every done in 0..head {
       every view in views { has_spread(view, routes, queue[done]) }
     }
-
-    decreases routes.count(route => route is none) + queue.size - head
 
     spec left = routes.count(route => route is none) + queue.size
     for agent, view in views {
@@ -50,7 +51,6 @@ pub fn routes_to_false(views: [Members], truths: [Bool]) -> List<Route?> {
         and queue[head] == at
         and are_sound(views, truths, routes)
         and lists_reached(queue, routes)
-      invariant is_visited.size == views.size
       invariant every each, its_view in views { marks_spread(its_view, is_visited[each], routes) }
       invariant every done in 0..head {
         every each in views { has_spread(each, routes, queue[done]) }
@@ -92,11 +92,6 @@ fn spread(
   route = Route { length: onward.length + 1, first: hop }
   members = view.alike(hop.to)
   for at, member in members {
-    invariant only_gained(view, hop, old routes, routes) and lists_reached(queue, routes)
-    invariant (old queue).is_prefix_of(queue)
-    invariant routes.count(each => each is none) + queue.size
-      == (old routes).count(each => each is none) + old queue.size
-    invariant is_visited.size == routes.size
     invariant every other, mark in is_visited {
       if mark {
         (old is_visited)[other] or view.labels[other] == view.labels[hop.to]

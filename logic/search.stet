@@ -56,9 +56,11 @@ pub fn Problem.shortest_plan(self, max_states: Size?) -> List<Size>? fails GaveU
   spec var visited: List<List<World>> = [@start]
   while not frontier.is_empty() {
     invariant @is_level(frontier, depth) and @is_tracked(visited, seen, frontier)
-    invariant @covers(visited, depth)
     invariant every state in visited { is_in(state, frontier) or @is_expanded(state, visited) }
     decreases @start.size - depth
+
+    // Every series this short has been accounted for, so the next one to succeed is a shortest.
+    invariant @covers(visited, depth)
 
     var next = List<Node>()
     spec earlier = visited
@@ -66,12 +68,9 @@ pub fn Problem.shortest_plan(self, max_states: Size?) -> List<Size>? fails GaveU
       invariant @is_level(next, depth + 1) and @is_tracked(visited, seen, next)
       invariant earlier.is_prefix_of(visited)
       invariant every state in visited { earlier.has(state) or is_in(state, next) }
-      invariant every done in 0..at { @is_expanded(frontier[done].worlds, visited) }
 
       for step, said in @offers {
         invariant @is_level(next, depth + 1) and @is_tracked(visited, seen, next)
-        invariant earlier.is_prefix_of(visited)
-        invariant every state in visited { earlier.has(state) or is_in(state, next) }
         invariant every done in 0..at { @is_expanded(frontier[done].worlds, visited) }
         invariant every done in 0..step { @leads_into(node.worlds, @offers[done], visited) }
 
@@ -84,8 +83,6 @@ pub fn Problem.shortest_plan(self, max_states: Size?) -> List<Size>? fails GaveU
         }
 
         steps = node.steps + [step]
-        prove steps[..depth] == node.steps
-        prove @outcome(steps) == left
         if is_true_at(@model, left, @goal, @actual) { return steps }
 
         spec visited = visited + [left]
@@ -194,8 +191,5 @@ pub proof fn Problem.starts_well(self, steps: [Size], count: Size) {
 
   claim @outcome(steps[..count]) is not none
 
-  if count < steps.size {
-    @starts_well(steps[..steps.size - 1], count)
-    prove steps[..steps.size - 1][..count] == steps[..count]
-  }
+  if count < steps.size { @starts_well(steps[..steps.size - 1], count) }
 }

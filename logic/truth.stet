@@ -116,7 +116,6 @@ fn known(view: Partition, worlds: [World], truths: [Bool]) -> List<Bool> {
 
   var is_known = List.filled(view.group_count, true)
   for at, world in worlds {
-    invariant is_known.size == view.group_count
     invariant every label in 0..view.group_count {
       is_known[label] == every done in 0..at {
         if view.labels[worlds[done]] == label { truths[done] }
@@ -143,7 +142,6 @@ fn settled(view: Partition, worlds: [World], values: [u32]) -> List<Bool> {
   // A group's values are all the same if each equals any one of them.
   var sample = List.filled(view.group_count, u32(0))
   for at, world in worlds {
-    invariant sample.size == view.group_count
     invariant every done in 0..at {
       any other in 0..at {
         view.are_alike(worlds[done], worlds[other])
