@@ -1,6 +1,7 @@
 // Laws about several calls, stated as a user would see them. This file is only here for its proofs.
 
 import ./knows { Situation, Statement }
+import ./logic/partition { max_worlds }
 
 // Nobody knows something that's false.
 pub proof fn knowledge_is_true(situation: Situation<Int>, agent: Text, statement: Statement) {
@@ -56,4 +57,22 @@ pub fn follow_plan(edit situation: Situation<Int>, offers: [Statement], goal: St
   }
 
   situation.ask(goal).is_true
+}
+
+// From setup to answer: Ann, who sees all but a number's last digit, knows that it's lucky exactly
+// when every number that looks the same to her is.
+pub fn knows_it_is_lucky(numbers: [Int], actual: Int) -> Bool {
+  require numbers.size <= max_worlds
+
+  claim if succeeds {
+    result == every number in numbers {
+      if number / 10 == actual / 10 { number % 13 == 0 }
+    }
+  }
+
+  var game = Situation<Int>.new(numbers, actual)
+  game.add_variable("the number", number => number)
+  game.add_agent("Ann", number => number / 10)
+  game.add_fact("lucky", number => number % 13 == 0)
+  game.ask(:knows("Ann", :fact("lucky"))).is_true
 }

@@ -36,21 +36,21 @@ pub fn Model.new(world_count: Size) -> Model {
 }
 
 pub fn Model.add_agent(edit self, name: Str, take view: Partition) fails NameTaken {
-  require view.labels.size == @world_count
+  proved require view.labels.size == @world_count
 
   if @agents.has(name) { fail NameTaken { name } }
   @agents[name] = view
 }
 
 pub fn Model.add_fact(edit self, name: Str, take truths: List<Bool>) fails NameTaken {
-  require truths.size == @world_count
+  proved require truths.size == @world_count
 
   if @facts.has(name) { fail NameTaken { name } }
   @facts[name] = truths
 }
 
 pub fn Model.add_variable(edit self, name: Str, take values: Partition) fails NameTaken {
-  require values.labels.size == @world_count
+  proved require values.labels.size == @world_count
 
   if @variables.has(name) { fail NameTaken { name } }
   @variables[name] = values
