@@ -226,3 +226,14 @@ test "each failure says what went wrong" {
   expect "{GaveUp { max_states: 9, steps_ruled_out: 2 }}"
     == "the search gave up at max_states = 9, and any plan has more than 2 steps"
 }
+
+test "a doubt can be printed" {
+  coins = two_coins("HH")
+  expect "{coins.ask(:knows("Bo", first)).doubts[0]}"
+    == "given HH, Bo doesn't know that first is heads, as it could be TH"
+
+  is_common: Statement = :common_knowledge(["Ann", "Bo"], :any([first, second]))
+  expect "{coins.ask(is_common).doubts[0]}".ends_with(
+    ", as Bo thinks it could be TH, where Ann thinks it could be TT"
+  )
+}

@@ -14,9 +14,7 @@ fn days_of(month: Str, days: [Int]) -> List<Date> { days.map(day => Date { month
 fn print_answer(puzzle: Situation<Date>, question: Statement) {
   answer = puzzle.ask(question)
   Console.print("Is it true that {question}? {if answer.is_true { "Yes" } else { "No" }}.")
-  for doubt in answer.doubts {
-    Console.print("  On {doubt.from}, {Statement.not(doubt.statement)}: it could be {doubt.world}.")
-  }
+  for doubt in answer.doubts { Console.print("  Doubt: {doubt}.") }
 }
 
 fn main() {

@@ -6,9 +6,9 @@ test "the demo finds what Albert and Bernard should say" {
   expect code == 0
   expect stdout.out.utf8_lossy().lines() == [
     "Is it true that Albert knows the date? No.",
-    "  On July 16, Albert doesn't know the date: it could be July 14.",
+    "  Doubt: given July 16, Albert doesn't know the date, as it could be July 14.",
     "Is it true that Albert knows that Bernard doesn't know the date? Yes.",
-    "  On July 16, Bernard doesn't know the date: it could be May 16.",
+    "  Doubt: given July 16, Bernard doesn't know the date, as it could be May 16.",
     "Announced: Albert knows that Bernard doesn't know the date.",
     "  That leaves July 14, July 16, August 14, August 15, August 17.",
     "Announced: Bernard knows the date.",

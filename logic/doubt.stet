@@ -17,6 +17,18 @@ pub data Doubt<W: Owned> {
   chain: List<Link<W>> = [],
 }
 
+pub Doubt<W: Owned + Shown> is Shown {
+  fn text(self) -> Text {
+    reason = if @chain.is_empty() {
+      "it could be {@world}"
+    } else {
+      @chain.map(link => "{link.agent} thinks it could be {link.world}").join(", where ")
+    }
+
+    "given {@from}, {Statement.not(@statement)}, as {reason}"
+  }
+}
+
 // Returns a doubt for each part of the statement that says someone knows, and is false. What's
 // inside such a part is explained next, in the world that causes the doubt.
 pub fn doubts_in(
