@@ -14,3 +14,14 @@ SPEC.md is silent on these. Each says what the package does today.
 5. Every answer of "doesn't know" comes with a world that causes the doubt.
 6. A plan says only true things, and ends with the goal true.
 7. No shorter plan exists than the one I'm given, and "no plan" means that there's none.
+
+## Other rules
+- Of several shortest plans, you get the one whose first step is earliest in the offers, then its second, and so on.
+- A goal only has to be true at the end of a plan. One that's already true gets an empty plan.
+- `max_states` counts the different sets of worlds that announcements lead to, and not the starting one.
+- A misspelled name is refused even where it couldn't change the answer.
+- Agents, facts and variables have separate names, and may be added after announcements.
+- A world that's listed twice is kept twice, which changes no answer.
+- If an agent doesn't know something because it's false, the doubt's world is that same world. Otherwise it's the first that will do, in the order given, or for common knowledge, a nearest one.
+- A doubt is given for each "doesn't know" in a question, even one that doesn't decide the answer.
+- `:all([])` is true, `:any([])` is false, and common knowledge among nobody is plain truth.
