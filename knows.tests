@@ -216,6 +216,41 @@ test "a search that reaches its limit gives up, and doesn't say that there's no 
   }
 }
 
+test "a search gives up at the caller's limit, and no sooner" {
+  // Each offer turns off one of ten switches, so they lead to 1,023 sets of worlds.
+  var switches = Situation<Int>.new(List.filled_by(1 << 10, world => world), 0)
+  for bit in 0..10 {
+    switches.add_fact("{bit} is off", world => (world & (1 << bit)) == 0)
+  }
+
+  switches.add_agent("Ann", _ => 0)
+  offers = List.filled_by(10, bit => Statement.fact("{bit} is off"))
+  goal: Statement = :knows("Ann", :all(offers))
+
+  limit: Size = each(1023, 1_000_000, 1 << 56)
+  expect switches.plan(offers, goal, limit) == [0, 1, 2, 3, 4, 5, 6, 7, 8, 9]
+  expect switches.plan(offers, :any([]), limit) is none
+  expect switches.plan(offers, goal, 1022) fails GaveUp { max_states: 1022, steps_ruled_out: 9 }
+}
+
+test "a set of worlds counts once, even if a longer series leads to it again" {
+  var numbers = Situation<Int>.new([0, 1, 2, 3], 0)
+  numbers.add_fact("below 3", number => number < 3)
+  numbers.add_fact("below 2", number => number < 2)
+  offers: List<Statement> = [:fact("below 3"), :fact("below 2")]
+  expect numbers.plan(offers, :any([]), max_states: 2) is none
+  expect numbers.plan(offers, :any([]), max_states: 1) fails GaveUp {
+    max_states: 1,
+    steps_ruled_out: 0,
+  }
+}
+
+test "the starting worlds, false offers and old news don't count toward the limit" {
+  coins = two_coins("HT")
+  expect coins.plan([first], first, max_states: 0) is some([])
+  expect coins.plan([second, :all([])], :knows("Bo", first), max_states: 0) is none
+}
+
 test "each failure says what went wrong" {
   expect "{ActualNotListed {}}" == "the actual world isn't one of the worlds"
   expect "{FalseAnnouncement {}}" == "the announcement is false in the actual world"

@@ -1,7 +1,7 @@
 // Compares the package with a slow version that's written from the words of the specification, and
 // uses the worlds' values directly.
 
-import knows { Doubt, FalseAnnouncement, Situation, Statement }
+import knows { Doubt, FalseAnnouncement, GaveUp, Situation, Statement }
 import random
 
 const agents: List<Text> = ["0", "1", "2"]
@@ -84,6 +84,33 @@ fn plan_of_length(
   none
 }
 
+// Returns what's left by each series of exactly `length` offers that each remove a world, earliest
+// offers first.
+fn outcomes(worlds: [Int], actual: Int, offers: [Statement], length: Int) -> List<List<Int>> {
+  if length == 0 { return [worlds] }
+  offers
+    .map(said => after(worlds, said))
+    .filter(left => left.has(actual) and left != worlds)
+    .flat_map(left => outcomes(left, actual, offers, length - 1))
+}
+
+// Returns how many steps it takes to reach each different set of worlds that a search has to try.
+fn steps_to_states(worlds: [Int], actual: Int, offers: [Statement], goal: Statement) -> List<Size> {
+  var tried = List<Set<Int>>(), steps = List<Size>()
+  for length in 0..worlds.size {
+    for left in outcomes(worlds, actual, offers, length) {
+      if length > 0 and not tried.has(Set.of(left)) {
+        tried.push(Set.of(left))
+        steps.push(length)
+      }
+
+      if is_true(left, goal, actual) { return steps }
+    }
+  }
+
+  steps
+}
+
 fn random_name(edit rng: random.Rng) -> Text { agents[rng.below(agents.size)] }
 
 fn random_statement(edit rng: random.Rng, depth: Int) -> Statement {
@@ -106,6 +133,21 @@ fn random_statement(edit rng: random.Rng, depth: Int) -> Statement {
 // These are unsorted, and may have repeats.
 fn random_worlds(edit rng: random.Rng) -> List<Int> {
   List.filled_by(1 + rng.below(12), _ => rng.below(27))
+}
+
+fn random_offers(edit rng: random.Rng, worlds: [Int], actual: Int) -> List<Statement> {
+  List.filled_by(5, _ => {
+    said = random_statement(edit rng, rng.below(3))
+
+    // Most offers begin true, or few goals would need several steps.
+    if is_true(worlds, said, actual) or rng.below(4) == 0 { said } else { Statement.not(said) }
+  })
+}
+
+// Goals that start out true, or that nothing can reach, are common enough among random ones.
+fn random_goal(edit rng: random.Rng) -> Statement {
+  if rng.below(3) == 0 { return random_statement(edit rng, 2) }
+  :all(List.filled_by(3, _ => Statement.knows_value(random_name(edit rng), random_name(edit rng))))
 }
 
 fn expect_genuine(worlds: [Int], doubt: Doubt<Int>) {
@@ -174,21 +216,8 @@ test "a plan is the first of the shortest that trying every series finds" (seed:
   var rng = random.new(seed)
   worlds = random_worlds(edit rng)
   actual = worlds[0]
-  offers = List.filled_by(5, _ => {
-    said = random_statement(edit rng, rng.below(3))
-
-    // Most offers begin true, or few goals would need several steps.
-    if is_true(worlds, said, actual) or rng.below(4) == 0 { said } else { Statement.not(said) }
-  })
-
-  // Goals that start out true, or that nothing can reach, are common enough among random ones.
-  goal: Statement = if rng.below(3) == 0 {
-    random_statement(edit rng, 2)
-  } else {
-    :all(
-      List.filled_by(3, _ => Statement.knows_value(random_name(edit rng), random_name(edit rng)))
-    )
-  }
+  offers = random_offers(edit rng, worlds, actual)
+  goal = random_goal(edit rng)
 
   var expected: List<Size>? = none
   for length in 0..worlds.size {
@@ -197,4 +226,22 @@ test "a plan is the first of the shortest that trying every series finds" (seed:
   }
 
   expect situation_of(worlds, actual).plan(offers, goal) == expected
+}
+
+test "a search gives up exactly when it needs more sets of worlds than its limit" (seed: u32) {
+  var rng = random.new(seed)
+  worlds = random_worlds(edit rng)
+  actual = worlds[rng.below(worlds.size)]
+  offers = random_offers(edit rng, worlds, actual)
+  goal = random_goal(edit rng)
+
+  situation = situation_of(worlds, actual)
+  needed = steps_to_states(worlds, actual, offers, goal)
+  expect situation.plan(offers, goal, max_states: needed.size) == situation.plan(offers, goal)
+  for max_states, steps in needed {
+    expect situation.plan(offers, goal, max_states) fails GaveUp {
+      max_states,
+      steps_ruled_out: steps - 1,
+    }
+  }
 }
