@@ -120,6 +120,22 @@ test "a removed world is never given as a doubt" {
   expect numbers.ask(:knows("Ann", :fact("3"))).doubts.map(doubt => doubt.world) == [2]
 }
 
+test "a doubt's world is the first that will do, in the order given" {
+  // Ann can rule out 15, and the last three would each make her doubt.
+  var numbers = Situation<Int>.new([15, 2, 5, 7, 3], 2)
+  numbers.add_agent("Ann", number => number / 10)
+  numbers.add_fact("even", number => number % 2 == 0)
+  numbers.add_variable("the number", number => number)
+
+  question = each(
+    Statement.knows("Ann", :fact("even")),
+    Statement.knows_whether("Ann", :fact("even")),
+    Statement.knows_value("Ann", "the number"),
+  )
+
+  expect numbers.ask(question).doubts.map(doubt => doubt.world) == [5]
+}
+
 // The worlds that each doubt in the answer leads from and to.
 fn hops(coins: Situation<Text>, question: Statement) -> List<Text> {
   coins.ask(question).doubts.map(doubt => "{doubt.from}>{doubt.world}")

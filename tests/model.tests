@@ -182,6 +182,53 @@ fn expect_genuine(worlds: [Int], doubt: Doubt<Int>) {
   }
 }
 
+// Takes the doubts that the statement calls for from the front of `doubts`, outer ones first.
+fn expect_doubts(worlds: [Int], statement: Statement, here: Int, edit doubts: List<Doubt<Int>>) {
+  match statement {
+    :fact(_) => {}
+    :not(inner) => expect_doubts(worlds, inner, here, edit doubts)
+    :all(parts) | :any(parts) => for part in parts {
+      expect_doubts(worlds, part, here, edit doubts)
+    }
+    :knows(_, inner) | :knows_whether(_, inner) | :common_knowledge(_, inner) => {
+      there = take_doubt(worlds, statement, here, edit doubts) else here
+      expect_doubts(worlds, inner, there, edit doubts)
+    }
+    :knows_value(_, _) => _ = take_doubt(worlds, statement, here, edit doubts)
+  }
+}
+
+// If a statement about knowledge is false, this checks the next doubt, and returns its world.
+fn take_doubt(
+  worlds: [Int],
+  statement: Statement,
+  here: Int,
+  edit doubts: List<Doubt<Int>>,
+) -> Int? {
+  if is_true(worlds, statement, here) { return none }
+  expect not doubts.is_empty()
+  doubt = doubts.remove(0)
+  expect doubt.statement == statement and doubt.from == here
+
+  // Any nearest world will do for common knowledge, and `expect_genuine` checks that.
+  if statement is not :common_knowledge(_, _) {
+    expect doubt.world == first_doubt(worlds, statement, here) and doubt.chain.is_empty()
+  }
+
+  doubt.world
+}
+
+fn first_doubt(worlds: [Int], statement: Statement, here: Int) -> Int? {
+  match statement {
+    :knows(_, inner) if not is_true(worlds, inner, here) => here
+    :knows(agent, inner) | :knows_whether(agent, inner) => possible(worlds, agent, here)
+      .first_where(there => is_true(worlds, inner, there) != is_true(worlds, inner, here))
+    :knows_value(agent, name) =>
+      possible(worlds, agent, here).first_where(there => digit(there, name) != digit(here, name))
+    else => none
+  }
+}
+
 test "answers, doubts and announcements agree with the slow version" (seed: u32) {
   var rng = random.new(seed), worlds = random_worlds(edit rng)
   actual = worlds[rng.below(worlds.size)]
@@ -191,6 +238,10 @@ test "answers, doubts and announcements agree with the slow version" (seed: u32)
     answer = situation.ask(statement)
     expect answer.is_true == is_true(worlds, statement, actual)
     for doubt in answer.doubts { expect_genuine(worlds, doubt) }
+
+    var unchecked = copy answer.doubts
+    expect_doubts(worlds, statement, actual, edit unchecked)
+    expect unchecked.is_empty()
 
     if answer.is_true {
       situation.announce(statement)
