@@ -7,7 +7,7 @@ must only panic explicitly
 
 import ./logic/common
 import ./logic/doubt { doubts_in, explains, is_genuine }
-import ./logic/meaning { confuses, has_same_value, holds, survivors }
+import ./logic/meaning { confuses, has_one_of_each_group, has_same_value, holds, survivors }
 import ./logic/model { Model }
 import ./logic/partition { Partition, World, max_worlds }
 import ./logic/search { Problem }
@@ -118,7 +118,7 @@ pub fn Situation.actual_world(self) -> W { @values[@actual] }
 
 // Returns the worlds that no announcement has removed, in the order that they were given.
 pub fn Situation.remaining(self) -> List<W> {
-  claim result.has(@actual_world())
+  claim result == @worlds.map(world => @values[world]) and result.has(@actual_world())
 
   @worlds.map(world => @values[world])
 }
@@ -126,11 +126,7 @@ pub fn Situation.remaining(self) -> List<W> {
 // Returns the remaining worlds that the agent can't tell from the actual one, which is among them.
 pub fn Situation.possible_for(self, agent: Str) -> List<W> fails UnknownName {
   claim succeeds == @model.agents.has(agent)
-  claim if succeeds {
-    result == @worlds
-      .filter(world => confuses(@model, agent, @actual, world))
-      .map(world => @values[world])
-  }
+  claim if succeeds { result == @group_of(agent, @actual) }
 
   view = @model.view_of(agent)
   @worlds.filter(world => view.labels[world] == view.labels[@actual]).map(world => @values[world])
@@ -138,9 +134,35 @@ pub fn Situation.possible_for(self, agent: Str) -> List<W> fails UnknownName {
 
 // Splits the remaining worlds into the groups that the agent can't tell apart.
 pub fn Situation.groups_for(self, agent: Str) -> List<List<W>> fails UnknownName {
+  claim succeeds == @model.agents.has(agent)
+
+  claim if succeeds {
+    any samples: List<World> {
+      has_one_of_each_group(@model, @worlds, agent, samples)
+        and result.size == samples.size
+        and every at, sample in samples { result[at] == @group_of(agent, sample) }
+    }
+  }
+
   view = @model.view_of(agent)
   groups = @worlds.group_by(world => view.labels[world])
+  spec entries = groups.entry_list()
+  spec samples = entries.map(entry => entry.value[0])
+  prove every at, sample in samples {
+    entries[at].value.has(sample) and @worlds.has(sample) and view.labels[sample] == entries[at].key
+  }
+
+  prove has_one_of_each_group(@model, @worlds, agent, samples)
+  prove every at, sample in samples {
+    entries[at].value == @worlds.filter(world => confuses(@model, agent, sample, world))
+  }
+
   groups.map((_, group) => group.map(world => @values[world]))
+}
+
+// The remaining worlds that the agent can't tell from `here`.
+spec fn Situation.group_of(self, agent: Str, here: World) -> [W] {
+  @worlds.filter(world => confuses(@model, agent, here, world)).map(world => @values[world])
 }
 
 // Says whether a statement is true in the actual world, and which worlds cause any doubts in it.

@@ -34,6 +34,22 @@ pub spec fn confuses(model: Model, agent: Str, a: World, b: World) -> Bool {
   model.agents.get(agent) is some(view) and view.are_alike(a, b)
 }
 
+// Whether the agent confuses each of `worlds` with exactly one of `samples`, which are among them.
+pub spec fn has_one_of_each_group(
+  model: Model,
+  worlds: [World],
+  agent: Str,
+  samples: [World],
+) -> Bool {
+  (every sample in samples { worlds.has(sample) })
+    and (every world in worlds {
+      any sample in samples { confuses(model, agent, sample, world) }
+    })
+    and every at, sample in samples {
+      every earlier in 0..at { not confuses(model, agent, samples[earlier], sample) }
+    }
+}
+
 pub spec fn has_same_value(model: Model, variable: Str, a: World, b: World) -> Bool {
   model.variables.get(variable) is some(values) and values.are_alike(a, b)
 }
