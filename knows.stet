@@ -249,6 +249,12 @@ pub fn Situation.plan(
   }
 
   claim if max_states is none { succeeds == problem.is_well_formed() }
+  claim (fails UnknownName) == not problem.is_well_formed()
+  claim if fails GaveUp(gave_up) {
+    max_states == gave_up.max_states and every plan: List<Size> {
+      if problem.is_solved_by(plan) { plan.size > gave_up.steps_ruled_out }
+    }
+  }
 
   @model.check_names(goal)
   for said in offers { @model.check_names(said) }

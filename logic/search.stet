@@ -44,7 +44,7 @@ pub fn Problem.shortest_plan(self, max_states: Size?) -> List<Size>? fails GaveU
 
   claim if max_states is none { succeeds }
   claim if fails GaveUp(gave_up) {
-    every plan: List<Size> {
+    max_states == gave_up.max_states and every plan: List<Size> {
       if @is_solved_by(plan) { plan.size > gave_up.steps_ruled_out }
     }
   }
