@@ -135,7 +135,7 @@ pub fn Situation.possible_for(self, agent: Str) -> List<W> fails UnknownName {
 // Splits the remaining worlds into the groups that the agent can't tell apart.
 pub fn Situation.groups_for(self, agent: Str) -> List<List<W>> fails UnknownName {
   claim succeeds == @model.agents.has(agent)
-
+  claim if succeeds { result.has(@group_of(agent, @actual)) }
   claim if succeeds {
     any samples: List<World> {
       has_one_of_each_group(@model, @worlds, agent, samples)
@@ -155,6 +155,10 @@ pub fn Situation.groups_for(self, agent: Str) -> List<List<W>> fails UnknownName
   prove has_one_of_each_group(@model, @worlds, agent, samples)
   prove every at, sample in samples {
     entries[at].value == @worlds.filter(world => confuses(@model, agent, sample, world))
+  }
+
+  prove any at in 0..samples.size {
+    entries[at].value == @worlds.filter(world => confuses(@model, agent, @actual, world))
   }
 
   groups.map((_, group) => group.map(world => @values[world]))

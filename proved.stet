@@ -19,6 +19,19 @@ pub proof fn ignorance_is_explained(situation: Situation<Int>, agent: Text, stat
   }
 }
 
+// An agent's groups include the worlds that it considers possible, and bring back none that was
+// removed.
+pub fn groups_of(situation: Situation<Int>, agent: Text) -> List<List<Int>> {
+  claim if succeeds { result.has(situation.possible_for(agent)) }
+  claim if succeeds {
+    every group in result {
+      every world in group { situation.remaining().has(world) }
+    }
+  }
+
+  situation.groups_for(agent)
+}
+
 // Whatever is said or refused, the actual world stays the same, and remains.
 pub fn say_anything(edit situation: Situation<Int>, statements: [Statement]) {
   claim situation.actual_world() == (old situation).actual_world()
