@@ -260,6 +260,20 @@ pub fn Situation.plan(
     }
   }
 
+  // It gives up only if the limit is too small for series of one more step than it ruled out.
+  claim if fails GaveUp(gave_up) {
+    problem.has_more_states_than(gave_up.max_states, gave_up.steps_ruled_out + 1)
+  }
+
+  // It never goes past the limit to rule out a length of plan.
+  claim if succeeds and max_states is some(limit) {
+    every length: Size {
+      if problem.has_more_states_than(limit, length) {
+        result is some(plan) and plan.size <= length
+      }
+    }
+  }
+
   @model.check_names(goal)
   for said in offers { @model.check_names(said) }
   @problem(offers, goal).shortest_plan(max_states)

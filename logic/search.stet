@@ -51,14 +51,27 @@ pub fn Problem.shortest_plan(self, max_states: Size?) -> List<Size>? fails GaveU
     }
   }
 
+  claim if fails GaveUp(gave_up) {
+    @has_more_states_than(gave_up.max_states, gave_up.steps_ruled_out + 1)
+  }
+
+  claim if succeeds and max_states is some(limit) {
+    every length: Size {
+      if @has_more_states_than(limit, length) { result is some(plan) and plan.size <= length }
+    }
+  }
+
   if is_true_at(@model, @start, @goal, @actual) { return [] }
 
   var frontier: List<Node> = [Node { worlds: @start, steps: [] }]
   var seen = Set<List<World>>(), state_count = 0, depth: Size = 0
   spec var visited: List<List<World>> = [@start]
+  spec var max_size: Int = @start.size  // No state in the frontier is larger.
   while not frontier.is_empty() {
     invariant @is_level(frontier, depth) and @is_tracked(visited, seen, frontier)
     invariant every state in visited { is_in(state, frontier) or @is_expanded(state, visited) }
+    invariant remembers(seen, visited, max_size) and fit_in(frontier, max_size)
+    invariant @lists_states(visited, depth) and is_counted(visited, state_count, max_states)
     decreases @start.size - depth
 
     // Every series this short has been accounted for, so the next one to succeed is a shortest.
@@ -70,22 +83,34 @@ pub fn Problem.shortest_plan(self, max_states: Size?) -> List<Size>? fails GaveU
       invariant @is_level(next, depth + 1) and @is_tracked(visited, seen, next)
       invariant earlier.is_prefix_of(visited)
       invariant every state in visited { earlier.has(state) or is_in(state, next) }
+      invariant remembers(seen, visited, max_size) and fit_in(next, max_size)
+      invariant @lists_states(visited, depth + 1) and is_counted(visited, state_count, max_states)
 
       for step, said in @offers {
         invariant @is_level(next, depth + 1) and @is_tracked(visited, seen, next)
         invariant every done in 0..at { @is_expanded(frontier[done].worlds, visited) }
         invariant every done in 0..step { @leads_into(node.worlds, @offers[done], visited) }
+        invariant remembers(seen, visited, max_size) and fit_in(next, max_size)
+        invariant @lists_states(visited, depth + 1) and is_counted(visited, state_count, max_states)
 
         left = after_saying(@model, node.worlds, said, @actual) else continue
         if left.size == node.worlds.size or seen.has(left) { continue }
 
+        prove not visited.has(left)
+        prove @outcome(node.steps + [step]) == left
+        prove @reaches(left, depth + 1)
+        prove @lists_states(visited + [left], depth + 1)
         state_count += 1
         if max_states is some(limit) and state_count > limit {
+          proof @counts_states(States { states: visited + [left] }, depth + 1, limit)
           fail GaveUp { max_states: limit, steps_ruled_out: depth }
         }
 
         steps = node.steps + [step]
-        if is_true_at(@model, left, @goal, @actual) { return steps }
+        if is_true_at(@model, left, @goal, @actual) {
+          proof @has_no_more_states(States { states: visited }, depth)
+          return steps
+        }
 
         spec visited = visited + [left]
         seen.add(left)
@@ -98,11 +123,22 @@ pub fn Problem.shortest_plan(self, max_states: Size?) -> List<Size>? fails GaveU
     // States only shrink, so those that are too large to come up again needn't be kept.
     largest = next.map(node => node.worlds.size).max() else 0
     seen.retain(state => state.size < largest)
+    spec max_size = largest
     frontier = next
     depth += 1
   }
 
   prove every plan: List<Size> { not @is_solved_by(plan) } by { @stays_within(visited, plan) }
+  prove every length: Size { not @has_more_states_than(state_count, length) } by {
+    prove every steps: List<Size> {
+      if @outcome(steps) is some(left) { visited.has(left) }
+    } by {
+      @stays_within(visited, steps)
+    }
+
+    @has_no_more_states(States { states: visited }, length)
+  }
+
   none
 }
 
@@ -117,6 +153,26 @@ pub spec fn Problem.outcome(self, steps: [Size]) -> [World]? {
 
 pub spec fn Problem.is_solved_by(self, steps: [Size]) -> Bool {
   @outcome(steps) is some(left) and holds(@model, left, @goal, @actual)
+}
+
+// Whether series of at most `length` announcements lead to more than `count` different states, not
+// counting the start.
+pub spec fn Problem.has_more_states_than(self, count: Int, length: Int) -> Bool {
+  any found: States {
+    found.states.size > count and @are_new_states(found.states, length)
+  }
+}
+
+// Unlike a list in code, this one has no limit on its size.
+pub spec data States { states: List<List<World>> }
+
+pub spec fn Problem.are_new_states(self, states: [[World]], length: Int) -> Bool {
+  states.all_distinct(state => state)
+    and every state in states { state != @start and @reaches(state, length) }
+}
+
+pub spec fn Problem.reaches(self, state: [World], length: Int) -> Bool {
+  any steps: List<Size> { steps.size <= length and @outcome(steps) == state }
 }
 
 pub spec fn Problem.is_well_formed(self) -> Bool {
