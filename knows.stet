@@ -248,6 +248,7 @@ pub fn Situation.plan(
     }
   }
 
+  claim if succeeds and result is some(plan) { problem.has_no_plan_before(plan) }
   claim if succeeds and result is none {
     every plan: List<Size> { not problem.is_solved_by(plan) }
   }

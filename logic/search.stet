@@ -40,6 +40,7 @@ pub fn Problem.shortest_plan(self, max_states: Size?) -> List<Size>? fails GaveU
     }
   }
 
+  claim if succeeds and result is some(plan) { @has_no_plan_before(plan) }
   claim if succeeds and result is none {
     every plan: List<Size> { not @is_solved_by(plan) }
   }
@@ -72,6 +73,7 @@ pub fn Problem.shortest_plan(self, max_states: Size?) -> List<Size>? fails GaveU
     invariant every state in visited { is_in(state, frontier) or @is_expanded(state, visited) }
     invariant remembers(seen, visited, max_size) and fit_in(frontier, max_size)
     invariant @lists_states(visited, depth) and is_counted(visited, state_count, max_states)
+    invariant are_in_order(frontier) and @are_earliest(frontier)
     decreases @start.size - depth
 
     // Every series this short has been accounted for, so the next one to succeed is a shortest.
@@ -85,6 +87,8 @@ pub fn Problem.shortest_plan(self, max_states: Size?) -> List<Size>? fails GaveU
       invariant every state in visited { earlier.has(state) or is_in(state, next) }
       invariant remembers(seen, visited, max_size) and fit_in(next, max_size)
       invariant @lists_states(visited, depth + 1) and is_counted(visited, state_count, max_states)
+      invariant are_in_order(next) and @are_earliest(next)
+      invariant every later in at..frontier.size { come_before(next, frontier[later].steps, 0) }
 
       for step, said in @offers {
         invariant @is_level(next, depth + 1) and @is_tracked(visited, seen, next)
@@ -92,6 +96,10 @@ pub fn Problem.shortest_plan(self, max_states: Size?) -> List<Size>? fails GaveU
         invariant every done in 0..step { @leads_into(node.worlds, @offers[done], visited) }
         invariant remembers(seen, visited, max_size) and fit_in(next, max_size)
         invariant @lists_states(visited, depth + 1) and is_counted(visited, state_count, max_states)
+        invariant are_in_order(next) and @are_earliest(next) and come_before(next, node.steps, step)
+        invariant every later in at + 1..frontier.size {
+          come_before(next, frontier[later].steps, 0)
+        }
 
         left = after_saying(@model, node.worlds, said, @actual) else continue
         if left.size == node.worlds.size or seen.has(left) { continue }
@@ -107,6 +115,19 @@ pub fn Problem.shortest_plan(self, max_states: Size?) -> List<Size>? fails GaveU
         }
 
         steps = node.steps + [step]
+        prove every other: List<Size> {
+          if precedes(other, steps) and @outcome(other) is some(state) { visited.has(state) }
+        } by {
+          @skips_nothing(
+            States { states: earlier },
+            States { states: visited },
+            frontier,
+            at,
+            step,
+            other,
+          )
+        }
+
         if is_true_at(@model, left, @goal, @actual) {
           proof @has_no_more_states(States { states: visited }, depth)
           return steps
@@ -153,6 +174,20 @@ pub spec fn Problem.outcome(self, steps: [Size]) -> [World]? {
 
 pub spec fn Problem.is_solved_by(self, steps: [Size]) -> Bool {
   @outcome(steps) is some(left) and holds(@model, left, @goal, @actual)
+}
+
+pub spec fn Problem.has_no_plan_before(self, plan: [Size]) -> Bool {
+  every other: List<Size> {
+    if precedes(other, plan) { not @is_solved_by(other) }
+  }
+}
+
+// Whether `a` is shorter than `b`, or is as long and has the earlier offer where they first differ.
+pub spec fn precedes(a: [Size], b: [Size]) -> Bool {
+  if a.size != b.size { return a.size < b.size }
+  any at in 0..a.size {
+    a[at] < b[at] and every same in 0..at { a[same] == b[same] }
+  }
 }
 
 // Whether series of at most `length` announcements lead to more than `count` different states, not

@@ -68,6 +68,76 @@ spec fn is_counted(visited: [List<World>], count: Int, max_states: Size?) -> Boo
   count == visited.size - 1 and count <= (max_states else count)
 }
 
+spec fn are_in_order(nodes: [Node]) -> Bool {
+  every at, node in nodes {
+    every before in 0..at { precedes(nodes[before].steps, node.steps) }
+  }
+}
+
+// Whether each node has the earliest series that leads to its state.
+spec fn Problem.are_earliest(self, nodes: [Node]) -> Bool {
+  every node in nodes {
+    every other: List<Size> {
+      if @outcome(other) == node.worlds { not precedes(other, node.steps) }
+    }
+  }
+}
+
+// Whether each node's series precedes `steps` followed by `step`.
+spec fn come_before(nodes: [Node], steps: [Size], step: Size) -> Bool {
+  every node in nodes { precedes(node.steps, steps + [step]) }
+}
+
+// Every series before the one that the search is trying ends in a state that it has visited.
+proof fn Problem.skips_nothing(
+  self,
+  earlier: States,
+  visited: States,
+  frontier: [Node],
+  at: Size,
+  step: Size,
+  other: [Size],
+) {
+  require at < frontier.size and step <= @offers.size
+  require are_in_order(frontier) and @are_earliest(frontier)
+  require @covers(earlier.states, frontier[at].steps.size)
+    and earlier.states.is_prefix_of(visited.states)
+  require every state in earlier.states {
+    is_in(state, frontier) or @is_expanded(state, earlier.states)
+  }
+
+  require every done in 0..at { @is_expanded(frontier[done].worlds, visited.states) }
+  require every done in 0..step {
+    @leads_into(frontier[at].worlds, @offers[done], visited.states)
+  }
+
+  require precedes(other, frontier[at].steps + [step])
+
+  claim if @outcome(other) is some(left) { visited.states.has(left) }
+
+  steps = frontier[at].steps
+  if other.size > steps.size and other.last() is some(last) and @outcome(other) is some(left) {
+    start = other[..other.size - 1]
+    prove start + [last] == other
+    last_step_breaks_ties(start, last, steps, step)
+    if @outcome(start) is some(state) {
+      prove earlier.states.has(state)
+      if frontier.find_where(node => node.worlds == state) is some(found) {
+        precedes_is_transitive(start, steps, frontier[found].steps)
+        prove found < at or (found == at and last < step)
+      }
+    }
+  }
+}
+
+proof fn last_step_breaks_ties(a: [Size], a_last: Size, b: [Size], b_last: Size) {
+  claim precedes(a + [a_last], b + [b_last]) == (precedes(a, b) or (a == b and a_last < b_last))
+}
+
+proof fn precedes_is_transitive(a: [Size], b: [Size], c: [Size]) {
+  claim if precedes(a, b) and precedes(b, c) { precedes(a, c) }
+}
+
 proof fn Problem.counts_states(self, visited: States, length: Int, count: Int) {
   require @lists_states(visited.states, length) and visited.states.size - 1 > count
 
