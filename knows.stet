@@ -6,10 +6,10 @@ pub module
 must only panic explicitly
 
 import ./logic/common
-import ./logic/doubt { doubts_in, explains, is_genuine }
+import ./logic/doubt { doubts_in, explains, is_clearest, is_genuine }
 import ./logic/meaning { confuses, has_one_of_each_group, has_same_value, holds, survivors }
 import ./logic/model { Model }
-import ./logic/partition { Partition, World, max_worlds }
+import ./logic/partition { Partition, World, are_in_given_order, max_worlds }
 import ./logic/search { Problem }
 import ./logic/statement
 import ./logic/truth { after_saying, is_true_at }
@@ -44,6 +44,7 @@ pub type Situation<W: Owned + Copy + Equal> {
   actual: World,
 }
   claim @worlds.has(@actual)
+  claim are_in_given_order(@worlds)
   claim @values.size <= max_worlds
   claim @model.world_count == @values.size and @model.has_worlds(@worlds)
 
@@ -179,7 +180,9 @@ pub fn Situation.ask(self, question: Statement) -> Answer<W> fails UnknownName {
       explains(@model, @worlds, found, question, @actual)
         and found.size == result.doubts.size
         and every at, each in found {
-          is_genuine(@model, @worlds, each) and @shows(each, result.doubts[at])
+          is_genuine(@model, @worlds, each)
+            and is_clearest(@model, @worlds, each)
+            and @shows(each, result.doubts[at])
         }
     }
   }

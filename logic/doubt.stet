@@ -3,7 +3,7 @@
 import ./common { Link, chain_to_false, is_chain }
 import ./meaning { confuses, has_same_value, holds }
 import ./model { Model }
-import ./partition { Partition, World }
+import ./partition { Partition, World, are_in_given_order }
 import ./statement { Statement }
 import ./truth { position_of, truths_of }
 
@@ -38,8 +38,10 @@ pub fn doubts_in(
   here: World,
 ) -> List<Doubt<World>> {
   proved require model.has_worlds(worlds) and model.defines(statement) and worlds.has(here)
+  proved require are_in_given_order(worlds)
 
   claim every doubt in result { is_genuine(model, worlds, doubt) }
+  claim every doubt in result { is_clearest(model, worlds, doubt) }
   claim explains(model, worlds, result, statement, here)
 
   match statement {
@@ -80,6 +82,7 @@ pub fn doubts_in(
 // Returns why a statement about knowledge is false, or none if it's true.
 fn doubt_about(model: Model, worlds: [World], statement: Statement, here: World) -> Doubt<World>? {
   proved require model.has_worlds(worlds) and model.defines(statement) and worlds.has(here)
+  proved require are_in_given_order(worlds)
 
   claim if statement is not (:fact(_) | :not(_) | :all(_) | :any(_)) {
     (result is none) == holds(model, worlds, statement, here)
@@ -88,6 +91,8 @@ fn doubt_about(model: Model, worlds: [World], statement: Statement, here: World)
   claim if result is some(doubt) {
     doubt.statement == statement and doubt.from == here and is_genuine(model, worlds, doubt)
   }
+
+  claim if result is some(doubt) { is_clearest(model, worlds, doubt) }
 
   world = match statement {
     :fact(_) | :not(_) | :all(_) | :any(_) => return none
@@ -152,6 +157,21 @@ pub spec fn is_genuine(model: Model, worlds: [World], doubt: Doubt<World>) -> Bo
         model, worlds, group, doubt.from, doubt.chain, doubt.world,
       ) and not holds(model, worlds, inner, doubt.world)
     }
+}
+
+// Whether the doubt has the right one of the worlds that would do. If the thing simply isn't so,
+// that's the world that it's asked in. Otherwise it's the first in the order given.
+pub spec fn is_clearest(model: Model, worlds: [World], doubt: Doubt<World>) -> Bool {
+  match doubt.statement {
+    :fact(_) | :not(_) | :all(_) | :any(_) => false
+    :knows(_, inner) if not holds(model, worlds, inner, doubt.from) => doubt.world == doubt.from
+    :knows(_, _) | :knows_whether(_, _) | :knows_value(_, _) => every there in worlds {
+      if there < doubt.world {
+        not is_genuine(model, worlds, Doubt { ..doubt, world: there })
+      }
+    }
+    :common_knowledge(_, _) => true
+  }
 }
 
 // Whether there's a doubt for every "doesn't know" in the statement.

@@ -6,6 +6,13 @@ pub type World = u32
 
 pub const max_worlds = 0xffff_ffff
 
+// Whether these are in the order of the user's list, with no position repeated.
+pub spec fn are_in_given_order(worlds: [World]) -> Bool {
+  every at, world in worlds {
+    every before in 0..at { worlds[before] < world }
+  }
+}
+
 // Two worlds are in the same group if they have the same label.
 pub type Partition { pub readonly labels: List<u32>, pub readonly group_count: Size }
   claim every label in @labels { label < @group_count }
