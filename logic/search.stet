@@ -5,7 +5,7 @@ part proofs/search
 
 import ./meaning { holds, survivors }
 import ./model { Model }
-import ./partition { World }
+import ./partition { World, are_in_given_order }
 import ./statement { Statement }
 import ./truth { after_saying, is_true_at }
 
@@ -224,4 +224,21 @@ pub proof fn Problem.starts_well(self, steps: [Size], count: Size) {
   claim @outcome(steps[..count]) is not none
 
   if count < steps.size { @starts_well(steps[..steps.size - 1], count) }
+}
+
+// Two states with the same worlds are equal as lists, so counting states counts sets of worlds.
+pub proof fn Problem.states_are_sets(self, a: [Size], b: [Size]) {
+  require are_in_given_order(@start)
+
+  claim if @outcome(a) is some(one) and @outcome(b) is some(other) {
+    (one == other) == every world: World { one.has(world) == other.has(world) }
+  }
+
+  @keeps_given_order(a)
+  @keeps_given_order(b)
+  if @outcome(a) is some(one) and @outcome(b) is some(other) {
+    if every world: World { one.has(world) == other.has(world) } {
+      same_members_sorted(one, other, (x, y) => x < y)
+    }
+  }
 }

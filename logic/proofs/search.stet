@@ -172,3 +172,11 @@ proof fn Problem.stays_within(self, states: [List<World>], steps: [Size]) {
 
   if not steps.is_empty() { @stays_within(states, steps[..steps.size - 1]) }
 }
+
+proof fn Problem.keeps_given_order(self, steps: [Size]) {
+  require are_in_given_order(@start)
+
+  claim if @outcome(steps) is some(left) { are_in_given_order(left) }
+
+  if not steps.is_empty() { @keeps_given_order(steps[..steps.size - 1]) }
+}
