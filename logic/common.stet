@@ -4,7 +4,7 @@ import ./meaning { are_connected, confuses, is_within }
 import ./members { Members }
 import ./model { Model }
 import ./partition { World }
-import ./routes { Route, are_complete, are_sound, routes_to_false }
+import ./routes { Route, are_complete, are_shortest, are_sound, routes_to_false }
 
 // One step in a chain of doubts: the agent can't tell the world before it from `world`.
 pub data Link<W: Owned> { agent: Text, world: W }
@@ -47,13 +47,31 @@ pub fn chain_to_false(
       and is_chain(model, worlds, group, worlds[start], chain, worlds[end])
   }
 
+  claim if result is some((chain, _)) {
+    every end in 0..worlds.size {
+      every hops in 0..chain.size {
+        if is_within(model, worlds, group, hops, worlds[start], worlds[end]) { truths[end] }
+      }
+    }
+  }
+
   views = views_of(model, worlds, group)
   routes = routes_to_false(views, truths)
   proof routes_decide(model, worlds, group, truths, views, routes, start)
 
   var chain = List<Link<World>>(), at = start, route = try routes[start]
+  spec length = route.length
+  prove every end in 0..worlds.size {
+    every hops in 0..length {
+      if is_within(model, worlds, group, hops, worlds[start], worlds[end]) { truths[end] }
+    }
+  } by {
+    no_route_is_missed(model, worlds, group, truths, views, routes, start, hops, end)
+  }
+
   while route.first is some(hop) {
     invariant at < worlds.size and routes[at] == route
+    invariant chain.size + route.length <= length
     decreases route.length
 
     chain.push(Link { agent: group[hop.agent], world: worlds[hop.to] })
@@ -136,6 +154,7 @@ proof fn routes_decide(
 ) {
   require can_walk(model, worlds, group, truths) and are_views_of(model, worlds, group, views)
   require are_sound(views, truths, routes) and are_complete(views, routes) and at < worlds.size
+  require are_shortest(views, truths, routes)
 
   claim (routes[at] is none) == is_true_around(model, worlds, group, truths, worlds[at])
 
@@ -185,6 +204,11 @@ proof fn a_route_connects(
   }
 }
 
+// Whether the route has more hops than this, or there's none at all.
+spec fn is_longer(entry: Route?, hops: Int) -> Bool {
+  if entry is some(route) { route.length > hops } else { true }
+}
+
 proof fn no_route_is_missed(
   model: Model,
   worlds: [World],
@@ -198,7 +222,8 @@ proof fn no_route_is_missed(
 ) {
   require can_walk(model, worlds, group, truths) and are_views_of(model, worlds, group, views)
   require are_sound(views, truths, routes) and are_complete(views, routes)
-  require at < worlds.size and end < worlds.size and routes[at] is none
+  require are_shortest(views, truths, routes)
+  require at < worlds.size and end < worlds.size and is_longer(routes[at], hops)
   require is_within(model, worlds, group, hops, worlds[at], worlds[end])
 
   claim truths[end]
@@ -206,7 +231,7 @@ proof fn no_route_is_missed(
 
   if hops > 0 {
     prove every next in 0..worlds.size {
-      if routes[next] is none
+      if is_longer(routes[next], hops - 1)
           and is_within(model, worlds, group, hops - 1, worlds[next], worlds[end]) {
         truths[end]
       }
@@ -216,7 +241,9 @@ proof fn no_route_is_missed(
 
     prove every next in 0..worlds.size {
       every agent in 0..group.size {
-        if confuses(model, group[agent], worlds[at], worlds[next]) { routes[next] is none }
+        if confuses(model, group[agent], worlds[at], worlds[next]) {
+          is_longer(routes[next], hops - 1)
+        }
       }
     }
   }

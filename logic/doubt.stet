@@ -1,7 +1,7 @@
 // Finds the worlds that cause each "doesn't know" in an answer.
 
 import ./common { Link, chain_to_false, is_chain }
-import ./meaning { confuses, has_same_value, holds }
+import ./meaning { confuses, has_same_value, holds, is_within }
 import ./model { Model }
 import ./partition { Partition, World, are_in_given_order }
 import ./statement { Statement }
@@ -160,7 +160,8 @@ pub spec fn is_genuine(model: Model, worlds: [World], doubt: Doubt<World>) -> Bo
 }
 
 // Whether the doubt has the right one of the worlds that would do. If the thing simply isn't so,
-// that's the world that it's asked in. Otherwise it's the first in the order given.
+// that's the world that it's asked in. Otherwise it's the first in the order given, or for common
+// knowledge, one that no shorter chain could replace.
 pub spec fn is_clearest(model: Model, worlds: [World], doubt: Doubt<World>) -> Bool {
   match doubt.statement {
     :fact(_) | :not(_) | :all(_) | :any(_) => false
@@ -170,7 +171,13 @@ pub spec fn is_clearest(model: Model, worlds: [World], doubt: Doubt<World>) -> B
         not is_genuine(model, worlds, Doubt { ..doubt, world: there })
       }
     }
-    :common_knowledge(_, _) => true
+    :common_knowledge(group, inner) => every there in worlds {
+      every hops in 0..doubt.chain.size {
+        if is_within(model, worlds, group, hops, doubt.from, there) {
+          holds(model, worlds, inner, there)
+        }
+      }
+    }
   }
 }
 

@@ -18,6 +18,7 @@ pub fn routes_to_false(views: [Members], truths: [Bool]) -> List<Route?> {
   proved require every view in views { view.labels.size == truths.size }
 
   claim are_sound(views, truths, result) and are_complete(views, result)
+  claim are_shortest(views, truths, result)
 
   var routes: List<Route?> =
     truths.map(is_true => if is_true { none } else { some(Route { length: 0, first: none }) })
@@ -38,6 +39,7 @@ pub fn routes_to_false(views: [Members], truths: [Bool]) -> List<Route?> {
       and lists_reached(queue, routes)
     invariant every agent, view in views { marks_spread(view, is_visited[agent], routes) }
 
+    invariant are_shortest(views, truths, routes) and is_nearest_first(queue, head, routes)
     decreases routes.count(route => route is none) + queue.size - head
 
     // The worlds before `head` have passed their routes on, so all have when the queue runs out.
@@ -58,9 +60,13 @@ pub fn routes_to_false(views: [Members], truths: [Bool]) -> List<Route?> {
 
       invariant every done in 0..agent { has_spread(views[done], routes, at) }
       invariant routes.count(route => route is none) + queue.size == left
+      invariant are_shortest(views, truths, routes) and is_nearest_first(queue, head, routes)
 
       if is_visited[agent][at] { continue }
+      spec routes_before = routes
+      spec queue_before = queue
       spread(view, Hop { agent, to: at }, edit routes, edit queue, edit is_visited[agent])
+      proof stay_shortest(views, truths, agent, head, queue_before, queue, routes_before, routes)
     }
 
     head += 1
@@ -85,6 +91,7 @@ fn spread(
   claim only_gained(view, hop, old routes, routes) and has_spread(view, routes, hop.to)
   claim lists_reached(queue, routes) and marks_spread(view, is_visited, routes)
   claim (old queue).is_prefix_of(queue)
+  claim every added in old queue.size..queue.size { (old routes)[queue[added]] is none }
   claim routes.count(route => route is none) + queue.size
     == (old routes).count(route => route is none) + old queue.size
 
@@ -135,6 +142,21 @@ pub spec fn are_complete(views: [Members], routes: [Route?]) -> Bool {
   }
 }
 
+// Whether a false world's route is empty, and no route could be cut short by another first hop.
+pub spec fn are_shortest(views: [Members], truths: [Bool], routes: [Route?]) -> Bool {
+  every at, entry in routes {
+    if entry is some(route) {
+      (truths.get(at) == true or route.length == 0) and every view in views {
+        every other, its_entry in routes {
+          if view.labels.get(other) == view.labels.get(at) and its_entry is some(onward) {
+            route.length <= onward.length + 1
+          }
+        }
+      }
+    }
+  }
+}
+
 // Whether every world in the same group as the one at `at` has a route.
 pub spec fn has_spread(view: Members, routes: [Route?], at: Int) -> Bool {
   every other, route in routes {
@@ -164,6 +186,61 @@ spec fn only_gained(view: Members, hop: Hop, before: [Route?], after: [Route?]) 
         and entry is some(route)
         and route.first == hop
         and before.get(hop.to) is some(some(onward))
-        and onward.length < route.length)
+        and route.length == onward.length + 1)
+  }
+}
+
+spec fn length_from(at: Int, routes: [Route?]) -> Int {
+  if routes.get(at) is some(some(route)) { route.length } else { 0 }
+}
+
+// Whether the queue is in order of distance, and the distances from `head` on differ by at most
+// one.
+spec fn is_nearest_first(queue: [Size], head: Int, routes: [Route?]) -> Bool {
+  every later in 0..queue.size {
+    every sooner in 0..later {
+      length_from(queue[sooner], routes) <= length_from(queue[later], routes)
+        and (sooner < head
+          or length_from(queue[later], routes) <= length_from(queue[sooner], routes) + 1)
+    }
+  }
+}
+
+proof fn stay_shortest(
+  views: [Members],
+  truths: [Bool],
+  agent: Size,
+  head: Size,
+  queue: [Size],
+  longer_queue: [Size],
+  before: [Route?],
+  after: [Route?],
+) {
+  require agent < views.size and head < queue.size and queue.is_prefix_of(longer_queue)
+  require are_sound(views, truths, before) and are_shortest(views, truths, before)
+  require lists_reached(queue, before) and lists_reached(longer_queue, after)
+  require is_nearest_first(queue, head, before)
+  require only_gained(views[agent], Hop { agent, to: queue[head] }, before, after)
+  require every added in queue.size..longer_queue.size { before[longer_queue[added]] is none }
+  require every done in 0..head {
+    every view in views { has_spread(view, before, queue[done]) }
+  }
+
+  claim are_shortest(views, truths, after) and is_nearest_first(longer_queue, head, after)
+
+  near = length_from(queue[head], before)
+  prove every at in 0..before.size { length_from(at, before) <= near + 1 }
+  prove every at in 0..queue.size {
+    length_from(longer_queue[at], after) == length_from(queue[at], before)
+  }
+
+  prove every at in queue.size..longer_queue.size {
+    length_from(longer_queue[at], after) == near + 1
+  }
+
+  prove every at, entry in before {
+    if entry is some(route) and route.length < near {
+      every view in views { has_spread(view, before, at) }
+    }
   }
 }
