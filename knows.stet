@@ -8,7 +8,7 @@ must only panic explicitly
 import ./logic/common
 import ./logic/doubt { doubts_in, explains, is_clearest, is_genuine }
 import ./logic/meaning { confuses, has_one_of_each_group, has_same_value, holds, survivors }
-import ./logic/model { Model }
+import ./logic/model { Model, adds_only }
 import ./logic/partition { Partition, World, are_in_given_order, max_worlds }
 import ./logic/search { Problem }
 import ./logic/statement
@@ -56,6 +56,8 @@ pub fn Situation.new(take worlds: List<W>, actual: W) -> Situation<W> fails Actu
     result.remaining() == old worlds and result.actual_world() == actual
   }
 
+  claim if succeeds { result.model.has_no_names() }
+
   position = worlds.find(actual) else fail ActualNotListed {}
   all = List.filled_by(worlds.size, at => World(at))
   Situation { model: Model.new(worlds.size), values: worlds, worlds: all, actual: World(position) }
@@ -70,6 +72,8 @@ pub fn Situation.add_agent<W: Owned + Copy + Equal, K: Key + Owned + Copy>(
   claim fails == (old @model).agents.has(name)
   claim if fails { identical(self, old self) }
   claim identical(self, Situation { ..old self, model: @model })
+  claim identical((@model.facts, @model.variables), old (@model.facts, @model.variables))
+  claim if succeeds { adds_only(name, old @model.agents, @model.agents) }
   claim if succeeds {
     every a, one in @values {
       every b, other in @values {
@@ -86,6 +90,8 @@ pub fn Situation.add_fact(edit self, name: Str, is_true: pure fn(W) -> Bool) fai
   claim fails == (old @model).facts.has(name)
   claim if fails { identical(self, old self) }
   claim identical(self, Situation { ..old self, model: @model })
+  claim identical((@model.agents, @model.variables), old (@model.agents, @model.variables))
+  claim if succeeds { adds_only(name, old @model.facts, @model.facts) }
   claim if succeeds {
     every at, value in @values {
       holds(@model, @worlds, :fact(name), World(at)) == is_true(value)
@@ -104,6 +110,8 @@ pub fn Situation.add_variable<W: Owned + Copy + Equal, K: Key + Owned + Copy>(
   claim fails == (old @model).variables.has(name)
   claim if fails { identical(self, old self) }
   claim identical(self, Situation { ..old self, model: @model })
+  claim identical((@model.agents, @model.facts), old (@model.agents, @model.facts))
+  claim if succeeds { adds_only(name, old @model.variables, @model.variables) }
   claim if succeeds {
     every a, one in @values {
       every b, other in @values {

@@ -34,6 +34,18 @@ test "an agent can't be added twice, or used before it's added" {
   expect coins.groups_for("Cy") fails :agent("Cy")
 }
 
+test "an agent, a fact and a variable can share a name, and be added after an announcement" {
+  var coins = two_coins("TH")
+  coins.announce(:not(:all([first, second])))
+  coins.add_agent("match", world => world[0] == world[1])
+  coins.add_fact("match", world => world == "TT")
+  coins.add_variable("match", world => world[0])
+  expect coins.groups_for("match") == [["HT", "TH"], ["TT"]]
+  expect coins.ask(:knows("match", :not(:fact("match")))).is_true
+  expect not coins.ask(:knows_value("match", "match")).is_true
+  expect coins.ask(:knows_value("Ann", "match")).is_true
+}
+
 test "facts combine with not, all and any" {
   coins = two_coins("HT")
   expect coins.ask(first).is_true and not coins.ask(second).is_true

@@ -100,3 +100,14 @@ pub spec fn Model.defines(self, statement: Statement) -> Bool {
 pub spec fn Model.has_worlds(self, worlds: [World]) -> Bool {
   every world in worlds { world < @world_count }
 }
+
+pub spec fn Model.has_no_names(self) -> Bool {
+  @agents.is_empty() and @facts.is_empty() and @variables.is_empty()
+}
+
+// Whether `after` has the name, and every other name means what it did `before`.
+pub spec fn adds_only<V>(name: Str, before: Map<Text, V>, after: Map<Text, V>) -> Bool {
+  after.has(name) and every other: Text {
+    other == name or identical(after.get(other), before.get(other))
+  }
+}
