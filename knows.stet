@@ -231,6 +231,7 @@ spec fn Situation.shows(self, found: Doubt<World>, shown: Doubt<W>) -> Bool {
 pub fn Situation.announce(edit self, said: Statement) fails UnknownName | FalseAnnouncement {
   claim terminates
   claim succeeds == (@model.defines(said) and holds(@model, old @worlds, said, @actual))
+  claim (fails UnknownName) == not @model.defines(said)
   claim if succeeds { @worlds == survivors(@model, old @worlds, said) }
   claim if fails { identical(self, old self) }
   claim identical(self, Situation { ..old self, worlds: @worlds })
@@ -292,6 +293,10 @@ pub fn Situation.plan(
 }
 
 internal fn Situation.problem(self, offers: [Statement], goal: Statement) -> Problem {
+  // `plan` and its claims both call this, so they'd share any slip in it.
+  claim identical(result.model, @model) and result.start == @worlds and result.actual == @actual
+  claim result.offers == offers and result.goal == goal
+
   Problem { model: @model, start: @worlds, actual: @actual, offers, goal }
 }
 

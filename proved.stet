@@ -1,7 +1,8 @@
 // Laws about several calls, stated as a user would see them. This file is only here for its proofs.
 
-import ./knows { Situation, Statement }
+import ./knows { GaveUp, Situation, Statement }
 import ./logic/partition { max_worlds }
+import ./logic/search { one_precedes }
 
 // Nobody knows something that's false.
 pub proof fn knowledge_is_true(situation: Situation<Int>, agent: Text, statement: Statement) {
@@ -70,6 +71,27 @@ pub fn follow_plan(edit situation: Situation<Int>, offers: [Statement], goal: St
   }
 
   situation.ask(goal).is_true
+}
+
+// A limit can stop a search, but can't change its answer or mislead about how long a plan would be.
+pub proof fn limit_changes_no_answer(
+  situation: Situation<Int>,
+  offers: [Statement],
+  goal: Statement,
+  limit: Size,
+) {
+  claim if situation.plan(offers, goal, limit) returns answer {
+    answer == situation.plan(offers, goal)
+  }
+
+  claim if situation.plan(offers, goal, limit) fails GaveUp(gave_up) {
+    if situation.plan(offers, goal) is some(plan) { plan.size > gave_up.steps_ruled_out }
+  }
+
+  if situation.plan(offers, goal, limit) returns limited
+      and situation.plan(offers, goal) returns full {
+    if limited is some(plan) and full is some(other) { one_precedes(plan, other) }
+  }
 }
 
 // From setup to answer: Ann, who sees all but a number's last digit, knows that it's lucky exactly

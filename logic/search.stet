@@ -242,3 +242,16 @@ pub proof fn Problem.states_are_sets(self, a: [Size], b: [Size]) {
     }
   }
 }
+
+pub proof fn one_precedes(a: [Size], b: [Size]) {
+  claim a == b or precedes(a, b) or precedes(b, a)
+
+  if a.size == b.size and a.last() is some(a_last) and b.last() is some(b_last) {
+    a_start = a[..a.size - 1]
+    b_start = b[..b.size - 1]
+    one_precedes(a_start, b_start)
+    prove a == a_start + [a_last] and b == b_start + [b_last]
+    last_step_breaks_ties(a_start, a_last, b_start, b_last)
+    last_step_breaks_ties(b_start, b_last, a_start, a_last)
+  }
+}
