@@ -87,6 +87,10 @@ fn many_states(count: Int) {
     "a search through 2^{count} states",
     () => switches.plan(offers, :knows_value("Ann", "all"))?.size == count,
   )
+
+  check("the same, with a limit that's just enough", () => {
+    switches.plan(offers, :knows_value("Ann", "all"), max_states: (1 << count) - 1)?.size == count
+  })
 }
 
 fn main() {
