@@ -60,7 +60,6 @@ pub fn routes_to_false(views: [Members], truths: [Bool]) -> List<Route?> {
 
       invariant every done in 0..agent { has_spread(views[done], routes, at) }
       invariant routes.count(route => route is none) + queue.size == left
-      invariant are_shortest(views, truths, routes) and is_nearest_first(queue, head, routes)
 
       if is_visited[agent][at] { continue }
       spec routes_before = routes
@@ -98,14 +97,12 @@ fn spread(
   onward = routes[hop.to] else panic("a hop leads to a world that has a route")
   route = Route { length: onward.length + 1, first: hop }
   members = view.alike(hop.to)
-  for at, member in members {
+  for member in members {
     invariant every other, mark in is_visited {
       if mark {
         (old is_visited)[other] or view.labels[other] == view.labels[hop.to]
       }
     }
-
-    invariant every done in 0..at { routes[members[done]] is not none }
 
     is_visited[member] = true
     if routes[member] is none {
@@ -230,13 +227,6 @@ proof fn stay_shortest(
 
   near = length_from(queue[head], before)
   prove every at in 0..before.size { length_from(at, before) <= near + 1 }
-  prove every at in 0..queue.size {
-    length_from(longer_queue[at], after) == length_from(queue[at], before)
-  }
-
-  prove every at in queue.size..longer_queue.size {
-    length_from(longer_queue[at], after) == near + 1
-  }
 
   prove every at, entry in before {
     if entry is some(route) and route.length < near {

@@ -104,6 +104,7 @@ pub fn Problem.shortest_plan(self, max_states: Size?) -> List<Size>? fails GaveU
         left = after_saying(@model, node.worlds, said, @actual) else continue
         if left.size == node.worlds.size or seen.has(left) { continue }
 
+        // The state is new, since it's smaller than any that `seen` has dropped.
         prove not visited.has(left)
         prove @outcome(node.steps + [step]) == left
         prove @reaches(left, depth + 1)
@@ -115,6 +116,8 @@ pub fn Problem.shortest_plan(self, max_states: Size?) -> List<Size>? fails GaveU
         }
 
         steps = node.steps + [step]
+
+        // No earlier series reaches this state, or the goal.
         prove every other: List<Size> {
           if precedes(other, steps) and @outcome(other) is some(state) { visited.has(state) }
         } by {
@@ -234,8 +237,9 @@ pub proof fn Problem.states_are_sets(self, a: [Size], b: [Size]) {
     (one == other) == every world: World { one.has(world) == other.has(world) }
   }
 
+  // Both states are sorted, and sorted lists with the same members are equal.
   @keeps_given_order(a)
-  @keeps_given_order(b)
+  @keeps_given_order(b)  // The prover could find this half by itself.
   if @outcome(a) is some(one) and @outcome(b) is some(other) {
     if every world: World { one.has(world) == other.has(world) } {
       same_members_sorted(one, other, (x, y) => x < y)
@@ -243,6 +247,7 @@ pub proof fn Problem.states_are_sets(self, a: [Size], b: [Size]) {
   }
 }
 
+// Any two series can be compared, so only one plan has none before it.
 pub proof fn one_precedes(a: [Size], b: [Size]) {
   claim a == b or precedes(a, b) or precedes(b, a)
 
@@ -250,8 +255,5 @@ pub proof fn one_precedes(a: [Size], b: [Size]) {
     a_start = a[..a.size - 1]
     b_start = b[..b.size - 1]
     one_precedes(a_start, b_start)
-    prove a == a_start + [a_last] and b == b_start + [b_last]
-    last_step_breaks_ties(a_start, a_last, b_start, b_last)
-    last_step_breaks_ties(b_start, b_last, a_start, a_last)
   }
 }

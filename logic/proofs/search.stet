@@ -118,12 +118,13 @@ proof fn Problem.skips_nothing(
   steps = frontier[at].steps
   if other.size > steps.size and other.last() is some(last) and @outcome(other) is some(left) {
     start = other[..other.size - 1]
-    prove start + [last] == other
     last_step_breaks_ties(start, last, steps, step)
     if @outcome(start) is some(state) {
       prove earlier.states.has(state)
       if frontier.find_where(node => node.worlds == state) is some(found) {
         precedes_is_transitive(start, steps, frontier[found].steps)
+
+        // The search has already tried `last` from that node.
         prove found < at or (found == at and last < step)
       }
     }
@@ -153,7 +154,6 @@ proof fn Problem.has_no_more_states(self, visited: States, length: Int) {
   claim every found: States {
     if @are_new_states(found.states, length) { found.states.size < visited.states.size }
   } by {
-    prove every state in found.states { visited.states[1..].has(state) }
     pigeonhole(found.states, state => state, visited.states[1..])
   }
 }
