@@ -18,7 +18,7 @@ SPEC.md is silent on these. Each says what the package does today.
 ## Other rules
 - Of several shortest plans, you get the one whose first step is earliest in the offers, then its second, and so on.
 - A goal only has to be true at the end of a plan. One that's already true gets an empty plan.
-- `max_states` counts the different sets of worlds that announcements lead to, and not the starting one.
+- `max_states` counts the different sets of worlds that announcements lead to, and not the starting one. Shorter series are tried first, then those with earlier offers, and the set that a plan ends in counts too.
 - A misspelled name is refused even where it couldn't change the answer.
 - Agents, facts and variables have separate names, and may be added after announcements.
 - A world that's listed twice is kept twice, which changes no answer.

@@ -71,15 +71,26 @@ A Doubt says that its `statement` is false in the world `from`, because its `wor
 ## What's proved
 logic/meaning.stet defines what a statement means, and the code is proved to agree with it.
 - An agent knows something exactly when it's true in every world that the agent still considers possible, at any depth of nesting. Nobody knows something false.
-- The actual world is never removed.
+- `groups_for` lists each group of remaining worlds that the agent can't tell apart, once, and nothing else. `possible_for` is the actual world's group.
+- Adding an agent, a fact or a variable leaves every other name as it was. A question, an announcement or a search fails with `UnknownName` exactly when it uses a name that wasn't added.
+- The actual world is never removed, and the worlds that remain stay in the order given.
 - A false announcement is refused and changes nothing. A true one removes just the worlds where it was false.
-- Every "doesn't know" comes with a world that remains, that the agent can't rule out, and that's at odds with what the agent was said to know.
-- Announcing a plan's steps is never refused, and makes the goal true. No shorter plan exists, and none means that there's no plan of any length.
+- Every "doesn't know" comes with a world that remains, that the agent can't rule out, and that's at odds with what the agent was said to know. For `:knows` of something false, it's the world where that's asked. Otherwise it's the first that will do, or for common knowledge, the end of a shortest chain.
+- Announcing a plan's steps is never refused, and makes the goal true. No shorter plan exists, and none means that there's no plan of any length. Of several shortest plans, you get the one with the earlier offer where they first differ.
+- `max_states` can stop a search, but can't change its answer. `GaveUp` reports your limit, and any plan has more steps than its `steps_ruled_out`.
+- A search gives up only if series of up to `steps_ruled_out + 1` steps lead to more than `max_states` different sets of worlds, not counting the starting one. It always gives up if series that are shorter than any plan lead to more than that.
 - Questions, announcements and searches all come to an end.
 
-The logic doesn't depend on your type of world. The thin layer that does, in knows.stet, is proved for Int and for the demo's dates, with the functions that this package passes it.
+### Where the proofs stop
+- The logic doesn't depend on your type of world. The thin layer that does, which is knows.stet and `Partition.of`, is proved only for the types and functions that this package passes it: Int, and the demo's dates in the calls that the demo makes. The laws in proved.stet are for Int.
+- They're about calls that return. They don't cover time, memory, or a statement that's deep enough to fill the stack.
+- The limit of 2^32 - 1 worlds is checked at run time.
 
-These are only tested, against published puzzles and a slow version written from the specification: `groups_for`, that a chain of doubts is a shortest one, and which of several shortest plans you get. Printed text and the count behind `max_states` have example tests. The limit of 2^32 - 1 worlds is checked at run time.
+### What's only tested
+The tests use published puzzles, and random situations that are compared with a slow version written from the specification. These rest on the tests alone:
+- Whether a search gives up when it passes `max_states` among series as long as the plan. It counts the sets of worlds up to and including the plan's own.
+- That an answer has no extra doubts, that outer ones come first, and that only common knowledge has a chain.
+- The order of the groups from `groups_for`, which name an `UnknownName` or a `NameTaken` reports, and all printed text. These have just example tests.
 
 ## Size
 With 20 agents and a million worlds, a question about each agent takes about 0.1 s, common knowledge among them all about 5 s, and a plan of 20 steps about 1 s (test/large.stet).
