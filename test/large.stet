@@ -93,8 +93,30 @@ fn many_states(count: Int) {
   })
 }
 
+// Times a search through the 2^13 sets of 14 worlds, which are all that remain of `count`.
+fn time_among_few(count: Size) -> Duration {
+  var numbers = numbers_below(count, 0)
+  numbers.add_agent("Ann", n => n)
+  numbers.add_fact("small", n => n < 14)
+  for other in 1..14 { numbers.add_fact("not {other}", n => n != other) }
+  numbers.announce(:fact("small"))
+
+  offers = List.filled_by(13, at => Statement.common_knowledge(["Ann"], :fact("not {at + 1}")))
+  start = Clock.monotonic()
+  if numbers.plan(offers, :any([])) is not none { panic("found a plan for a false goal") }
+  Clock.monotonic() - start
+}
+
+// The margin is wide, so that a busy machine doesn't fail this.
+fn few_worlds_left() {
+  check("a search isn't slowed by a million removed worlds", () => {
+    time_among_few(1_000_000) < time_among_few(14) * 20 + 1s
+  })
+}
+
 fn main() {
   muddy_children(20)
   long_chains()
   many_states(15)
+  few_worlds_left()
 }
