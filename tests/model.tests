@@ -3,6 +3,7 @@
 
 import knows { Doubt, FalseAnnouncement, GaveUp, Situation, Statement }
 import random
+import tasks
 
 const agents: List<Text> = ["0", "1", "2"]
 
@@ -294,5 +295,41 @@ test "a search gives up exactly when it needs more sets of worlds than its limit
       max_states,
       steps_ruled_out: steps - 1,
     }
+  }
+}
+
+// Like `situation_of`, once `count` other worlds have been removed. No two of those looked alike.
+fn narrowed_to(worlds: [Int], actual: Int, count: Size) -> Situation<Int> {
+  var situation = Situation<Int>.new(List.filled_by(count, at => -1 - at) + worlds, actual)
+  for name in agents {
+    situation.add_agent(name, world => if world < 0 { world } else { digit(world, name) })
+    situation.add_fact(name, world => world >= 0 and digit(world, name) == 0)
+    situation.add_variable(name, world => if world < 0 { world } else { digit(world, name) })
+  }
+
+  situation.add_fact("kept", world => world >= 0)
+  situation.announce(:fact("kept"))
+  situation
+}
+
+// Unlike time, memory is the same in every run. The limit is under a byte for each removed world.
+test "removed worlds change no answer, and take no memory to work one out" {
+  var rng = random.new(each(0..3))
+  worlds = random_worlds(edit rng)
+  actual = worlds[rng.below(worlds.size)]
+  narrowed = narrowed_to(worlds, actual, 100_000)
+  small = situation_of(worlds, actual)
+
+  for _ in 0..100 {
+    question = random_statement(edit rng, rng.below(4))
+    offers = random_offers(edit rng, worlds, actual)
+    goal = random_goal(edit rng)
+    agent = random_name(edit rng)
+    tasks.isolated(limits: tasks.Limits { memory: 64 << 10 }, () => {
+      expect narrowed.ask(question) == small.ask(question)
+      expect narrowed.plan(offers, goal) == small.plan(offers, goal)
+      expect narrowed.possible_for(agent) == small.possible_for(agent)
+      expect narrowed.groups_for(agent) == small.groups_for(agent)
+    })
   }
 }
