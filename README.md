@@ -95,4 +95,4 @@ The tests use published puzzles, and random situations that are compared with a 
 ## Size
 With 20 agents and a million worlds, a question about each agent takes about 0.1 s, common knowledge among them all about 5 s, and a plan of 20 steps about 1 s (test/large.stet).
 - A search may have to try exponentially many sets of worlds, so pass `max_states` if you don't control the offers.
-- Explaining an answer takes time and memory that grow with the square of the question's depth. A depth of 1,000 over 1,000 worlds takes 0.5 s. Statements are walked by recursion, so one that's deep enough to fill the stack panics.
+- Explaining an answer takes time and memory that grow with the square of the question's depth. A depth of 1,000 over 1,000 worlds takes 0.7 s. Statements are walked by recursion, so one that's deep enough to fill the stack panics.

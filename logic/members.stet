@@ -15,10 +15,15 @@ pub fn Members.new(view: Partition, worlds: [World]) -> Members {
   proved require every world in worlds { world < view.labels.size }
 
   claim result.labels.size == worlds.size
-  claim every at, world in worlds { result.labels[at] == view.labels[world] }
+  claim every a, one in worlds {
+    every b, other in worlds {
+      (result.labels[a] == result.labels[b]) == view.are_alike(one, other)
+    }
+  }
 
-  labels = worlds.map(world => view.labels[world])
-  var last = List<Size?>.filled(view.group_count, none), previous = List<Size?>()
+  groups = view.among(worlds)
+  labels = groups.labels
+  var last = List<Size?>.filled(groups.group_count, none), previous = List<Size?>()
   for at, label in labels {
     invariant every each, member in last { is_last_before(labels, each, at, member) }
 

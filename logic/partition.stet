@@ -19,7 +19,7 @@ pub type Partition { pub readonly labels: List<u32>, pub readonly group_count: S
 
 // Takes a key for each world, and puts two worlds in the same group if their keys are equal.
 pub fn Partition.of<K: Key + Owned + Copy>(keys: [K]) -> Partition {
-  claim result.labels.size == keys.size
+  claim result.labels.size == keys.size and result.group_count <= keys.size
   claim every a in 0..keys.size {
     every b in 0..keys.size {
       (result.labels[a] == result.labels[b]) == (keys[a] == keys[b])
@@ -42,6 +42,27 @@ pub fn Partition.of<K: Key + Owned + Copy>(keys: [K]) -> Partition {
   }
 
   Partition { labels, group_count: label_of.size }
+}
+
+// A new label costs about as much as clearing this many entries of a table.
+const max_groups_per_world = 32
+
+// Returns the groups among just `worlds`, with a label for each position in that list. Callers make
+// tables with an entry for each group, so if nearly all are now empty, the rest get new labels.
+pub fn Partition.among(self, worlds: [World]) -> Partition {
+  proved require every world in worlds { world < @labels.size }
+
+  claim result.labels.size == worlds.size
+  claim result.group_count <= max_groups_per_world * worlds.size
+  claim every a, one in worlds {
+    every b, other in worlds {
+      (result.labels[a] == result.labels[b]) == @are_alike(one, other)
+    }
+  }
+
+  labels = worlds.map(world => @labels[world])
+  if @group_count > max_groups_per_world * worlds.size { return Partition.of(labels) }
+  Partition { labels, group_count: @group_count }
 }
 
 pub spec fn Partition.are_alike(self, a: World, b: World) -> Bool {

@@ -86,17 +86,17 @@ pub fn truths_of(model: Model, worlds: [World], statement: Statement) -> List<Bo
 
       truths
     }
-    :knows(agent, inner) => known(model.agents[agent], worlds, truths_of(model, worlds, inner))
+    :knows(agent, inner) => {
+      truths = truths_of(model, worlds, inner)
+      known(model.agents[agent].among(worlds), truths)
+    }
     :knows_whether(agent, inner) => {
-      settled(
-        model.agents[agent],
-        worlds,
-        truths_of(model, worlds, inner).map(is_true => u32(Int(is_true))),
-      )
+      values = truths_of(model, worlds, inner).map(is_true => u32(Int(is_true)))
+      settled(model.agents[agent].among(worlds), values)
     }
     :knows_value(agent, variable) => {
       values = model.variables[variable]
-      settled(model.agents[agent], worlds, worlds.map(world => values.labels[world]))
+      settled(model.agents[agent].among(worlds), worlds.map(world => values.labels[world]))
     }
     :common_knowledge(group, inner) =>
       commonly_known(model, worlds, group, truths_of(model, worlds, inner))
@@ -104,57 +104,52 @@ pub fn truths_of(model: Model, worlds: [World], statement: Statement) -> List<Bo
 }
 
 // Returns, for each world, whether `truths` is true throughout that world's group.
-fn known(view: Partition, worlds: [World], truths: [Bool]) -> List<Bool> {
-  proved require truths.size == worlds.size and every world in worlds { world < view.labels.size }
+fn known(view: Partition, truths: [Bool]) -> List<Bool> {
+  proved require truths.size == view.labels.size
 
-  claim result.size == worlds.size
-  claim every at, here in worlds {
-    result[at] == every other, there in worlds {
-      if view.are_alike(here, there) { truths[other] }
+  claim result.size == truths.size
+  claim every at, label in view.labels {
+    result[at] == every other, its_label in view.labels {
+      if its_label == label { truths[other] }
     }
   }
 
   var is_known = List.filled(view.group_count, true)
-  for at, world in worlds {
-    invariant every label in 0..view.group_count {
-      is_known[label] == every done in 0..at {
-        if view.labels[worlds[done]] == label { truths[done] }
+  for at, label in view.labels {
+    invariant every each in 0..view.group_count {
+      is_known[each] == every done in 0..at {
+        if view.labels[done] == each { truths[done] }
       }
     }
 
-    if not truths[at] { is_known[view.labels[world]] = false }
+    if not truths[at] { is_known[label] = false }
   }
 
-  worlds.map(world => is_known[view.labels[world]])
+  view.labels.map(label => is_known[label])
 }
 
 // Returns, for each world, whether `values` is the same throughout that world's group.
-fn settled(view: Partition, worlds: [World], values: [u32]) -> List<Bool> {
-  proved require values.size == worlds.size and every world in worlds { world < view.labels.size }
+fn settled(view: Partition, values: [u32]) -> List<Bool> {
+  proved require values.size == view.labels.size
 
-  claim result.size == worlds.size
-  claim every at, here in worlds {
-    result[at] == every other, there in worlds {
-      if view.are_alike(here, there) { values[other] == values[at] }
+  claim result.size == values.size
+  claim every at, label in view.labels {
+    result[at] == every other, its_label in view.labels {
+      if its_label == label { values[other] == values[at] }
     }
   }
 
   // A group's values are all the same if each equals any one of them.
   var sample = List.filled(view.group_count, u32(0))
-  for at, world in worlds {
+  for at, label in view.labels {
     invariant every done in 0..at {
       any other in 0..at {
-        view.are_alike(worlds[done], worlds[other])
-          and sample[view.labels[worlds[done]]] == values[other]
+        view.labels[other] == view.labels[done] and sample[view.labels[done]] == values[other]
       }
     }
 
-    sample[view.labels[world]] = values[at]
+    sample[label] = values[at]
   }
 
-  known(
-    view,
-    worlds,
-    List.filled_by(worlds.size, at => values[at] == sample[view.labels[worlds[at]]]),
-  )
+  known(view, List.filled_by(values.size, at => values[at] == sample[view.labels[at]]))
 }
