@@ -13,3 +13,11 @@ test words {
   :common_knowledge(["Ann", "Bo"], rain)         => "it's common knowledge among Ann, Bo that it's raining"
   :not(:common_knowledge([], rain))              => "it isn't common knowledge among nobody that it's raining"
 }
+
+test "a printed that or whether doesn't seem to cover the next part" {
+  cold: Statement = :fact("it's cold")
+  expect words(:all([:not(rain), cold])) == "(it's false that it's raining) and it's cold"
+  expect words(:all([:knows("Ann", rain), cold])) == "(Ann knows that it's raining) and it's cold"
+  expect words(:any([:knows_whether("Ann", rain), cold]))
+    == "(Ann knows whether it's raining) or it's cold"
+}
