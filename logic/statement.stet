@@ -14,8 +14,8 @@ Statement is Shown {
     match self {
       :fact(name) => name
       :not(inner) => negated_text(inner)
-      :all(parts) => if parts.is_empty() { "true" } else { parts.map(nested_text).join(" and ") }
-      :any(parts) => if parts.is_empty() { "false" } else { parts.map(nested_text).join(" or ") }
+      :all(parts) => if parts.is_empty() { "true" } else { parts.map(part_text).join(" and ") }
+      :any(parts) => if parts.is_empty() { "false" } else { parts.map(part_text).join(" or ") }
       :knows(agent, inner) => "{agent} knows that {nested_text(inner)}"
       :knows_whether(agent, inner) => "{agent} knows whether {nested_text(inner)}"
       :knows_value(agent, variable) => "{agent} knows {variable}"
@@ -36,7 +36,14 @@ fn negated_text(statement: Statement) -> Text {
   }
 }
 
-// Only "and" and "or" get parentheses, so a "that" covers just the one statement that follows it.
+// Returns one part of an "and" or an "or". Without parentheses, a "that" or a "whether" in it would
+// seem to cover the parts that follow.
+fn part_text(part: Statement) -> Text {
+  is_simple = part is :fact(_) | :knows_value(_, _) | :not(:knows_value(_, _))
+  if is_simple { "{part}" } else { "({part})" }
+}
+
+// Returns what follows a "that" or a "whether".
 fn nested_text(statement: Statement) -> Text {
   if statement is :all(_) | :any(_) { "({statement})" } else { "{statement}" }
 }
