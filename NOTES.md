@@ -5,6 +5,7 @@ SPEC.md is silent on these. Each says what the package does today.
 - **Does everyone hear everything?** Yes. Every announcement is public, and what each agent can observe is common knowledge. There are no private messages.
 - **Does it matter who speaks?** Only if the statement says so. "Ann says that p" is announced as "Ann knows that p". Agents learn nothing from which announcement was chosen, or from silence.
 - **May a plan use an announcement twice?** Yes, since "nobody knows yet" can be news each time that it's said.
+- **In which world is a nested "doesn't know" explained?** In the world of the doubt around it. So "Ann doesn't know whether Bo knows" has no doubt for Bo if he'd know in Ann's doubt's world, even though he doesn't in the actual one. Explaining both worlds could double the doubts at each level.
 
 ## Rules that must always hold
 1. An agent knows something exactly when it's true in every world that the agent still considers possible.
@@ -23,5 +24,5 @@ SPEC.md is silent on these. Each says what the package does today.
 - Agents, facts and variables have separate names, and may be added after announcements.
 - A world that's listed twice is kept twice, which changes no answer.
 - If an agent doesn't know something because it's false, the doubt's world is that same world. Otherwise it's the first that will do, in the order given, or for common knowledge, a nearest one.
-- A doubt is given for each "doesn't know" in a question, even one that doesn't decide the answer.
+- A doubt is given for each "doesn't know" in a question, even one that doesn't decide the answer. What's inside it is judged in that doubt's world.
 - `:all([])` is true, `:any([])` is false, and common knowledge among nobody is plain truth.

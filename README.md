@@ -66,7 +66,7 @@ Questions, announcements and goals are all Statements, which nest freely and pri
 
 Everyone hears every announcement. If an agent is the speaker, announce `:knows(speaker, s)`, since listeners also learn that the speaker knew it. If several agents speak at once, announce one `:all([…])`.
 
-A Doubt says that its `statement` is false in the world `from`, because its `world` hasn't been ruled out. If Ann doesn't know that Bo knows something, the first doubt has a world that Ann considers possible, and the second has the world that would make Bo doubt there. For common knowledge, `chain` lists each agent and world on the way.
+A Doubt says that its `statement` is false in the world `from`, because its `world` hasn't been ruled out. If Ann doesn't know that Bo knows something, the first doubt has a world that Ann considers possible, and the second has the world that would make Bo doubt there. If Bo does know there, there's no second doubt, even if he doesn't know in the actual world. For common knowledge, `chain` lists each agent and world on the way.
 
 ## What's proved
 logic/meaning.stet defines what a statement means, and the code is proved to agree with it.
@@ -75,7 +75,7 @@ logic/meaning.stet defines what a statement means, and the code is proved to agr
 - Adding an agent, a fact or a variable leaves every other name as it was. A question, an announcement or a search fails with `UnknownName` exactly when it uses a name that wasn't added.
 - The actual world is never removed, and the worlds that remain stay in the order given.
 - A false announcement is refused and changes nothing. A true one removes just the worlds where it was false.
-- Every "doesn't know" comes with a world that remains, that the agent can't rule out, and that's at odds with what the agent was said to know. For `:knows` of something false, it's the world where that's asked. Otherwise it's the first that will do, or for common knowledge, the end of a shortest chain.
+- Every "doesn't know" comes with a world that remains, that the agent can't rule out, and that's at odds with what the agent was said to know. For `:knows` of something false, it's the world where that's asked. Otherwise it's the first that will do, or for common knowledge, the end of a shortest chain. What's inside a "doesn't know" is explained only in that world.
 - Announcing a plan's steps is never refused, and makes the goal true. No shorter plan exists, and none means that there's no plan of any length. Of several shortest plans, you get the one with the earlier offer where they first differ.
 - `max_states` can stop a search, but can't change its answer. `GaveUp` reports your limit, and any plan has more steps than its `steps_ruled_out`.
 - A search gives up only if series of up to `steps_ruled_out + 1` steps lead to more than `max_states` different sets of worlds, not counting the starting one. It always gives up if series that are shorter than any plan lead to more than that.

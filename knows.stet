@@ -33,7 +33,8 @@ FalseAnnouncement is Shown {
   fn text(self) -> Text { "the announcement is false in the actual world" }
 }
 
-// There's a doubt for each "doesn't know" in the question, with the outer ones first.
+// There's a doubt for each "doesn't know" in the question, with the outer ones first. What's inside
+// one is judged in that doubt's world.
 pub data Answer<W: Owned> { is_true: Bool, doubts: List<Doubt<W>> }
 
 // Some possible worlds, each a value of your own type W, and the agents who wonder which is actual.
@@ -227,7 +228,7 @@ spec fn Situation.shows(self, found: Doubt<World>, shown: Doubt<W>) -> Bool {
 }
 
 // Says something that everyone hears and believes, which removes the worlds where it was false. A
-// statement that's false in the actual world is refused, and `ask` says why it's false.
+// statement that's false in the actual world is refused.
 pub fn Situation.announce(edit self, said: Statement) fails UnknownName | FalseAnnouncement {
   claim terminates
   claim succeeds == (@model.defines(said) and holds(@model, old @worlds, said, @actual))

@@ -160,6 +160,17 @@ test "each doesn't know in a larger question has its own doubt" {
   expect hops(coins, :knows("Ann", :not(:knows("Bo", first)))) == ["HH>TH"]
 }
 
+test "what's inside a doubt is explained in that doubt's world, and not in the actual one" {
+  var coins = two_coins("HH")
+  coins.announce(:any([first, second]))
+
+  // Bo doesn't know, but he would in HT, which Ann can't rule out.
+  bo_knows: Statement = :knows_value("Bo", "both coins")
+  expect hops(coins, bo_knows) == ["HH>TH"]
+  expect hops(coins, :knows_whether("Ann", bo_knows)) == ["HH>HT"]
+  expect hops(coins, :knows("Ann", :not(bo_knows))) == ["HH>HT"]
+}
+
 test "an agent knows whether something is so if it knows either way" {
   coins = two_coins("TT")
   expect coins.ask(:knows_whether("Ann", first)).is_true
