@@ -50,7 +50,7 @@ A world is a value of your own type. A Situation is a value too, so to try somet
 | `remaining()`, `actual_world()` | Return the worlds that are left, and the actual one. |
 | `possible_for(agent)`, `groups_for(agent)` | Return the worlds that the agent still considers possible, and all the groups that it can't tell apart. |
 
-Adding a name twice fails with `NameTaken`, and using one that wasn't added fails with `UnknownName`.
+Adding a name twice fails with `NameTaken`, and using one that wasn't added fails with `UnknownName`. A function that you pass with a name is called on every world that you started with, even one that's been removed.
 
 ## Statements
 Questions, announcements and goals are all Statements, which nest freely and print in English.
@@ -90,9 +90,12 @@ logic/meaning.stet defines what a statement means, and the code is proved to agr
 The tests use published puzzles, and random situations that are compared with a slow version written from the specification. These rest on the tests alone:
 - Whether a search gives up when it passes `max_states` among series as long as the plan. It counts the sets of worlds up to and including the plan's own.
 - That an answer has no extra doubts, that outer ones come first, and that only common knowledge has a chain.
-- The order of the groups from `groups_for`, which name an `UnknownName` or a `NameTaken` reports, and all printed text. These have just example tests.
+- That removed worlds don't slow questions and searches.
+- That a printed statement reads back as itself. Your names are printed as they are, so one with "and" or "or" in it can still mislead.
+- The order of the groups from `groups_for`, which name an `UnknownName` or a `NameTaken` reports, and the wording of printed text. These have just example tests.
 
 ## Size
 With 20 agents and a million worlds, a question about each agent takes about 0.1 s, common knowledge among them all about 5 s, and a plan of 20 steps about 1 s (test/large.stet).
-- A search may have to try exponentially many sets of worlds, so pass `max_states` if you don't control the offers.
-- Explaining an answer takes time and memory that grow with the square of the question's depth. A depth of 1,000 over 1,000 worlds takes 0.7 s. Statements are walked by recursion, so one that's deep enough to fill the stack panics.
+- Questions and searches cost only as much as the worlds that remain. Adding a name or copying a Situation costs as much as all that you started with.
+- A search may have to try exponentially many sets of worlds, so pass `max_states` if you don't control the offers. Choose it by your memory, since each set takes about 8 bytes for each world in it. With a million worlds, 500 sets can take 3.5 GB.
+- Explaining an answer takes time and memory that grow with the square of the question's depth. A depth of 1,000 over 1,000 worlds takes 0.7 s, and 10,000 takes over a minute. Statements are walked by recursion, so one that's deep enough to fill the stack panics, as a million levels does.
