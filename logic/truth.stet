@@ -61,7 +61,6 @@ pub fn truths_of(model: Model, worlds: [World], statement: Statement) -> List<Bo
     :all(parts) => {
       var truths = List.filled(worlds.size, true)
       for done, part in parts {
-        invariant truths.size == worlds.size
         invariant every at, world in worlds {
           truths[at] == every earlier in 0..done { holds(model, worlds, parts[earlier], world) }
         }
@@ -75,7 +74,6 @@ pub fn truths_of(model: Model, worlds: [World], statement: Statement) -> List<Bo
     :any(parts) => {
       var truths = List.filled(worlds.size, false)
       for done, part in parts {
-        invariant truths.size == worlds.size
         invariant every at, world in worlds {
           truths[at] == any earlier in 0..done { holds(model, worlds, parts[earlier], world) }
         }
