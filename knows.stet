@@ -9,8 +9,9 @@ import ./logic/common
 import ./logic/doubt { doubts_in, explains, is_clearest, is_genuine }
 import ./logic/meaning { confuses, has_one_of_each_group, has_same_value, holds, survivors }
 import ./logic/model { Model, adds_only }
-import ./logic/partition { Partition, World, are_in_given_order, max_worlds }
+import ./logic/partition { Partition, World, max_worlds }
 import ./logic/search { Problem }
+import ./logic/state { State }
 import ./logic/statement
 import ./logic/truth { after_saying, is_true_at }
 
@@ -41,13 +42,12 @@ pub data Answer<W: Owned> { is_true: Bool, doubts: List<Doubt<W>> }
 pub type Situation<W: Owned + Copy + Equal> {
   values: List<W>,
   model: Model,
-  worlds: List<World>,
+  state: State,
   actual: World,
 }
-  claim @worlds.has(@actual)
-  claim are_in_given_order(@worlds)
+  claim @state.worlds.has(@actual)
   claim @values.size <= max_worlds
-  claim @model.world_count == @values.size and @model.has_worlds(@worlds)
+  claim @model.world_count == @values.size and @state.fits(@model)
 
 pub fn Situation.new(take worlds: List<W>, actual: W) -> Situation<W> fails ActualNotListed {
   require worlds.size <= max_worlds
@@ -60,8 +60,8 @@ pub fn Situation.new(take worlds: List<W>, actual: W) -> Situation<W> fails Actu
   claim if succeeds { result.model.has_no_names() }
 
   position = worlds.find(actual) else fail ActualNotListed {}
-  all = List.filled_by(worlds.size, at => World(at))
-  Situation { model: Model.new(worlds.size), values: worlds, worlds: all, actual: World(position) }
+  state = State.new(worlds.size)
+  Situation { model: Model.new(worlds.size), values: worlds, state, actual: World(position) }
 }
 
 // Adds an agent who can tell two worlds apart exactly when `observe` differs in them.
@@ -78,7 +78,7 @@ pub fn Situation.add_agent<W: Owned + Copy + Equal, K: Key + Owned + Copy>(
   claim if succeeds {
     every a, one in @values {
       every b, other in @values {
-        confuses(@model, name, World(a), World(b)) == (observe(one) == observe(other))
+        confuses(@model, @state, name, World(a), World(b)) == (observe(one) == observe(other))
       }
     }
   }
@@ -95,7 +95,7 @@ pub fn Situation.add_fact(edit self, name: Str, is_true: pure fn(W) -> Bool) fai
   claim if succeeds { adds_only(name, old @model.facts, @model.facts) }
   claim if succeeds {
     every at, value in @values {
-      holds(@model, @worlds, :fact(name), World(at)) == is_true(value)
+      holds(@model, @state, :fact(name), World(at)) == is_true(value)
     }
   }
 
@@ -128,9 +128,9 @@ pub fn Situation.actual_world(self) -> W { @values[@actual] }
 
 // Returns the worlds that no announcement has removed, in the order that they were given.
 pub fn Situation.remaining(self) -> List<W> {
-  claim result == @worlds.map(world => @values[world]) and result.has(@actual_world())
+  claim result == @state.worlds.map(world => @values[world]) and result.has(@actual_world())
 
-  @worlds.map(world => @values[world])
+  @state.worlds.map(world => @values[world])
 }
 
 // Returns the remaining worlds that the agent can't tell from the actual one, which is among them.
@@ -138,8 +138,8 @@ pub fn Situation.possible_for(self, agent: Str) -> List<W> fails UnknownName {
   claim succeeds == @model.agents.has(agent)
   claim if succeeds { result == @group_of(agent, @actual) }
 
-  view = @model.view_of(agent)
-  @worlds.filter(world => view.labels[world] == view.labels[@actual]).map(world => @values[world])
+  _ = @model.view_of(agent)
+  @state.alike(@model, agent, @actual).map(world => @values[world])
 }
 
 // Splits the remaining worlds into the groups that the agent can't tell apart.
@@ -148,58 +148,42 @@ pub fn Situation.groups_for(self, agent: Str) -> List<List<W>> fails UnknownName
   claim if succeeds { result.has(@group_of(agent, @actual)) }
   claim if succeeds {
     any samples: List<World> {
-      has_one_of_each_group(@model, @worlds, agent, samples)
+      has_one_of_each_group(@model, @state, agent, samples)
         and result.size == samples.size
         and every at, sample in samples { result[at] == @group_of(agent, sample) }
     }
   }
 
-  view = @model.view_of(agent)
-  groups = @worlds.group_by(world => view.labels[world])
-  spec entries = groups.entry_list()
-  spec samples = entries.map(entry => entry.value[0])
-  prove every at, sample in samples {
-    entries[at].value.has(sample) and @worlds.has(sample) and view.labels[sample] == entries[at].key
-  }
-
-  prove has_one_of_each_group(@model, @worlds, agent, samples)
-  prove every at, sample in samples {
-    entries[at].value == @worlds.filter(world => confuses(@model, agent, sample, world))
-  }
-
-  prove any at in 0..samples.size {
-    entries[at].value == @worlds.filter(world => confuses(@model, agent, @actual, world))
-  }
-
-  groups.map((_, group) => group.map(world => @values[world]))
+  _ = @model.view_of(agent)
+  @state.groups_of(@model, agent).map((_, group) => group.map(world => @values[world]))
 }
 
 // The remaining worlds that the agent can't tell from `here`.
 spec fn Situation.group_of(self, agent: Str, here: World) -> [W] {
-  @worlds.filter(world => confuses(@model, agent, here, world)).map(world => @values[world])
+  @state.group_of(@model, agent, here).map(world => @values[world])
 }
 
 // Says whether a statement is true in the actual world, and which worlds cause any doubts in it.
 pub fn Situation.ask(self, question: Statement) -> Answer<W> fails UnknownName {
   claim terminates
   claim succeeds == @model.defines(question)
-  claim if succeeds { result.is_true == holds(@model, @worlds, question, @actual) }
+  claim if succeeds { result.is_true == holds(@model, @state, question, @actual) }
   claim if succeeds {
     any found: List<Doubt<World>> {
-      explains(@model, @worlds, found, question, @actual)
+      explains(@model, @state, found, question, @actual)
         and found.size == result.doubts.size
         and every at, each in found {
-          is_genuine(@model, @worlds, each)
-            and is_clearest(@model, @worlds, each)
+          is_genuine(@model, @state, each)
+            and is_clearest(@model, @state, each)
             and @shows(each, result.doubts[at])
         }
     }
   }
 
   @model.check_names(question)
-  found = doubts_in(@model, @worlds, question, @actual)
+  found = doubts_in(@model, @state, question, @actual)
   Answer {
-    is_true: is_true_at(@model, @worlds, question, @actual),
+    is_true: is_true_at(@model, @state, question, @actual),
     doubts: found.map(each => @with_values(each)),
   }
 }
@@ -231,14 +215,14 @@ spec fn Situation.shows(self, found: Doubt<World>, shown: Doubt<W>) -> Bool {
 // statement that's false in the actual world is refused.
 pub fn Situation.announce(edit self, said: Statement) fails UnknownName | FalseAnnouncement {
   claim terminates
-  claim succeeds == (@model.defines(said) and holds(@model, old @worlds, said, @actual))
+  claim succeeds == (@model.defines(said) and holds(@model, old @state, said, @actual))
   claim (fails UnknownName) == not @model.defines(said)
-  claim if succeeds { @worlds == survivors(@model, old @worlds, said) }
+  claim if succeeds { @state.worlds == survivors(@model, old @state, said) }
   claim if fails { identical(self, old self) }
-  claim identical(self, Situation { ..old self, worlds: @worlds })
+  claim identical(self, Situation { ..old self, state: @state })
 
   @model.check_names(said)
-  @worlds = after_saying(@model, @worlds, said, @actual) else fail FalseAnnouncement {}
+  @state = after_saying(@model, @state, said, @actual) else fail FalseAnnouncement {}
 }
 
 // Finds a shortest series of announcements after which `goal` is true, and returns their positions
@@ -295,10 +279,10 @@ pub fn Situation.plan(
 
 internal fn Situation.problem(self, offers: [Statement], goal: Statement) -> Problem {
   // `plan` and its claims both call this, so they'd share any slip in it.
-  claim identical(result.model, @model) and result.start == @worlds and result.actual == @actual
+  claim identical(result.model, @model) and result.start == @state and result.actual == @actual
   claim result.offers == offers and result.goal == goal
 
-  Problem { model: @model, start: @worlds, actual: @actual, offers, goal }
+  Problem { model: @model, start: @state, actual: @actual, offers, goal }
 }
 
 // Whether this is what `start` becomes when these offers are announced.
@@ -311,5 +295,5 @@ internal spec fn Situation.is_partway(
 ) -> Bool {
   identical(@model, start.model)
     and @actual == start.actual
-    and start.problem(offers, goal).outcome(steps) == @worlds
+    and start.problem(offers, goal).outcome(steps) == @state
 }

@@ -3,9 +3,10 @@
 import ./common { Link, chain_to_false, is_chain }
 import ./meaning { confuses, has_same_value, holds, is_within }
 import ./model { Model }
-import ./partition { Partition, World, are_in_given_order }
+import ./partition { World }
+import ./state { State }
 import ./statement { Statement }
-import ./truth { position_of, truths_of }
+import ./truth { truths_of }
 
 // Why a statement about knowledge is false in the world `from`: `world` hasn't been ruled out.
 pub data Doubt<W: Owned> {
@@ -33,30 +34,27 @@ pub Doubt<W: Owned + Shown> is Shown {
 // inside such a part is explained next, in the world that causes the doubt.
 pub fn doubts_in(
   model: Model,
-  worlds: [World],
+  state: State,
   statement: Statement,
   here: World,
 ) -> List<Doubt<World>> {
-  proved require model.has_worlds(worlds) and model.defines(statement) and worlds.has(here)
-  proved require are_in_given_order(worlds)
+  proved require state.fits(model) and model.defines(statement) and state.worlds.has(here)
 
-  claim every doubt in result { is_genuine(model, worlds, doubt) }
-  claim every doubt in result { is_clearest(model, worlds, doubt) }
-  claim explains(model, worlds, result, statement, here)
+  claim every doubt in result { is_genuine(model, state, doubt) }
+  claim every doubt in result { is_clearest(model, state, doubt) }
+  claim explains(model, state, result, statement, here)
 
   match statement {
     :fact(_) => []
-    :not(inner) => doubts_in(model, worlds, inner, here)
+    :not(inner) => doubts_in(model, state, inner, here)
     :all(parts) | :any(parts) => {
       var doubts = List<Doubt<World>>()
       for at, part in parts {
         spec before = doubts
-        found = doubts_in(model, worlds, part, here)
-        proof more_doubts_still_explain(model, worlds, found, before + found, part, here)
-        prove every done in 0..at {
-          explains(model, worlds, before + found, parts[done], here)
-        } by {
-          more_doubts_still_explain(model, worlds, before, before + found, parts[done], here)
+        found = doubts_in(model, state, part, here)
+        proof more_doubts_still_explain(model, state, found, before + found, part, here)
+        prove every done in 0..at { explains(model, state, before + found, parts[done], here) } by {
+          more_doubts_still_explain(model, state, before, before + found, parts[done], here)
         }
 
         doubts.append(found)
@@ -65,60 +63,59 @@ pub fn doubts_in(
       doubts
     }
     :knows(_, inner) | :knows_whether(_, inner) | :common_knowledge(_, inner) => {
-      doubt = doubt_about(model, worlds, statement, here)
-        else return doubts_in(model, worlds, inner, here)
+      doubt =
+        doubt_about(model, state, statement, here) else return doubts_in(model, state, inner, here)
 
-      deeper = doubts_in(model, worlds, inner, doubt.world)
-      proof more_doubts_still_explain(model, worlds, deeper, [doubt] + deeper, inner, doubt.world)
+      deeper = doubts_in(model, state, inner, doubt.world)
+      proof more_doubts_still_explain(model, state, deeper, [doubt] + deeper, inner, doubt.world)
       [doubt] + deeper
     }
     :knows_value(_, _) => {
-      doubt = doubt_about(model, worlds, statement, here) else return []
+      doubt = doubt_about(model, state, statement, here) else return []
       [doubt]
     }
   }
 }
 
 // Returns why a statement about knowledge is false, or none if it's true.
-fn doubt_about(model: Model, worlds: [World], statement: Statement, here: World) -> Doubt<World>? {
-  proved require model.has_worlds(worlds) and model.defines(statement) and worlds.has(here)
-  proved require are_in_given_order(worlds)
+fn doubt_about(model: Model, state: State, statement: Statement, here: World) -> Doubt<World>? {
+  proved require state.fits(model) and model.defines(statement) and state.worlds.has(here)
 
   claim if statement is not (:fact(_) | :not(_) | :all(_) | :any(_)) {
-    (result is none) == holds(model, worlds, statement, here)
+    (result is none) == holds(model, state, statement, here)
   }
 
   claim if result is some(doubt) {
-    doubt.statement == statement and doubt.from == here and is_genuine(model, worlds, doubt)
+    doubt.statement == statement and doubt.from == here and is_genuine(model, state, doubt)
   }
 
-  claim if result is some(doubt) { is_clearest(model, worlds, doubt) }
+  claim if result is some(doubt) { is_clearest(model, state, doubt) }
 
   world = match statement {
     :fact(_) | :not(_) | :all(_) | :any(_) => return none
     :knows(agent, inner) => {
-      truths = truths_of(model, worlds, inner)
+      truths = truths_of(model, state, inner)
 
       // If the thing simply isn't so, that's the clearest reason.
-      if truths[position_of(here, worlds)] {
-        try first_alike(model.agents[agent], worlds, here, at => not truths[at])
+      if truths[state.position_of(here)] {
+        try first_alike(model, state, agent, here, at => not truths[at])
       } else {
         here
       }
     }
     :knows_whether(agent, inner) => {
-      truths = truths_of(model, worlds, inner)
-      is_true_here = truths[position_of(here, worlds)]
-      try first_alike(model.agents[agent], worlds, here, at => truths[at] != is_true_here)
+      truths = truths_of(model, state, inner)
+      is_true_here = truths[state.position_of(here)]
+      try first_alike(model, state, agent, here, at => truths[at] != is_true_here)
     }
     :knows_value(agent, variable) => {
       labels = model.variables[variable].labels
-      try first_alike(model.agents[agent], worlds, here, at => labels[worlds[at]] != labels[here])
+      try first_alike(model, state, agent, here, at => labels[state.worlds[at]] != labels[here])
     }
     :common_knowledge(group, inner) => {
-      truths = truths_of(model, worlds, inner)
-      (chain, end) = try chain_to_false(model, worlds, group, truths, position_of(here, worlds))
-      return Doubt { statement, from: here, world: worlds[end], chain }
+      truths = truths_of(model, state, inner)
+      (chain, end) = try chain_to_false(model, state, group, truths, state.position_of(here))
+      return Doubt { statement, from: here, world: state.worlds[end], chain }
     }
   }
 
@@ -127,13 +124,16 @@ fn doubt_about(model: Model, worlds: [World], statement: Statement, here: World)
 
 // Returns the first world that looks like `here`, and whose position passes the test.
 inline fn first_alike(
-  view: Partition,
-  worlds: [World],
+  model: Model,
+  state: State,
+  agent: Str,
   here: World,
   passes: pure fn(Size) -> Bool,
 ) -> World? {
-  for at, there in worlds {
-    if view.labels[there] == view.labels[here] and passes(at) { return there }
+  labels = state.labels_of(model, agent)
+  label_here = labels.of(state.position_of(here), here)
+  for at, there in state.worlds {
+    if labels.of(at, there) == label_here and passes(at) { return there }
   }
 
   none
@@ -141,40 +141,40 @@ inline fn first_alike(
 
 // Whether the doubt's world still remains, is one that the agent can't rule out, and is at odds
 // with what the agent was said to know.
-pub spec fn is_genuine(model: Model, worlds: [World], doubt: Doubt<World>) -> Bool {
-  worlds.has(doubt.from)
-    and worlds.has(doubt.world)
-    and (every link in doubt.chain { worlds.has(link.world) })
+pub spec fn is_genuine(model: Model, state: State, doubt: Doubt<World>) -> Bool {
+  state.worlds.has(doubt.from)
+    and state.worlds.has(doubt.world)
+    and (every link in doubt.chain { state.worlds.has(link.world) })
     and match doubt.statement {
       :fact(_) | :not(_) | :all(_) | :any(_) => false
-      :knows(agent, inner) => confuses(model, agent, doubt.from, doubt.world)
-        and not holds(model, worlds, inner, doubt.world)
-      :knows_whether(agent, inner) => confuses(model, agent, doubt.from, doubt.world)
-        and holds(model, worlds, inner, doubt.world) != holds(model, worlds, inner, doubt.from)
-      :knows_value(agent, variable) => confuses(model, agent, doubt.from, doubt.world)
+      :knows(agent, inner) => confuses(model, state, agent, doubt.from, doubt.world)
+        and not holds(model, state, inner, doubt.world)
+      :knows_whether(agent, inner) => confuses(model, state, agent, doubt.from, doubt.world)
+        and holds(model, state, inner, doubt.world) != holds(model, state, inner, doubt.from)
+      :knows_value(agent, variable) => confuses(model, state, agent, doubt.from, doubt.world)
         and not has_same_value(model, variable, doubt.from, doubt.world)
       :common_knowledge(group, inner) => is_chain(
-        model, worlds, group, doubt.from, doubt.chain, doubt.world,
-      ) and not holds(model, worlds, inner, doubt.world)
+        model, state, group, doubt.from, doubt.chain, doubt.world,
+      ) and not holds(model, state, inner, doubt.world)
     }
 }
 
 // Whether the doubt has the right one of the worlds that would do. If the thing simply isn't so,
 // that's the world that it's asked in. Otherwise it's the first in the order given, or for common
 // knowledge, one that no shorter chain could replace.
-pub spec fn is_clearest(model: Model, worlds: [World], doubt: Doubt<World>) -> Bool {
+pub spec fn is_clearest(model: Model, state: State, doubt: Doubt<World>) -> Bool {
   match doubt.statement {
     :fact(_) | :not(_) | :all(_) | :any(_) => false
-    :knows(_, inner) if not holds(model, worlds, inner, doubt.from) => doubt.world == doubt.from
-    :knows(_, _) | :knows_whether(_, _) | :knows_value(_, _) => every there in worlds {
+    :knows(_, inner) if not holds(model, state, inner, doubt.from) => doubt.world == doubt.from
+    :knows(_, _) | :knows_whether(_, _) | :knows_value(_, _) => every there in state.worlds {
       if there < doubt.world {
-        not is_genuine(model, worlds, Doubt { ..doubt, world: there })
+        not is_genuine(model, state, Doubt { ..doubt, world: there })
       }
     }
-    :common_knowledge(group, inner) => every there in worlds {
+    :common_knowledge(group, inner) => every there in state.worlds {
       every hops in 0..doubt.chain.size {
-        if is_within(model, worlds, group, hops, doubt.from, there) {
-          holds(model, worlds, inner, there)
+        if is_within(model, state, group, hops, doubt.from, there) {
+          holds(model, state, inner, there)
         }
       }
     }
@@ -184,59 +184,57 @@ pub spec fn is_clearest(model: Model, worlds: [World], doubt: Doubt<World>) -> B
 // Whether there's a doubt for every "doesn't know" in the statement.
 pub spec fn explains(
   model: Model,
-  worlds: [World],
+  state: State,
   doubts: [Doubt<World>],
   statement: Statement,
   here: World,
 ) -> Bool {
   match statement {
     :fact(_) => true
-    :not(inner) => explains(model, worlds, doubts, inner, here)
-    :all(parts) | :any(parts) => every part in parts { explains(model, worlds, doubts, part, here) }
+    :not(inner) => explains(model, state, doubts, inner, here)
+    :all(parts) | :any(parts) => every part in parts { explains(model, state, doubts, part, here) }
     :knows(_, inner) | :knows_whether(_, inner) | :common_knowledge(_, inner) => if holds(
-      model, worlds, statement, here,
+      model, state, statement, here,
     ) {
-      explains(model, worlds, doubts, inner, here)
+      explains(model, state, doubts, inner, here)
     } else {
       any doubt in doubts {
         doubt.statement == statement
           and doubt.from == here
-          and explains(model, worlds, doubts, inner, doubt.world)
+          and explains(model, state, doubts, inner, doubt.world)
       }
     }
-    :knows_value(_, _) => holds(model, worlds, statement, here)
+    :knows_value(_, _) => holds(model, state, statement, here)
       or any doubt in doubts { doubt.statement == statement and doubt.from == here }
   }
 }
 
 proof fn more_doubts_still_explain(
   model: Model,
-  worlds: [World],
+  state: State,
   few: [Doubt<World>],
   more: [Doubt<World>],
   statement: Statement,
   here: World,
 ) {
-  require explains(model, worlds, few, statement, here)
+  require explains(model, state, few, statement, here)
   require every doubt in few { more.has(doubt) }
 
-  claim explains(model, worlds, more, statement, here)
+  claim explains(model, state, more, statement, here)
 
   match statement {
     :fact(_) | :knows_value(_, _) => {}
-    :not(inner) => more_doubts_still_explain(model, worlds, few, more, inner, here)
+    :not(inner) => more_doubts_still_explain(model, state, few, more, inner, here)
     :all(parts) | :any(parts) => {
-      prove every part in parts { explains(model, worlds, more, part, here) } by {
-        more_doubts_still_explain(model, worlds, few, more, part, here)
+      prove every part in parts { explains(model, state, more, part, here) } by {
+        more_doubts_still_explain(model, state, few, more, part, here)
       }
     }
     :knows(_, inner) | :knows_whether(_, inner) | :common_knowledge(_, inner) => {
       prove every there: World {
-        if explains(model, worlds, few, inner, there) {
-          explains(model, worlds, more, inner, there)
-        }
+        if explains(model, state, few, inner, there) { explains(model, state, more, inner, there) }
       } by {
-        more_doubts_still_explain(model, worlds, few, more, inner, there)
+        more_doubts_still_explain(model, state, few, more, inner, there)
       }
     }
   }

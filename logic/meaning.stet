@@ -3,50 +3,62 @@
 
 import ./model { Model }
 import ./partition { World }
+import ./state { State }
 import ./statement { Statement }
 
-// Whether the statement is true in the world `here`, when only `worlds` remain.
-pub spec fn holds(model: Model, worlds: [World], statement: Statement, here: World) -> Bool {
+// Whether the statement is true in the world `here`, given the state.
+pub spec fn holds(model: Model, state: State, statement: Statement, here: World) -> Bool {
   match statement {
     :fact(name) => model.facts.get(name) is some(truths) and truths.get(here) == true
-    :not(inner) => not holds(model, worlds, inner, here)
-    :all(parts) => every part in parts { holds(model, worlds, part, here) }
-    :any(parts) => any part in parts { holds(model, worlds, part, here) }
-    :knows(agent, inner) => every there in worlds {
-      if confuses(model, agent, here, there) { holds(model, worlds, inner, there) }
+    :not(inner) => not holds(model, state, inner, here)
+    :all(parts) => every part in parts { holds(model, state, part, here) }
+    :any(parts) => any part in parts { holds(model, state, part, here) }
+    :knows(agent, inner) => every there in state.worlds {
+      if confuses(model, state, agent, here, there) { holds(model, state, inner, there) }
     }
-    :knows_whether(agent, inner) => every there in worlds {
-      if confuses(model, agent, here, there) {
-        holds(model, worlds, inner, there) == holds(model, worlds, inner, here)
+    :knows_whether(agent, inner) => every there in state.worlds {
+      if confuses(model, state, agent, here, there) {
+        holds(model, state, inner, there) == holds(model, state, inner, here)
       }
     }
-    :knows_value(agent, variable) => every there in worlds {
-      if confuses(model, agent, here, there) { has_same_value(model, variable, here, there) }
+    :knows_value(agent, variable) => every there in state.worlds {
+      if confuses(model, state, agent, here, there) { has_same_value(model, variable, here, there) }
     }
-    :common_knowledge(group, inner) => every there in worlds {
-      if are_connected(model, worlds, group, here, there) { holds(model, worlds, inner, there) }
+    :common_knowledge(group, inner) => every there in state.worlds {
+      if are_connected(model, state, group, here, there) { holds(model, state, inner, there) }
     }
   }
 }
 
-// Whether the agent observes the same in both worlds.
-pub spec fn confuses(model: Model, agent: Str, a: World, b: World) -> Bool {
-  model.agents.get(agent) is some(view) and view.are_alike(a, b)
+// Whether the agent can't tell the two worlds apart.
+pub spec fn confuses(model: Model, state: State, agent: Str, a: World, b: World) -> Bool {
+  model.agents.has(agent) and label_of(model, state, agent, a) == label_of(model, state, agent, b)
 }
 
-// Whether the agent confuses each of `worlds` with exactly one of `samples`, which are among them.
+// Which of the agent's groups the world is in. A listener has groups of its own, and any other
+// agent goes by what it observes.
+pub spec fn label_of(model: Model, state: State, agent: Str, world: World) -> u32? {
+  if state.listeners.find_where(listener => listener == agent) is some(at) {
+    state.groups[at].labels.get(try state.worlds.find(world))
+  } else {
+    (try model.agents.get(agent)).labels.get(world)
+  }
+}
+
+// Whether the agent confuses each remaining world with exactly one of `samples`, which are among
+// them.
 pub spec fn has_one_of_each_group(
   model: Model,
-  worlds: [World],
+  state: State,
   agent: Str,
   samples: [World],
 ) -> Bool {
-  (every sample in samples { worlds.has(sample) })
-    and (every world in worlds {
-      any sample in samples { confuses(model, agent, sample, world) }
+  (every sample in samples { state.worlds.has(sample) })
+    and (every world in state.worlds {
+      any sample in samples { confuses(model, state, agent, sample, world) }
     })
     and every at, sample in samples {
-      every earlier in 0..at { not confuses(model, agent, samples[earlier], sample) }
+      every earlier in 0..at { not confuses(model, state, agent, samples[earlier], sample) }
     }
 }
 
@@ -58,17 +70,17 @@ pub spec fn has_same_value(model: Model, variable: Str, a: World, b: World) -> B
 // so on for any number of hops, that the world is `to`.
 pub spec fn are_connected(
   model: Model,
-  worlds: [World],
+  state: State,
   group: [Text],
   from: World,
   to: World,
 ) -> Bool {
-  any hops: Size { is_within(model, worlds, group, hops, from, to) }
+  any hops: Size { is_within(model, state, group, hops, from, to) }
 }
 
 pub spec fn is_within(
   model: Model,
-  worlds: [World],
+  state: State,
   group: [Text],
   hops: Int,
   from: World,
@@ -77,13 +89,13 @@ pub spec fn is_within(
   decreases hops
 
   if hops <= 0 { return from == to }
-  any next in worlds {
-    (any agent in group { confuses(model, agent, from, next) })
-      and is_within(model, worlds, group, hops - 1, next, to)
+  any next in state.worlds {
+    (any agent in group { confuses(model, state, agent, from, next) })
+      and is_within(model, state, group, hops - 1, next, to)
   }
 }
 
 // The worlds that remain once the statement has been announced.
-pub spec fn survivors(model: Model, worlds: [World], said: Statement) -> [World] {
-  worlds.filter(world => holds(model, worlds, said, world))
+pub spec fn survivors(model: Model, state: State, said: Statement) -> [World] {
+  state.worlds.filter(world => holds(model, state, said, world))
 }

@@ -1,6 +1,6 @@
 // Lists the members of any group in time proportional to its size, without keeping a list for each.
 
-import ./partition { Partition, World }
+import ./partition { Partition }
 
 // Members are positions in the list of remaining worlds. Each group is linked from its last member
 // back to its first.
@@ -11,17 +11,9 @@ pub type Members { pub readonly labels: List<u32>, last: List<Size?>, previous: 
   }
   claim every label, member in @last { is_last_before(@labels, label, @labels.size, member) }
 
-pub fn Members.new(view: Partition, worlds: [World]) -> Members {
-  proved require every world in worlds { world < view.labels.size }
+pub fn Members.new(take groups: Partition) -> Members {
+  claim result.labels == old groups.labels
 
-  claim result.labels.size == worlds.size
-  claim every a, one in worlds {
-    every b, other in worlds {
-      (result.labels[a] == result.labels[b]) == view.are_alike(one, other)
-    }
-  }
-
-  groups = view.among(worlds)
   labels = groups.labels
   var last = List<Size?>.filled(groups.group_count, none), previous = List<Size?>()
   for at, label in labels {

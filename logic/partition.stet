@@ -65,6 +65,37 @@ pub fn Partition.among(self, worlds: [World]) -> Partition {
   Partition { labels, group_count: @group_count }
 }
 
+// Returns the same groups, each labeled by the position of its first world.
+pub fn Partition.tidied(self) -> Partition {
+  proved require @labels.size <= max_worlds
+
+  claim result.labels.size == @labels.size and result.is_tidy()
+  claim every a in 0..@labels.size {
+    every b in 0..@labels.size {
+      (result.labels[a] == result.labels[b]) == (@labels[a] == @labels[b])
+    }
+  }
+
+  var first = List.filled(@group_count, u32(0))
+  for at, label in reverse @labels { first[label] = u32(at) }
+
+  Partition { labels: @labels.map(label => first[label]), group_count: @labels.size }
+}
+
+// Whether each label is the position of the first world that has it.
+pub spec fn Partition.is_tidy(self) -> Bool {
+  @group_count == @labels.size
+    and every at, label in @labels { label <= at and @labels[label] == label }
+}
+
+// The tidy groups of the worlds that are alike, with a label for each position in `worlds`.
+pub spec fn Partition.relating(worlds: [World], are_alike: fn(World, World) -> Bool) -> Partition {
+  require worlds.size <= max_worlds
+
+  labels = worlds.map(world => u32(worlds.find_where(first => are_alike(first, world)) else 0))
+  Partition { labels, group_count: worlds.size }
+}
+
 pub spec fn Partition.are_alike(self, a: World, b: World) -> Bool {
   @labels.get(a) == @labels.get(b)
 }

@@ -2,10 +2,9 @@ import ./partition { Partition }
 
 test "each world gets a shortest route to a false one, unless it's cut off from them all" {
   // The first agent links worlds 0-1 and 2-3, and the second links 1-2 and 0-4. World 5 is alone.
-  worlds: List<u32> = [0, 1, 2, 3, 4, 5]
   views = [
-    Members.new(Partition.of([0, 0, 1, 1, 2, 3]), worlds),
-    Members.new(Partition.of([0, 1, 1, 2, 0, 3]), worlds),
+    Members.new(Partition.of([0, 0, 1, 1, 2, 3])),
+    Members.new(Partition.of([0, 1, 1, 2, 0, 3])),
   ]
 
   routes = routes_to_false(views, [true, true, true, false, false, true])

@@ -1,17 +1,18 @@
-// A breadth-first search for announcements that make a goal true. A state is the list of worlds
-// that remain, so the different orders that lead to one state are only followed up once.
+// A breadth-first search for announcements that make a goal true. The different orders that lead
+// to one state are only followed up once.
 
 part proofs/search
 
-import ./meaning { holds, survivors }
+import ./meaning { holds }
 import ./model { Model }
-import ./partition { World, are_in_given_order }
+import ./partition { World }
+import ./state { State, announced, are_same }
 import ./statement { Statement }
 import ./truth { after_saying, is_true_at }
 
 pub data Problem {
   model: read Model,
-  start: [World],
+  start: read State,
   actual: World,
   offers: [Statement],
   goal: read Statement,
@@ -28,7 +29,7 @@ GaveUp is Shown {
 }
 
 // A state, and the offers that lead to it from the start.
-data Node { worlds: List<World>, steps: List<Size> }
+data Node { state: State, steps: List<Size> }
 
 // Returns the positions in `offers` of a shortest series that reaches the goal, if any does.
 pub fn Problem.shortest_plan(self, max_states: Size?) -> List<Size>? fails GaveUp {
@@ -64,17 +65,17 @@ pub fn Problem.shortest_plan(self, max_states: Size?) -> List<Size>? fails GaveU
 
   if is_true_at(@model, @start, @goal, @actual) { return [] }
 
-  var frontier: List<Node> = [Node { worlds: @start, steps: [] }]
-  var seen = Set<List<World>>(), state_count = 0, depth: Size = 0
-  spec var visited: List<List<World>> = [@start]
-  spec var max_size: Int = @start.size  // No state in the frontier is larger.
+  var frontier: List<Node> = [Node { state: @start, steps: [] }]
+  var seen = Set<State>(), state_count = 0, depth: Size = 0
+  spec var visited: List<State> = [@start]
+  spec var max_size: Int = @start.worlds.size  // No state in the frontier is larger.
   while not frontier.is_empty() {
     invariant @is_level(frontier, depth) and @is_tracked(visited, seen, frontier)
     invariant every state in visited { is_in(state, frontier) or @is_expanded(state, visited) }
     invariant remembers(seen, visited, max_size) and fit_in(frontier, max_size)
     invariant @lists_states(visited, depth) and is_counted(visited, state_count, max_states)
     invariant are_in_order(frontier) and @are_earliest(frontier)
-    decreases @start.size - depth
+    decreases @start.worlds.size - depth
 
     // Every series this short has been accounted for, so the next one to succeed is a shortest.
     invariant @covers(visited, depth)
@@ -92,8 +93,8 @@ pub fn Problem.shortest_plan(self, max_states: Size?) -> List<Size>? fails GaveU
 
       for step, said in @offers {
         invariant @is_level(next, depth + 1) and @is_tracked(visited, seen, next)
-        invariant every done in 0..at { @is_expanded(frontier[done].worlds, visited) }
-        invariant every done in 0..step { @leads_into(node.worlds, @offers[done], visited) }
+        invariant every done in 0..at { @is_expanded(frontier[done].state, visited) }
+        invariant every done in 0..step { @leads_into(node.state, @offers[done], visited) }
         invariant remembers(seen, visited, max_size) and fit_in(next, max_size)
         invariant @lists_states(visited, depth + 1) and is_counted(visited, state_count, max_states)
         invariant are_in_order(next) and @are_earliest(next) and come_before(next, node.steps, step)
@@ -101,8 +102,8 @@ pub fn Problem.shortest_plan(self, max_states: Size?) -> List<Size>? fails GaveU
           come_before(next, frontier[later].steps, 0)
         }
 
-        left = after_saying(@model, node.worlds, said, @actual) else continue
-        if left.size == node.worlds.size or seen.has(left) { continue }
+        left = after_saying(@model, node.state, said, @actual) else continue
+        if left.worlds.size == node.state.worlds.size or seen.has(left) { continue }
 
         // The state is new, since it's smaller than any that `seen` has dropped.
         prove not visited.has(left)
@@ -138,15 +139,15 @@ pub fn Problem.shortest_plan(self, max_states: Size?) -> List<Size>? fails GaveU
 
         spec visited = visited + [left]
         seen.add(left)
-        next.push(Node { worlds: left, steps })
+        next.push(Node { state: left, steps })
       }
     }
 
     proof @one_step_further(earlier, visited, depth)
 
     // States only shrink, so those that are too large to come up again needn't be kept.
-    largest = next.map(node => node.worlds.size).max() else 0
-    seen.retain(state => state.size < largest)
+    largest = next.map(node => node.state.worlds.size).max() else 0
+    seen.retain(state => state.worlds.size < largest)
     spec max_size = largest
     frontier = next
     depth += 1
@@ -166,13 +167,13 @@ pub fn Problem.shortest_plan(self, max_states: Size?) -> List<Size>? fails GaveU
   none
 }
 
-// The worlds that remain after these offers are announced in turn, or none if one isn't on offer,
+// The state after these offers are announced in turn, or none if one isn't on offer,
 // or is false when its turn comes.
-pub spec fn Problem.outcome(self, steps: [Size]) -> [World]? {
+pub spec fn Problem.outcome(self, steps: [Size]) -> State? {
   last = steps.last() else return @start
   before = try @outcome(steps[..steps.size - 1])
   said = try @offers.get(last)
-  if holds(@model, before, said, @actual) { survivors(@model, before, said) } else { none }
+  if holds(@model, before, said, @actual) { announced(@model, before, said) } else { none }
 }
 
 pub spec fn Problem.is_solved_by(self, steps: [Size]) -> Bool {
@@ -202,20 +203,20 @@ pub spec fn Problem.has_more_states_than(self, count: Int, length: Int) -> Bool 
 }
 
 // Unlike a list in code, this one has no limit on its size.
-pub spec data States { states: List<List<World>> }
+pub spec data States { states: List<State> }
 
-pub spec fn Problem.are_new_states(self, states: [[World]], length: Int) -> Bool {
+pub spec fn Problem.are_new_states(self, states: [State], length: Int) -> Bool {
   states.all_distinct(state => state)
     and every state in states { state != @start and @reaches(state, length) }
 }
 
-pub spec fn Problem.reaches(self, state: [World], length: Int) -> Bool {
+pub spec fn Problem.reaches(self, state: State, length: Int) -> Bool {
   any steps: List<Size> { steps.size <= length and @outcome(steps) == state }
 }
 
 pub spec fn Problem.is_well_formed(self) -> Bool {
-  @model.has_worlds(@start)
-    and @start.has(@actual)
+  @start.fits(@model)
+    and @start.worlds.has(@actual)
     and @model.defines(@goal)
     and every said in @offers { @model.defines(said) }
 }
@@ -229,21 +230,10 @@ pub proof fn Problem.starts_well(self, steps: [Size], count: Size) {
   if count < steps.size { @starts_well(steps[..steps.size - 1], count) }
 }
 
-// Two states with the same worlds are equal as lists, so counting states counts sets of worlds.
+// Two states are equal exactly when the same worlds remain, and every agent groups them alike.
 pub proof fn Problem.states_are_sets(self, a: [Size], b: [Size]) {
-  require are_in_given_order(@start)
-
   claim if @outcome(a) is some(one) and @outcome(b) is some(other) {
-    (one == other) == every world: World { one.has(world) == other.has(world) }
-  }
-
-  // Both states are sorted, and sorted lists with the same members are equal.
-  @keeps_given_order(a)
-  @keeps_given_order(b)  // The prover could find this half by itself.
-  if @outcome(a) is some(one) and @outcome(b) is some(other) {
-    if every world: World { one.has(world) == other.has(world) } {
-      same_members_sorted(one, other, (x, y) => x < y)
-    }
+    (one == other) == are_same(@model, one, other)
   }
 }
 

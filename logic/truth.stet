@@ -5,99 +5,86 @@ import ./common { commonly_known }
 import ./meaning { holds, survivors }
 import ./model { Model }
 import ./partition { Partition, World }
+import ./state { State }
 import ./statement { Statement }
 
-pub fn is_true_at(model: Model, worlds: [World], statement: Statement, here: World) -> Bool {
-  proved require model.has_worlds(worlds) and model.defines(statement) and worlds.has(here)
+pub fn is_true_at(model: Model, state: State, statement: Statement, here: World) -> Bool {
+  proved require state.fits(model) and model.defines(statement) and state.worlds.has(here)
 
-  claim result == holds(model, worlds, statement, here)
+  claim result == holds(model, state, statement, here)
 
-  truths_of(model, worlds, statement)[position_of(here, worlds)]
+  truths_of(model, state, statement)[state.position_of(here)]
 }
 
-// Returns the worlds that would remain after an announcement, or none if it's false.
-pub fn after_saying(model: Model, worlds: [World], said: Statement, actual: World) -> List<World>? {
-  proved require model.has_worlds(worlds) and model.defines(said) and worlds.has(actual)
+// Returns the state after an announcement, or none if it's false.
+pub fn after_saying(model: Model, state: State, said: Statement, actual: World) -> State? {
+  proved require state.fits(model) and model.defines(said) and state.worlds.has(actual)
 
-  claim (result is not none) == holds(model, worlds, said, actual)
+  claim (result is not none) == holds(model, state, said, actual)
   claim if result is some(left) {
-    left == survivors(model, worlds, said) and left.has(actual) and model.has_worlds(left)
+    left.worlds == survivors(model, state, said) and left.worlds.has(actual) and left.fits(model)
   }
 
-  claim if result is some(left) { left.size < worlds.size or left == worlds }
+  claim if result is some(left) { left.worlds.size < state.worlds.size or left == state }
 
-  truths = truths_of(model, worlds, said)
-  if not truths[position_of(actual, worlds)] { return none }
-
-  var left = List<World>()
-  for at, world in worlds {
-    invariant left == worlds[..at].filter(done => holds(model, worlds, said, done))
-
-    if truths[at] { left.push(world) }
-  }
-
-  left
+  truths = truths_of(model, state, said)
+  if not truths[state.position_of(actual)] { return none }
+  state.keeping(truths)
 }
 
-pub fn position_of(world: World, worlds: [World]) -> Size {
-  proved require worlds.has(world)
+// Returns whether the statement is true in each remaining world, in order.
+pub fn truths_of(model: Model, state: State, statement: Statement) -> List<Bool> {
+  proved require state.fits(model) and model.defines(statement)
 
-  worlds.find(world) else panic("the caller has proved that it's there")
-}
-
-// Returns whether the statement is true in each of `worlds`, in the same order.
-pub fn truths_of(model: Model, worlds: [World], statement: Statement) -> List<Bool> {
-  proved require model.has_worlds(worlds) and model.defines(statement)
-
-  claim result.size == worlds.size
-  claim every at, world in worlds { result[at] == holds(model, worlds, statement, world) }
+  claim result.size == state.worlds.size
+  claim every at, world in state.worlds { result[at] == holds(model, state, statement, world) }
 
   match statement {
     :fact(name) => {
       truths = model.facts[name]
-      worlds.map(world => truths[world])
+      state.worlds.map(world => truths[world])
     }
-    :not(inner) => truths_of(model, worlds, inner).map(is_true => not is_true)
+    :not(inner) => truths_of(model, state, inner).map(is_true => not is_true)
     :all(parts) => {
-      var truths = List.filled(worlds.size, true)
+      var truths = List.filled(state.worlds.size, true)
       for done, part in parts {
-        invariant every at, world in worlds {
-          truths[at] == every earlier in 0..done { holds(model, worlds, parts[earlier], world) }
+        invariant every at, world in state.worlds {
+          truths[at] == every earlier in 0..done { holds(model, state, parts[earlier], world) }
         }
 
-        next = truths_of(model, worlds, part)
-        truths = List.filled_by(worlds.size, at => truths[at] & next[at])
+        next = truths_of(model, state, part)
+        truths = List.filled_by(state.worlds.size, at => truths[at] & next[at])
       }
 
       truths
     }
     :any(parts) => {
-      var truths = List.filled(worlds.size, false)
+      var truths = List.filled(state.worlds.size, false)
       for done, part in parts {
-        invariant every at, world in worlds {
-          truths[at] == any earlier in 0..done { holds(model, worlds, parts[earlier], world) }
+        invariant every at, world in state.worlds {
+          truths[at] == any earlier in 0..done { holds(model, state, parts[earlier], world) }
         }
 
-        next = truths_of(model, worlds, part)
-        truths = List.filled_by(worlds.size, at => truths[at] | next[at])
+        next = truths_of(model, state, part)
+        truths = List.filled_by(state.worlds.size, at => truths[at] | next[at])
       }
 
       truths
     }
     :knows(agent, inner) => {
-      truths = truths_of(model, worlds, inner)
-      known(model.agents[agent].among(worlds), truths)
+      truths = truths_of(model, state, inner)
+      known(state.view_of(model, agent), truths)
     }
     :knows_whether(agent, inner) => {
-      values = truths_of(model, worlds, inner).map(is_true => u32(Int(is_true)))
-      settled(model.agents[agent].among(worlds), values)
+      values = truths_of(model, state, inner).map(is_true => u32(Int(is_true)))
+      settled(state.view_of(model, agent), values)
     }
     :knows_value(agent, variable) => {
       values = model.variables[variable]
-      settled(model.agents[agent].among(worlds), worlds.map(world => values.labels[world]))
+      settled(state.view_of(model, agent), state.worlds.map(world => values.labels[world]))
     }
     :common_knowledge(group, inner) =>
-      commonly_known(model, worlds, group, truths_of(model, worlds, inner))
+      commonly_known(model, state, group, truths_of(model, state, inner))
   }
 }
 

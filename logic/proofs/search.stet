@@ -6,65 +6,60 @@ part of search
 spec fn Problem.is_level(self, nodes: [Node], depth: Int) -> Bool {
   every node in nodes {
     node.steps.size == depth
-      and @outcome(node.steps) == node.worlds
-      and node.worlds.size + depth <= @start.size
-      and @model.has_worlds(node.worlds)
-      and node.worlds.has(@actual)
+      and @outcome(node.steps) == node.state
+      and node.state.worlds.size + depth <= @start.worlds.size
+      and node.state.fits(@model)
+      and node.state.worlds.has(@actual)
   }
 }
 
 // Whether `visited` has every state that the search is holding, and none where the goal is true.
-spec fn Problem.is_tracked(
-  self,
-  visited: [List<World>],
-  seen: Set<List<World>>,
-  nodes: [Node],
-) -> Bool {
+spec fn Problem.is_tracked(self, visited: [State], seen: Set<State>, nodes: [Node]) -> Bool {
   (every state in visited { not holds(@model, state, @goal, @actual) })
     and (every state in seen { visited.has(state) })
-    and every node in nodes { visited.has(node.worlds) }
+    and every node in nodes { visited.has(node.state) }
 }
 
 // Whether every series of at most `depth` announcements ends in one of the states.
-spec fn Problem.covers(self, states: [List<World>], depth: Int) -> Bool {
+spec fn Problem.covers(self, states: [State], depth: Int) -> Bool {
   states.has(@start) and every steps: List<Size> {
     if steps.size <= depth and @outcome(steps) is some(left) { states.has(left) }
   }
 }
 
-spec fn Problem.is_expanded(self, state: [World], states: [List<World>]) -> Bool {
+spec fn Problem.is_expanded(self, state: State, states: [State]) -> Bool {
   every said in @offers { @leads_into(state, said, states) }
 }
 
-spec fn Problem.leads_into(self, state: [World], said: Statement, states: [List<World>]) -> Bool {
+spec fn Problem.leads_into(self, state: State, said: Statement, states: [State]) -> Bool {
   if holds(@model, state, said, @actual) {
-    states.has(survivors(@model, state, said))
+    states.has(announced(@model, state, said))
   } else {
     true
   }
 }
 
-spec fn is_in(state: [World], nodes: [Node]) -> Bool {
-  any node in nodes { node.worlds == state }
+spec fn is_in(state: State, nodes: [Node]) -> Bool {
+  any node in nodes { node.state == state }
 }
 
 // Whether `seen` still has every visited state that's small enough to come up again.
-spec fn remembers(seen: Set<List<World>>, visited: [List<World>], max_size: Int) -> Bool {
-  every state in visited { state.size >= max_size or seen.has(state) }
+spec fn remembers(seen: Set<State>, visited: [State], max_size: Int) -> Bool {
+  every state in visited { state.worlds.size >= max_size or seen.has(state) }
 }
 
 spec fn fit_in(nodes: [Node], max_size: Int) -> Bool {
-  max_size >= 0 and every node in nodes { node.worlds.size <= max_size }
+  max_size >= 0 and every node in nodes { node.state.worlds.size <= max_size }
 }
 
 // Whether these are different states, the start first, that are each reached within `length` steps.
-spec fn Problem.lists_states(self, states: [[World]], length: Int) -> Bool {
+spec fn Problem.lists_states(self, states: [State], length: Int) -> Bool {
   states.first() == @start
     and states.all_distinct(state => state)
     and every state in states { @reaches(state, length) }
 }
 
-spec fn is_counted(visited: [List<World>], count: Int, max_states: Size?) -> Bool {
+spec fn is_counted(visited: [State], count: Int, max_states: Size?) -> Bool {
   count == visited.size - 1 and count <= (max_states else count)
 }
 
@@ -78,7 +73,7 @@ spec fn are_in_order(nodes: [Node]) -> Bool {
 spec fn Problem.are_earliest(self, nodes: [Node]) -> Bool {
   every node in nodes {
     every other: List<Size> {
-      if @outcome(other) == node.worlds { not precedes(other, node.steps) }
+      if @outcome(other) == node.state { not precedes(other, node.steps) }
     }
   }
 }
@@ -106,9 +101,9 @@ proof fn Problem.skips_nothing(
     is_in(state, frontier) or @is_expanded(state, earlier.states)
   }
 
-  require every done in 0..at { @is_expanded(frontier[done].worlds, visited.states) }
+  require every done in 0..at { @is_expanded(frontier[done].state, visited.states) }
   require every done in 0..step {
-    @leads_into(frontier[at].worlds, @offers[done], visited.states)
+    @leads_into(frontier[at].state, @offers[done], visited.states)
   }
 
   require precedes(other, frontier[at].steps + [step])
@@ -121,7 +116,7 @@ proof fn Problem.skips_nothing(
     last_step_breaks_ties(start, last, steps, step)
     if @outcome(start) is some(state) {
       prove earlier.states.has(state)
-      if frontier.find_where(node => node.worlds == state) is some(found) {
+      if frontier.find_where(node => node.state == state) is some(found) {
         precedes_is_transitive(start, steps, frontier[found].steps)
 
         // The search has already tried `last` from that node.
@@ -158,25 +153,17 @@ proof fn Problem.has_no_more_states(self, visited: States, length: Int) {
   }
 }
 
-proof fn Problem.one_step_further(self, earlier: [List<World>], later: [List<World>], depth: Size) {
+proof fn Problem.one_step_further(self, earlier: [State], later: [State], depth: Size) {
   require @covers(earlier, depth) and earlier.is_prefix_of(later)
   require every state in earlier { @is_expanded(state, later) }
 
   claim @covers(later, depth + 1)
 }
 
-proof fn Problem.stays_within(self, states: [List<World>], steps: [Size]) {
+proof fn Problem.stays_within(self, states: [State], steps: [Size]) {
   require states.has(@start) and every state in states { @is_expanded(state, states) }
 
   claim if @outcome(steps) is some(left) { states.has(left) }
 
   if not steps.is_empty() { @stays_within(states, steps[..steps.size - 1]) }
-}
-
-proof fn Problem.keeps_given_order(self, steps: [Size]) {
-  require are_in_given_order(@start)
-
-  claim if @outcome(steps) is some(left) { are_in_given_order(left) }
-
-  if not steps.is_empty() { @keeps_given_order(steps[..steps.size - 1]) }
 }
