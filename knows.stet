@@ -7,15 +7,19 @@ must only panic explicitly
 
 import ./logic/common
 import ./logic/doubt { doubts_in, explains, is_clearest, is_genuine }
-import ./logic/meaning { confuses, has_one_of_each_group, has_same_value, holds, survivors }
+import ./logic/meaning {
+  confuses, follows_announcement, follows_telling, has_one_of_each_group, has_same_value, holds,
+  survivors,
+}
 import ./logic/model { Model, adds_only }
 import ./logic/partition { Partition, World, max_worlds }
 import ./logic/search { Problem }
 import ./logic/state { State }
 import ./logic/statement
-import ./logic/truth { after_saying, is_true_at }
+import ./logic/truth { after_saying, after_telling, is_true_at }
 
 pub type Statement = statement.Statement
+pub type Topic = statement.Topic
 pub type Doubt<W: Owned> = doubt.Doubt<W>
 pub type Link<W: Owned> = common.Link<W>
 pub type GaveUp = search.GaveUp
@@ -218,11 +222,29 @@ pub fn Situation.announce(edit self, said: Statement) fails UnknownName | FalseA
   claim succeeds == (@model.defines(said) and holds(@model, old @state, said, @actual))
   claim (fails UnknownName) == not @model.defines(said)
   claim if succeeds { @state.worlds == survivors(@model, old @state, said) }
+  claim if succeeds { follows_announcement(@model, old @state, said, @state) }
   claim if fails { identical(self, old self) }
   claim identical(self, Situation { ..old self, state: @state })
 
   @model.check_names(said)
   @state = after_saying(@model, @state, said, @actual) else fail FalseAnnouncement {}
+}
+
+// Gives the listeners the true answer to each topic, as it was just before. Everyone sees who is
+// told, and about what, but nobody else hears the answers.
+pub fn Situation.tell(edit self, listeners: [Text], topics: [Topic]) fails UnknownName {
+  claim terminates
+  claim succeeds == @model.defines_telling(listeners, topics)
+  claim if succeeds {
+    follows_telling(@model, old @state, listeners, topics, @state)
+  }
+
+  claim if fails { identical(self, old self) }
+  claim identical(self, Situation { ..old self, state: @state })
+
+  @model.check_telling(listeners, topics)
+  for agent in listeners { @state.add_listener(@model, agent) }
+  @state = after_telling(@model, @state, listeners, topics)
 }
 
 // Finds a shortest series of announcements after which `goal` is true, and returns their positions

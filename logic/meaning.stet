@@ -4,7 +4,7 @@
 import ./model { Model }
 import ./partition { World }
 import ./state { State }
-import ./statement { Statement }
+import ./statement { Statement, Topic }
 
 // Whether the statement is true in the world `here`, given the state.
 pub spec fn holds(model: Model, state: State, statement: Statement, here: World) -> Bool {
@@ -98,4 +98,61 @@ pub spec fn is_within(
 // The worlds that remain once the statement has been announced.
 pub spec fn survivors(model: Model, state: State, said: Statement) -> [World] {
   state.worlds.filter(world => holds(model, state, said, world))
+}
+
+// Whether the agent still can't tell the two worlds apart, once a telling is made in this state.
+pub spec fn confuses_once_told(
+  model: Model,
+  state: State,
+  listeners: [Text],
+  topics: [Topic],
+  agent: Str,
+  a: World,
+  b: World,
+) -> Bool {
+  confuses(model, state, agent, a, b)
+    and (not listeners.has(agent)
+      or every topic in topics { has_same_answer(model, state, topic, a, b) })
+}
+
+pub spec fn has_same_answer(model: Model, state: State, topic: Topic, a: World, b: World) -> Bool {
+  match topic {
+    :whether(statement) => holds(model, state, statement, a) == holds(model, state, statement, b)
+    :value(variable) => has_same_value(model, variable, a, b)
+  }
+}
+
+// Whether `after` is what an announcement leaves. It makes no agent any better or worse at telling
+// apart the worlds that remain.
+pub spec fn follows_announcement(
+  model: Model,
+  before: State,
+  said: Statement,
+  after: State,
+) -> Bool {
+  after.worlds == survivors(model, before, said) and every agent: Text {
+    every a in after.worlds {
+      every b in after.worlds {
+        confuses(model, after, agent, a, b) == confuses(model, before, agent, a, b)
+      }
+    }
+  }
+}
+
+// Whether `after` is what a telling leaves.
+pub spec fn follows_telling(
+  model: Model,
+  before: State,
+  listeners: [Text],
+  topics: [Topic],
+  after: State,
+) -> Bool {
+  after.worlds == before.worlds and every agent: Text {
+    every a in after.worlds {
+      every b in after.worlds {
+        confuses(model, after, agent, a, b)
+          == confuses_once_told(model, before, listeners, topics, agent, a, b)
+      }
+    }
+  }
 }

@@ -1,7 +1,7 @@
-// What each name stands for in each world. Announcements never change this.
+// What each name stands for in each world. Announcements and tellings never change this.
 
 import ./partition { Partition, World }
-import ./statement { Statement }
+import ./statement { Statement, Topic }
 
 pub type Model {
   pub readonly world_count: Size,
@@ -84,6 +84,18 @@ pub fn Model.check_names(self, statement: Statement) fails UnknownName {
   }
 }
 
+pub fn Model.check_telling(self, listeners: [Text], topics: [Topic]) fails UnknownName {
+  claim succeeds == @defines_telling(listeners, topics)
+
+  for agent in listeners { _ = @view_of(agent) }
+  for topic in topics {
+    match topic {
+      :whether(statement) => @check_names(statement)
+      :value(variable) => if not @variables.has(variable) { fail :variable(variable) }
+    }
+  }
+}
+
 // Whether every name in the statement has been added.
 pub spec fn Model.defines(self, statement: Statement) -> Bool {
   match statement {
@@ -94,6 +106,18 @@ pub spec fn Model.defines(self, statement: Statement) -> Bool {
     :knows_value(agent, variable) => @agents.has(agent) and @variables.has(variable)
     :common_knowledge(group, inner) => @defines(inner)
       and every agent in group { @agents.has(agent) }
+  }
+}
+
+pub spec fn Model.defines_telling(self, listeners: [Text], topics: [Topic]) -> Bool {
+  (every agent in listeners { @agents.has(agent) })
+    and every topic in topics { @defines_topic(topic) }
+}
+
+pub spec fn Model.defines_topic(self, topic: Topic) -> Bool {
+  match topic {
+    :whether(statement) => @defines(statement)
+    :value(variable) => @variables.has(variable)
   }
 }
 

@@ -65,6 +65,20 @@ pub fn Partition.among(self, worlds: [World]) -> Partition {
   Partition { labels, group_count: @group_count }
 }
 
+// Returns the groups whose worlds are together here, and have the same key too.
+pub fn Partition.split_by(self, keys: [u32]) -> Partition {
+  proved require keys.size == @labels.size
+
+  claim result.labels.size == keys.size
+  claim every a in 0..keys.size {
+    every b in 0..keys.size {
+      (result.labels[a] == result.labels[b]) == (@labels[a] == @labels[b] and keys[a] == keys[b])
+    }
+  }
+
+  Partition.of(List.filled_by(keys.size, at => (@labels[at], keys[at])))
+}
+
 // Returns the same groups, each labeled by the position of its first world.
 pub fn Partition.tidied(self) -> Partition {
   proved require @labels.size <= max_worlds

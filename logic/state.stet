@@ -139,6 +139,17 @@ pub fn State.keeping(self, truths: [Bool]) -> State {
   State { worlds, listeners: @listeners, groups }
 }
 
+// Returns the state in which `listeners` can also tell apart any worlds whose answers differ.
+pub fn State.hearing(self, listeners: [Text], answers: [u32]) -> State {
+  proved require answers.size == @worlds.size
+
+  groups = List.filled_by(@groups.size, at => {
+    if listeners.has(@listeners[at]) { @groups[at].split_by(answers).tidied() } else { @groups[at] }
+  })
+
+  State { worlds: @worlds, listeners: @listeners, groups }
+}
+
 fn true_positions(truths: [Bool]) -> List<u32> {
   proved require truths.size <= max_worlds
 

@@ -9,6 +9,9 @@ pub type Statement =
   | knows_value(Text, Text)  // The agent knows which value the variable has.
   | common_knowledge(List<Text>, Statement)  // They all know it, all know that they do, and so on.
 
+// What a telling is about: whether a statement is true, or the value of a variable.
+pub type Topic = whether(Statement) | value(Text)
+
 Statement is Shown {
   fn text(self) -> Text {
     match self {

@@ -2,11 +2,11 @@
 // passes over the worlds, however deeply it's nested.
 
 import ./common { commonly_known }
-import ./meaning { holds, survivors }
+import ./meaning { follows_announcement, follows_telling, has_same_answer, holds }
 import ./model { Model }
 import ./partition { Partition, World }
 import ./state { State }
-import ./statement { Statement }
+import ./statement { Statement, Topic }
 
 pub fn is_true_at(model: Model, state: State, statement: Statement, here: World) -> Bool {
   proved require state.fits(model) and model.defines(statement) and state.worlds.has(here)
@@ -22,7 +22,7 @@ pub fn after_saying(model: Model, state: State, said: Statement, actual: World) 
 
   claim (result is not none) == holds(model, state, said, actual)
   claim if result is some(left) {
-    left.worlds == survivors(model, state, said) and left.worlds.has(actual) and left.fits(model)
+    follows_announcement(model, state, said, left) and left.worlds.has(actual) and left.fits(model)
   }
 
   claim if result is some(left) { left.worlds.size < state.worlds.size or left == state }
@@ -30,6 +30,39 @@ pub fn after_saying(model: Model, state: State, said: Statement, actual: World) 
   truths = truths_of(model, state, said)
   if not truths[state.position_of(actual)] { return none }
   state.keeping(truths)
+}
+
+// Returns the state after a telling, whose listeners have to have groups of their own already.
+pub fn after_telling(model: Model, state: State, listeners: [Text], topics: [Topic]) -> State {
+  proved require state.fits(model) and model.defines_telling(listeners, topics)
+  proved require every agent in listeners { state.listeners.has(agent) }
+
+  claim follows_telling(model, state, listeners, topics, result) and result.fits(model)
+
+  var answers = Partition.of(List.filled(state.worlds.size, true))
+  for topic in topics { answers = answers.split_by(answers_to(model, state, topic)) }
+
+  state.hearing(listeners, answers.labels)
+}
+
+// Returns a number for each remaining world, which stands for the topic's answer there.
+fn answers_to(model: Model, state: State, topic: Topic) -> List<u32> {
+  proved require state.fits(model) and model.defines_topic(topic)
+
+  claim result.size == state.worlds.size
+  claim every a, one in state.worlds {
+    every b, other in state.worlds {
+      (result[a] == result[b]) == has_same_answer(model, state, topic, one, other)
+    }
+  }
+
+  match topic {
+    :whether(statement) => truths_of(model, state, statement).map(is_true => u32(Int(is_true)))
+    :value(variable) => {
+      values = model.variables[variable]
+      state.worlds.map(world => values.labels[world])
+    }
+  }
 }
 
 // Returns whether the statement is true in each remaining world, in order.
