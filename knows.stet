@@ -8,10 +8,11 @@ must only panic explicitly
 import ./logic/common
 import ./logic/doubt { doubts_in, explains, is_clearest, is_genuine }
 import ./logic/meaning {
-  confuses, follows_announcement, follows_telling, has_one_of_each_group, has_same_value, holds,
-  survivors,
+  confuses, follows_announcement, follows_offer, follows_telling, is_allowed, has_one_of_each_group,
+  has_same_value, holds, survivors,
 }
 import ./logic/model { Model, adds_only }
+import ./logic/offer as offering
 import ./logic/partition { Partition, World, max_worlds }
 import ./logic/search { Problem }
 import ./logic/state { State }
@@ -20,6 +21,7 @@ import ./logic/truth { after_saying, after_telling, is_true_at }
 
 pub type Statement = statement.Statement
 pub type Topic = statement.Topic
+pub type Offer = offering.Offer
 pub type Doubt<W: Owned> = doubt.Doubt<W>
 pub type Link<W: Owned> = common.Link<W>
 pub type GaveUp = search.GaveUp
@@ -245,6 +247,21 @@ pub fn Situation.tell(edit self, listeners: [Text], topics: [Topic]) fails Unkno
   @model.check_telling(listeners, topics)
   for agent in listeners { @state.add_listener(@model, agent) }
   @state = after_telling(@model, @state, listeners, topics)
+}
+
+// Makes an offer's announcement or telling, just as `announce` or `tell` would.
+pub fn Situation.carry_out(edit self, offer: Offer) fails UnknownName | FalseAnnouncement {
+  claim terminates
+  claim succeeds == (@model.defines_offer(offer) and is_allowed(@model, old @state, offer, @actual))
+  claim (fails UnknownName) == not @model.defines_offer(offer)
+  claim if succeeds { follows_offer(@model, old @state, offer, @state) }
+  claim if fails { identical(self, old self) }
+  claim identical(self, Situation { ..old self, state: @state })
+
+  match offer {
+    :announce(said) => @announce(said)
+    :tell(listeners, topics) => @tell(listeners, topics)
+  }
 }
 
 // Finds a shortest series of announcements after which `goal` is true, and returns their positions

@@ -2,6 +2,7 @@
 // so they're the part to review.
 
 import ./model { Model }
+import ./offer { Offer }
 import ./partition { World }
 import ./state { State }
 import ./statement { Statement, Topic }
@@ -154,5 +155,20 @@ pub spec fn follows_telling(
           == confuses_once_told(model, before, listeners, topics, agent, a, b)
       }
     }
+  }
+}
+
+// Whether the offer can be carried out. A telling always can, as it gives whichever answer is true.
+pub spec fn is_allowed(model: Model, state: State, offer: Offer, actual: World) -> Bool {
+  match offer {
+    :announce(said) => holds(model, state, said, actual)
+    :tell(_, _) => true
+  }
+}
+
+pub spec fn follows_offer(model: Model, before: State, offer: Offer, after: State) -> Bool {
+  match offer {
+    :announce(said) => follows_announcement(model, before, said, after)
+    :tell(listeners, topics) => follows_telling(model, before, listeners, topics, after)
   }
 }

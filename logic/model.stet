@@ -1,5 +1,6 @@
 // What each name stands for in each world. Announcements and tellings never change this.
 
+import ./offer { Offer }
 import ./partition { Partition, World }
 import ./statement { Statement, Topic }
 
@@ -106,6 +107,13 @@ pub spec fn Model.defines(self, statement: Statement) -> Bool {
     :knows_value(agent, variable) => @agents.has(agent) and @variables.has(variable)
     :common_knowledge(group, inner) => @defines(inner)
       and every agent in group { @agents.has(agent) }
+  }
+}
+
+pub spec fn Model.defines_offer(self, offer: Offer) -> Bool {
+  match offer {
+    :announce(said) => @defines(said)
+    :tell(listeners, topics) => @defines_telling(listeners, topics)
   }
 }
 

@@ -47,10 +47,10 @@ fn part_text(part: Statement) -> Text {
 }
 
 // Returns what follows a "that" or a "whether".
-fn nested_text(statement: Statement) -> Text {
+pub fn nested_text(statement: Statement) -> Text {
   if statement is :all(_) | :any(_) { "({statement})" } else { "{statement}" }
 }
 
-fn group_text(group: [Text]) -> Text {
+pub fn group_text(group: [Text]) -> Text {
   if group.is_empty() { "nobody" } else { group.join(", ") }
 }

@@ -1,6 +1,6 @@
 // Private messages, as a program that imports the package sees them.
 
-import knows { Situation, Statement, Topic }
+import knows { FalseAnnouncement, Situation, Statement, Topic }
 
 const first: Statement = :fact("the first coin is heads")
 const second: Statement = :fact("the second coin is heads")
@@ -77,4 +77,15 @@ test "a telling with a misspelled name is refused, and changes nothing" {
   expect coins.tell(["Ann"], [all, :value("dice")]) fails :variable("dice")
   expect coins.tell([], [:whether(:fact("rain"))]) fails :fact("rain")
   expect outline(coins) == outline(two_coins())
+}
+
+test "an offer is carried out, or refused, as its announcement or telling would be" {
+  var coins = two_coins()
+  expect coins.carry_out(:announce(:not(first))) fails FalseAnnouncement {}
+  expect coins.carry_out(:tell(["Cy", "Zed"], [:whether(first)])) fails :agent("Zed")
+  expect outline(coins) == outline(two_coins())
+
+  coins.carry_out(:announce(some_head))
+  coins.carry_out(:tell(["Cy"], [:whether(:not(first))]))
+  expect coins.groups_for("Cy") == [["HH", "HT"], ["TH"]]
 }
