@@ -1,5 +1,5 @@
 // Tracks the possible worlds that each of several agents can't tell apart, and searches for
-// announcements that leave the right agents knowing the right things.
+// announcements and private messages that leave the right agents knowing the right things.
 
 pub module
 
@@ -12,10 +12,10 @@ import ./logic/meaning {
   has_same_value, holds, survivors,
 }
 import ./logic/model { Model, adds_only }
-import ./logic/offer as offering
+import ./logic/offer as offering { announcing }
 import ./logic/partition { Partition, World, max_worlds }
 import ./logic/search { Problem }
-import ./logic/state { State }
+import ./logic/state { State, are_same }
 import ./logic/statement
 import ./logic/truth { after_saying, after_telling, is_true_at }
 
@@ -267,11 +267,58 @@ pub fn Situation.carry_out(edit self, offer: Offer) fails UnknownName | FalseAnn
 // Finds a shortest series of announcements after which `goal` is true, and returns their positions
 // in `offers`, or none if no series can do it. An offer may be used whenever it's true, even again.
 //
-// The number of states, which are the different sets of worlds that can remain, may be exponential
+// The number of states, which are the different situations that can be reached, may be exponential
 // in the number of offers. With `max_states`, the search gives up rather than try more than that.
 pub fn Situation.plan(
   self,
   offers: [Statement],
+  goal: Statement,
+  max_states: Size? = none,
+) -> List<Size>? fails UnknownName | GaveUp {
+  spec problem = @problem(announcing(offers), goal)
+
+  claim terminates
+  claim if succeeds and result is some(plan) {
+    problem.is_solved_by(plan) and every other: List<Size> {
+      if problem.is_solved_by(other) { other.size >= plan.size }
+    }
+  }
+
+  claim if succeeds and result is some(plan) { problem.has_no_plan_before(plan) }
+  claim if succeeds and result is none {
+    every plan: List<Size> { not problem.is_solved_by(plan) }
+  }
+
+  claim if max_states is none { succeeds == problem.is_well_formed() }
+  claim (fails UnknownName) == not problem.is_well_formed()
+  claim if fails GaveUp(gave_up) {
+    max_states == gave_up.max_states and every plan: List<Size> {
+      if problem.is_solved_by(plan) { plan.size > gave_up.steps_ruled_out }
+    }
+  }
+
+  // It gives up only if the limit is too small for series of one more step than it ruled out.
+  claim if fails GaveUp(gave_up) {
+    problem.has_more_states_than(gave_up.max_states, gave_up.steps_ruled_out + 1)
+  }
+
+  // It never goes past the limit to rule out a length of plan.
+  claim if succeeds and max_states is some(limit) {
+    every length: Size {
+      if problem.has_more_states_than(limit, length) {
+        result is some(plan) and plan.size <= length
+      }
+    }
+  }
+
+  @plan_with_tellings(announcing(offers), goal, max_states)
+}
+
+// Like `plan`, but an offer may be an announcement or a telling. Two states differ if different
+// worlds remain, or some agent groups them differently.
+pub fn Situation.plan_with_tellings(
+  self,
+  offers: [Offer],
   goal: Statement,
   max_states: Size? = none,
 ) -> List<Size>? fails UnknownName | GaveUp {
@@ -312,27 +359,38 @@ pub fn Situation.plan(
   }
 
   @model.check_names(goal)
-  for said in offers { @model.check_names(said) }
+  for offer in offers { @model.check_offer(offer) }
   @problem(offers, goal).shortest_plan(max_states)
 }
 
-internal fn Situation.problem(self, offers: [Statement], goal: Statement) -> Problem {
-  // `plan` and its claims both call this, so they'd share any slip in it.
-  claim identical(result.model, @model) and result.start == @state and result.actual == @actual
+internal fn Situation.problem(self, offers: [Offer], goal: Statement) -> Problem {
+  // The search and its claims both call this, so they'd share any slip in it.
+  claim identical(result.model, @model) and result.actual == @actual
+  claim are_same(@model, @state, result.start)
   claim result.offers == offers and result.goal == goal
+  claim result.is_well_formed()
+    == (@model.defines(goal) and every offer in offers { @model.defines_offer(offer) })
 
-  Problem { model: @model, start: @state, actual: @actual, offers, goal }
+  // If every state has groups for the same listeners, then states that are the same are equal.
+  var start = copy @state
+  for offer in offers {
+    for agent in offer.listeners() {
+      if @model.agents.has(agent) { start.add_listener(@model, agent) }
+    }
+  }
+
+  Problem { model: @model, start, actual: @actual, offers, goal }
 }
 
-// Whether this is what `start` becomes when these offers are announced.
+// Whether this is what `start` becomes when these offers are carried out.
 internal spec fn Situation.is_partway(
   self,
   start: Situation<W>,
-  offers: [Statement],
-  goal: Statement,
+  problem: Problem,
   steps: [Size],
 ) -> Bool {
   identical(@model, start.model)
     and @actual == start.actual
-    and start.problem(offers, goal).outcome(steps) == @state
+    and problem.outcome(steps) is some(state)
+    and are_same(@model, @state, state)
 }

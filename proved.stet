@@ -1,6 +1,7 @@
 // Laws about several calls, stated as a user would see them. This file is only here for its proofs.
 
 import ./knows { GaveUp, Situation, Statement }
+import ./logic/offer { announcing }
 import ./logic/partition { max_worlds }
 import ./logic/search { one_precedes }
 
@@ -63,10 +64,11 @@ pub fn follow_plan(edit situation: Situation<Int>, offers: [Statement], goal: St
 
   plan = (situation.plan(offers, goal) catch _ { none }) else return true
   spec start = situation
+  spec problem = start.problem(announcing(offers), goal)
   for at, step in plan {
-    invariant situation.is_partway(start, offers, goal, plan[..at])
+    invariant situation.is_partway(start, problem, plan[..at])
 
-    proof start.problem(offers, goal).starts_well(plan, at + 1)
+    proof problem.starts_well(plan, at + 1)
     situation.announce(offers[step])
   }
 

@@ -85,6 +85,15 @@ pub fn Model.check_names(self, statement: Statement) fails UnknownName {
   }
 }
 
+pub fn Model.check_offer(self, offer: Offer) fails UnknownName {
+  claim succeeds == @defines_offer(offer)
+
+  match offer {
+    :announce(said) => @check_names(said)
+    :tell(listeners, topics) => @check_telling(listeners, topics)
+  }
+}
+
 pub fn Model.check_telling(self, listeners: [Text], topics: [Topic]) fails UnknownName {
   claim succeeds == @defines_telling(listeners, topics)
 

@@ -5,6 +5,21 @@ pub type Offer =
   | announce(Statement)
   | tell(List<Text>, List<Topic>)  // The listeners, and the topics that they get the answers to.
 
+pub fn Offer.listeners(self) -> [Text] {
+  match self {
+    :announce(_) => []
+    :tell(listeners, _) => listeners
+  }
+}
+
+// Returns an offer to announce each statement.
+pub fn announcing(statements: [Statement]) -> List<Offer> {
+  claim result.size == statements.size
+  claim every at, said in statements { result[at] == :announce(said) }
+
+  statements.map(said => Offer.announce(said))
+}
+
 Offer is Shown {
   fn text(self) -> Text {
     match self {

@@ -1,20 +1,21 @@
-// A breadth-first search for announcements that make a goal true. The different orders that lead
-// to one state are only followed up once.
+// A breadth-first search for announcements and tellings that make a goal true. The different
+// orders that lead to one state are only followed up once.
 
 part proofs/search
 
-import ./meaning { holds }
+import ./meaning { holds, is_allowed }
 import ./model { Model }
+import ./offer { Offer }
 import ./partition { World }
-import ./state { State, announced, are_same }
+import ./state { State, are_same, next_state }
 import ./statement { Statement }
-import ./truth { after_saying, is_true_at }
+import ./truth { after_offer, is_true_at }
 
 pub data Problem {
   model: read Model,
-  start: read State,
+  start: State,
   actual: World,
-  offers: [Statement],
+  offers: [Offer],
   goal: read Statement,
 }
 
@@ -67,12 +68,17 @@ pub fn Problem.shortest_plan(self, max_states: Size?) -> List<Size>? fails GaveU
 
   var frontier: List<Node> = [Node { state: @start, steps: [] }]
   var seen = Set<State>(), state_count = 0, depth: Size = 0
+
+  // A telling can change a state without removing a world, but only if there are listeners.
+  can_regroup = not @start.listeners.is_empty()
+  if can_regroup { seen.add(@start) }
+
   spec var visited: List<State> = [@start]
   spec var max_size: Int = @start.worlds.size  // No state in the frontier is larger.
   while not frontier.is_empty() {
     invariant @is_level(frontier, depth) and @is_tracked(visited, seen, frontier)
     invariant every state in visited { is_in(state, frontier) or @is_expanded(state, visited) }
-    invariant remembers(seen, visited, max_size) and fit_in(frontier, max_size)
+    invariant remembers(seen, visited, max_size + Int(can_regroup)) and fit_in(frontier, max_size)
     invariant @lists_states(visited, depth) and is_counted(visited, state_count, max_states)
     invariant are_in_order(frontier) and @are_earliest(frontier)
     decreases @start.worlds.size - depth
@@ -86,24 +92,25 @@ pub fn Problem.shortest_plan(self, max_states: Size?) -> List<Size>? fails GaveU
       invariant @is_level(next, depth + 1) and @is_tracked(visited, seen, next)
       invariant earlier.is_prefix_of(visited)
       invariant every state in visited { earlier.has(state) or is_in(state, next) }
-      invariant remembers(seen, visited, max_size) and fit_in(next, max_size)
+      invariant remembers(seen, visited, max_size + Int(can_regroup)) and fit_in(next, max_size)
       invariant @lists_states(visited, depth + 1) and is_counted(visited, state_count, max_states)
       invariant are_in_order(next) and @are_earliest(next)
       invariant every later in at..frontier.size { come_before(next, frontier[later].steps, 0) }
 
-      for step, said in @offers {
+      for step, offer in @offers {
         invariant @is_level(next, depth + 1) and @is_tracked(visited, seen, next)
         invariant every done in 0..at { @is_expanded(frontier[done].state, visited) }
         invariant every done in 0..step { @leads_into(node.state, @offers[done], visited) }
-        invariant remembers(seen, visited, max_size) and fit_in(next, max_size)
+        invariant remembers(seen, visited, max_size + Int(can_regroup)) and fit_in(next, max_size)
         invariant @lists_states(visited, depth + 1) and is_counted(visited, state_count, max_states)
         invariant are_in_order(next) and @are_earliest(next) and come_before(next, node.steps, step)
         invariant every later in at + 1..frontier.size {
           come_before(next, frontier[later].steps, 0)
         }
 
-        left = after_saying(@model, node.state, said, @actual) else continue
-        if left.worlds.size == node.state.worlds.size or seen.has(left) { continue }
+        left = after_offer(@model, node.state, offer, @actual) else continue
+        if left.worlds.size == node.state.worlds.size and not can_regroup { continue }
+        if seen.has(left) { continue }
 
         // The state is new, since it's smaller than any that `seen` has dropped.
         prove not visited.has(left)
@@ -145,9 +152,9 @@ pub fn Problem.shortest_plan(self, max_states: Size?) -> List<Size>? fails GaveU
 
     proof @one_step_further(earlier, visited, depth)
 
-    // States only shrink, so those that are too large to come up again needn't be kept.
+    // States never grow, so those that are too large to come up again needn't be kept.
     largest = next.map(node => node.state.worlds.size).max() else 0
-    seen.retain(state => state.worlds.size < largest)
+    seen.retain(state => state.worlds.size < largest + Int(can_regroup))
     spec max_size = largest
     frontier = next
     depth += 1
@@ -167,13 +174,13 @@ pub fn Problem.shortest_plan(self, max_states: Size?) -> List<Size>? fails GaveU
   none
 }
 
-// The state after these offers are announced in turn, or none if one isn't on offer,
-// or is false when its turn comes.
+// The state after these offers are carried out in turn, or none if one isn't on offer, or is an
+// announcement that's false when its turn comes.
 pub spec fn Problem.outcome(self, steps: [Size]) -> State? {
   last = steps.last() else return @start
   before = try @outcome(steps[..steps.size - 1])
-  said = try @offers.get(last)
-  if holds(@model, before, said, @actual) { announced(@model, before, said) } else { none }
+  offer = try @offers.get(last)
+  if is_allowed(@model, before, offer, @actual) { next_state(@model, before, offer) } else { none }
 }
 
 pub spec fn Problem.is_solved_by(self, steps: [Size]) -> Bool {
@@ -194,7 +201,7 @@ pub spec fn precedes(a: [Size], b: [Size]) -> Bool {
   }
 }
 
-// Whether series of at most `length` announcements lead to more than `count` different states, not
+// Whether series of at most `length` offers lead to more than `count` different states, not
 // counting the start.
 pub spec fn Problem.has_more_states_than(self, count: Int, length: Int) -> Bool {
   any found: States {
@@ -218,10 +225,10 @@ pub spec fn Problem.is_well_formed(self) -> Bool {
   @start.fits(@model)
     and @start.worlds.has(@actual)
     and @model.defines(@goal)
-    and every said in @offers { @model.defines(said) }
+    and every offer in @offers { @start.is_ready_for(@model, offer) }
 }
 
-// If a series can be announced, then so can its first few steps.
+// If a series can be carried out, then so can its first few steps.
 pub proof fn Problem.starts_well(self, steps: [Size], count: Size) {
   require @outcome(steps) is not none and count <= steps.size
 

@@ -1,10 +1,11 @@
 // All that announcements and tellings can change: which worlds remain, and how listeners group
 // them.
 
-import ./meaning { confuses, label_of, survivors }
+import ./meaning { confuses, confuses_once_told, label_of, survivors }
 import ./model { Model, UnknownName }
+import ./offer { Offer }
 import ./partition { Partition, World, are_in_given_order, max_worlds }
-import ./statement { Statement }
+import ./statement { Statement, Topic }
 
 // Each of `listeners` has its entry in `groups`, with a label for each position in `worlds`. Any
 // other agent goes by what it observes, and so takes no time or memory here.
@@ -131,6 +132,7 @@ pub fn State.keeping(self, truths: [Bool]) -> State {
   proved require truths.size == @worlds.size
 
   var worlds = List<World>()
+  worlds.reserve(truths.count(is_true => is_true))
   for at, world in @worlds {
     if truths[at] { worlds.push(world) }
   }
@@ -161,7 +163,14 @@ fn true_positions(truths: [Bool]) -> List<u32> {
   positions
 }
 
-// The state after an announcement.
+// The state after an offer is carried out.
+pub spec fn next_state(model: Model, state: State, offer: Offer) -> State {
+  match offer {
+    :announce(said) => announced(model, state, said)
+    :tell(listeners, topics) => told(model, state, listeners, topics)
+  }
+}
+
 pub spec fn announced(model: Model, state: State, said: Statement) -> State {
   worlds = survivors(model, state, said)
   groups = state.listeners.map(agent => {
@@ -169,6 +178,25 @@ pub spec fn announced(model: Model, state: State, said: Statement) -> State {
   })
 
   State { worlds, listeners: state.listeners, groups }
+}
+
+pub spec fn told(model: Model, state: State, listeners: [Text], topics: [Topic]) -> State {
+  groups = state.listeners.map(agent => {
+    Partition.relating(
+      state.worlds,
+      (a, b) => confuses_once_told(model, state, listeners, topics, agent, a, b),
+    )
+  })
+
+  State { worlds: state.worlds, listeners: state.listeners, groups }
+}
+
+// Whether the offer's names have all been added, and its listeners have groups of their own.
+pub spec fn State.is_ready_for(self, model: Model, offer: Offer) -> Bool {
+  model.defines_offer(offer) and match offer {
+    :announce(_) => true
+    :tell(listeners, _) => every agent in listeners { @listeners.has(agent) }
+  }
 }
 
 // Whether the model has all these worlds and listeners.

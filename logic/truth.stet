@@ -2,10 +2,11 @@
 // passes over the worlds, however deeply it's nested.
 
 import ./common { commonly_known }
-import ./meaning { follows_announcement, follows_telling, has_same_answer, holds }
+import ./meaning { follows_announcement, follows_telling, has_same_answer, holds, is_allowed }
 import ./model { Model }
+import ./offer { Offer }
 import ./partition { Partition, World }
-import ./state { State }
+import ./state { State, next_state }
 import ./statement { Statement, Topic }
 
 pub fn is_true_at(model: Model, state: State, statement: Statement, here: World) -> Bool {
@@ -14,6 +15,21 @@ pub fn is_true_at(model: Model, state: State, statement: Statement, here: World)
   claim result == holds(model, state, statement, here)
 
   truths_of(model, state, statement)[state.position_of(here)]
+}
+
+// Returns the state after an offer, or none if it's a false announcement.
+pub fn after_offer(model: Model, state: State, offer: Offer, actual: World) -> State? {
+  proved require state.fits(model) and state.is_ready_for(model, offer) and state.worlds.has(actual)
+
+  claim (result is not none) == is_allowed(model, state, offer, actual)
+  claim if result is some(after) {
+    after == next_state(model, state, offer) and after.worlds.has(actual) and after.fits(model)
+  }
+
+  match offer {
+    :announce(said) => after_saying(model, state, said, actual)
+    :tell(listeners, topics) => after_telling(model, state, listeners, topics)
+  }
 }
 
 // Returns the state after an announcement, or none if it's false.

@@ -1,14 +1,14 @@
 // Private messages, as a program that imports the package sees them.
 
-import knows { FalseAnnouncement, Situation, Statement, Topic }
+import knows { FalseAnnouncement, GaveUp, Offer, Situation, Statement, Topic }
 
 const first: Statement = :fact("the first coin is heads")
 const second: Statement = :fact("the second coin is heads")
 const some_head: Statement = :any([first, second])
 
 // Ann sees the first coin, Bo sees the second, and Cy sees nothing.
-fn two_coins() -> Situation<Text> {
-  var coins = Situation<Text>.new(["HH", "HT", "TH", "TT"], "HH")
+fn two_coins(actual: Str = "HH") -> Situation<Text> {
+  var coins = Situation<Text>.new(["HH", "HT", "TH", "TT"], actual)
   coins.add_agent("Ann", world => world[0])
   coins.add_agent("Bo", world => world[1])
   coins.add_agent("Cy", _ => 0)
@@ -88,4 +88,58 @@ test "an offer is carried out, or refused, as its announcement or telling would 
   coins.carry_out(:announce(some_head))
   coins.carry_out(:tell(["Cy"], [:whether(:not(first))]))
   expect coins.groups_for("Cy") == [["HH", "HT"], ["TH"]]
+}
+
+test "a plan can tell one agent, and keep the secret from another" {
+  coins = two_coins()
+  offers: List<Offer> = [
+    :announce(second),
+    :tell(["Bo"], [:whether(second)]),
+    :tell(["Cy"], [:whether(second)]),
+    :tell(["Ann"], [:whether(second)]),
+  ]
+
+  goal: Statement = :all([:knows_value("Ann", "both coins"), :not(:knows_whether("Cy", second))])
+  expect coins.plan_with_tellings(offers, goal) == [3]
+  expect coins.plan_with_tellings(offers[..3], goal) is none
+
+  // Telling Bo changes nothing, so it doesn't count.
+  expect coins.plan_with_tellings(offers, goal, max_states: 3) == [3]
+  expect coins.plan_with_tellings(offers, goal, max_states: 2) fails GaveUp {
+    max_states: 2,
+    steps_ruled_out: 0,
+  }
+}
+
+test "a situation counts once, even if only one way to it has a telling" {
+  // Announcing the first coin leaves the same situation, whether or not Cy was told it before.
+  offers: List<Offer> = [:tell(["Cy"], [:whether(first)]), :announce(first)]
+  expect two_coins().plan_with_tellings(offers, :any([]), max_states: 2) is none
+  expect two_coins().plan_with_tellings(offers, :any([]), max_states: 1) fails GaveUp { .. }
+}
+
+test "a plan can repeat a telling, whose answer is news the second time" {
+  offers: List<Offer> = [
+    :tell(["Cy"], [:whether(:knows("Ann", some_head))]),
+    :tell(["Ann"], [:whether(second)]),
+  ]
+
+  coins = two_coins(actual: "TH")
+  expect coins.plan_with_tellings(offers, :knows("Cy", :all([:not(first), second]))) == [0, 1, 0]
+}
+
+test "either kind of search builds on earlier tellings" {
+  var coins = two_coins()
+  coins.tell(["Cy"], [:whether(first)])
+  goal: Statement = :knows_value("Cy", "both coins")
+  expect coins.plan([first, second], goal) == [1]
+  expect coins.plan_with_tellings([:tell(["Cy"], [:whether(second)])], goal) == [0]
+  expect coins.plan_with_tellings([:tell(["Cy"], [:whether(first)])], goal, max_states: 0) is none
+}
+
+test "a plan refuses a misspelled name in a telling that it wouldn't need" {
+  expect two_coins().plan_with_tellings([:tell(["Zed"], [])], first) fails :agent("Zed")
+  expect two_coins().plan_with_tellings([:tell([], [:value("dice")])], first) fails :variable(
+    "dice"
+  )
 }

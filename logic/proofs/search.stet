@@ -20,7 +20,7 @@ spec fn Problem.is_tracked(self, visited: [State], seen: Set<State>, nodes: [Nod
     and every node in nodes { visited.has(node.state) }
 }
 
-// Whether every series of at most `depth` announcements ends in one of the states.
+// Whether every series of at most `depth` offers ends in one of the states.
 spec fn Problem.covers(self, states: [State], depth: Int) -> Bool {
   states.has(@start) and every steps: List<Size> {
     if steps.size <= depth and @outcome(steps) is some(left) { states.has(left) }
@@ -28,12 +28,12 @@ spec fn Problem.covers(self, states: [State], depth: Int) -> Bool {
 }
 
 spec fn Problem.is_expanded(self, state: State, states: [State]) -> Bool {
-  every said in @offers { @leads_into(state, said, states) }
+  every offer in @offers { @leads_into(state, offer, states) }
 }
 
-spec fn Problem.leads_into(self, state: State, said: Statement, states: [State]) -> Bool {
-  if holds(@model, state, said, @actual) {
-    states.has(announced(@model, state, said))
+spec fn Problem.leads_into(self, state: State, offer: Offer, states: [State]) -> Bool {
+  if is_allowed(@model, state, offer, @actual) {
+    states.has(next_state(@model, state, offer))
   } else {
     true
   }
