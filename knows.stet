@@ -8,16 +8,18 @@ must only panic explicitly
 import ./logic/common
 import ./logic/doubt { doubts_in, explains, is_clearest, is_genuine }
 import ./logic/meaning {
-  confuses, follows_announcement, follows_offer, follows_telling, is_allowed, has_one_of_each_group,
-  has_same_value, holds, survivors,
+  are_all_choices, confuses, follows_announcement, follows_offer, follows_showing, follows_telling,
+  has_one_of_each_group, has_same_value, holds, is_allowed, survivors,
 }
 import ./logic/model { Model, adds_only }
 import ./logic/offer as offering { announcing }
 import ./logic/partition { Partition, World, max_worlds }
 import ./logic/search { Problem }
+import ./logic/showing { Choice, choices_in, model_after }
 import ./logic/state { State, are_same }
 import ./logic/statement
 import ./logic/truth { after_saying, after_telling, is_true_at }
+import ./logic/versions { Versions }
 
 pub type Statement = statement.Statement
 pub type Topic = statement.Topic
@@ -40,6 +42,18 @@ FalseAnnouncement is Shown {
   fn text(self) -> Text { "the announcement is false in the actual world" }
 }
 
+pub data PositionNotListed { position: Int }
+
+PositionNotListed is Shown {
+  fn text(self) -> Text { "the showing has no statement at position {@position}" }
+}
+
+pub data FalseShowing {}
+
+FalseShowing is Shown {
+  fn text(self) -> Text { "the statement that's shown is false in the actual world" }
+}
+
 // There's a doubt for each "doesn't know" in the question, with the outer ones first. What's inside
 // one is judged in that doubt's world.
 pub data Answer<W: Owned> { is_true: Bool, doubts: List<Doubt<W>> }
@@ -47,13 +61,14 @@ pub data Answer<W: Owned> { is_true: Bool, doubts: List<Doubt<W>> }
 // Some possible worlds, each a value of your own type W, and the agents who wonder which is actual.
 pub type Situation<W: Owned + Copy + Equal> {
   values: List<W>,
+  versions: Versions,
   model: Model,
   state: State,
   actual: World,
 }
   claim @state.worlds.has(@actual)
-  claim @values.size <= max_worlds
-  claim @model.world_count == @values.size and @state.fits(@model)
+  claim @values.size <= max_worlds and @versions.are_of(@values.size)
+  claim @model.world_count == @versions.count and @state.fits(@model)
 
 pub fn Situation.new(take worlds: List<W>, actual: W) -> Situation<W> fails ActualNotListed {
   require worlds.size <= max_worlds
@@ -66,8 +81,13 @@ pub fn Situation.new(take worlds: List<W>, actual: W) -> Situation<W> fails Actu
   claim if succeeds { result.model.has_no_names() }
 
   position = worlds.find(actual) else fail ActualNotListed {}
-  state = State.new(worlds.size)
-  Situation { model: Model.new(worlds.size), values: worlds, state, actual: World(position) }
+  Situation {
+    versions: Versions.new(worlds.size),
+    model: Model.new(worlds.size),
+    state: State.new(worlds.size),
+    values: worlds,
+    actual: World(position),
+  }
 }
 
 // Adds an agent who can tell two worlds apart exactly when `observe` differs in them.
@@ -82,14 +102,15 @@ pub fn Situation.add_agent<W: Owned + Copy + Equal, K: Key + Owned + Copy>(
   claim identical((@model.facts, @model.variables), old (@model.facts, @model.variables))
   claim if succeeds { adds_only(name, old @model.agents, @model.agents) }
   claim if succeeds {
-    every a, one in @values {
-      every b, other in @values {
-        confuses(@model, @state, name, World(a), World(b)) == (observe(one) == observe(other))
+    every a in 0..@versions.count {
+      every b in 0..@versions.count {
+        confuses(@model, @state, name, World(a), World(b))
+          == (observe(@value_of(World(a))) == observe(@value_of(World(b))))
       }
     }
   }
 
-  @model.add_agent(name, Partition.of(@values.map(observe)))
+  @model.add_agent(name, @versions.spread_groups(Partition.of(@values.map(observe))))
 }
 
 // Adds something that's true in some worlds, which statements can then call `:fact(name)`.
@@ -100,12 +121,12 @@ pub fn Situation.add_fact(edit self, name: Str, is_true: pure fn(W) -> Bool) fai
   claim identical((@model.agents, @model.variables), old (@model.agents, @model.variables))
   claim if succeeds { adds_only(name, old @model.facts, @model.facts) }
   claim if succeeds {
-    every at, value in @values {
-      holds(@model, @state, :fact(name), World(at)) == is_true(value)
+    every at in 0..@versions.count {
+      holds(@model, @state, :fact(name), World(at)) == is_true(@value_of(World(at)))
     }
   }
 
-  @model.add_fact(name, @values.map(is_true))
+  @model.add_fact(name, @versions.spread_truths(@values.map(is_true)))
 }
 
 // Adds something that has a value in each world, such as a card or a date, for `:knows_value`.
@@ -120,23 +141,30 @@ pub fn Situation.add_variable<W: Owned + Copy + Equal, K: Key + Owned + Copy>(
   claim identical((@model.agents, @model.facts), old (@model.agents, @model.facts))
   claim if succeeds { adds_only(name, old @model.variables, @model.variables) }
   claim if succeeds {
-    every a, one in @values {
-      every b, other in @values {
-        has_same_value(@model, name, World(a), World(b)) == (value_in(one) == value_in(other))
+    every a in 0..@versions.count {
+      every b in 0..@versions.count {
+        has_same_value(@model, name, World(a), World(b))
+          == (value_in(@value_of(World(a))) == value_in(@value_of(World(b))))
       }
     }
   }
 
-  @model.add_variable(name, Partition.of(@values.map(value_in)))
+  @model.add_variable(name, @versions.spread_groups(Partition.of(@values.map(value_in))))
 }
 
-pub fn Situation.actual_world(self) -> W { @values[@actual] }
+pub fn Situation.actual_world(self) -> W { @value_of(@actual) }
 
-// Returns the worlds that no announcement has removed, in the order that they were given.
+fn Situation.value_of(self, version: World) -> W {
+  proved require version < @versions.count
+
+  @values[@versions.world_of(version)]
+}
+
+// Returns the worlds that nothing has removed, in the order that they were given.
 pub fn Situation.remaining(self) -> List<W> {
-  claim result == @state.worlds.map(world => @values[world]) and result.has(@actual_world())
+  claim result == @listed(@state.worlds) and result.has(@actual_world())
 
-  @state.worlds.map(world => @values[world])
+  @versions.values_of(@state.worlds, @values)
 }
 
 // Returns the remaining worlds that the agent can't tell from the actual one, which is among them.
@@ -145,10 +173,11 @@ pub fn Situation.possible_for(self, agent: Str) -> List<W> fails UnknownName {
   claim if succeeds { result == @group_of(agent, @actual) }
 
   _ = @model.view_of(agent)
-  @state.alike(@model, agent, @actual).map(world => @values[world])
+  @versions.values_of(@state.alike(@model, agent, @actual), @values)
 }
 
-// Splits the remaining worlds into the groups that the agent can't tell apart.
+// Splits the remaining worlds into the groups that the agent can't tell apart. A world is in
+// several if the agent can tell its versions apart.
 pub fn Situation.groups_for(self, agent: Str) -> List<List<W>> fails UnknownName {
   claim succeeds == @model.agents.has(agent)
   claim if succeeds { result.has(@group_of(agent, @actual)) }
@@ -161,12 +190,17 @@ pub fn Situation.groups_for(self, agent: Str) -> List<List<W>> fails UnknownName
   }
 
   _ = @model.view_of(agent)
-  @state.groups_of(@model, agent).map((_, group) => group.map(world => @values[world]))
+  @state.groups_of(@model, agent).map((_, group) => @versions.values_of(group, @values))
 }
 
 // The remaining worlds that the agent can't tell from `here`.
 spec fn Situation.group_of(self, agent: Str, here: World) -> [W] {
-  @state.group_of(@model, agent, here).map(world => @values[world])
+  @listed(@state.group_of(@model, agent, here))
+}
+
+// The worlds that these are versions of.
+spec fn Situation.listed(self, versions: [World]) -> [W] {
+  @versions.worlds_among(versions).map(world => @values[world])
 }
 
 // Says whether a statement is true in the actual world, and which worlds cause any doubts in it.
@@ -195,25 +229,26 @@ pub fn Situation.ask(self, question: Statement) -> Answer<W> fails UnknownName {
 }
 
 fn Situation.with_values(self, found: Doubt<World>) -> Doubt<W> {
-  proved require found.from < @values.size and found.world < @values.size
-  proved require every link in found.chain { link.world < @values.size }
+  proved require found.from < @versions.count and found.world < @versions.count
+  proved require every link in found.chain { link.world < @versions.count }
 
   Doubt {
     statement: found.statement,
-    from: @values[found.from],
-    world: @values[found.world],
-    chain: found.chain.map(link => Link<W> { agent: link.agent, world: @values[link.world] }),
+    from: @value_of(found.from),
+    world: @value_of(found.world),
+    chain: found.chain.map(link => Link<W> { agent: link.agent, world: @value_of(link.world) }),
   }
 }
 
 // Whether `shown` is the same doubt as `found`, with the user's values in place of their positions.
 spec fn Situation.shows(self, found: Doubt<World>, shown: Doubt<W>) -> Bool {
   shown.statement == found.statement
-    and @values.get(found.from) == shown.from
-    and @values.get(found.world) == shown.world
+    and @values.get(@versions.origin(found.from)) == shown.from
+    and @values.get(@versions.origin(found.world)) == shown.world
     and shown.chain.size == found.chain.size
     and every at, link in found.chain {
-      shown.chain[at].agent == link.agent and @values.get(link.world) == shown.chain[at].world
+      shown.chain[at].agent == link.agent
+        and @values.get(@versions.origin(link.world)) == shown.chain[at].world
     }
 }
 
@@ -247,6 +282,62 @@ pub fn Situation.tell(edit self, listeners: [Text], topics: [Topic]) fails Unkno
   @model.check_telling(listeners, topics)
   for agent in listeners { @state.add_listener(@model, agent) }
   @state = after_telling(@model, @state, listeners, topics)
+}
+
+// Shows the listeners that the statement at `position` is true. Everyone else learns only that one
+// of the statements is, so a world where several are true goes on in a version for each. Whoever
+// chooses which to show should be one of the listeners.
+pub fn Situation.show(edit self, listeners: [Text], statements: [Statement], position: Int)
+    fails UnknownName | PositionNotListed | FalseShowing {
+  spec before = old self
+  spec is_defined = before.model.defines_showing(listeners, statements)
+
+  claim terminates
+  claim (fails UnknownName) == not is_defined
+  claim (fails PositionNotListed) == (is_defined and statements.get(position) is none)
+  claim succeeds
+    == (is_defined
+      and statements.get(position) is some(shown)
+      and holds(before.model, before.state, shown, before.actual))
+  claim if fails { identical(self, before) }
+  claim identical(@values, before.values) and @actual_world() == before.actual_world()
+  claim if succeeds {
+    any choices: List<Choice> {
+      are_all_choices(before.model, before.state, statements, choices)
+        and follows_showing(before.model, before.state, listeners, choices, @model, @state)
+        and @has_versions_for(choices, before, position)
+    }
+  }
+
+  for agent in listeners { _ = @model.view_of(agent) }
+  for statement in statements { @model.check_names(statement) }
+  if statements.get(position) is none { fail PositionNotListed { position } }
+
+  choices = choices_in(@model, @state, statements)
+  here = @state.position_of(@actual)
+  actual = choices.find_where(choice => choice.at == here and choice.position == position)
+    else fail FalseShowing {}
+  sources = choices.map(choice => @state.worlds[choice.at])
+  @versions = @versions.after_showing(sources, choices.map(choice => choice.position))
+  @model = model_after(@model, @state, listeners, choices)
+  @state = State.new(choices.size)
+  @actual = World(actual)
+}
+
+// Whether each choice has become a version of the same world as the one that it was made in, and
+// the actual version is the one that showed `position`.
+spec fn Situation.has_versions_for(
+  self,
+  choices: [Choice],
+  before: Situation<W>,
+  position: Int,
+) -> Bool {
+  @state.worlds.size == choices.size and every at, choice in choices {
+    before.state.worlds.get(choice.at) is some(source)
+      and @versions.origin(@state.worlds[at]) == before.versions.origin(source)
+      and (@state.worlds[at] == @actual)
+        == (source == before.actual and choice.position == position)
+  }
 }
 
 // Makes an offer's announcement or telling, just as `announce` or `tell` would.

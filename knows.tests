@@ -293,6 +293,8 @@ test "the starting worlds, false offers and old news don't count toward the limi
 test "each failure says what went wrong" {
   expect "{ActualNotListed {}}" == "the actual world isn't one of the worlds"
   expect "{FalseAnnouncement {}}" == "the announcement is false in the actual world"
+  expect "{FalseShowing {}}" == "the statement that's shown is false in the actual world"
+  expect "{PositionNotListed { position: 2 }}" == "the showing has no statement at position 2"
   expect "{NameTaken { name: "Ann" }}" == "the name \"Ann\" is already in use"
   expect "{UnknownName.agent("Cy")}" == "there's no agent named \"Cy\""
   expect "{UnknownName.fact("rain")}" == "there's no fact named \"rain\""

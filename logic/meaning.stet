@@ -4,6 +4,7 @@
 import ./model { Model }
 import ./offer { Offer }
 import ./partition { World }
+import ./showing { Choice }
 import ./state { State }
 import ./statement { Statement, Topic }
 
@@ -171,4 +172,57 @@ pub spec fn follows_offer(model: Model, before: State, offer: Offer, after: Stat
     :announce(said) => follows_announcement(model, before, said, after)
     :tell(listeners, topics) => follows_telling(model, before, listeners, topics, after)
   }
+}
+
+// Whether these are all the ways to show a true statement in a remaining world, each listed once,
+// by its world and then by its position.
+pub spec fn are_all_choices(
+  model: Model,
+  state: State,
+  statements: [Statement],
+  choices: [Choice],
+) -> Bool {
+  (every choice: Choice {
+    choices.has(choice) == can_show(model, state, statements, choice)
+  })
+    and every at, choice in choices {
+      every before in 0..at {
+        choices[before].at < choice.at
+          or (choices[before].at == choice.at and choices[before].position < choice.position)
+      }
+    }
+}
+
+pub spec fn can_show(model: Model, state: State, statements: [Statement], choice: Choice) -> Bool {
+  state.worlds.get(choice.at) is some(world)
+    and statements.get(choice.position) is some(statement)
+    and holds(model, state, statement, world)
+}
+
+// Whether a showing leaves a world for each choice, with the facts and values of the world that it
+// came from. An agent tells two apart if it could before, or is a listener and their positions
+// differ.
+pub spec fn follows_showing(
+  model: Model,
+  before: State,
+  listeners: [Text],
+  choices: [Choice],
+  new_model: Model,
+  after: State,
+) -> Bool {
+  new_model.has_same_names(model)
+    and after.worlds.size == choices.size
+    and every a, one in choices {
+      before.worlds.get(one.at) is some(from) and every b, other in choices {
+        before.worlds.get(other.at) is some(to) and every name: Text {
+          holds(new_model, after, :fact(name), after.worlds[a])
+              == holds(model, before, :fact(name), from)
+            and has_same_value(new_model, name, after.worlds[a], after.worlds[b])
+              == has_same_value(model, name, from, to)
+            and confuses(new_model, after, name, after.worlds[a], after.worlds[b])
+              == (confuses(model, before, name, from, to)
+                and (one.position == other.position or not listeners.has(name)))
+        }
+      }
+    }
 }

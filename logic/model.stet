@@ -57,6 +57,21 @@ pub fn Model.add_variable(edit self, name: Str, take values: Partition) fails Na
   @variables[name] = values
 }
 
+// Returns a model with these agents, and with a world for each of `sources` that has the same facts
+// and values as it.
+pub fn Model.copied_from(self, sources: [World], take agents: Map<Text, Partition>) -> Model {
+  proved require @has_worlds(sources)
+    and every _, view in agents { view.labels.size == sources.size }
+
+  claim result.world_count == sources.size and identical(result.agents, old agents)
+
+  var facts = Map<Text, List<Bool>>(), variables = Map<Text, Partition>()
+  for name, truths in @facts { facts[name] = sources.map(source => truths[source]) }
+  for name, values in @variables { variables[name] = values.among(sources) }
+
+  Model { world_count: sources.size, agents, facts, variables }
+}
+
 pub fn Model.view_of(self, agent: Str) -> read Partition fails UnknownName {
   @agents.get(agent) else fail :agent(agent)
 }
@@ -131,6 +146,11 @@ pub spec fn Model.defines_telling(self, listeners: [Text], topics: [Topic]) -> B
     and every topic in topics { @defines_topic(topic) }
 }
 
+pub spec fn Model.defines_showing(self, listeners: [Text], statements: [Statement]) -> Bool {
+  (every agent in listeners { @agents.has(agent) })
+    and every statement in statements { @defines(statement) }
+}
+
 pub spec fn Model.defines_topic(self, topic: Topic) -> Bool {
   match topic {
     :whether(statement) => @defines(statement)
@@ -140,6 +160,14 @@ pub spec fn Model.defines_topic(self, topic: Topic) -> Bool {
 
 pub spec fn Model.has_worlds(self, worlds: [World]) -> Bool {
   every world in worlds { world < @world_count }
+}
+
+pub spec fn Model.has_same_names(self, other: Model) -> Bool {
+  every name: Text {
+    @agents.has(name) == other.agents.has(name)
+      and @facts.has(name) == other.facts.has(name)
+      and @variables.has(name) == other.variables.has(name)
+  }
 }
 
 pub spec fn Model.has_no_names(self) -> Bool {

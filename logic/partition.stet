@@ -1,7 +1,8 @@
 // Splits the worlds into groups that look alike. That describes both what an agent can observe and
 // what value a variable has.
 
-// A world's position in the list that the user gave.
+// A world's position in the list that the user gave, or after a showing, a version's among them
+// all.
 pub type World = u32
 
 pub const max_worlds = 0xffff_ffff
@@ -66,7 +67,7 @@ pub fn Partition.among(self, worlds: [World]) -> Partition {
 }
 
 // Returns the groups whose worlds are together here, and have the same key too.
-pub fn Partition.split_by(self, keys: [u32]) -> Partition {
+pub fn Partition.split_by<K: Key + Owned + Copy>(self, keys: [K]) -> Partition {
   proved require keys.size == @labels.size
 
   claim result.labels.size == keys.size

@@ -1,6 +1,8 @@
 // Private messages, as a program that imports the package sees them.
 
-import knows { FalseAnnouncement, GaveUp, Offer, Situation, Statement, Topic }
+import knows {
+  FalseAnnouncement, FalseShowing, PositionNotListed, GaveUp, Offer, Situation, Statement, Topic,
+}
 
 const first: Statement = :fact("the first coin is heads")
 const second: Statement = :fact("the second coin is heads")
@@ -142,4 +144,84 @@ test "a plan refuses a misspelled name in a telling that it wouldn't need" {
   expect two_coins().plan_with_tellings([:tell([], [:value("dice")])], first) fails :variable(
     "dice"
   )
+}
+
+const holds_a: Statement = :fact("Bo holds a")
+const holds_b: Statement = :fact("Bo holds b")
+const holds_c: Statement = :fact("Bo holds c")
+
+// Bo holds two of four cards, and sees them. Ann and Cy see nothing.
+fn two_cards(hands: [Text] = ["ab", "ac", "ad", "bc", "bd", "cd"]) -> Situation<Text> {
+  var cards = Situation<Text>.new(hands, "ab")
+  cards.add_agent("Ann", _ => 0)
+  cards.add_agent("Bo", hand => hand)
+  cards.add_agent("Cy", _ => 0)
+  for card in "abcd".bytes {
+    cards.add_fact("Bo holds {Char(card)}", hand => hand.has(card))
+  }
+
+  cards.add_variable("Bo's hand", hand => hand)
+  cards
+}
+
+test "listeners learn which statement was shown, and others only that one was" {
+  var cards = two_cards()
+  position = each(0, 1)
+  cards.show(["Ann", "Bo"], [holds_a, holds_b], position)
+  expect cards.actual_world() == "ab"
+  expect cards.remaining() == ["ab", "ac", "ad", "bc", "bd"]
+  expect cards.possible_for("Cy") == ["ab", "ac", "ad", "bc", "bd"]
+
+  groups: List<List<Text>> = [["ab", "ac", "ad"], ["ab", "bc", "bd"]]
+  expect cards.groups_for("Ann") == groups and cards.possible_for("Ann") == groups[position]
+
+  // Bo can tell the two versions of ab apart.
+  expect cards.groups_for("Bo") == [["ab"], ["ab"], ["ac"], ["ad"], ["bc"], ["bd"]]
+}
+
+test "knowledge, plans and announcements treat each version as a world" {
+  var cards = two_cards()
+  cards.show(["Ann", "Bo"], [holds_a, holds_b], 1)
+  cards.tell(["Cy"], [:value("Bo's hand")])
+  ann_knows: Statement = :knows("Ann", holds_b)
+  expect cards.possible_for("Cy") == ["ab"]
+  expect not cards.ask(:knows_whether("Cy", ann_knows)).is_true
+  expect cards.plan_with_tellings([:announce(ann_knows)], :knows("Cy", ann_knows)) == [0]
+  expect cards.plan([ann_knows], :knows("Cy", ann_knows)) == [0]
+
+  cards.announce(ann_knows)
+  expect cards.groups_for("Ann") == [["ab", "bc", "bd"]]
+}
+
+test "a refused showing changes nothing, and a misspelled name is reported first" {
+  var cards = two_cards()
+  named: List<Statement> = [holds_a, holds_c]
+  expect cards.show(["Ann"], named, 1) fails FalseShowing {}
+  expect cards.show(["Ann"], named, 2) fails PositionNotListed { position: 2 }
+  expect cards.show(["Ann"], named, -1) fails PositionNotListed { position: -1 }
+  expect cards.show(["Ann"], [], 0) fails PositionNotListed { position: 0 }
+  expect cards.show(["Ann", "Zed"], named, each(0, 1, 2)) fails :agent("Zed")
+  expect cards.show(["Ann"], [holds_a, :fact("rain")], each(0, 2)) fails :fact("rain")
+  expect cards.tell(["Ann", "Zed"], [:value("Bo's hand")]) fails :agent("Zed")
+  expect cards.possible_for("Ann") == ["ab", "ac", "ad", "bc", "bd", "cd"]
+  expect outline(cards) == outline(two_cards())
+}
+
+test "a name that's added after a showing is the same in all versions of a world" {
+  var cards = two_cards()
+  cards.show(["Ann", "Bo"], [holds_b, holds_c], 0)
+  cards.add_agent("Di", hand => hand[0])
+  cards.add_fact("the cards are neighbors", hand => hand[1] - hand[0] == 1)
+  cards.add_variable("the low card", hand => hand[0])
+  expect cards.groups_for("Di") == [["ab", "ac"], ["bc", "bd"], ["cd"]]
+  expect cards.ask(:knows_value("Di", "the low card")).is_true
+  cards.announce(:fact("the cards are neighbors"))
+  expect cards.groups_for("Ann") == [["ab", "bc"], ["bc", "cd"]]
+}
+
+test "a world that was listed twice is still listed twice after a showing" {
+  var cards = two_cards(["ab", "ab", "cd", "ac"])
+  cards.show([], [holds_a, holds_b, holds_a], 2)
+  expect cards.remaining() == ["ab", "ab", "ac"]
+  expect cards.groups_for("Bo") == [["ab", "ab"], ["ac"]]
 }

@@ -1,0 +1,114 @@
+// Ties each of the logic's worlds, which after a showing are versions, to the user's world that
+// it's a version of.
+
+import ./partition { Partition, World, are_in_given_order, max_worlds }
+
+// Until there's a showing, each world is its own only version, and `origins` is empty.
+pub type Versions {
+  pub readonly count: Size,
+  origins: List<World>,
+
+  // For each showing, the position that was shown in each version.
+  shown: List<List<Size>>,
+}
+  claim @count <= max_worlds and (@shown.is_empty() or @origins.size == @count)
+  claim every positions in @shown { positions.size == @count }
+
+  // Versions go by their world's order, then by the position at each showing in turn.
+  claim every later in 0..@count {
+    every sooner in 0..later {
+      @shown.is_empty() or comes_before(@origins, @shown, sooner, later)
+    }
+  }
+
+spec fn comes_before(origins: [World], shown: [List<Size>], a: Int, b: Int) -> Bool {
+  one = origins.get(a) else return false
+  other = origins.get(b) else return false
+  if one != other { return one < other }
+  any at, positions in shown {
+    positions.get(a) is some(low)
+      and positions.get(b) is some(high)
+      and low < high
+      and every same in 0..at { shown[same].get(a) == shown[same].get(b) }
+  }
+}
+
+pub fn Versions.new(world_count: Size) -> Versions {
+  require world_count <= max_worlds
+
+  Versions { count: world_count, origins: [], shown: [] }
+}
+
+// Returns the versions that a showing leaves. Each goes on from one of `sources`, with the position
+// that's at the same place in `positions`.
+pub fn Versions.after_showing(self, sources: [World], take positions: List<Size>) -> Versions {
+  proved require sources.size == positions.size and sources.size <= max_worlds
+  proved require every source in sources { source < @count }
+  proved require every later, source in sources {
+    every sooner in 0..later {
+      sources[sooner] < source
+        or (sources[sooner] == source and positions[sooner] < positions[later])
+    }
+  }
+
+  claim result.count == sources.size
+  claim every at, source in sources { result.origin(World(at)) == @origin(source) }
+
+  var shown = @shown.map(earlier => sources.map(source => earlier[source]))
+  shown.push(positions)
+  Versions { count: sources.size, origins: sources.map(source => @world_of(source)), shown }
+}
+
+pub fn Versions.world_of(self, version: World) -> World {
+  proved require version < @count
+
+  claim result == @origin(version)
+
+  if @shown.is_empty() { version } else { @origins[version] }
+}
+
+// Returns the values of the worlds that these are versions of, each once.
+pub fn Versions.values_of<W: Owned + Copy>(self, versions: [World], values: [W]) -> List<W> {
+  proved require are_in_given_order(versions) and @are_of(values.size)
+  proved require every version in versions { version < @count }
+
+  claim identical(result, @worlds_among(versions).map(world => values[world]))
+
+  if @shown.is_empty() { return versions.map(world => values[world]) }
+  var worlds = versions.map(version => @origins[version])
+  worlds.dedup()
+  worlds.map(world => values[world])
+}
+
+// Takes groups of worlds, and puts each version in its world's group.
+pub fn Versions.spread_groups(self, take groups: Partition) -> Partition {
+  proved require @are_of(groups.labels.size)
+
+  if @shown.is_empty() { groups } else { groups.among(@origins) }
+}
+
+// Takes a truth for each world, and returns one for each version.
+pub fn Versions.spread_truths(self, take truths: List<Bool>) -> List<Bool> {
+  proved require @are_of(truths.size)
+
+  if @shown.is_empty() { truths } else { @origins.map(world => truths[world]) }
+}
+
+// The world that this is a version of.
+pub spec fn Versions.origin(self, version: World) -> World {
+  if @shown.is_empty() { version } else { @origins.get(version) else version }
+}
+
+// The worlds that these are versions of.
+pub spec fn Versions.worlds_among(self, versions: [World]) -> [World] {
+  versions.map(version => @origin(version)).deduped()
+}
+
+// Whether these are versions of a list of this many worlds.
+pub spec fn Versions.are_of(self, world_count: Int) -> Bool {
+  if @shown.is_empty() {
+    @count == world_count
+  } else {
+    every world in @origins { world < world_count }
+  }
+}
