@@ -215,7 +215,7 @@ pub fn Situation.ask(self, question: Statement) -> Answer<W> fails UnknownName {
         and every at, each in found {
           is_genuine(@model, @state, each)
             and is_clearest(@model, @state, each)
-            and @shows(each, result.doubts[at])
+            and @gives(each, result.doubts[at])
         }
     }
   }
@@ -236,20 +236,30 @@ fn Situation.with_values(self, found: Doubt<World>) -> Doubt<W> {
     statement: found.statement,
     from: @value_of(found.from),
     world: @value_of(found.world),
-    chain: found.chain.map(link => Link<W> { agent: link.agent, world: @value_of(link.world) }),
+    chain: found.chain.map(link => Link<W> {
+      agent: link.agent,
+      world: @value_of(link.world),
+      shown: @versions.shown_in(link.world),
+    }),
+    from_shown: @versions.shown_in(found.from),
+    world_shown: @versions.shown_in(found.world),
   }
 }
 
-// Whether `shown` is the same doubt as `found`, with the user's values in place of their positions.
-spec fn Situation.shows(self, found: Doubt<World>, shown: Doubt<W>) -> Bool {
-  shown.statement == found.statement
-    and @values.get(@versions.origin(found.from)) == shown.from
-    and @values.get(@versions.origin(found.world)) == shown.world
-    and shown.chain.size == found.chain.size
-    and every at, link in found.chain {
-      shown.chain[at].agent == link.agent
-        and @values.get(@versions.origin(link.world)) == shown.chain[at].world
+// Whether `given` is the same doubt as `found`, with each version in the user's terms.
+spec fn Situation.gives(self, found: Doubt<World>, given: Doubt<W>) -> Bool {
+  given.statement == found.statement
+    and @is_version(found.from, given.from, given.from_shown)
+    and @is_version(found.world, given.world, given.world_shown)
+    and given.chain.size == found.chain.size
+    and every at, link in given.chain {
+      link.agent == found.chain[at].agent
+        and @is_version(found.chain[at].world, link.world, link.shown)
     }
+}
+
+spec fn Situation.is_version(self, version: World, value: W, shown: [Size]) -> Bool {
+  @values.get(@versions.origin(version)) == value and @versions.history(version) == shown
 }
 
 // Says something that everyone hears and believes, which removes the worlds where it was false. A
@@ -335,6 +345,8 @@ spec fn Situation.has_versions_for(
   @state.worlds.size == choices.size and every at, choice in choices {
     before.state.worlds.get(choice.at) is some(source)
       and @versions.origin(@state.worlds[at]) == before.versions.origin(source)
+      and @versions.history(@state.worlds[at])
+        == before.versions.history(source) + [choice.position]
       and (@state.worlds[at] == @actual)
         == (source == before.actual and choice.position == position)
   }

@@ -8,7 +8,13 @@ import ./routes { Route, are_complete, are_shortest, are_sound, routes_to_false 
 import ./state { State }
 
 // One step in a chain of doubts: the agent can't tell the world before it from `world`.
-pub data Link<W: Owned> { agent: Text, world: W }
+pub data Link<W: Owned> {
+  agent: Text,
+  world: W,
+
+  // Which version of `world` it is: the position that was shown at each showing so far.
+  shown: List<Size> = [],
+}
 
 // Returns, for each world, whether `truths` is true in every world that the group connects it to.
 pub fn commonly_known(model: Model, state: State, group: [Text], truths: [Bool]) -> List<Bool> {

@@ -16,18 +16,31 @@ pub data Doubt<W: Owned> {
 
   // For common knowledge, this is a shortest chain of agents' doubts from `from` to `world`.
   chain: List<Link<W>> = [],
+
+  // Which versions of `from` and `world` they are: the position that was shown at each showing so
+  // far.
+  from_shown: List<Size> = [],
+  world_shown: List<Size> = [],
 }
 
 pub Doubt<W: Owned + Shown> is Shown {
   fn text(self) -> Text {
     reason = if @chain.is_empty() {
-      "it could be {@world}"
+      "it could be {version_text(@world, @world_shown)}"
     } else {
-      @chain.map(link => "{link.agent} thinks it could be {link.world}").join(", where ")
+      @chain
+        .map(link => "{link.agent} thinks it could be {version_text(link.world, link.shown)}")
+        .join(", where ")
     }
 
-    "given {@from}, {Statement.not(@statement)}, as {reason}"
+    "given {version_text(@from, @from_shown)}, {Statement.not(@statement)}, as {reason}"
   }
+}
+
+fn version_text<W: Owned + Shown>(world: W, shown: [Size]) -> Text {
+  if shown.is_empty() { return "{world}" }
+  noun = if shown.size == 1 { "position" } else { "positions" }
+  "{world} with {noun} {shown.map(position => "{position}").join(" then ")} shown"
 }
 
 // Returns a doubt for each part of the statement that says someone knows, and is false. What's

@@ -52,7 +52,10 @@ pub fn Versions.after_showing(self, sources: [World], take positions: List<Size>
   }
 
   claim result.count == sources.size
-  claim every at, source in sources { result.origin(World(at)) == @origin(source) }
+  claim every at, source in sources {
+    result.origin(World(at)) == @origin(source)
+      and result.history(World(at)) == @history(source) + [(old positions)[at]]
+  }
 
   var shown = @shown.map(earlier => sources.map(source => earlier[source]))
   shown.push(positions)
@@ -65,6 +68,15 @@ pub fn Versions.world_of(self, version: World) -> World {
   claim result == @origin(version)
 
   if @shown.is_empty() { version } else { @origins[version] }
+}
+
+// Returns the position that was shown in this version at each showing so far.
+pub fn Versions.shown_in(self, version: World) -> List<Size> {
+  proved require version < @count
+
+  claim result == @history(version)
+
+  @shown.map(positions => positions[version])
 }
 
 // Returns the values of the worlds that these are versions of, each once.
@@ -97,6 +109,11 @@ pub fn Versions.spread_truths(self, take truths: List<Bool>) -> List<Bool> {
 // The world that this is a version of.
 pub spec fn Versions.origin(self, version: World) -> World {
   if @shown.is_empty() { version } else { @origins.get(version) else version }
+}
+
+// The positions that were shown in this version.
+pub spec fn Versions.history(self, version: World) -> [Size] {
+  @shown.map(positions => positions.get(version) else 0)
 }
 
 // The worlds that these are versions of.

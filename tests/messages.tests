@@ -1,7 +1,8 @@
 // Private messages, as a program that imports the package sees them.
 
 import knows {
-  FalseAnnouncement, FalseShowing, PositionNotListed, GaveUp, Offer, Situation, Statement, Topic,
+  Doubt, FalseAnnouncement, FalseShowing, GaveUp, Link, Offer, PositionNotListed, Situation,
+  Statement, Topic,
 }
 
 const first: Statement = :fact("the first coin is heads")
@@ -224,4 +225,56 @@ test "a world that was listed twice is still listed twice after a showing" {
   cards.show([], [holds_a, holds_b, holds_a], 2)
   expect cards.remaining() == ["ab", "ab", "ac"]
   expect cards.groups_for("Bo") == [["ab", "ab"], ["ac"]]
+}
+
+test "a doubt says which position was shown in each of its worlds" {
+  var cards = two_cards()
+  cards.show(["Ann", "Bo"], [holds_a, holds_b], 1)
+  ann_knows_a: Statement = :knows_whether("Ann", holds_a)
+  answer = cards.ask(ann_knows_a)
+  expect not answer.is_true
+  expect answer.doubts == [
+    Doubt<Text> {
+      statement: ann_knows_a,
+      from: "ab",
+      from_shown: [1],
+      world: "bc",
+      world_shown: [1],
+    },
+  ]
+
+  // Another version of the actual world can be the doubt.
+  cards.tell(["Cy"], [:value("Bo's hand")])
+  doubt = cards.ask(:knows_whether("Cy", :knows("Ann", holds_b))).doubts[0]
+  expect (doubt.from, doubt.from_shown) == ("ab", [1])
+  expect (doubt.world, doubt.world_shown) == ("ab", [0])
+  expect "{doubt}"
+    == "given ab with position 1 shown, Cy doesn't know whether Ann knows that Bo holds b, "
+      + "as it could be ab with position 0 shown"
+}
+
+test "versions go by their world, and then by the position at each showing in turn" {
+  var cards = two_cards()
+  cards.show(["Ann", "Bo"], [holds_a, holds_b], 1)
+  cards.show(["Ann", "Bo"], [holds_a, holds_b], 1)
+
+  // Ann would know in ab after 0 then 1, and after 1 then 0.
+  doubt = cards.ask(:knows_whether("Cy", :knows_value("Ann", "Bo's hand"))).doubts[0]
+  expect (doubt.from_shown, doubt.world, doubt.world_shown) == ([1, 1], "ab", [0, 1])
+  expect "{doubt}".ends_with(", as it could be ab with positions 0 then 1 shown")
+}
+
+test "a chain says which position was shown in each of its worlds" {
+  var cards = two_cards()
+  cards.show(["Ann", "Bo"], [holds_a, holds_b], 1)
+  cards.tell(["Cy"], [:value("Bo's hand")])
+  doubt = cards.ask(:common_knowledge(["Ann", "Cy"], holds_b)).doubts[0]
+  expect doubt.chain == [
+    Link<Text> { agent: "Cy", world: "ab", shown: [0] },
+    Link<Text> { agent: "Ann", world: "ac", shown: [0] },
+  ]
+
+  expect "{doubt}".ends_with(
+    ", as Cy thinks it could be ab with position 0 shown, where Ann thinks it could be ac with position 0 shown"
+  )
 }
