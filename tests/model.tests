@@ -1,7 +1,7 @@
 // Compares the package with a slow version that's written from the words of the specification, and
 // uses the worlds' values directly.
 
-import knows { Doubt, FalseAnnouncement, GaveUp, Situation, Statement }
+import knows { Doubt, FalseAnnouncement, FalseShowing, GaveUp, Offer, Situation, Statement, Topic }
 import random
 import tasks
 
@@ -14,24 +14,61 @@ fn digit(world: Int, name: Str) -> Int {
   world / 3.pow(place) % 3
 }
 
+fn add_names(edit situation: Situation<Int>, name: Str) {
+  situation.add_agent(name, world => digit(world, name))
+  situation.add_fact(name, world => digit(world, name) == 0)
+  situation.add_variable(name, world => digit(world, name))
+}
+
 fn situation_of(worlds: [Int], actual: Int) -> Situation<Int> {
   var situation = Situation<Int>.new(worlds, actual)
-  for name in agents {
-    situation.add_agent(name, world => digit(world, name))
-    situation.add_fact(name, world => digit(world, name) == 0)
-    situation.add_variable(name, world => digit(world, name))
-  }
+  for name in agents { add_names(edit situation, name) }
 
   situation
 }
 
-fn possible(worlds: [Int], agent: Str, here: Int) -> List<Int> {
-  worlds.filter(there => digit(there, agent) == digit(here, agent))
+// A version of the world at `place` in the list. It remembers each answer that was heard in it.
+data Version { place: Size, value: Int, shown: List<Size> = [], heard: List<Heard> = [] }
+
+data Heard { listeners: List<Text>, answer: Int }
+
+// The versions that remain, and the actual one.
+data Game { worlds: List<Version>, actual: Version }
+
+fn game_of(values: [Int], actual: Int) -> Game {
+  worlds = List.filled_by(values.size, place => Version { place, value: values[place] })
+  Game { worlds, actual: version_in(worlds, actual, []) }
+}
+
+// If a world was listed twice, its copies behave alike, so the first will do.
+fn version_in(worlds: [Version], value: Int, shown: [Size]) -> Version {
+  worlds.first_where(world => world.value == value and world.shown == shown)
+    else panic("that version doesn't remain")
+}
+
+// Lists each world once, however many of its versions are here.
+fn values_of(worlds: [Version]) -> List<Int> {
+  Map.of(worlds, world => (world.place, world.value)).values()
+}
+
+fn possible(worlds: [Version], agent: Str, here: Version) -> List<Version> {
+  worlds.filter(there => {
+    digit(there.value, agent) == digit(here.value, agent) and every at, heard in here.heard {
+      not heard.listeners.has(agent) or heard.answer == there.heard[at].answer
+    }
+  })
+}
+
+fn groups(worlds: [Version], agent: Str) -> List<List<Version>> {
+  var found = List<List<Version>>()
+  for world in worlds { found.push_unique(possible(worlds, agent, world)) }
+
+  found
 }
 
 // The worlds that are at most `hops` of the group's doubts away from `here`.
-fn nearby(worlds: [Int], group: [Text], here: Int, hops: Int) -> List<Int> {
-  var found: List<Int> = [here]
+fn nearby(worlds: [Version], group: [Text], here: Version, hops: Int) -> List<Version> {
+  var found: List<Version> = [here]
   for _ in 0..hops {
     found = worlds.filter(there => {
       found.has(there) or group.any(agent => not possible(found, agent, there).is_empty())
@@ -41,9 +78,9 @@ fn nearby(worlds: [Int], group: [Text], here: Int, hops: Int) -> List<Int> {
   found
 }
 
-fn is_true(worlds: [Int], statement: Statement, here: Int) -> Bool {
+fn is_true(worlds: [Version], statement: Statement, here: Version) -> Bool {
   match statement {
-    :fact(name) => digit(here, name) == 0
+    :fact(name) => digit(here.value, name) == 0
     :not(inner) => not is_true(worlds, inner, here)
     :all(parts) => parts.all(part => is_true(worlds, part, here))
     :any(parts) => parts.any(part => is_true(worlds, part, here))
@@ -52,64 +89,93 @@ fn is_true(worlds: [Int], statement: Statement, here: Int) -> Bool {
     :knows_whether(agent, inner) => is_true(worlds, :knows(agent, inner), here)
       or is_true(worlds, :knows(agent, :not(inner)), here)
     :knows_value(agent, name) =>
-      Set.of(possible(worlds, agent, here).map(there => digit(there, name))).size == 1
+      Set.of(possible(worlds, agent, here).map(there => digit(there.value, name))).size == 1
     :common_knowledge(group, inner) =>
       nearby(worlds, group, here, worlds.size).all(there => is_true(worlds, inner, there))
   }
 }
 
-fn after(worlds: [Int], said: Statement) -> List<Int> {
-  worlds.filter(world => is_true(worlds, said, world))
+fn answer(worlds: [Version], topic: Topic, here: Version) -> Int {
+  match topic {
+    :whether(statement) => Int(is_true(worlds, statement, here))
+    :value(name) => digit(here.value, name)
+  }
 }
 
-// Tries every series of exactly `length` offers, earliest offers first.
-fn plan_of_length(
-  worlds: [Int],
-  actual: Int,
-  offers: [Statement],
-  goal: Statement,
-  length: Int,
-) -> List<Size>? {
-  if length == 0 {
-    return if is_true(worlds, goal, actual) { some([]) } else { none }
+// Returns none if the offer is a false announcement.
+fn after(game: Game, offer: Offer) -> Game? {
+  worlds = match offer {
+    :announce(said) => game.worlds.filter(world => is_true(game.worlds, said, world))
+    :tell(listeners, topics) => game.worlds.map(world => {
+      news = topics.map(topic => Heard { listeners, answer: answer(game.worlds, topic, world) })
+      Version { ..world, heard: world.heard + news }
+    })
   }
 
-  for step, said in offers {
-    left = after(worlds, said)
-
-    // Saying something that removes no world can't be part of a shortest plan.
-    if not left.has(actual) or left == worlds { continue }
-    if plan_of_length(left, actual, offers, goal, length - 1) is some(rest) { return [step] + rest }
-  }
-
-  none
+  game_among(worlds, game.actual.place, game.actual.shown)
 }
 
-// Returns what's left by each series of exactly `length` offers that each remove a world, earliest
-// offers first.
-fn outcomes(worlds: [Int], actual: Int, offers: [Statement], length: Int) -> List<List<Int>> {
-  if length == 0 { return [worlds] }
-  offers
-    .map(said => after(worlds, said))
-    .filter(left => left.has(actual) and left != worlds)
-    .flat_map(left => outcomes(left, actual, offers, length - 1))
-}
-
-// Returns how many steps it takes to reach each different set of worlds that a search has to try.
-fn steps_to_states(worlds: [Int], actual: Int, offers: [Statement], goal: Statement) -> List<Size> {
-  var tried = List<Set<Int>>(), steps = List<Size>()
-  for length in 0..worlds.size {
-    for left in outcomes(worlds, actual, offers, length) {
-      if length > 0 and not tried.has(Set.of(left)) {
-        tried.push(Set.of(left))
-        steps.push(length)
-      }
-
-      if is_true(left, goal, actual) { return steps }
+// Returns none if the statement that's shown is false.
+fn after_showing(game: Game, listeners: [Text], statements: [Statement], chosen: Size) -> Game? {
+  var worlds = List<Version>()
+  for world in game.worlds {
+    for position, statement in statements {
+      if not is_true(game.worlds, statement, world) { continue }
+      news = Heard { listeners, answer: position }
+      worlds.push(Version { ..world, shown: world.shown + [position], heard: world.heard + [news] })
     }
   }
 
-  steps
+  game_among(worlds, game.actual.place, game.actual.shown + [chosen])
+}
+
+// Returns none if the actual version, which has this place and these positions, isn't there.
+fn game_among(worlds: [Version], place: Size, shown: [Size]) -> Game? {
+  actual = try worlds.first_where(world => world.place == place and world.shown == shown)
+  Game { worlds, actual }
+}
+
+// Situations differ exactly when different versions remain, or some agent groups those differently.
+fn outline(game: Game) -> List<List<(Size, List<Size>)>> {
+  agents
+    .flat_map(agent => groups(game.worlds, agent))
+    .map(group => group.map(world => (world.place, world.shown)))
+}
+
+// A series of offers, and where it leads.
+data Series { steps: List<Size>, game: Game }
+
+// Returns each of these series with each offer that can follow it, earliest offers first. An offer
+// that changes nothing can't be part of a shortest plan, so it's left out.
+fn extended(all: [Series], offers: [Offer]) -> List<Series> {
+  var longer = List<Series>()
+  for series in all {
+    for step, offer in offers {
+      game = after(series.game, offer) else continue
+      if outline(game) != outline(series.game) {
+        longer.push(Series { steps: series.steps + [step], game })
+      }
+    }
+  }
+
+  longer
+}
+
+// Tries every series, shortest first. Returns the first that reaches the goal, and how many steps
+// it takes to reach each different situation up to that one.
+fn search(start: Game, offers: [Offer], goal: Statement) -> (List<Size>?, List<Size>) {
+  var all: List<Series> = [Series { steps: [], game: start }]
+  var tried = Set.of([outline(start)]), lengths = List<Size>()
+  while not all.is_empty() {
+    for series in all {
+      if tried.add(outline(series.game)) { lengths.push(series.steps.size) }
+      if is_true(series.game.worlds, goal, series.game.actual) { return (series.steps, lengths) }
+    }
+
+    all = extended(all, offers)
+  }
+
+  (none, lengths)
 }
 
 fn random_name(edit rng: random.Rng) -> Text { agents[rng.below(agents.size)] }
@@ -132,17 +198,59 @@ fn random_statement(edit rng: random.Rng, depth: Int) -> Statement {
 }
 
 // These are unsorted, and may have repeats.
-fn random_worlds(edit rng: random.Rng) -> List<Int> {
-  List.filled_by(1 + rng.below(12), _ => rng.below(27))
+fn random_worlds(edit rng: random.Rng, max_count: Int = 12) -> List<Int> {
+  List.filled_by(1 + rng.below(max_count), _ => rng.below(27))
 }
 
-fn random_offers(edit rng: random.Rng, worlds: [Int], actual: Int) -> List<Statement> {
-  List.filled_by(5, _ => {
-    said = random_statement(edit rng, rng.below(3))
+// Most of these begin true, or few goals would need several steps.
+fn random_news(edit rng: random.Rng, game: Game) -> Statement {
+  said = random_statement(edit rng, rng.below(3))
+  if is_true(game.worlds, said, game.actual) or rng.below(4) == 0 { said } else { :not(said) }
+}
 
-    // Most offers begin true, or few goals would need several steps.
-    if is_true(worlds, said, actual) or rng.below(4) == 0 { said } else { Statement.not(said) }
+fn random_offers(edit rng: random.Rng, game: Game) -> List<Statement> {
+  List.filled_by(5, _ => random_news(edit rng, game))
+}
+
+fn random_listeners(edit rng: random.Rng) -> List<Text> {
+  List.filled_by(rng.below(4), _ => random_name(edit rng))
+}
+
+fn random_offer(edit rng: random.Rng, game: Game) -> Offer {
+  if rng.below(3) == 0 { return :announce(random_news(edit rng, game)) }
+  topics = List.filled_by(rng.below(4), _ => {
+    if rng.below(4) == 0 {
+      Topic.value(random_name(edit rng))
+    } else {
+      Topic.whether(random_statement(edit rng, rng.below(3)))
+    }
   })
+
+  :tell(random_listeners(edit rng), topics)
+}
+
+// Makes the same random showing, telling or announcement in both.
+fn take_turn(edit rng: random.Rng, edit situation: Situation<Int>, edit game: Game) {
+  // The slow version can't afford many more versions than this.
+  if game.worlds.size <= 8 and rng.below(2) == 0 {
+    listeners = random_listeners(edit rng)
+    statements = List.filled_by(1 + rng.below(3), _ => random_news(edit rng, game))
+    position = rng.below(statements.size)
+    if after_showing(game, listeners, statements, position) is some(next) {
+      situation.show(listeners, statements, position)
+      game = next
+    } else {
+      expect situation.show(listeners, statements, position) fails FalseShowing {}
+    }
+  } else {
+    offer = random_offer(edit rng, game)
+    if after(game, offer) is some(next) {
+      situation.carry_out(offer)
+      game = next
+    } else {
+      expect situation.carry_out(offer) fails FalseAnnouncement {}
+    }
+  }
 }
 
 // Goals that start out true, or that nothing can reach, are common enough among random ones.
@@ -151,31 +259,34 @@ fn random_goal(edit rng: random.Rng) -> Statement {
   :all(List.filled_by(3, _ => Statement.knows_value(random_name(edit rng), random_name(edit rng))))
 }
 
-fn expect_genuine(worlds: [Int], doubt: Doubt<Int>) {
-  expect worlds.has(doubt.world) and not is_true(worlds, doubt.statement, doubt.from)
+fn expect_genuine(worlds: [Version], doubt: Doubt<Int>) {
+  from = version_in(worlds, doubt.from, doubt.from_shown)
+  world = version_in(worlds, doubt.world, doubt.world_shown)
+  expect not is_true(worlds, doubt.statement, from)
   match doubt.statement {
     :knows(agent, inner) => {
-      expect possible(worlds, agent, doubt.from).has(doubt.world)
-      expect not is_true(worlds, inner, doubt.world)
+      expect possible(worlds, agent, from).has(world)
+      expect not is_true(worlds, inner, world)
     }
     :knows_whether(agent, inner) => {
-      expect possible(worlds, agent, doubt.from).has(doubt.world)
-      expect is_true(worlds, inner, doubt.world) != is_true(worlds, inner, doubt.from)
+      expect possible(worlds, agent, from).has(world)
+      expect is_true(worlds, inner, world) != is_true(worlds, inner, from)
     }
     :knows_value(agent, name) => {
-      expect possible(worlds, agent, doubt.from).has(doubt.world)
-      expect digit(doubt.world, name) != digit(doubt.from, name)
+      expect possible(worlds, agent, from).has(world)
+      expect digit(world.value, name) != digit(from.value, name)
     }
     :common_knowledge(group, inner) => {
-      var here = doubt.from
+      var here = from
       for link in doubt.chain {
-        expect group.has(link.agent) and possible(worlds, link.agent, here).has(link.world)
-        here = link.world
+        there = version_in(worlds, link.world, link.shown)
+        expect group.has(link.agent) and possible(worlds, link.agent, here).has(there)
+        here = there
       }
 
-      expect here == doubt.world and not is_true(worlds, inner, here)
+      expect here == world and not is_true(worlds, inner, here)
       if not doubt.chain.is_empty() {
-        nearer = nearby(worlds, group, doubt.from, doubt.chain.size - 1)
+        nearer = nearby(worlds, group, from, doubt.chain.size - 1)
         expect nearer.all(there => is_true(worlds, inner, there))
       }
     }
@@ -184,7 +295,12 @@ fn expect_genuine(worlds: [Int], doubt: Doubt<Int>) {
 }
 
 // Takes the doubts that the statement calls for from the front of `doubts`, outer ones first.
-fn expect_doubts(worlds: [Int], statement: Statement, here: Int, edit doubts: List<Doubt<Int>>) {
+fn expect_doubts(
+  worlds: [Version],
+  statement: Statement,
+  here: Version,
+  edit doubts: List<Doubt<Int>>,
+) {
   match statement {
     :fact(_) => {}
     :not(inner) => expect_doubts(worlds, inner, here, edit doubts)
@@ -201,94 +317,116 @@ fn expect_doubts(worlds: [Int], statement: Statement, here: Int, edit doubts: Li
 
 // If a statement about knowledge is false, this checks the next doubt, and returns its world.
 fn take_doubt(
-  worlds: [Int],
+  worlds: [Version],
   statement: Statement,
-  here: Int,
+  here: Version,
   edit doubts: List<Doubt<Int>>,
-) -> Int? {
+) -> Version? {
   if is_true(worlds, statement, here) { return none }
   expect not doubts.is_empty()
   doubt = doubts.remove(0)
-  expect doubt.statement == statement and doubt.from == here
+  expect doubt.statement == statement and (doubt.from, doubt.from_shown) == (here.value, here.shown)
+  world = version_in(worlds, doubt.world, doubt.world_shown)
 
   // Any nearest world will do for common knowledge, and `expect_genuine` checks that.
   if statement is not :common_knowledge(_, _) {
-    expect doubt.world == first_doubt(worlds, statement, here) and doubt.chain.is_empty()
+    expect world == first_doubt(worlds, statement, here) and doubt.chain.is_empty()
   }
 
-  doubt.world
+  world
 }
 
-fn first_doubt(worlds: [Int], statement: Statement, here: Int) -> Int? {
+fn first_doubt(worlds: [Version], statement: Statement, here: Version) -> Version? {
   match statement {
     :knows(_, inner) if not is_true(worlds, inner, here) => here
     :knows(agent, inner) | :knows_whether(agent, inner) => possible(worlds, agent, here)
       .first_where(there => is_true(worlds, inner, there) != is_true(worlds, inner, here))
-    :knows_value(agent, name) =>
-      possible(worlds, agent, here).first_where(there => digit(there, name) != digit(here, name))
+    :knows_value(agent, name) => possible(worlds, agent, here)
+      .first_where(there => digit(there.value, name) != digit(here.value, name))
     else => none
   }
 }
 
+fn expect_answer(situation: Situation<Int>, game: Game, statement: Statement) {
+  given = situation.ask(statement)
+  expect given.is_true == is_true(game.worlds, statement, game.actual)
+  for doubt in given.doubts { expect_genuine(game.worlds, doubt) }
+
+  var unchecked = copy given.doubts
+  expect_doubts(game.worlds, statement, game.actual, edit unchecked)
+  expect unchecked.is_empty()
+
+  if not given.is_true and statement is not (:fact(_) | :not(_) | :all(_) | :any(_)) {
+    expect given.doubts[0].statement == statement and given.doubts[0].from == game.actual.value
+  }
+}
+
+fn expect_worlds(situation: Situation<Int>, game: Game, names: [Text]) {
+  expect situation.remaining() == values_of(game.worlds)
+  expect situation.actual_world() == game.actual.value and game.worlds.has(game.actual)
+  for agent in names {
+    expect situation.possible_for(agent) == values_of(possible(game.worlds, agent, game.actual))
+    expect situation.groups_for(agent) == groups(game.worlds, agent).map(values_of)
+  }
+}
+
 test "answers, doubts and announcements agree with the slow version" (seed: u32) {
-  var rng = random.new(seed), worlds = random_worlds(edit rng)
+  var rng = random.new(seed)
+  worlds = random_worlds(edit rng)
   actual = worlds[rng.below(worlds.size)]
-  var situation = situation_of(worlds, actual)
+  var situation = situation_of(worlds, actual), game = game_of(worlds, actual)
   for _ in 0..6 {
     statement = random_statement(edit rng, rng.below(4))
-    answer = situation.ask(statement)
-    expect answer.is_true == is_true(worlds, statement, actual)
-    for doubt in answer.doubts { expect_genuine(worlds, doubt) }
-
-    var unchecked = copy answer.doubts
-    expect_doubts(worlds, statement, actual, edit unchecked)
-    expect unchecked.is_empty()
-
-    if answer.is_true {
+    expect_answer(situation, game, statement)
+    if after(game, :announce(statement)) is some(next) {
       situation.announce(statement)
-      worlds = after(worlds, statement)
+      game = next
     } else {
       expect situation.announce(statement) fails FalseAnnouncement {}
-      if statement is not (:fact(_) | :not(_) | :all(_) | :any(_)) {
-        expect answer.doubts[0].statement == statement and answer.doubts[0].from == actual
-      }
     }
 
-    expect situation.remaining() == worlds and worlds.has(actual)
-    for agent in agents {
-      expect situation.possible_for(agent) == possible(worlds, agent, actual)
-      groups = situation.groups_for(agent)
-      expect groups.sum(group => group.size) == worlds.size
-      expect worlds.all(world => groups.has(possible(worlds, agent, world)))
-    }
+    expect_worlds(situation, game, agents)
   }
+}
+
+test "private messages agree with the slow version" (seed: u32) {
+  var rng = random.new(seed)
+  worlds = random_worlds(edit rng, 8)
+  actual = worlds[rng.below(worlds.size)]
+  var situation = situation_of(worlds, actual), game = game_of(worlds, actual)
+  for _ in 0..6 {
+    take_turn(edit rng, edit situation, edit game)
+    expect_worlds(situation, game, agents)
+    expect_answer(situation, game, random_statement(edit rng, rng.below(3)))
+  }
+
+  // "01" goes by the same digit as "1", but was an onlooker of every message.
+  add_names(edit situation, "01")
+  expect_worlds(situation, game, agents + ["01"])
+  expect_answer(situation, game, :all([:knows("0", :fact("01")), :knows_value("2", "01")]))
 }
 
 test "a plan is the first of the shortest that trying every series finds" (seed: u32) {
   var rng = random.new(seed)
   worlds = random_worlds(edit rng)
-  actual = worlds[0]
-  offers = random_offers(edit rng, worlds, actual)
+  game = game_of(worlds, worlds[0])
+  offers = random_offers(edit rng, game)
   goal = random_goal(edit rng)
 
-  var expected: List<Size>? = none
-  for length in 0..worlds.size {
-    expected = plan_of_length(worlds, actual, offers, goal, length)
-    if expected is not none { break }
-  }
-
-  expect situation_of(worlds, actual).plan(offers, goal) == expected
+  (expected, _) = search(game, offers.map(said => Offer.announce(said)), goal)
+  expect situation_of(worlds, worlds[0]).plan(offers, goal) == expected
 }
 
 test "a search gives up exactly when it needs more sets of worlds than its limit" (seed: u32) {
   var rng = random.new(seed)
   worlds = random_worlds(edit rng)
   actual = worlds[rng.below(worlds.size)]
-  offers = random_offers(edit rng, worlds, actual)
+  game = game_of(worlds, actual)
+  offers = random_offers(edit rng, game)
   goal = random_goal(edit rng)
 
   situation = situation_of(worlds, actual)
-  needed = steps_to_states(worlds, actual, offers, goal)
+  (_, needed) = search(game, offers.map(said => Offer.announce(said)), goal)
   expect situation.plan(offers, goal, max_states: needed.size) == situation.plan(offers, goal)
   for max_states, steps in needed {
     expect situation.plan(offers, goal, max_states) fails GaveUp {
@@ -296,6 +434,31 @@ test "a search gives up exactly when it needs more sets of worlds than its limit
       steps_ruled_out: steps - 1,
     }
   }
+}
+
+test "with tellings on offer, plans and limits agree with the slow version" (seed: u32) {
+  var rng = random.new(seed)
+  worlds = random_worlds(edit rng)
+  actual = worlds[rng.below(worlds.size)]
+  var situation = situation_of(worlds, actual), game = game_of(worlds, actual)
+  for _ in 0..rng.below(3) { take_turn(edit rng, edit situation, edit game) }
+
+  offers = List.filled_by(5, _ => random_offer(edit rng, game))
+  goal = random_goal(edit rng)
+  (expected, needed) = search(game, offers, goal)
+  expect situation.plan_with_tellings(offers, goal) == expected
+  expect situation.plan_with_tellings(offers, goal, max_states: needed.size) == expected
+  for max_states, steps in needed {
+    expect situation.plan_with_tellings(offers, goal, max_states) fails GaveUp {
+      max_states,
+      steps_ruled_out: steps - 1,
+    }
+  }
+
+  plan = expected else return
+  for step in plan { situation.carry_out(offers[step]) }
+
+  expect situation.ask(goal).is_true
 }
 
 // Like `situation_of`, once `count` other worlds have been removed. No two of those looked alike.
@@ -319,10 +482,11 @@ test "removed worlds change no answer, and take no memory to work one out" {
   actual = worlds[rng.below(worlds.size)]
   narrowed = narrowed_to(worlds, actual, 100_000)
   small = situation_of(worlds, actual)
+  game = game_of(worlds, actual)
 
   for _ in 0..100 {
     question = random_statement(edit rng, rng.below(4))
-    offers = random_offers(edit rng, worlds, actual)
+    offers = random_offers(edit rng, game)
     goal = random_goal(edit rng)
     agent = random_name(edit rng)
     tasks.isolated(limits: tasks.Limits { memory: 64 << 10 }, () => {
@@ -330,6 +494,21 @@ test "removed worlds change no answer, and take no memory to work one out" {
       expect narrowed.plan(offers, goal) == small.plan(offers, goal)
       expect narrowed.possible_for(agent) == small.possible_for(agent)
       expect narrowed.groups_for(agent) == small.groups_for(agent)
+    })
+  }
+}
+
+test "removed worlds take no memory in a search among tellings" {
+  var rng = random.new(each(0..3))
+  worlds = random_worlds(edit rng)
+  narrowed = narrowed_to(worlds, worlds[0], 100_000)
+  small = situation_of(worlds, worlds[0])
+
+  for _ in 0..100 {
+    offers = List.filled_by(4, _ => random_offer(edit rng, game_of(worlds, worlds[0])))
+    goal = random_goal(edit rng)
+    tasks.isolated(limits: tasks.Limits { memory: 64 << 10 }, () => {
+      expect narrowed.plan_with_tellings(offers, goal) == small.plan_with_tellings(offers, goal)
     })
   }
 }
