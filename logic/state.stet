@@ -138,7 +138,7 @@ pub fn State.keeping(self, truths: [Bool]) -> State {
   }
 
   groups = @groups.map(view => view.among(true_positions(truths)).tidied())
-  State { worlds, listeners: @listeners, groups }
+  State { worlds, listeners: copy @listeners, groups }
 }
 
 // Returns the state in which `listeners` can also tell apart any worlds whose answers differ.
@@ -149,7 +149,7 @@ pub fn State.hearing(self, listeners: [Text], answers: [u32]) -> State {
     if listeners.has(@listeners[at]) { @groups[at].split_by(answers).tidied() } else { @groups[at] }
   })
 
-  State { worlds: @worlds, listeners: @listeners, groups }
+  State { worlds: copy @worlds, listeners: copy @listeners, groups }
 }
 
 fn true_positions(truths: [Bool]) -> List<u32> {

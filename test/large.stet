@@ -1,6 +1,6 @@
 // Runs each call on large situations, checks its answer, and prints how long it took.
 
-import knows { Situation, Statement }
+import knows { Offer, Situation, Statement, Topic }
 
 fn check<E>(what: Str, is_right: fn() -> Bool fails E) fails E {
   start = Clock.monotonic()
@@ -114,9 +114,73 @@ fn few_worlds_left() {
   })
 }
 
+// Each agent sees one of the coins, which are all heads.
+fn coins_seen_by(names: [Text]) -> Situation<Int> {
+  var coins = numbers_below(1 << names.size, (1 << names.size) - 1)
+  for coin, name in names {
+    coins.add_agent(name, heads => heads & (1 << coin))
+    coins.add_fact(name, heads => (heads & (1 << coin)) != 0)
+  }
+
+  coins.add_variable("all", heads => heads)
+  coins
+}
+
+fn many_listeners(count: Int) {
+  names = List.filled_by(count, coin => "{coin}")
+  var coins = coins_seen_by(names)
+  check("a telling of {count} topics to {count - 1} listeners", () => {
+    coins.tell(names[1..], names.map(name => Topic.whether(:fact(name))))
+    coins.possible_for("1").size == 1 and coins.possible_for("0").size == 1 << (count - 1)
+  })
+
+  check("an announcement after it", () => {
+    coins.announce(:fact("1"))
+    coins.possible_for("0").size == 1 << (count - 2)
+  })
+
+  check("three showings of three statements", () => {
+    for first in [2, 5, 8] {
+      coins.show(["0", "1"], names[first..first + 3].map(name => Statement.fact(name)), 2)
+    }
+
+    // Agent 1 knows the world, so it has a group for each version.
+    coins.possible_for("0").size == 1 << (count - 5)
+      and coins.groups_for("1").size == 27 << (count - 4)
+  })
+
+  check("a question about their versions", () => {
+    coins.ask(:knows("2", :knows("0", :fact("4")))).doubts[0].world_shown == [0, 0, 0]
+  })
+}
+
+// It takes 2n - 4 phone calls for n gossips to share all that they know.
+fn gossip(count: Int) {
+  names = List.filled_by(count, coin => "{coin}")
+  var calls = List<Offer>()
+  for at, caller in names {
+    for other in names[at + 1..] {
+      pair: List<Text> = [caller, other]
+      calls.push(
+        :tell(
+          pair,
+          pair.flat_map(agent => names.map(coin => Topic.whether(:knows(agent, :fact(coin))))),
+        )
+      )
+    }
+  }
+
+  goal: Statement = :all(names.map(name => Statement.knows_value(name, "all")))
+  check("a plan for {count} gossips", () => {
+    coins_seen_by(names).plan_with_tellings(calls, goal)?.size == 2 * count - 4
+  })
+}
+
 fn main() {
   muddy_children(20)
   long_chains()
   many_states(15)
   few_worlds_left()
+  many_listeners(20)
+  gossip(5)
 }
