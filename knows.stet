@@ -5,18 +5,20 @@ pub module
 
 must only panic explicitly
 
+part proofs/knows
+
 import ./logic/common
 import ./logic/doubt { doubts_in, explains, is_clearest, is_genuine }
 import ./logic/meaning {
-  are_all_choices, confuses, follows_announcement, follows_offer, follows_showing, follows_telling,
-  has_one_of_each_group, has_same_value, holds, is_allowed, survivors,
+  are_all_choices, can_show, confuses, follows_announcement, follows_offer, follows_showing,
+  follows_telling, has_one_of_each_group, has_same_value, holds, is_allowed, label_of, survivors,
 }
 import ./logic/model { Model, adds_only }
 import ./logic/offer as offering { announcing }
-import ./logic/partition { Partition, World, max_worlds }
+import ./logic/partition { Partition, World, are_in_given_order, max_worlds }
 import ./logic/search { Problem }
-import ./logic/showing { Choice, choices_in, model_after }
-import ./logic/state { State, are_same }
+import ./logic/showing { Choice, after_showing, choices_in }
+import ./logic/state { State, are_same, follows_from_both, holds_in_both, one_state_follows }
 import ./logic/statement
 import ./logic/truth { after_saying, after_telling, is_true_at }
 import ./logic/versions { Versions }
@@ -163,17 +165,23 @@ fn Situation.value_of(self, version: World) -> W {
 // Returns the worlds that nothing has removed, in the order that they were given.
 pub fn Situation.remaining(self) -> List<W> {
   claim result == @listed(@state.worlds) and result.has(@actual_world())
+  claim every version in @state.worlds { result.has(@value_of(version)) }
 
-  @versions.values_of(@state.worlds, @values)
+  @values_of(@state.worlds)
 }
 
 // Returns the remaining worlds that the agent can't tell from the actual one, which is among them.
 pub fn Situation.possible_for(self, agent: Str) -> List<W> fails UnknownName {
   claim succeeds == @model.agents.has(agent)
   claim if succeeds { result == @group_of(agent, @actual) }
+  claim if succeeds {
+    every version in @state.worlds {
+      if confuses(@model, @state, agent, @actual, version) { result.has(@value_of(version)) }
+    }
+  }
 
   _ = @model.view_of(agent)
-  @versions.values_of(@state.alike(@model, agent, @actual), @values)
+  @values_of(@state.alike(@model, agent, @actual))
 }
 
 // Splits the remaining worlds into the groups that the agent can't tell apart. A world is in
@@ -181,6 +189,14 @@ pub fn Situation.possible_for(self, agent: Str) -> List<W> fails UnknownName {
 pub fn Situation.groups_for(self, agent: Str) -> List<List<W>> fails UnknownName {
   claim succeeds == @model.agents.has(agent)
   claim if succeeds { result.has(@group_of(agent, @actual)) }
+  claim if succeeds {
+    every group in result {
+      every value in group {
+        any version in @state.worlds { value == @value_of(version) }
+      }
+    }
+  }
+
   claim if succeeds {
     any samples: List<World> {
       has_one_of_each_group(@model, @state, agent, samples)
@@ -190,7 +206,32 @@ pub fn Situation.groups_for(self, agent: Str) -> List<List<W>> fails UnknownName
   }
 
   _ = @model.view_of(agent)
-  @state.groups_of(@model, agent).map((_, group) => @versions.values_of(group, @values))
+  groups = @state.groups_of(@model, agent)
+  spec entries = groups.entry_list()
+  spec samples = entries.map(entry => entry.value[0])
+  prove every at, sample in samples {
+    entries[at].value.has(sample)
+      and @state.worlds.has(sample)
+      and label_of(@model, @state, agent, sample) == entries[at].key
+  }
+
+  prove has_one_of_each_group(@model, @state, agent, samples)
+  prove every at, sample in samples { entries[at].value == @state.group_of(@model, agent, sample) }
+  prove any at in 0..samples.size { entries[at].value == @state.group_of(@model, agent, @actual) }
+  groups.map((_, group) => @values_of(group))
+}
+
+fn Situation.values_of(self, versions: [World]) -> List<W> {
+  proved require are_in_given_order(versions) and @model.has_worlds(versions)
+
+  claim result == @listed(versions)
+  claim every version in versions { result.has(@value_of(version)) }
+  claim every value in result {
+    any version in versions { value == @value_of(version) }
+  }
+
+  proof @versions.lists_each_once(versions)
+  @versions.values_of(versions, @values)
 }
 
 // The remaining worlds that the agent can't tell from `here`.
@@ -220,6 +261,14 @@ pub fn Situation.ask(self, question: Statement) -> Answer<W> fails UnknownName {
     }
   }
 
+  claim if succeeds and question is :knows(agent, _) and not result.is_true {
+    any doubt in result.doubts {
+      doubt.from == @actual_world() and any version in @state.worlds {
+        confuses(@model, @state, agent, @actual, version) and doubt.world == @value_of(version)
+      }
+    }
+  }
+
   @model.check_names(question)
   found = doubts_in(@model, @state, question, @actual)
   Answer {
@@ -231,6 +280,8 @@ pub fn Situation.ask(self, question: Statement) -> Answer<W> fails UnknownName {
 fn Situation.with_values(self, found: Doubt<World>) -> Doubt<W> {
   proved require found.from < @versions.count and found.world < @versions.count
   proved require every link in found.chain { link.world < @versions.count }
+
+  claim @gives(found, result)
 
   Doubt {
     statement: found.statement,
@@ -290,8 +341,16 @@ pub fn Situation.tell(edit self, listeners: [Text], topics: [Topic]) fails Unkno
   claim identical(self, Situation { ..old self, state: @state })
 
   @model.check_telling(listeners, topics)
-  for agent in listeners { @state.add_listener(@model, agent) }
+  for done, agent in listeners {
+    invariant @state.fits(@model) and are_same(@model, old @state, @state)
+    invariant every earlier in 0..done { @state.listeners.has(listeners[earlier]) }
+
+    @state.add_listener(@model, agent)
+  }
+
+  spec ready = @state
   @state = after_telling(@model, @state, listeners, topics)
+  proof follows_from_both(@model, ready, old @state, :tell(listeners, topics), @state)
 }
 
 // Shows the listeners that the statement at `position` is true. Everyone else learns only that one
@@ -313,9 +372,7 @@ pub fn Situation.show(edit self, listeners: [Text], statements: [Statement], pos
   claim identical(@values, before.values) and @actual_world() == before.actual_world()
   claim if succeeds {
     any choices: List<Choice> {
-      are_all_choices(before.model, before.state, statements, choices)
-        and follows_showing(before.model, before.state, listeners, choices, @model, @state)
-        and @has_versions_for(choices, before, position)
+      @is_after_showing(before, listeners, statements, position, choices)
     }
   }
 
@@ -325,13 +382,27 @@ pub fn Situation.show(edit self, listeners: [Text], statements: [Statement], pos
 
   choices = choices_in(@model, @state, statements)
   here = @state.position_of(@actual)
+  prove choices.has(Choice { at: u32(here), position })
+    == holds(@model, @state, statements[position], @actual)
   actual = choices.find_where(choice => choice.at == here and choice.position == position)
     else fail FalseShowing {}
   sources = choices.map(choice => @state.worlds[choice.at])
   @versions = @versions.after_showing(sources, choices.map(choice => choice.position))
-  @model = model_after(@model, @state, listeners, choices)
-  @state = State.new(choices.size)
+  (@model, @state) = after_showing(@model, @state, listeners, choices)
   @actual = World(actual)
+}
+
+spec fn Situation.is_after_showing(
+  self,
+  before: Situation<W>,
+  listeners: [Text],
+  statements: [Statement],
+  position: Int,
+  choices: [Choice],
+) -> Bool {
+  are_all_choices(before.model, before.state, statements, choices)
+    and follows_showing(before.model, before.state, listeners, choices, @model, @state)
+    and @has_versions_for(choices, before, position)
 }
 
 // Whether each choice has become a version of the same world as the one that it was made in, and
@@ -378,9 +449,13 @@ pub fn Situation.plan(
   goal: Statement,
   max_states: Size? = none,
 ) -> List<Size>? fails UnknownName | GaveUp {
-  spec problem = @problem(announcing(offers), goal)
+  spec is_defined = @model.defines(goal) and every said in offers { @model.defines(said) }
 
   claim terminates
+  claim if max_states is none { succeeds == is_defined }
+  claim (fails UnknownName) == not is_defined
+
+  spec problem = @problem(announcing(offers), goal)
   claim if succeeds and result is some(plan) {
     problem.is_solved_by(plan) and every other: List<Size> {
       if problem.is_solved_by(other) { other.size >= plan.size }
@@ -392,8 +467,6 @@ pub fn Situation.plan(
     every plan: List<Size> { not problem.is_solved_by(plan) }
   }
 
-  claim if max_states is none { succeeds == problem.is_well_formed() }
-  claim (fails UnknownName) == not problem.is_well_formed()
   claim if fails GaveUp(gave_up) {
     max_states == gave_up.max_states and every plan: List<Size> {
       if problem.is_solved_by(plan) { plan.size > gave_up.steps_ruled_out }
@@ -425,9 +498,13 @@ pub fn Situation.plan_with_tellings(
   goal: Statement,
   max_states: Size? = none,
 ) -> List<Size>? fails UnknownName | GaveUp {
-  spec problem = @problem(offers, goal)
+  spec is_defined = @model.defines_search(offers, goal)
 
   claim terminates
+  claim if max_states is none { succeeds == is_defined }
+  claim (fails UnknownName) == not is_defined
+
+  spec problem = @problem(offers, goal)
   claim if succeeds and result is some(plan) {
     problem.is_solved_by(plan) and every other: List<Size> {
       if problem.is_solved_by(other) { other.size >= plan.size }
@@ -439,8 +516,6 @@ pub fn Situation.plan_with_tellings(
     every plan: List<Size> { not problem.is_solved_by(plan) }
   }
 
-  claim if max_states is none { succeeds == problem.is_well_formed() }
-  claim (fails UnknownName) == not problem.is_well_formed()
   claim if fails GaveUp(gave_up) {
     max_states == gave_up.max_states and every plan: List<Size> {
       if problem.is_solved_by(plan) { plan.size > gave_up.steps_ruled_out }
@@ -471,8 +546,7 @@ internal fn Situation.problem(self, offers: [Offer], goal: Statement) -> Problem
   claim identical(result.model, @model) and result.actual == @actual
   claim are_same(@model, @state, result.start)
   claim result.offers == offers and result.goal == goal
-  claim result.is_well_formed()
-    == (@model.defines(goal) and every offer in offers { @model.defines_offer(offer) })
+  claim result.is_well_formed() == @model.defines_search(offers, goal)
 
   // If every state has groups for the same listeners, then states that are the same are equal.
   var start = copy @state
@@ -483,17 +557,4 @@ internal fn Situation.problem(self, offers: [Offer], goal: Statement) -> Problem
   }
 
   Problem { model: @model, start, actual: @actual, offers, goal }
-}
-
-// Whether this is what `start` becomes when these offers are carried out.
-internal spec fn Situation.is_partway(
-  self,
-  start: Situation<W>,
-  problem: Problem,
-  steps: [Size],
-) -> Bool {
-  identical(@model, start.model)
-    and @actual == start.actual
-    and problem.outcome(steps) is some(state)
-    and are_same(@model, @state, state)
 }

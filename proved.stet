@@ -1,6 +1,6 @@
 // Laws about several calls, stated as a user would see them. This file is only here for its proofs.
 
-import ./knows { GaveUp, Situation, Statement }
+import ./knows { GaveUp, Offer, Situation, Statement, Topic }
 import ./logic/offer { announcing }
 import ./logic/partition { max_worlds }
 import ./logic/search { one_precedes }
@@ -15,8 +15,9 @@ pub proof fn knowledge_is_true(situation: Situation<Int>, agent: Text, statement
 // An answer of "doesn't know" is never left without a doubt, which is about the actual world.
 pub proof fn ignorance_is_explained(situation: Situation<Int>, agent: Text, statement: Statement) {
   claim if situation.ask(:knows(agent, statement)) returns answer and not answer.is_true {
+    possible = situation.possible_for(agent)
     any doubt in answer.doubts {
-      doubt.from == situation.actual_world() and situation.possible_for(agent).has(doubt.world)
+      doubt.from == situation.actual_world() and possible.has(doubt.world)
     }
   }
 }
@@ -44,6 +45,59 @@ pub fn say_anything(edit situation: Situation<Int>, statements: [Statement]) {
   }
 }
 
+// The same goes for any messages, whether they're passed or refused.
+pub fn pass_anything(
+  edit situation: Situation<Int>,
+  listeners: [Text],
+  topics: [Topic],
+  statements: [Statement],
+  position: Int,
+) {
+  claim situation.actual_world() == (old situation).actual_world()
+  claim situation.remaining().has(situation.actual_world())
+
+  situation.tell(listeners, topics) catch _ {}
+  situation.show(listeners, statements, position) catch _ {}
+}
+
+// An agent who isn't a listener rules out no world because of a telling.
+pub fn telling_is_private(
+  edit situation: Situation<Int>,
+  listeners: [Text],
+  topics: [Topic],
+  agent: Text,
+) -> Bool {
+  claim if succeeds and not listeners.has(agent) { result }
+
+  spec before = situation
+  possible = situation.possible_for(agent)
+  situation.tell(listeners, topics)
+  proof if not listeners.has(agent) { situation.told_nothing(before, listeners, topics, agent) }
+  situation.possible_for(agent) == possible
+}
+
+// After a showing, an agent who isn't a listener considers the same worlds possible as if it had
+// only been announced that one of the statements is true.
+pub fn showing_is_private(
+  edit situation: Situation<Int>,
+  listeners: [Text],
+  statements: [Statement],
+  position: Int,
+  agent: Text,
+) -> Bool {
+  claim if succeeds and not listeners.has(agent) { result }
+
+  spec before = situation
+  var announced = copy situation
+  announced.announce(:any(statements))
+  situation.show(listeners, statements, position)
+  proof if not listeners.has(agent) {
+    situation.shown_nothing(before, announced, listeners, statements, position, agent)
+  }
+
+  situation.possible_for(agent) == announced.possible_for(agent)
+}
+
 // No announcement makes an agent forget a value that it knew.
 pub fn still_knows(
   edit situation: Situation<Int>,
@@ -63,16 +117,70 @@ pub fn follow_plan(edit situation: Situation<Int>, offers: [Statement], goal: St
   claim succeeds and result
 
   plan = (situation.plan(offers, goal) catch _ { none }) else return true
-  spec start = situation
-  spec problem = start.problem(announcing(offers), goal)
+  spec problem = situation.problem(announcing(offers), goal)
   for at, step in plan {
-    invariant situation.is_partway(start, problem, plan[..at])
+    invariant situation.is_partway(problem, plan[..at])
 
+    spec before = situation
+    prove plan[..at + 1] == plan[..at] + [step]
     proof problem.starts_well(plan, at + 1)
+    proof situation.judges_alike(problem, plan[..at])
     situation.announce(offers[step])
+    proof situation.keeps_up(before, problem, plan[..at], step)
   }
 
+  proof situation.judges_alike(problem, plan)
   situation.ask(goal).is_true
+}
+
+// The same goes for carrying out a plan that has tellings.
+pub fn follow_plan_with_tellings(
+  edit situation: Situation<Int>,
+  offers: [Offer],
+  goal: Statement,
+) -> Bool {
+  claim succeeds and result
+
+  plan = (situation.plan_with_tellings(offers, goal) catch _ { none }) else return true
+  spec problem = situation.problem(offers, goal)
+  for at, step in plan {
+    invariant situation.is_partway(problem, plan[..at])
+
+    spec before = situation
+    prove plan[..at + 1] == plan[..at] + [step]
+    proof problem.starts_well(plan, at + 1)
+    proof situation.judges_alike(problem, plan[..at])
+    situation.carry_out(offers[step])
+    proof situation.keeps_up(before, problem, plan[..at], step)
+  }
+
+  proof situation.judges_alike(problem, plan)
+  situation.ask(goal).is_true
+}
+
+// If carrying out any series of offers makes the goal true, then the search finds a plan that's no
+// longer.
+pub fn misses_no_plan(
+  edit situation: Situation<Int>,
+  offers: [Offer],
+  goal: Statement,
+  steps: [Size],
+) -> Bool {
+  claim if succeeds { result }
+
+  found = situation.plan_with_tellings(offers, goal)
+  spec problem = situation.problem(offers, goal)
+  for at, step in steps {
+    invariant situation.is_partway(problem, steps[..at])
+
+    spec before = situation
+    prove steps[..at + 1] == steps[..at] + [step]
+    situation.carry_out(offers.get(step) else return true)
+    proof situation.keeps_up(before, problem, steps[..at], step)
+  }
+
+  proof situation.judges_alike(problem, steps)
+  not situation.ask(goal).is_true or (found is some(plan) and plan.size <= steps.size)
 }
 
 // A limit can stop a search, but can't change its answer or mislead about how long a plan would be.
@@ -82,8 +190,12 @@ pub proof fn limit_changes_no_answer(
   goal: Statement,
   limit: Size,
 ) {
+  claim if situation.plan(offers, goal, limit) returns _ {
+    not (situation.plan(offers, goal) fails _)
+  }
+
   claim if situation.plan(offers, goal, limit) returns answer {
-    answer == situation.plan(offers, goal)
+    if situation.plan(offers, goal) returns unlimited { answer == unlimited }
   }
 
   claim if situation.plan(offers, goal, limit) fails GaveUp(gave_up) {
@@ -92,6 +204,32 @@ pub proof fn limit_changes_no_answer(
 
   if situation.plan(offers, goal, limit) returns limited
       and situation.plan(offers, goal) returns full {
+    if limited is some(plan) and full is some(other) { one_precedes(plan, other) }
+  }
+}
+
+pub proof fn limit_changes_no_answer_with_tellings(
+  situation: Situation<Int>,
+  offers: [Offer],
+  goal: Statement,
+  limit: Size,
+) {
+  claim if situation.plan_with_tellings(offers, goal, limit) returns _ {
+    not (situation.plan_with_tellings(offers, goal) fails _)
+  }
+
+  claim if situation.plan_with_tellings(offers, goal, limit) returns answer {
+    if situation.plan_with_tellings(offers, goal) returns unlimited { answer == unlimited }
+  }
+
+  claim if situation.plan_with_tellings(offers, goal, limit) fails GaveUp(gave_up) {
+    if situation.plan_with_tellings(offers, goal) is some(plan) {
+      plan.size > gave_up.steps_ruled_out
+    }
+  }
+
+  if situation.plan_with_tellings(offers, goal, limit) returns limited
+      and situation.plan_with_tellings(offers, goal) returns full {
     if limited is some(plan) and full is some(other) { one_precedes(plan, other) }
   }
 }

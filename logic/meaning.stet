@@ -3,7 +3,7 @@
 
 import ./model { Model }
 import ./offer { Offer }
-import ./partition { World }
+import ./partition { Partition, World }
 import ./showing { Choice }
 import ./state { State }
 import ./statement { Statement, Topic }
@@ -41,7 +41,7 @@ pub spec fn confuses(model: Model, state: State, agent: Str, a: World, b: World)
 // agent goes by what it observes.
 pub spec fn label_of(model: Model, state: State, agent: Str, world: World) -> u32? {
   if state.listeners.find_where(listener => listener == agent) is some(at) {
-    state.groups[at].labels.get(try state.worlds.find(world))
+    state.heard_label(at, world)
   } else {
     (try model.agents.get(agent)).labels.get(world)
   }
@@ -210,19 +210,40 @@ pub spec fn follows_showing(
   new_model: Model,
   after: State,
 ) -> Bool {
-  new_model.has_same_names(model)
-    and after.worlds.size == choices.size
-    and every a, one in choices {
-      before.worlds.get(one.at) is some(from) and every b, other in choices {
-        before.worlds.get(other.at) is some(to) and every name: Text {
-          holds(new_model, after, :fact(name), after.worlds[a])
-              == holds(model, before, :fact(name), from)
-            and has_same_value(new_model, name, after.worlds[a], after.worlds[b])
-              == has_same_value(model, name, from, to)
-            and confuses(new_model, after, name, after.worlds[a], after.worlds[b])
-              == (confuses(model, before, name, from, to)
-                and (one.position == other.position or not listeners.has(name)))
+  sources = choices.map(choice => before.worlds.get(choice.at) else 0)
+  after.worlds.size == choices.size
+    and (every at, version in after.worlds { version == at })
+    and new_model.has_same_names(model)
+    and are_copies(model, sources, new_model)
+    and every agent: Text {
+      every a, one in after.worlds {
+        every b, other in after.worlds {
+          confuses(new_model, after, agent, one, other)
+            == (confuses(model, before, agent, sources[a], sources[b])
+              and (choices[a].position == choices[b].position or not listeners.has(agent)))
         }
       }
     }
+}
+
+// Whether each of the new model's worlds has the facts and values of its source in the old one.
+pub spec fn are_copies(model: Model, sources: [World], new_model: Model) -> Bool {
+  (every name, truths in model.facts {
+    new_model.facts.get(name) is some(copies) and is_copy_of_truths(truths, sources, copies)
+  })
+    and every name, values in model.variables {
+      new_model.variables.get(name) is some(copies) and is_copy_of_values(values, sources, copies)
+    }
+}
+
+pub spec fn is_copy_of_truths(truths: [Bool], sources: [World], copies: [Bool]) -> Bool {
+  copies.size == sources.size and every at, source in sources { truths.get(source) == copies[at] }
+}
+
+pub spec fn is_copy_of_values(values: Partition, sources: [World], copies: Partition) -> Bool {
+  copies.labels.size == sources.size and every a, one in sources {
+    every b, other in sources {
+      (copies.labels[a] == copies.labels[b]) == values.are_alike(one, other)
+    }
+  }
 }

@@ -1,5 +1,6 @@
 // What each name stands for in each world. Announcements and tellings never change this.
 
+import ./meaning { are_copies, is_copy_of_truths, is_copy_of_values }
 import ./offer { Offer }
 import ./partition { Partition, World }
 import ./statement { Statement, Topic }
@@ -64,10 +65,37 @@ pub fn Model.copied_from(self, sources: [World], take agents: Map<Text, Partitio
     and every _, view in agents { view.labels.size == sources.size }
 
   claim result.world_count == sources.size and identical(result.agents, old agents)
+  claim are_copies(self, sources, result)
+  claim every name: Text {
+    result.facts.has(name) == @facts.has(name)
+      and result.variables.has(name) == @variables.has(name)
+  }
 
-  var facts = Map<Text, List<Bool>>(), variables = Map<Text, Partition>()
-  for name, truths in @facts { facts[name] = sources.map(source => truths[source]) }
-  for name, values in @variables { variables[name] = values.among(sources) }
+  var facts = Map<Text, List<Bool>>()
+  for name, truths in @facts {
+    invariant every each: Text {
+      facts.has(each) == (@facts.has(each) and not _rest.has(each))
+    }
+
+    invariant every each, copies in facts {
+      @facts.get(each) is some(originals) and is_copy_of_truths(originals, sources, copies)
+    }
+
+    facts[name] = sources.map(source => truths[source])
+  }
+
+  var variables = Map<Text, Partition>()
+  for name, values in @variables {
+    invariant every each: Text {
+      variables.has(each) == (@variables.has(each) and not _rest.has(each))
+    }
+
+    invariant every each, copies in variables {
+      @variables.get(each) is some(originals) and is_copy_of_values(originals, sources, copies)
+    }
+
+    variables[name] = values.among(sources)
+  }
 
   Model { world_count: sources.size, agents, facts, variables }
 }
@@ -132,6 +160,10 @@ pub spec fn Model.defines(self, statement: Statement) -> Bool {
     :common_knowledge(group, inner) => @defines(inner)
       and every agent in group { @agents.has(agent) }
   }
+}
+
+pub spec fn Model.defines_search(self, offers: [Offer], goal: Statement) -> Bool {
+  @defines(goal) and every offer in offers { @defines_offer(offer) }
 }
 
 pub spec fn Model.defines_offer(self, offer: Offer) -> Bool {

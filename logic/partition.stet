@@ -92,7 +92,13 @@ pub fn Partition.tidied(self) -> Partition {
   }
 
   var first = List.filled(@group_count, u32(0))
-  for at, label in reverse @labels { first[label] = u32(at) }
+  for at, label in reverse @labels {
+    invariant first.size == @group_count and every done in at..@labels.size {
+      first[@labels[done]] <= done and @labels[first[@labels[done]]] == @labels[done]
+    }
+
+    first[label] = u32(at)
+  }
 
   Partition { labels: @labels.map(label => first[label]), group_count: @labels.size }
 }
@@ -105,10 +111,48 @@ pub spec fn Partition.is_tidy(self) -> Bool {
 
 // The tidy groups of the worlds that are alike, with a label for each position in `worlds`.
 pub spec fn Partition.relating(worlds: [World], are_alike: fn(World, World) -> Bool) -> Partition {
-  require worlds.size <= max_worlds
+  opaque
 
-  labels = worlds.map(world => u32(worlds.find_where(first => are_alike(first, world)) else 0))
+  require worlds.size <= max_worlds
+  require every a in worlds {
+    every b in worlds {
+      if are_alike(a, b) {
+        every c in worlds { are_alike(a, c) == are_alike(b, c) } and are_alike(b, a)
+      }
+    }
+  }
+
+  claim result.labels.size == worlds.size and result.is_tidy()
+  claim every a, one in worlds {
+    every b, other in worlds {
+      (result.labels[a] == result.labels[b]) == (one == other or are_alike(one, other))
+    }
+  }
+
+  labels = worlds.map(
+    world => u32(worlds.find_where(first => first == world or are_alike(first, world)) else 0)
+  )
   Partition { labels, group_count: worlds.size }
+}
+
+// There's only one tidy way to label the same groups.
+pub proof fn tidy_labels_are_equal(one: Partition, other: Partition) {
+  require one.is_tidy() and other.is_tidy() and one.labels.size == other.labels.size
+  require every a in 0..one.labels.size {
+    every b in 0..one.labels.size {
+      (one.labels[a] == one.labels[b]) == (other.labels[a] == other.labels[b])
+    }
+  }
+
+  claim one == other
+
+  prove every at, label in one.labels {
+    other.labels[label] == other.labels[at] and other.labels[at] <= label
+  }
+
+  prove every at, label in other.labels {
+    one.labels[label] == one.labels[at] and one.labels[at] <= label
+  }
 }
 
 pub spec fn Partition.are_alike(self, a: World, b: World) -> Bool {

@@ -3,11 +3,13 @@
 
 part proofs/search
 
-import ./meaning { holds, is_allowed }
+import ./meaning { follows_offer, holds, is_allowed }
 import ./model { Model }
 import ./offer { Offer }
 import ./partition { World }
-import ./state { State, are_same, next_state }
+import ./state {
+  State, are_same, next_state, next_state_follows, same_states_are_equal, uncertainty,
+}
 import ./statement { Statement }
 import ./truth { after_offer, is_true_at }
 
@@ -81,7 +83,7 @@ pub fn Problem.shortest_plan(self, max_states: Size?) -> List<Size>? fails GaveU
     invariant remembers(seen, visited, max_size + Int(can_regroup)) and fit_in(frontier, max_size)
     invariant @lists_states(visited, depth) and is_counted(visited, state_count, max_states)
     invariant are_in_order(frontier) and @are_earliest(frontier)
-    decreases @start.worlds.size - depth
+    decreases uncertainty(@model, @start) - depth
 
     // Every series this short has been accounted for, so the next one to succeed is a shortest.
     invariant @covers(visited, depth)
@@ -112,9 +114,11 @@ pub fn Problem.shortest_plan(self, max_states: Size?) -> List<Size>? fails GaveU
         if left.worlds.size == node.state.worlds.size and not can_regroup { continue }
         if seen.has(left) { continue }
 
+        steps = node.steps + [step]
+
         // The state is new, since it's smaller than any that `seen` has dropped.
         prove not visited.has(left)
-        prove @outcome(node.steps + [step]) == left
+        prove @outcome(steps) == left
         prove @reaches(left, depth + 1)
         prove @lists_states(visited + [left], depth + 1)
         state_count += 1
@@ -122,8 +126,6 @@ pub fn Problem.shortest_plan(self, max_states: Size?) -> List<Size>? fails GaveU
           proof @counts_states(States { states: visited + [left] }, depth + 1, limit)
           fail GaveUp { max_states: limit, steps_ruled_out: depth }
         }
-
-        steps = node.steps + [step]
 
         // No earlier series reaches this state, or the goal.
         prove every other: List<Size> {
@@ -237,10 +239,34 @@ pub proof fn Problem.starts_well(self, steps: [Size], count: Size) {
   if count < steps.size { @starts_well(steps[..steps.size - 1], count) }
 }
 
+// Each step of a series does just what the rules say of its announcement or telling.
+pub proof fn Problem.follows_rules(self, steps: [Size], step: Size) {
+  require @is_well_formed() and step < @offers.size
+
+  claim if @outcome(steps) is some(before) {
+    (@outcome(steps + [step]) is not none) == is_allowed(@model, before, @offers[step], @actual)
+  }
+
+  claim if @outcome(steps) is some(before) and @outcome(steps + [step]) is some(after) {
+    follows_offer(@model, before, @offers[step], after)
+  }
+
+  @keeps_listeners(steps)
+  if @outcome(steps) is some(before) { next_state_follows(@model, before, @offers[step]) }
+}
+
 // Two states are equal exactly when the same worlds remain, and every agent groups them alike.
 pub proof fn Problem.states_are_sets(self, a: [Size], b: [Size]) {
+  require @is_well_formed()
+
   claim if @outcome(a) is some(one) and @outcome(b) is some(other) {
     (one == other) == are_same(@model, one, other)
+  }
+
+  @keeps_listeners(a)
+  @keeps_listeners(b)
+  if @outcome(a) is some(one) and @outcome(b) is some(other) and are_same(@model, one, other) {
+    same_states_are_equal(@model, one, other)
   }
 }
 

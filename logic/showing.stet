@@ -1,7 +1,7 @@
 // A showing replaces the remaining worlds with their versions, one for each statement that could be
 // shown. Those get a model of their own, in which the rest of the logic treats them as worlds.
 
-import ./meaning { are_all_choices, follows_showing }
+import ./meaning { are_all_choices, confuses, follows_showing }
 import ./model { Model }
 import ./partition { Partition, max_worlds }
 import ./state { State }
@@ -17,6 +17,7 @@ pub fn choices_in(model: Model, state: State, statements: [Statement]) -> List<C
   proved require state.fits(model) and every statement in statements { model.defines(statement) }
 
   claim are_all_choices(model, state, statements, result) and result.size <= max_worlds
+  claim every choice in result { choice.at < state.worlds.size }
 
   truths = statements.map(statement => truths_of(model, state, statement))
   var choices = List<Choice>()
@@ -30,22 +31,72 @@ pub fn choices_in(model: Model, state: State, statements: [Statement]) -> List<C
   choices
 }
 
-// Returns the model that has a world for each choice. What its agents observe includes all that
-// they've been told or shown so far.
-pub fn model_after(model: Model, state: State, listeners: [Text], choices: [Choice]) -> Model {
+// Returns a model and a state that have a world for each choice. What the new model's agents
+// observe includes all that they've been told or shown so far.
+pub fn after_showing(
+  model: Model,
+  state: State,
+  listeners: [Text],
+  choices: [Choice],
+) -> (Model, State) {
   proved require state.fits(model) and choices.size <= max_worlds
   proved require every choice in choices { choice.at < state.worlds.size }
 
-  claim result.world_count == choices.size
-  claim follows_showing(model, state, listeners, choices, result, State.new(choices.size))
+  claim result.0.world_count == choices.size and result.1.fits(result.0)
+  claim follows_showing(model, state, listeners, choices, result.0, result.1)
 
-  places = choices.map(choice => choice.at)
-  positions = choices.map(choice => choice.position)
   var agents = Map<Text, Partition>()
   for agent, _ in model.agents {
-    view = state.view_of(model, agent).among(places)
-    agents[agent] = if listeners.has(agent) { view.split_by(positions) } else { view }
+    invariant every each: Text {
+      agents.has(each) == (model.agents.has(each) and not _rest.has(each))
+    }
+
+    invariant every each, view in agents {
+      is_view_after(model, state, listeners, choices, each, view)
+    }
+
+    agents[agent] = view_after(model, state, listeners, choices, agent)
   }
 
-  model.copied_from(places.map(at => state.worlds[at]), agents)
+  sources = choices.map(choice => state.worlds[choice.at])
+  prove sources == choices.map(choice => state.worlds.get(choice.at) else 0)
+  (model.copied_from(sources, agents), State.new(choices.size))
+}
+
+fn view_after(
+  model: Model,
+  state: State,
+  listeners: [Text],
+  choices: [Choice],
+  agent: Str,
+) -> Partition {
+  proved require state.fits(model) and model.agents.has(agent)
+  proved require every choice in choices { choice.at < state.worlds.size }
+
+  claim is_view_after(model, state, listeners, choices, agent, result)
+
+  view = state.view_of(model, agent).among(choices.map(choice => choice.at))
+  if listeners.has(agent) { view.split_by(choices.map(choice => choice.position)) } else { view }
+}
+
+spec fn is_view_after(
+  model: Model,
+  state: State,
+  listeners: [Text],
+  choices: [Choice],
+  agent: Str,
+  view: Partition,
+) -> Bool {
+  view.labels.size == choices.size and every a, one in choices {
+    every b, other in choices {
+      (view.labels[a] == view.labels[b])
+        == (confuses(
+          model,
+          state,
+          agent,
+          state.worlds.get(one.at) else 0,
+          state.worlds.get(other.at) else 0,
+        ) and (one.position == other.position or not listeners.has(agent)))
+    }
+  }
 }

@@ -1,10 +1,15 @@
 // All that announcements and tellings can change: which worlds remain, and how listeners group
 // them.
 
-import ./meaning { confuses, confuses_once_told, label_of, survivors }
+part proofs/state
+
+import ./meaning {
+  confuses, confuses_once_told, follows_announcement, follows_offer, follows_telling,
+  has_same_answer, holds, is_within, label_of, survivors,
+}
 import ./model { Model, UnknownName }
 import ./offer { Offer }
-import ./partition { Partition, World, are_in_given_order, max_worlds }
+import ./partition { Partition, World, are_in_given_order, max_worlds, tidy_labels_are_equal }
 import ./statement { Statement, Topic }
 
 // Each of `listeners` has its entry in `groups`, with a label for each position in `worlds`. Any
@@ -51,6 +56,7 @@ pub data Labels { labels: [u32], are_by_position: Bool }
 pub fn State.labels_of(self, model: Model, agent: Str) -> Labels {
   proved require @fits(model) and model.agents.has(agent)
 
+  claim result.labels.size == if result.are_by_position { @worlds.size } else { model.world_count }
   claim every at, world in @worlds {
     result.labels.get(if result.are_by_position { at } else { world })
       == label_of(model, self, agent, world)
@@ -64,7 +70,9 @@ pub fn State.labels_of(self, model: Model, agent: Str) -> Labels {
 }
 
 // Returns the label of `world`, whose position among those that remain is `at`.
-pub inline fn Labels.of(self, at: Size, world: World) -> u32 {
+pub fn Labels.of(self, at: Size, world: World) -> u32 {
+  proved require (if @are_by_position { at } else { world }) < @labels.size
+
   @labels[if @are_by_position { at } else { world }]
 }
 
@@ -93,6 +101,8 @@ pub fn State.groups_of(self, model: Model, agent: Str) -> Map<u32, List<World>> 
       and group == @worlds.filter(world => label_of(model, self, agent, world) == label)
   }
 
+  claim every _, group in result { are_in_given_order(group) and model.has_worlds(group) }
+
   claim every world in @worlds {
     label_of(model, self, agent, world) is some(label) and result.has(label)
   }
@@ -110,6 +120,8 @@ pub spec fn State.group_of(self, model: Model, agent: Str, here: World) -> [Worl
 
 pub fn State.position_of(self, world: World) -> Size {
   proved require @worlds.has(world)
+
+  claim @worlds.get(result) == world
 
   @worlds.find(world) else panic("the caller has proved that it's there")
 }
@@ -131,19 +143,50 @@ pub fn State.add_listener(edit self, model: Model, agent: Str) {
 pub fn State.keeping(self, truths: [Bool]) -> State {
   proved require truths.size == @worlds.size
 
-  var worlds = List<World>()
-  worlds.reserve(truths.count(is_true => is_true))
-  for at, world in @worlds {
-    if truths[at] { worlds.push(world) }
+  claim result.listeners == @listeners
+  claim result.worlds == @worlds.filter(world => @is_marked(world, truths))
+  claim every listener in 0..@listeners.size {
+    every a in result.worlds {
+      every b in result.worlds {
+        result.are_grouped(listener, a, b) == @are_grouped(listener, a, b)
+      }
+    }
   }
 
-  groups = @groups.map(view => view.among(true_positions(truths)).tidied())
+  var worlds = List<World>(), positions = List<u32>()
+  worlds.reserve(truths.count(is_true => is_true))
+  has_groups = not @groups.is_empty()
+  for at, world in @worlds {
+    invariant worlds == @worlds[..at].filter(done => @is_marked(done, truths))
+    invariant if has_groups { positions.size == worlds.size }
+    invariant every kept, position in positions {
+      position < at and worlds.get(kept) == @worlds[position]
+    }
+
+    if truths[at] {
+      worlds.push(world)
+      if has_groups { positions.push(u32(at)) }
+    }
+  }
+
+  groups = @groups.map(view => view.among(positions).tidied())
   State { worlds, listeners: copy @listeners, groups }
 }
 
 // Returns the state in which `listeners` can also tell apart any worlds whose answers differ.
 pub fn State.hearing(self, listeners: [Text], answers: [u32]) -> State {
   proved require answers.size == @worlds.size
+
+  claim result.worlds == @worlds and result.listeners == @listeners
+  claim every listener, agent in @listeners {
+    every a, one in @worlds {
+      every b, other in @worlds {
+        result.are_grouped(listener, one, other)
+          == (@are_grouped(listener, one, other)
+            and (not listeners.has(agent) or answers[a] == answers[b]))
+      }
+    }
+  }
 
   groups = List.filled_by(@groups.size, at => {
     if listeners.has(@listeners[at]) { @groups[at].split_by(answers).tidied() } else { @groups[at] }
@@ -152,26 +195,31 @@ pub fn State.hearing(self, listeners: [Text], answers: [u32]) -> State {
   State { worlds: copy @worlds, listeners: copy @listeners, groups }
 }
 
-fn true_positions(truths: [Bool]) -> List<u32> {
-  proved require truths.size <= max_worlds
+// Whether the world has true at its position.
+pub spec fn State.is_marked(self, world: World, truths: [Bool]) -> Bool {
+  @worlds.find(world) is some(at) and truths.get(at) == true
+}
 
-  var positions = List<u32>()
-  for at, is_true in truths {
-    if is_true { positions.push(u32(at)) }
-  }
+// Whether the listener at this place in `listeners` has the two worlds in one group.
+pub spec fn State.are_grouped(self, listener: Int, a: World, b: World) -> Bool {
+  @heard_label(listener, a) == @heard_label(listener, b)
+}
 
-  positions
+pub spec fn State.heard_label(self, listener: Int, world: World) -> u32? {
+  (try @groups.get(listener)).labels.get(try @worlds.find(world))
 }
 
 // The state after an offer is carried out.
 pub spec fn next_state(model: Model, state: State, offer: Offer) -> State {
+  opaque
+
   match offer {
     :announce(said) => announced(model, state, said)
     :tell(listeners, topics) => told(model, state, listeners, topics)
   }
 }
 
-pub spec fn announced(model: Model, state: State, said: Statement) -> State {
+spec fn announced(model: Model, state: State, said: Statement) -> State {
   worlds = survivors(model, state, said)
   groups = state.listeners.map(agent => {
     Partition.relating(worlds, (a, b) => confuses(model, state, agent, a, b))
@@ -180,7 +228,7 @@ pub spec fn announced(model: Model, state: State, said: Statement) -> State {
   State { worlds, listeners: state.listeners, groups }
 }
 
-pub spec fn told(model: Model, state: State, listeners: [Text], topics: [Topic]) -> State {
+spec fn told(model: Model, state: State, listeners: [Text], topics: [Topic]) -> State {
   groups = state.listeners.map(agent => {
     Partition.relating(
       state.worlds,

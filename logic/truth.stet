@@ -6,7 +6,10 @@ import ./meaning { follows_announcement, follows_telling, has_same_answer, holds
 import ./model { Model }
 import ./offer { Offer }
 import ./partition { Partition, World }
-import ./state { State, next_state }
+import ./state {
+  State, next_state, next_state_follows, offers_make_progress, one_state_follows,
+  same_states_are_equal, uncertainty,
+}
 import ./statement { Statement, Topic }
 
 pub fn is_true_at(model: Model, state: State, statement: Statement, here: World) -> Bool {
@@ -26,10 +29,26 @@ pub fn after_offer(model: Model, state: State, offer: Offer, actual: World) -> S
     after == next_state(model, state, offer) and after.worlds.has(actual) and after.fits(model)
   }
 
-  match offer {
-    :announce(said) => after_saying(model, state, said, actual)
+  // An offer either changes nothing, or gets somewhere.
+  claim if result is some(after) {
+    after.listeners == state.listeners
+      and after.worlds.size <= state.worlds.size
+      and (after == state or uncertainty(model, after) < uncertainty(model, state))
+      and (after == state
+        or after.worlds.size < state.worlds.size
+        or not state.listeners.is_empty())
+  }
+
+  after = match offer {
+    :announce(said) => try after_saying(model, state, said, actual)
     :tell(listeners, topics) => after_telling(model, state, listeners, topics)
   }
+
+  proof next_state_follows(model, state, offer)
+  proof one_state_follows(model, state, offer, after, next_state(model, state, offer))
+  proof same_states_are_equal(model, after, next_state(model, state, offer))
+  proof offers_make_progress(model, state, offer, after)
+  after
 }
 
 // Returns the state after an announcement, or none if it's false.
@@ -41,10 +60,14 @@ pub fn after_saying(model: Model, state: State, said: Statement, actual: World) 
     follows_announcement(model, state, said, left) and left.worlds.has(actual) and left.fits(model)
   }
 
-  claim if result is some(left) { left.worlds.size < state.worlds.size or left == state }
+  claim if result is some(left) { left.listeners == state.listeners }
 
   truths = truths_of(model, state, said)
   if not truths[state.position_of(actual)] { return none }
+  prove every world in state.worlds {
+    state.is_marked(world, truths) == holds(model, state, said, world)
+  }
+
   state.keeping(truths)
 }
 
@@ -54,9 +77,19 @@ pub fn after_telling(model: Model, state: State, listeners: [Text], topics: [Top
   proved require every agent in listeners { state.listeners.has(agent) }
 
   claim follows_telling(model, state, listeners, topics, result) and result.fits(model)
+  claim result.listeners == state.listeners
 
   var answers = Partition.of(List.filled(state.worlds.size, true))
-  for topic in topics { answers = answers.split_by(answers_to(model, state, topic)) }
+  for done, topic in topics {
+    invariant answers.labels.size == state.worlds.size and every a, one in state.worlds {
+      every b, other in state.worlds {
+        (answers.labels[a] == answers.labels[b])
+          == every earlier in 0..done { has_same_answer(model, state, topics[earlier], one, other) }
+      }
+    }
+
+    answers = answers.split_by(answers_to(model, state, topic))
+  }
 
   state.hearing(listeners, answers.labels)
 }

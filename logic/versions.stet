@@ -84,6 +84,8 @@ pub fn Versions.values_of<W: Owned + Copy>(self, versions: [World], values: [W])
   proved require are_in_given_order(versions) and @are_of(values.size)
   proved require every version in versions { version < @count }
 
+  claim never panics
+  claim terminates
   claim identical(result, @worlds_among(versions).map(world => values[world]))
 
   if @shown.is_empty() { return versions.map(world => values[world]) }
@@ -128,4 +130,38 @@ pub spec fn Versions.are_of(self, world_count: Int) -> Bool {
   } else {
     every world in @origins { world < world_count }
   }
+}
+
+// A list of worlds has each one that has a version here, once, in the order given.
+pub proof fn Versions.lists_each_once(self, versions: [World]) {
+  require are_in_given_order(versions) and every version in versions { version < @count }
+
+  claim are_in_given_order(@worlds_among(versions))
+  claim every world: World {
+    @worlds_among(versions).has(world) == any version in versions { @origin(version) == world }
+  }
+
+  origins = versions.map(version => @origin(version))
+  prove every later, world in origins {
+    every sooner in 0..later { origins[sooner] <= world }
+  }
+}
+
+// Whether each of `these` is a version of a world that one of `those` is, among `other`.
+pub spec fn Versions.are_among(self, these: [World], other: Versions, those: [World]) -> Bool {
+  every version in these {
+    any its in those { @origin(version) == other.origin(its) }
+  }
+}
+
+pub proof fn Versions.lists_the_same(self, these: [World], other: Versions, those: [World]) {
+  require are_in_given_order(these) and every version in these { version < @count }
+  require are_in_given_order(those) and every version in those { version < other.count }
+  require @are_among(these, other, those) and other.are_among(those, self, these)
+
+  claim @worlds_among(these) == other.worlds_among(those)
+
+  @lists_each_once(these)
+  other.lists_each_once(those)
+  same_members_sorted(@worlds_among(these), other.worlds_among(those), (a, b) => a < b)
 }

@@ -7,7 +7,8 @@ spec fn Problem.is_level(self, nodes: [Node], depth: Int) -> Bool {
   every node in nodes {
     node.steps.size == depth
       and @outcome(node.steps) == node.state
-      and node.state.worlds.size + depth <= @start.worlds.size
+      and uncertainty(@model, node.state) + depth <= uncertainty(@model, @start)
+      and node.state.listeners == @start.listeners
       and node.state.fits(@model)
       and node.state.worlds.has(@actual)
   }
@@ -166,4 +167,19 @@ proof fn Problem.stays_within(self, states: [State], steps: [Size]) {
   claim if @outcome(steps) is some(left) { states.has(left) }
 
   if not steps.is_empty() { @stays_within(states, steps[..steps.size - 1]) }
+}
+
+proof fn Problem.keeps_listeners(self, steps: [Size]) {
+  require @is_well_formed()
+
+  claim if @outcome(steps) is some(state) {
+    state.listeners == @start.listeners and state.fits(@model)
+  }
+
+  if steps.last() is some(last) {
+    @keeps_listeners(steps[..steps.size - 1])
+    if @outcome(steps[..steps.size - 1]) is some(before) and @offers.get(last) is some(offer) {
+      next_state_follows(@model, before, offer)
+    }
+  }
 }
