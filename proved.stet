@@ -122,7 +122,6 @@ pub fn follow_plan(edit situation: Situation<Int>, offers: [Statement], goal: St
     invariant situation.is_partway(problem, plan[..at])
 
     spec before = situation
-    prove plan[..at + 1] == plan[..at] + [step]
     proof problem.starts_well(plan, at + 1)
     proof situation.judges_alike(problem, plan[..at])
     situation.announce(offers[step])
@@ -147,7 +146,6 @@ pub fn follow_plan_with_tellings(
     invariant situation.is_partway(problem, plan[..at])
 
     spec before = situation
-    prove plan[..at + 1] == plan[..at] + [step]
     proof problem.starts_well(plan, at + 1)
     proof situation.judges_alike(problem, plan[..at])
     situation.carry_out(offers[step])
@@ -174,7 +172,6 @@ pub fn misses_no_plan(
     invariant situation.is_partway(problem, steps[..at])
 
     spec before = situation
-    prove steps[..at + 1] == steps[..at] + [step]
     situation.carry_out(offers.get(step) else return true)
     proof situation.keeps_up(before, problem, steps[..at], step)
   }

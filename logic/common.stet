@@ -259,13 +259,5 @@ proof fn no_route_is_missed(
     } by {
       no_route_is_missed(model, state, group, truths, views, routes, next, hops - 1, end)
     }
-
-    prove every next in 0..state.worlds.size {
-      every agent in 0..group.size {
-        if confuses(model, state, group[agent], state.worlds[at], state.worlds[next]) {
-          is_longer(routes[next], hops - 1)
-        }
-      }
-    }
   }
 }

@@ -145,14 +145,6 @@ pub proof fn tidy_labels_are_equal(one: Partition, other: Partition) {
   }
 
   claim one == other
-
-  prove every at, label in one.labels {
-    other.labels[label] == other.labels[at] and other.labels[at] <= label
-  }
-
-  prove every at, label in other.labels {
-    one.labels[label] == one.labels[at] and one.labels[at] <= label
-  }
 }
 
 pub spec fn Partition.are_alike(self, a: World, b: World) -> Bool {

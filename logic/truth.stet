@@ -142,11 +142,7 @@ pub fn truths_of(model: Model, state: State, statement: Statement) -> List<Bool>
     }
     :any(parts) => {
       var truths = List.filled(state.worlds.size, false)
-      for done, part in parts {
-        invariant every at, world in state.worlds {
-          truths[at] == any earlier in 0..done { holds(model, state, parts[earlier], world) }
-        }
-
+      for part in parts {
         next = truths_of(model, state, part)
         truths = List.filled_by(state.worlds.size, at => truths[at] | next[at])
       }

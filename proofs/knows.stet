@@ -135,7 +135,6 @@ internal proof fn Situation.judges_alike(self, problem: Problem, steps: [Size]) 
   claim every step, offer in problem.offers {
     (problem.outcome(steps + [step]) is not none) == is_allowed(@model, @state, offer, @actual)
   } by {
-    problem.follows_rules(steps, step)
     if offer is :announce(said) and problem.outcome(steps) is some(state) {
       holds_in_both(@model, @state, state, said)
     }

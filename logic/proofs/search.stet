@@ -114,7 +114,6 @@ proof fn Problem.skips_nothing(
   steps = frontier[at].steps
   if other.size > steps.size and other.last() is some(last) and @outcome(other) is some(left) {
     start = other[..other.size - 1]
-    last_step_breaks_ties(start, last, steps, step)
     if @outcome(start) is some(state) {
       prove earlier.states.has(state)
       if frontier.find_where(node => node.state == state) is some(found) {
@@ -125,10 +124,6 @@ proof fn Problem.skips_nothing(
       }
     }
   }
-}
-
-proof fn last_step_breaks_ties(a: [Size], a_last: Size, b: [Size], b_last: Size) {
-  claim precedes(a + [a_last], b + [b_last]) == (precedes(a, b) or (a == b and a_last < b_last))
 }
 
 proof fn precedes_is_transitive(a: [Size], b: [Size], c: [Size]) {

@@ -10,7 +10,7 @@ pub proof fn same_states_are_equal(model: Model, one: State, other: State) {
 
   prove every at in 0..one.groups.size { one.groups[at] == other.groups[at] } by {
     labels_are_groups(model, one, at)
-    labels_are_groups(model, other, at)
+    labels_are_groups(model, other, at)  // The prover could find this half by itself.
     tidy_labels_are_equal(one.groups[at], other.groups[at])
   }
 }
@@ -34,7 +34,6 @@ pub proof fn next_state_follows(model: Model, state: State, offer: Offer) {
   claim follows_offer(model, state, offer, after)
   claim after.listeners == state.listeners and after.fits(model)
 
-  unfold next_state(model, state, offer)
   match offer {
     :announce(said) => announced_follows(model, state, said)
     :tell(listeners, topics) => told_follows(model, state, listeners, topics)
@@ -46,14 +45,6 @@ proof fn announced_follows(model: Model, state: State, said: Statement) {
 
   spec after = announced(model, state, said)
   claim follows_announcement(model, state, said, after) and after.listeners == state.listeners
-
-  prove every at, agent in state.listeners {
-    every a in after.worlds {
-      every b in after.worlds {
-        after.are_grouped(at, a, b) == confuses(model, state, agent, a, b)
-      }
-    }
-  }
 }
 
 proof fn told_follows(model: Model, state: State, listeners: [Text], topics: [Topic]) {
@@ -63,15 +54,6 @@ proof fn told_follows(model: Model, state: State, listeners: [Text], topics: [To
   spec after = told(model, state, listeners, topics)
   claim follows_telling(model, state, listeners, topics, after)
     and after.listeners == state.listeners
-
-  prove every at, agent in state.listeners {
-    every a in after.worlds {
-      every b in after.worlds {
-        after.are_grouped(at, a, b)
-          == confuses_once_told(model, state, listeners, topics, agent, a, b)
-      }
-    }
-  }
 }
 
 // No statement can tell apart two states that are the same.
@@ -202,9 +184,7 @@ pub proof fn offers_make_progress(model: Model, before: State, offer: Offer, aft
     after == before
   }
 
-  unfold uncertainty(model, before)
-  unfold uncertainty(model, after)
-  prove after.worlds.size < before.worlds.size or after.worlds == before.worlds
+  // Offers only remove worlds and split groups, so no count goes up.
   prove is_clearer(model, before, after)
   prove every agent in before.listeners {
     confused_pairs(model, after, agent) <= confused_pairs(model, before, agent)
@@ -213,12 +193,6 @@ pub proof fn offers_make_progress(model: Model, before: State, offer: Offer, aft
   } by {
     confuses_fewer(model, before, after, agent)
   }
-
-  smaller_sum(
-    before.listeners,
-    agent => confused_pairs(model, after, agent),
-    agent => confused_pairs(model, before, agent),
-  )
 
   if after.worlds == before.worlds
       and every agent in before.listeners { is_as_confused(model, before, after, agent) } {
