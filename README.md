@@ -1,6 +1,6 @@
 # knows
 
-A Stet package that tracks who knows what. You give it some possible worlds, the actual one, and what each agent can observe. It answers nested questions about knowledge, removes worlds as true things are announced, and finds a shortest series of announcements that reaches a goal.
+A Stet package that tracks who knows what. You give it some possible worlds, the actual one, and what each agent can observe. It answers nested questions about knowledge, removes worlds as true things are announced, passes private messages, and finds a shortest series of announcements and tellings that reaches a goal.
 
 Add it to a program with `stet add PATH_TO_THIS_FOLDER games/knows`.
 
@@ -46,11 +46,15 @@ A world is a value of your own type. A Situation is a value too, so to try somet
 | `add_variable(name, value_in)` | Names something that has a value in each world. |
 | `ask(question)` | Returns `is_true`, and `doubts`, with one for each "doesn't know" in the question. |
 | `announce(said)` | Removes the worlds where `said` is false. It fails with `FalseAnnouncement` if the actual world is one. |
-| `plan(offers, goal)` | Returns the positions in `offers` of a shortest series that makes `goal` true, or none if there's no such series. With `max_states: n`, it fails with `GaveUp` rather than try more than n sets of worlds. |
+| `tell(listeners, topics)` | Gives the listeners the answer to each topic, which is `:whether(statement)` or `:value(variable)`. |
+| `show(listeners, statements, position)` | Shows the listeners that the statement at `position` is true. It fails with `PositionNotListed` if there's none there, or `FalseShowing` if it's false. |
+| `plan(offers, goal)` | Returns the positions in `offers` of a shortest series that makes `goal` true, or none if there's no such series. With `max_states: n`, it fails with `GaveUp` rather than try more than n situations. |
+| `plan_with_tellings(offers, goal)` | The same, but each offer is an Offer: `:announce(said)` or `:tell(listeners, topics)`. Offers print in English. |
+| `carry_out(offer)` | Makes an Offer's announcement or telling. |
 | `remaining()`, `actual_world()` | Return the worlds that are left, and the actual one. |
 | `possible_for(agent)`, `groups_for(agent)` | Return the worlds that the agent still considers possible, and all the groups that it can't tell apart. |
 
-Adding a name twice fails with `NameTaken`, and using one that wasn't added fails with `UnknownName`. A function that you pass with a name is called on every world that you started with, even one that's been removed.
+Adding a name twice fails with `NameTaken`, and using one that wasn't added fails with `UnknownName`, before any other refusal. A call that fails changes nothing. A function that you pass with a name is called on every world that you started with, even one that's been removed.
 
 ## Statements
 Questions, announcements and goals are all Statements, which nest freely and print in English.
@@ -68,34 +72,92 @@ Everyone hears every announcement. If an agent is the speaker, announce `:knows(
 
 A Doubt says that its `statement` is false in the world `from`, because its `world` hasn't been ruled out. If Ann doesn't know that Bo knows something, the first doubt has a world that Ann considers possible, and the second has the world that would make Bo doubt there. If Bo does know there, there's no second doubt, even if he doesn't know in the actual world. For common knowledge, `chain` lists each agent and world on the way.
 
+## Private messages
+Everyone sees that a message is passed, to whom, and what it's about. Only its listeners hear the answer. Here's a turn of Clue:
+
+```stet
+import games/knows { Offer, Situation, Statement }
+
+fn main() {
+  // A world says where the rope, the knife and the pipe are: with Bo, with Cy or in the envelope.
+  deals: List<Text> = ["BBE", "BCE", "CBE", "BEB", "BEC", "CEB", "EBB", "EBC", "ECB"]
+  var clue = Situation<Text>.new(deals, actual: "BBE")
+  clue.add_agent("Ann", _ => 0)
+  clue.add_agent("Bo", deal => deal.bytes.map(place => place == 'B'))
+  clue.add_agent("Cy", deal => deal.bytes.map(place => place == 'C'))
+  clue.add_fact("Bo has the rope", deal => deal[0] == 'B')
+  clue.add_fact("Bo has the knife", deal => deal[1] == 'B')
+  clue.add_variable("the weapon", deal => deal.find('E'))
+
+  // Ann asks for the rope or the knife. Bo has both, and chooses to show her the knife.
+  rope: Statement = :fact("Bo has the rope")
+  clue.show(["Ann", "Bo"], [rope, :fact("Bo has the knife")], position: 1)
+  Console.print("Ann: {clue.possible_for("Ann").join(" ")}")
+  Console.print("Cy: {clue.possible_for("Cy").join(" ")}")
+  Console.print("{clue.ask(:knows_whether("Ann", rope)).doubts[0]}")
+
+  // How could Ann learn the weapon, while Cy still doesn't know whether Bo has the rope?
+  offers: List<Offer> = [:announce(rope), :tell(["Ann"], [:whether(rope)])]
+  goal: Statement = :all([:knows_value("Ann", "the weapon"), :not(:knows_whether("Cy", rope))])
+  plan = clue.plan_with_tellings(offers, goal) else return Console.print("there's no way")
+  for step in plan {
+    clue.carry_out(offers[step])
+    Console.print("{offers[step]}")
+  }
+}
+```
+```text
+Ann: BBE CBE EBB EBC
+Cy: BBE BEB EBB
+given BBE with position 1 shown, Ann doesn't know whether Bo has the rope, as it could be CBE with position 1 shown
+tell Ann whether Bo has the rope
+```
+
+A **telling** removes no world. Its answers are all judged just before it, and from then on a listener tells two worlds apart if an answer differed in them.
+
+A **showing** removes the worlds where all its statements were false. List whoever shows it as a listener too. Bo could have shown either card, so BBE goes on in two *versions*, which only listeners can tell apart.
+- Knowledge, announcements and later messages treat each version as a world. Facts and variables are the same in all versions of a world.
+- `remaining`, `possible_for` and each group list a world once, however many of its versions they hold. So a world may be in several groups, and two groups may list just the same worlds.
+- A Doubt's `from_shown` and `world_shown`, and the `shown` of each link in its chain, give the position shown at each showing so far.
+- A plan can come after showings, but can't offer them.
+
+An agent who's added later was an onlooker of all earlier messages.
+
 ## What's proved
-logic/meaning.stet defines what a statement means, and the code is proved to agree with it.
+logic/meaning.stet defines what a statement means and what each announcement and message does, and the code is proved to agree with it. After a showing, each version counts as a world here.
 - An agent knows something exactly when it's true in every world that the agent still considers possible, at any depth of nesting. Nobody knows something false.
-- `groups_for` lists each group of remaining worlds that the agent can't tell apart, once, and nothing else. `possible_for` is the actual world's group.
-- Adding an agent, a fact or a variable leaves every other name as it was. A question, an announcement or a search fails with `UnknownName` exactly when it uses a name that wasn't added.
-- The actual world is never removed, and the worlds that remain stay in the order given.
-- A false announcement is refused and changes nothing. A true one removes just the worlds where it was false.
-- Every "doesn't know" comes with a world that remains, that the agent can't rule out, and that's at odds with what the agent was said to know. For `:knows` of something false, it's the world where that's asked. Otherwise it's the first that will do, or for common knowledge, the end of a shortest chain. What's inside a "doesn't know" is explained only in that world.
-- Announcing a plan's steps is never refused, and makes the goal true. No shorter plan exists, and none means that there's no plan of any length. Of several shortest plans, you get the one with the earlier offer where they first differ.
+- `groups_for` lists each group of remaining worlds that the agent can't tell apart, once, and nothing else. `possible_for` is the actual world's group. Those lists and `remaining` have each world that has a version in them, once.
+- Adding an agent, a fact or a variable leaves every other name as it was. What's added goes only by the world, and not by its version or by earlier messages. A question, an announcement, a message or a search fails with `UnknownName` exactly when it uses a name that wasn't added.
+- The actual world is never removed, and nor is its actual version. The worlds that remain stay in the order given, and a world's versions go by the position at each showing in turn.
+- A false announcement is refused and changes nothing. A true one removes just the worlds where it was false, and changes nobody's groups of the rest.
+- A telling removes no world. After it, a listener tells two worlds apart exactly if they could before, or some answer differed in them just before it.
+- A showing leaves one version for each remaining world and each statement that was true there, with the same facts and values. An agent tells two apart exactly if they could before, or is a listener and the positions differ. With its names all added, it's refused exactly when the position isn't listed or its statement is false.
+- A refused message changes nothing. An agent who isn't a listener considers the same worlds possible after a telling as before it, and after a showing, the same as if "one of these is true" had been announced.
+- Every "doesn't know" comes with a world that remains, that the agent can't rule out, and that's at odds with what the agent was said to know. For `:knows` of something false, it's the world where that's asked. Otherwise it's the first that will do, or for common knowledge, the end of a shortest chain. What's inside a "doesn't know" is explained only in that world. Each world in a doubt has the positions that were shown in that version.
+- With or without tellings on offer, carrying out a plan's steps is never refused, and makes the goal true. No shorter plan exists, and none means that there's no plan of any length. Of several shortest plans, you get the one with the earlier offer where they first differ.
 - `max_states` can stop a search, but can't change its answer. `GaveUp` reports your limit, and any plan has more steps than its `steps_ruled_out`.
-- A search gives up only if series of up to `steps_ruled_out + 1` steps lead to more than `max_states` different sets of worlds, not counting the starting one. It always gives up if series that are shorter than any plan lead to more than that.
-- Questions, announcements and searches all come to an end.
+- A search gives up only if series of up to `steps_ruled_out + 1` steps lead to more than `max_states` different situations, not counting the starting one. Two differ exactly when different worlds remain, or some agent groups those differently. It always gives up if series that are shorter than any plan lead to more than that.
+- Questions, announcements, messages and searches all come to an end.
 
 ### Where the proofs stop
-- The logic doesn't depend on your type of world. The thin layer that does, which is knows.stet and `Partition.of`, is proved only for the types and functions that this package passes it: Int, and the demo's dates in the calls that the demo makes. The laws in proved.stet are for Int.
+- The logic doesn't depend on your type of world. The thin layer that does, which is knows.stet, `Partition.of` and `Versions.values_of`, is proved only for the types and functions that this package passes it: Int, and the demo's dates in the calls that the demo makes. The laws in proved.stet are for Int.
 - They're about calls that return. They don't cover time, memory, or a statement that's deep enough to fill the stack.
-- The limit of 2^32 - 1 worlds is checked at run time.
+- The limit of 2^32 - 1 worlds is checked at run time. It covers versions too, so a showing that would leave more panics.
 
 ### What's only tested
 The tests use published puzzles, and random situations that are compared with a slow version written from the specification. These rest on the tests alone:
-- Whether a search gives up when it passes `max_states` among series as long as the plan. It counts the sets of worlds up to and including the plan's own.
+- Whether a search gives up when it passes `max_states` among series as long as the plan. It counts the situations up to and including the plan's own.
 - That an answer has no extra doubts, that outer ones come first, and that only common knowledge has a chain.
 - That removed worlds don't slow questions and searches.
 - That a printed statement reads back as itself. Your names are printed as they are, so one with "and" or "or" in it can still mislead.
-- The order of the groups from `groups_for`, which name an `UnknownName` or a `NameTaken` reports, and the wording of printed text. These have just example tests.
+- The order of the groups from `groups_for`.
+- Which name or position a failure reports, and the wording of printed text. These have just example tests.
 
 ## Size
 With 20 agents and a million worlds, a question about each agent takes about 0.1 s, common knowledge among them all about 5 s, and a plan of 20 steps about 1 s (test/large.stet).
-- Questions and searches cost only as much as the worlds that remain. Adding a name or copying a Situation costs as much as all that you started with.
-- A search may have to try exponentially many sets of worlds, so pass `max_states` if you don't control the offers. Choose it by your memory, since each set takes about 8 bytes for each world in it. With a million worlds, 500 sets can take 3.5 GB.
+- Questions, messages and searches cost only as much as the worlds that remain. Adding a name or copying a Situation costs as much as all that you started with, plus the versions that the last showing left.
+- A search may have to try exponentially many situations, so pass `max_states` if you don't control the offers. Choose it by your memory, since each situation takes about 8 bytes for each world in it, and as much again for each agent who's a listener of an offer, or of a telling since the last showing. With a million worlds, 500 situations can take 3.5 GB, or 100 with two listeners 2.8 GB.
+- A telling takes a pass over the worlds for each topic and each listener, and keeps 4 bytes a world for each listener, which later announcements update. With a million worlds, telling 19 listeners 20 topics takes about 1 s.
+- **Showings multiply the versions,** and all that's said here of worlds then goes for versions. Each version becomes one for each statement that's true in it, so k showings of 3 statements can make 3^k of one world, even if they show the same card again. Only announcements and showings remove any.
+- A showing rebuilds the tables of every name, and holds the old ones until it's done. Each version keeps about 8 bytes, and 4 more for each agent and variable, 1 for each fact and 8 for each showing so far. With 6 agents and 20 facts, six showings that turn a million worlds into 12 million versions take 2.3 s and 1.7 GB.
 - Explaining an answer takes time and memory that grow with the square of the question's depth. A depth of 1,000 over 1,000 worlds takes 0.7 s, and 10,000 takes over a minute. Statements are walked by recursion, so one that's deep enough to fill the stack panics, as a million levels does.
