@@ -7,7 +7,7 @@ import ./meaning {
   confuses, confuses_once_told, follows_announcement, follows_offer, follows_telling,
   has_same_answer, holds, is_within, label_of, survivors,
 }
-import ./model { Model, UnknownName }
+import ./model { Model }
 import ./offer { Offer }
 import ./partition { Partition, World, are_in_given_order, max_worlds, tidy_labels_are_equal }
 import ./statement { Statement, Topic }
