@@ -218,6 +218,10 @@ pub fn Situation.groups_for(self, agent: Str) -> List<List<W>> fails UnknownName
   prove has_one_of_each_group(@model, @state, agent, samples)
   prove every at, sample in samples { entries[at].value == @state.group_of(@model, agent, sample) }
   prove any at in 0..samples.size { entries[at].value == @state.group_of(@model, agent, @actual) }
+  prove every entry in entries {
+    every version in entry.value { @state.worlds.has(version) }
+  }
+
   groups.map((_, group) => @values_of(group))
 }
 

@@ -36,7 +36,8 @@ pub fn State.new(world_count: Size) -> State {
 
 // Returns the groups that the agent can't tell apart, with a label for each position in `worlds`.
 pub fn State.view_of(self, model: Model, agent: Str) -> Partition {
-  proved require @fits(model) and model.agents.has(agent)
+  require model.agents.has(agent)
+  proved require @fits(model)
 
   claim result.labels.size == @worlds.size
   claim every a, one in @worlds {
@@ -128,7 +129,8 @@ pub fn State.position_of(self, world: World) -> Size {
 
 // Gives the agent groups of its own, so that it can be told things. They start as what it observes.
 pub fn State.add_listener(edit self, model: Model, agent: Str) {
-  proved require @fits(model) and model.agents.has(agent)
+  require model.agents.has(agent)
+  proved require @fits(model)
 
   claim @fits(model) and are_same(model, old self, self)
   claim @listeners.has(agent) and (old @listeners).is_prefix_of(@listeners)
