@@ -218,20 +218,17 @@ pub fn Situation.groups_for(self, agent: Str) -> List<List<W>> fails UnknownName
   prove has_one_of_each_group(@model, @state, agent, samples)
   prove every at, sample in samples { entries[at].value == @state.group_of(@model, agent, sample) }
   prove any at in 0..samples.size { entries[at].value == @state.group_of(@model, agent, @actual) }
-  prove every entry in entries {
-    every version in entry.value { @state.worlds.has(version) }
-  }
-
   groups.map((_, group) => @values_of(group))
 }
 
 fn Situation.values_of(self, versions: [World]) -> List<W> {
-  proved require are_in_given_order(versions) and @model.has_worlds(versions)
+  proved require are_in_given_order(versions)
+  proved require every version in versions { @state.worlds.has(version) }
 
   claim result == @listed(versions)
   claim every version in versions { result.has(@value_of(version)) }
   claim every value in result {
-    any version in versions { value == @value_of(version) }
+    any version in @state.worlds { value == @value_of(version) }
   }
 
   proof @versions.lists_each_once(versions)

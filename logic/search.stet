@@ -156,6 +156,7 @@ pub fn Problem.shortest_plan(self, max_states: Size?) -> List<Size>? fails GaveU
 
     // States never grow, so those that are too large to come up again needn't be kept.
     largest = next.map(node => node.state.worlds.size).max() else 0
+    prove largest <= max_size  // So none that was dropped earlier is needed again.
     seen.retain(state => state.worlds.size < largest + Int(can_regroup))
     spec max_size = largest
     frontier = next
