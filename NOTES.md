@@ -1,20 +1,27 @@
 # Notes
 
 ## Open questions
-None.
+- **What should a repeated round do when a statement is false in the actual world at its turn?** The ticket has each statement remove the worlds where it's false, and refuses only unknown names. That would remove the actual world, against rules 2 and 3, so the whole call is refused and changes nothing. It happens in the muddy children puzzle, where "nobody knows" is true for some rounds and then false. Stopping there and keeping what was said might suit such puzzles, but returning a number then would break rule 10, so it would need a call or a result of its own.
 
 ## Rules that must always hold
 After a showing, each version of a world counts as a world in these.
 1. An agent knows something exactly when it's true in every world that the agent still considers possible.
 2. The actual world is never removed, and nor is its actual version.
-3. A false announcement is refused. A refused announcement or message changes nothing.
+3. A false announcement is refused, even in a repeated round. A refused announcement, message or repeated round changes nothing.
 4. A true announcement removes the worlds in which it was false, and no others.
 5. Every answer of "doesn't know" comes with a world that causes the doubt.
 6. A plan announces only true things, and ends with the goal true, with or without tellings on offer.
 7. No shorter plan exists than the one I'm given, and "no plan" means that there's none, with or without tellings on offer.
 8. An agent who isn't a listener learns nothing from a telling about which world is actual, and nothing from a showing but that one of its statements was true.
+9. Repeating a round always comes to an end.
+10. When repeating a round returns a number, one more round would remove nothing.
 
 ## Other rules
+### Repeated rounds
+- Each statement of a round is an announcement, judged after the earlier ones have been heard. One that removes nothing doesn't end its round.
+- Rounds go on, with no limit, until a whole one removes nothing. The count leaves that one out, so an empty round gives 0. Removing a version counts, even if its world remains.
+- The call is refused first for a name that wasn't added, which is found before anything is said, in the earliest statement that has one. Then it's refused if a statement is false in the actual world at its turn in any round, and what was said before that is undone.
+
 ### Private messages
 - No message goes unseen. That it's passed, to whom and what it's about are common knowledge, as is what each agent can observe. Only the listeners hear the answer.
 - A telling's answers are all judged just before it. From then on a listener tells two worlds apart if they could before, or if some answer differed in them, whatever is said later. It removes no world, and with no listeners or no topics it changes nothing.
@@ -27,7 +34,7 @@ After a showing, each version of a world counts as a world in these.
 - Each world in a doubt or its chain gives the position shown at each showing so far, and a printed doubt says so if there's been any.
 
 ### Plans
-- Announcements and tellings can be offered, and showings can't.
+- Announcements and tellings can be offered, and showings and repeated rounds can't.
 - Of several shortest plans, you get the one whose first step is earliest in the offers, then its second, and so on.
 - A plan may use an offer twice, since "nobody knows yet" can be news each time that it's said.
 - A goal only has to be true at the end of a plan. One that's already true gets an empty plan.
