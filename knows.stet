@@ -16,6 +16,7 @@ import ./logic/meaning {
 import ./logic/model { Model, adds_only }
 import ./logic/offer as offering { announcing }
 import ./logic/partition { Partition, World, are_in_given_order, max_worlds }
+import ./logic/round { after_repeating }
 import ./logic/search { Problem }
 import ./logic/showing { Choice, after_showing, choices_in }
 import ./logic/state { State, are_same, follows_from_both, holds_in_both, one_state_follows }
@@ -327,6 +328,17 @@ pub fn Situation.announce(edit self, said: Statement) fails UnknownName | FalseA
 
   @model.check_names(said)
   @state = after_saying(@model, @state, said, @actual) else fail FalseAnnouncement {}
+}
+
+// Announces each statement in turn, round after round, until a whole round removes nothing. Returns
+// how many rounds removed a world or a version. If any statement is false in the actual world at
+// its turn, the whole call is refused, and nothing has been said.
+pub fn Situation.repeat_round(edit self, round: [Statement]) -> Size
+    fails UnknownName | FalseAnnouncement {
+  for said in round { @model.check_names(said) }
+  (state, count) = after_repeating(@model, @state, round, @actual) else fail FalseAnnouncement {}
+  @state = state
+  count
 }
 
 // Gives the listeners the true answer to each topic, as it was just before. Everyone sees who is
