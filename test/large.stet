@@ -1,6 +1,6 @@
 // Runs each call on large situations, checks its answer, and prints how long it took.
 
-import knows { Offer, Situation, Statement, Topic }
+import knows { FalseAnnouncement, Offer, Situation, Statement, Topic }
 
 fn check<E>(what: Str, is_right: fn() -> Bool fails E) fails E {
   start = Clock.monotonic()
@@ -38,6 +38,19 @@ fn muddy_children(count: Int) {
   )
   children.announce(hint)
   check("{count} children, possible", () => children.possible_for(names[0]).size == 2)
+  check("{count} children, rounds that end in a false one", () => {
+    _ = children.repeat_round([nobody_knows]) catch FalseAnnouncement(_) {
+      return children.remaining().size == (1 << count) - 1
+    }
+
+    false
+  })
+
+  check("{count} children, rounds", () => {
+    unless_all_muddy: Statement =
+      :any([nobody_knows, :all(names.map(name => Statement.fact(name)))])
+    children.repeat_round([unless_all_muddy]) == count - 1 and children.remaining().size == 1
+  })
 }
 
 // Each world is linked only to its neighbors, so chains of doubt and plans are very long.
@@ -70,6 +83,12 @@ fn long_chains() {
   check("a plan of 9,999 steps", () => {
     is_unsure: Statement = :not(:any([:knows_value("Ann", "n"), :knows_value("Bo", "n")]))
     line_of(10_000).plan([:any([is_unsure, :fact("last")])], :knows_value("Ann", "n"))?.size == 9999
+  })
+
+  check("9,999 rounds", () => {
+    var line = line_of(10_000)
+    is_unsure: Statement = :not(:any([:knows_value("Ann", "n"), :knows_value("Bo", "n")]))
+    line.repeat_round([:any([is_unsure, :fact("last")])]) == 9999 and line.remaining() == [9999]
   })
 }
 
@@ -151,6 +170,11 @@ fn many_listeners(count: Int) {
 
   check("a question about their versions", () => {
     coins.ask(:knows("2", :knows("0", :fact("4")))).doubts[0].world_shown == [0, 0, 0]
+  })
+
+  check("a round that removes versions", () => {
+    coins.repeat_round([:knows("0", :fact("4"))]) == 1
+      and coins.groups_for("1").size == 9 << (count - 4)
   })
 }
 

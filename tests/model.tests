@@ -115,6 +115,23 @@ fn after(game: Game, offer: Offer) -> Game? {
   game_among(worlds, game.actual.place, game.actual.shown)
 }
 
+// Returns what's left and how many rounds removed something, or none if the actual version is gone.
+fn after_rounds(game: Game, round: [Statement]) -> (Game, Int)? {
+  var stages: List<List<Version>> = [game.worlds]
+  loop {
+    var worlds = copy stages[stages.size - 1]
+    for said in round {
+      worlds = worlds.filter(world => is_true(worlds, said, world))
+    }
+
+    if not stages.has(worlds) {
+      stages.push(worlds)
+    } else {
+      return (try game_among(worlds, game.actual.place, game.actual.shown), stages.size - 1)
+    }
+  }
+}
+
 // Returns none if the statement that's shown is false.
 fn after_showing(game: Game, listeners: [Text], statements: [Statement], chosen: Size) -> Game? {
   var worlds = List<Version>()
@@ -251,6 +268,16 @@ fn take_turn(edit rng: random.Rng, edit situation: Situation<Int>, edit game: Ga
       expect situation.carry_out(offer) fails FalseAnnouncement {}
     }
   }
+}
+
+// Most of these say that an agent doesn't know another's digit, since little else is news more than
+// once.
+fn random_round(edit rng: random.Rng, game: Game) -> List<Statement> {
+  List.filled_by(1 + rng.below(4), _ => {
+    if rng.below(8) == 0 { return random_news(edit rng, game) }
+    agent = rng.below(3)
+    Statement.not(:knows_value(agents[agent], agents[(agent + 1 + rng.below(2)) % 3]))
+  })
 }
 
 // Goals that start out true, or that nothing can reach, are common enough among random ones.
@@ -404,6 +431,27 @@ test "private messages agree with the slow version" (seed: u32) {
   add_names(edit situation, "01")
   expect_worlds(situation, game, agents + ["01"])
   expect_answer(situation, game, :all([:knows("0", :fact("01")), :knows_value("2", "01")]))
+}
+
+test "repeated rounds agree with the slow version" (seed: u32) {
+  var rng = random.new(seed)
+  worlds = random_worlds(edit rng) + random_worlds(edit rng, 6)
+  actual = worlds[rng.below(worlds.size)]
+  var situation = situation_of(worlds, actual), game = game_of(worlds, actual)
+  for _ in 0..rng.below(3) { take_turn(edit rng, edit situation, edit game) }
+
+  // Few rounds stay both true and news for long, so several are tried from the same start.
+  for _ in 0..20 {
+    round = random_round(edit rng, game)
+    var tried = copy situation
+    if after_rounds(game, round) is some((next, count)) {
+      expect tried.repeat_round(round) == count
+      expect_worlds(tried, next, agents)
+    } else {
+      expect tried.repeat_round(round) fails FalseAnnouncement {}
+      expect_worlds(tried, game, agents)
+    }
+  }
 }
 
 test "a plan is the first of the shortest that trying every series finds" (seed: u32) {
