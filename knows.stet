@@ -10,8 +10,9 @@ part proofs/knows
 import ./logic/common
 import ./logic/doubt { doubts_in, explains, is_clearest, is_genuine }
 import ./logic/meaning {
-  are_all_choices, can_show, confuses, follows_announcement, follows_offer, follows_showing,
-  follows_telling, has_one_of_each_group, has_same_value, holds, is_allowed, label_of, survivors,
+  after_rounds, are_all_choices, are_all_news, can_show, confuses, follows_announcement,
+  follows_offer, follows_showing, follows_telling, has_one_of_each_group, has_same_value, holds,
+  is_allowed, is_old_news, label_of, survivors, would_remove,
 }
 import ./logic/model { Model, adds_only }
 import ./logic/offer as offering { announcing }
@@ -335,6 +336,19 @@ pub fn Situation.announce(edit self, said: Statement) fails UnknownName | FalseA
 // its turn, the whole call is refused, and nothing has been said.
 pub fn Situation.repeat_round(edit self, round: [Statement]) -> Size
     fails UnknownName | FalseAnnouncement {
+  spec is_defined = every said in round { (old @model).defines(said) }
+
+  claim terminates
+  claim (fails UnknownName) == not is_defined
+  claim succeeds == (is_defined and not would_remove(@model, old @state, round, @actual))
+  claim if succeeds { @state == after_rounds(@model, old @state, round, result) }
+  claim if succeeds {
+    are_all_news(@model, old @state, round, result) and is_old_news(@model, @state, round)
+  }
+
+  claim if fails { identical(self, old self) }
+  claim identical(self, Situation { ..old self, state: @state })
+
   for said in round { @model.check_names(said) }
   (state, count) = after_repeating(@model, @state, round, @actual) else fail FalseAnnouncement {}
   @state = state

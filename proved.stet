@@ -60,6 +60,31 @@ pub fn pass_anything(
   situation.show(listeners, statements, position) catch _ {}
 }
 
+// And for any round, whether it's repeated or refused.
+pub fn repeat_anything(edit situation: Situation<Int>, round: [Statement]) {
+  claim situation.actual_world() == (old situation).actual_world()
+  claim situation.remaining().has(situation.actual_world())
+
+  _ = situation.repeat_round(round) catch _ { return }
+}
+
+// Once a round has been repeated, announcing it one more time is never refused, and changes
+// nothing.
+pub fn one_more_round(edit situation: Situation<Int>, round: [Statement]) -> ProofOnly<Bool> {
+  claim succeeds and result
+
+  _ = situation.repeat_round(round) catch _ { return proof_only(true) }
+  spec settled = situation
+  for said in round {
+    invariant situation.is_same_as(settled)
+
+    proof situation.has_heard(settled, round, said)
+    situation.announce(said)
+  }
+
+  proof_only(situation.is_same_as(settled))
+}
+
 // An agent who isn't a listener rules out no world because of a telling.
 pub fn telling_is_private(
   edit situation: Situation<Int>,

@@ -5,7 +5,7 @@ import ./model { Model }
 import ./offer { Offer }
 import ./partition { Partition, World }
 import ./showing { Choice }
-import ./state { State }
+import ./state { State, next_state }
 import ./statement { Statement, Topic }
 
 // Whether the statement is true in the world `here`, given the state.
@@ -171,6 +171,43 @@ pub spec fn follows_offer(model: Model, before: State, offer: Offer, after: Stat
   match offer {
     :announce(said) => follows_announcement(model, before, said, after)
     :tell(listeners, topics) => follows_telling(model, before, listeners, topics, after)
+  }
+}
+
+// The state once each statement has been announced in turn, whichever world is actual. Each step is
+// proved to meet `follows_announcement`, in `next_state_follows`.
+pub spec fn after_round(model: Model, state: State, round: [Statement]) -> State {
+  last = round.last() else return state
+  next_state(model, after_round(model, state, round[..round.size - 1]), :announce(last))
+}
+
+pub spec fn after_rounds(model: Model, state: State, round: [Statement], count: Int) -> State {
+  decreases count
+
+  if count <= 0 { return state }
+  after_round(model, after_rounds(model, state, round, count - 1), round)
+}
+
+// Whether each of the first `count` rounds removes something.
+pub spec fn are_all_news(model: Model, state: State, round: [Statement], count: Int) -> Bool {
+  every done in 0..count {
+    after_rounds(model, state, round, done + 1).worlds.size
+      < after_rounds(model, state, round, done).worlds.size
+  }
+}
+
+// Whether each statement is true in every remaining world, so that saying it would remove nothing.
+pub spec fn is_old_news(model: Model, state: State, round: [Statement]) -> Bool {
+  every said in round {
+    every world in state.worlds { holds(model, state, said, world) }
+  }
+}
+
+// Whether some number of rounds would remove the world, since a statement is false there at its
+// turn.
+pub spec fn would_remove(model: Model, state: State, round: [Statement], world: World) -> Bool {
+  any count: Size {
+    not after_rounds(model, state, round, count).worlds.has(world)
   }
 }
 

@@ -1,8 +1,13 @@
 // Says the same things round after round, until that tells nobody anything.
 
+part proofs/round
+
+import ./meaning {
+  after_round, after_rounds, are_all_news, follows_announcement, holds, is_old_news, would_remove,
+}
 import ./model { Model }
 import ./partition { World }
-import ./state { State }
+import ./state { State, next_state, next_state_follows, one_state_follows, same_states_are_equal }
 import ./statement { Statement }
 import ./truth { after_saying }
 
@@ -17,11 +22,43 @@ pub fn after_repeating(
   proved require start.fits(model) and start.worlds.has(actual)
   proved require every said in round { model.defines(said) }
 
+  claim (result is none) == would_remove(model, start, round, actual)
+  claim if result is some((left, rounds)) {
+    left == after_rounds(model, start, round, rounds)
+      and are_all_news(model, start, round, rounds)
+      and is_old_news(model, left, round)
+  }
+
+  claim if result is some((left, _)) { left.fits(model) and left.worlds.has(actual) }
+
   var state = copy start, count: Size = 0
   loop {
+    invariant state.fits(model) and state.worlds.has(actual)
+    invariant state == after_rounds(model, start, round, count)
+    invariant are_all_news(model, start, round, count)
+    invariant count + state.worlds.size <= start.worlds.size
+    decreases state.worlds.size
+
+    spec before = state
     size_before = state.worlds.size
-    for said in round { state = try after_saying(model, state, said, actual) }
-    if state.worlds.size == size_before { return (state, count) }
+    prove after_rounds(model, start, round, count + 1) == after_round(model, before, round)
+    proof round_only_removes(model, before, round)
+    for done, said in round {
+      invariant state.fits(model) and state.worlds.has(actual)
+      invariant state == after_round(model, before, round[..done])
+
+      spec heard = state
+      proof next_state_follows(model, heard, :announce(said))
+      proof stays_removed(model, before, round, done + 1, actual)
+      state = try after_saying(model, state, said, actual)
+      proof is_next_state(model, heard, said, state)
+    }
+
+    if state.worlds.size == size_before {
+      proof never_removes(model, start, round, count, actual)
+      return (state, count)
+    }
+
     count += 1
   }
 }

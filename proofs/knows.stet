@@ -119,6 +119,25 @@ proof fn Situation.continues(
   }
 }
 
+// Whether the two have the same versions left, and every agent groups those in the same way.
+internal spec fn Situation.is_same_as(self, other: Situation<W>) -> Bool {
+  identical(self, Situation { ..other, state: @state }) and are_same(@model, other.state, @state)
+}
+
+// Each statement of a round that's old news is true in every world, so it removes none.
+internal proof fn Situation.has_heard(
+  self,
+  settled: Situation<W>,
+  round: [Statement],
+  said: Statement,
+) {
+  require @is_same_as(settled) and is_old_news(@model, settled.state, round) and round.has(said)
+
+  claim holds(@model, @state, said, @actual) and survivors(@model, @state, said) == @state.worlds
+
+  holds_in_both(@model, settled.state, @state, said)
+}
+
 // Whether this is where these steps lead in the problem.
 internal spec fn Situation.is_partway(self, problem: Problem, steps: [Size]) -> Bool {
   identical(@model, problem.model)
