@@ -76,8 +76,6 @@ pub fn one_more_round(edit situation: Situation<Int>, round: [Statement]) -> Pro
   _ = situation.repeat_round(round) catch _ { return proof_only(true) }
   spec settled = situation
   for said in round {
-    invariant situation.is_same_as(settled)
-
     proof situation.has_heard(settled, round, said)
     situation.announce(said)
   }

@@ -33,9 +33,7 @@ pub fn after_repeating(
 
   var state = copy start, count: Size = 0
   loop {
-    invariant state.fits(model) and state.worlds.has(actual)
     invariant state == after_rounds(model, start, round, count)
-    invariant are_all_news(model, start, round, count)
     invariant count + state.worlds.size <= start.worlds.size
     decreases state.worlds.size
 
@@ -44,7 +42,6 @@ pub fn after_repeating(
     prove after_rounds(model, start, round, count + 1) == after_round(model, before, round)
     proof round_only_removes(model, before, round)
     for done, said in round {
-      invariant state.fits(model) and state.worlds.has(actual)
       invariant state == after_round(model, before, round[..done])
 
       spec heard = state

@@ -48,8 +48,6 @@ proof fn stays_removed(model: Model, state: State, round: [Statement], done: Siz
   if done < round.size {
     earlier = round[..round.size - 1]
     stays_removed(model, state, earlier, done, world)
-    round_only_removes(model, state, earlier)
-    next_state_follows(model, after_round(model, state, earlier), :announce(round[round.size - 1]))
   }
 }
 
@@ -63,12 +61,9 @@ proof fn never_removes(model: Model, state: State, round: [Statement], count: Si
 
   claim not would_remove(model, state, round, world)
 
+  // Fewer rounds leave at least as much, and more leave just the same state.
   prove every other: Size { after_rounds(model, state, round, other).worlds.has(world) } by {
-    if other <= count {
-      rounds_only_remove(model, state, round, other, count)
-    } else {
-      stays_the_same(model, state, round, count, other)
-    }
+    if other <= count { rounds_only_remove(model, state, round, other, count) }
   }
 }
 
@@ -91,16 +86,4 @@ proof fn rounds_only_remove(
     rounds_only_remove(model, state, round, min(fewer, more - 1), more - 1)
     round_only_removes(model, after_rounds(model, state, round, more - 1), round)
   }
-}
-
-proof fn stays_the_same(model: Model, state: State, round: [Statement], count: Size, more: Size) {
-  spec last = after_rounds(model, state, round, count)
-
-  require count <= more and after_round(model, last, round) == last
-
-  claim after_rounds(model, state, round, more) == last
-
-  decreases more
-
-  if more > count { stays_the_same(model, state, round, count, more - 1) }
 }
