@@ -46,6 +46,7 @@ A world is a value of your own type. A Situation is a value too, so to try somet
 | `add_variable(name, value_in)` | Names something that has a value in each world. |
 | `ask(question)` | Returns `is_true`, and `doubts`, with one for each "doesn't know" in the question. |
 | `announce(said)` | Removes the worlds where `said` is false. It fails with `FalseAnnouncement` if the actual world is one. |
+| `repeat_round(round)` | Announces a list of statements in turn, again and again, until a whole round removes nothing. Returns how many rounds removed something. It fails with `FalseAnnouncement` if a statement is false in the actual world at its turn. |
 | `tell(listeners, topics)` | Gives the listeners the answer to each topic, which is `:whether(statement)` or `:value(variable)`. |
 | `show(listeners, statements, position)` | Shows the listeners that the statement at `position` is true. It fails with `PositionNotListed` if there's none there, or `FalseShowing` if it's false. |
 | `plan(offers, goal)` | Returns the positions in `offers` of a shortest series that makes `goal` true, or none if there's no such series. With `max_states: n`, it fails with `GaveUp` rather than try more than n situations. |
@@ -71,6 +72,32 @@ Questions, announcements and goals are all Statements, which nest freely and pri
 Everyone hears every announcement. If an agent is the speaker, announce `:knows(speaker, s)`, since listeners also learn that the speaker knew it. If several agents speak at once, announce one `:all([…])`.
 
 A Doubt says that its `statement` is false in the world `from`, because its `world` hasn't been ruled out. If Ann doesn't know that Bo knows something, the first doubt has a world that Ann considers possible, and the second has the world that would make Bo doubt there. If Bo does know there, there's no second doubt, even if he doesn't know in the actual world. For common knowledge, `chain` lists each agent and world on the way.
+
+## Repeated rounds
+In many puzzles the same things are said round after round, until that tells nobody anything.
+
+```stet
+import games/knows { Situation, Statement }
+
+fn main() {
+  var digits = Situation<Int>.new([11, 12, 21, 22, 23, 33, 34, 44], actual: 11)
+  digits.add_agent("Ann", number => number / 10)
+  digits.add_agent("Bo", number => number % 10)
+  digits.add_variable("the number", number => number)
+
+  ann_is_unsure: Statement = :not(:knows_value("Ann", "the number"))
+  bo_is_unsure: Statement = :not(:knows_value("Bo", "the number"))
+  rounds = digits.repeat_round([ann_is_unsure, bo_is_unsure])
+  Console.print("{rounds} rounds leave {digits.remaining()}")
+}
+```
+```text
+2 rounds leave [11, 12, 21, 22]
+```
+
+- Each statement is judged after the earlier ones have been heard. The last, idle round isn't counted, and after a showing, a round that removes only a version is.
+- If a statement is false in the actual world at its turn, in any round, the whole call is refused and nothing has been said. Had the number been 23 here, Bo would have known it in the second round. To say something only until it's false, call `announce` in a loop, or use `plan`.
+- A plan can't offer a repeated round.
 
 ## Private messages
 Everyone sees that a message is passed, to whom, and what it's about. Only its listeners hear the answer. Here's a turn of Clue:
@@ -127,9 +154,10 @@ An agent who's added later was an onlooker of all earlier messages.
 logic/meaning.stet defines what a statement means and what each announcement and message does, and the code is proved to agree with it. After a showing, each version counts as a world here.
 - An agent knows something exactly when it's true in every world that the agent still considers possible, at any depth of nesting. Nobody knows something false.
 - `groups_for` lists each group of remaining worlds that the agent can't tell apart, once, and nothing else. `possible_for` is the actual world's group. Those lists and `remaining` have each world that has a version in them, once.
-- Adding an agent, a fact or a variable leaves every other name as it was. What's added goes only by the world, and not by its version or by earlier messages. A question, an announcement, a message or a search fails with `UnknownName` exactly when it uses a name that wasn't added.
+- Adding an agent, a fact or a variable leaves every other name as it was. What's added goes only by the world, and not by its version or by earlier messages. A question, an announcement, a repeated round, a message or a search fails with `UnknownName` exactly when it uses a name that wasn't added.
 - The actual world is never removed, and nor is its actual version. The worlds that remain stay in the order given, and a world's versions go by the position at each showing in turn.
 - A false announcement is refused and changes nothing. A true one removes just the worlds where it was false, and changes nobody's groups of the rest.
+- A repeated round leaves just what announcing its statements in turn would, for as many rounds as it returns. Each of those rounds removed something, and one more would remove nothing. With its names all added, it's refused exactly when some round would remove the actual world, and a refused call changes nothing.
 - A telling removes no world. After it, a listener tells two worlds apart exactly if they could before, or some answer differed in them just before it.
 - A showing leaves one version for each remaining world and each statement that was true there, with the same facts and values. An agent tells two apart exactly if they could before, or is a listener and the positions differ. With its names all added, it's refused exactly when the position isn't listed or its statement is false.
 - A refused message changes nothing. An agent who isn't a listener considers the same worlds possible after a telling as before it, and after a showing, the same as if "one of these is true" had been announced.
@@ -137,7 +165,7 @@ logic/meaning.stet defines what a statement means and what each announcement and
 - With or without tellings on offer, carrying out a plan's steps is never refused, and makes the goal true. No shorter plan exists, and none means that there's no plan of any length. Of several shortest plans, you get the one with the earlier offer where they first differ.
 - `max_states` can stop a search, but can't change its answer. `GaveUp` reports your limit, and any plan has more steps than its `steps_ruled_out`.
 - A search gives up only if series of up to `steps_ruled_out + 1` steps lead to more than `max_states` different situations, not counting the starting one. Two differ exactly when different worlds remain, or some agent groups those differently. It always gives up if series that are shorter than any plan lead to more than that.
-- Questions, announcements, messages and searches all come to an end.
+- Questions, announcements, repeated rounds, messages and searches all come to an end.
 
 ### Where the proofs stop
 - The logic doesn't depend on your type of world. The thin layer that does, which is knows.stet, `Partition.of` and `Versions.values_of`, is proved only for the types and functions that this package passes it: Int, and the demo's dates in the calls that the demo makes. The laws in proved.stet are for Int.
@@ -157,6 +185,7 @@ The tests use published puzzles, and random situations that are compared with a 
 With 20 agents and a million worlds, a question about each agent takes about 0.1 s, common knowledge among them all about 5 s, and a plan of 20 steps about 1 s (test/large.stet).
 - Questions, messages and searches cost only as much as the worlds that remain. Adding a name or copying a Situation costs as much as all that you started with, plus the versions that the last showing left.
 - A search may have to try exponentially many situations, so pass `max_states` if you don't control the offers. Choose it by your memory, since each situation takes about 8 bytes for each world in it, and as much again for each agent who's a listener of an offer, or of a telling since the last showing. With a million worlds, 500 situations can take 3.5 GB, or 100 with two listeners 2.8 GB.
+- A repeated round costs as much as announcing each of its statements in each round, and there can be as many rounds as worlds. With 20 agents and a million worlds, 19 rounds take 0.7 s. If each round removes just one world, the time grows with the square of their number, so 10,000 take 0.3 s and 100,000 take 32 s.
 - A telling takes a pass over the worlds for each topic and each listener, and keeps 4 bytes a world for each listener, which later announcements update. With a million worlds, telling 19 listeners 20 topics takes about 1 s.
 - **Showings multiply the versions,** and all that's said here of worlds then goes for versions. Each version becomes one for each statement that's true in it, so k showings of 3 statements can make 3^k of one world, even if they show the same card again. Only announcements and showings remove any.
 - A showing rebuilds the tables of every name, and holds the old ones until it's done. Each version keeps about 8 bytes, and 4 more for each agent and variable, 1 for each fact and 8 for each showing so far. With 6 agents and 20 facts, six showings that turn a million worlds into 12 million versions take 2.3 s and 1.7 GB.
