@@ -151,30 +151,41 @@ A **showing** removes the worlds where all its statements were false. List whoev
 An agent who's added later was an onlooker of all earlier messages.
 
 ## What's proved
-logic/meaning.stet defines what a statement means and what each announcement and message does, and the code is proved to agree with it. After a showing, each version counts as a world here.
+logic/meaning.stet defines what a statement means and what each announcement and message does, and the code is proved to agree with it. The calls themselves are proved for worlds that are Ints, as "Where the proofs stop" explains. In these rules, each version of a world counts as a world, and a world that you listed twice counts as two.
+
+**Knowledge**
 - An agent knows something exactly when it's true in every world that the agent still considers possible, at any depth of nesting. Nobody knows something false.
-- `groups_for` lists each group of remaining worlds that the agent can't tell apart, once, and nothing else. `possible_for` is the actual world's group. Those lists and `remaining` have each world that has a version in them, once.
-- Adding an agent, a fact or a variable leaves every other name as it was. What's added goes only by the world, and not by its version or by earlier messages. A question, an announcement, a repeated round, a message or a search fails with `UnknownName` exactly when it uses a name that wasn't added.
-- The actual world is never removed, and nor is its actual version. The worlds that remain stay in the order given, and a world's versions go by the position at each showing in turn.
-- A false announcement is refused and changes nothing. A true one removes just the worlds where it was false, and changes nobody's groups of the rest.
-- A repeated round leaves just what announcing its statements in turn would, for as many rounds as it returns. Each of those rounds removed something, and one more would remove nothing. With its names all added, it's refused exactly when some round would remove the actual world, and a refused call changes nothing.
+- `groups_for` lists each group of remaining worlds that the agent can't tell apart, once, and nothing else. `possible_for` is the actual world's group. Those lists and `remaining` give a world once, however many of its versions they hold.
+- Every "doesn't know" comes with a world that remains, that the agent can't rule out, and that's at odds with what the agent was said to know. For one that's nested in another, this holds in the outer doubt's world, and not in the actual one.
+- If a `:knows` fails because the thing is false, the doubt's world is the one where that was asked. Otherwise it's the first that will do, or for common knowledge, the end of a shortest chain. A doubt gives the right positions shown for each of its worlds.
+
+**Names and worlds**
+- A new agent, fact or variable goes just by your function's answer for each world, whatever was said or shown before. Adding it changes no other name.
+- A question, an announcement, a repeated round, a message or a search fails with `UnknownName` exactly when it uses a name that wasn't added. Each of those calls comes to an end, and changes nothing if it's refused.
+- The actual world is never removed, and nor is its actual version. The worlds that remain stay in the order given, and a world's versions are in order of the position at the first showing, then the second, and so on.
+
+**Announcements and messages,** once their names have all been added
+- A false announcement is refused. A true one removes just the worlds where it was false, and changes nobody's groups of the rest.
+- A repeated round leaves just what announcing its statements in turn would, for as many rounds as it returns. Each of those rounds removed something, and one more would remove nothing. It's refused exactly when some round would remove the actual world.
 - A telling removes no world. After it, a listener tells two worlds apart exactly if they could before, or some answer differed in them just before it.
-- A showing leaves one version for each remaining world and each statement that was true there, with the same facts and values. An agent tells two apart exactly if they could before, or is a listener and the positions differ. With its names all added, it's refused exactly when the position isn't listed or its statement is false.
-- A refused message changes nothing. An agent who isn't a listener considers the same worlds possible after a telling as before it, and after a showing, the same as if "one of these is true" had been announced.
-- Every "doesn't know" comes with a world that remains, that the agent can't rule out, and that's at odds with what the agent was said to know. For `:knows` of something false, it's the world where that's asked. Otherwise it's the first that will do, or for common knowledge, the end of a shortest chain. What's inside a "doesn't know" is explained only in that world. Each world in a doubt has the positions that were shown in that version.
-- With or without tellings on offer, carrying out a plan's steps is never refused, and makes the goal true. No shorter plan exists, and none means that there's no plan of any length. Of several shortest plans, you get the one with the earlier offer where they first differ.
+- A showing leaves one version for each remaining world and each statement that was true there, with the same facts and values. An agent tells two apart exactly if they could before, or is a listener and the positions differ. It's refused exactly when the position isn't listed or its statement is false.
+- An agent who isn't a listener considers the same worlds possible after a telling as before it, and after a showing, the same as if "one of these is true" had been announced.
+
+**Plans,** with or without tellings on offer
+- Carrying out a plan's steps is never refused, and makes the goal true.
+- No shorter series of your offers would do. If the search returns `none`, no series of any length would. Of several shortest plans, you get the one with the earlier offer where they first differ.
 - `max_states` can stop a search, but can't change its answer. `GaveUp` reports your limit, and any plan has more steps than its `steps_ruled_out`.
-- A search gives up only if series of up to `steps_ruled_out + 1` steps lead to more than `max_states` different situations, not counting the starting one. Two differ exactly when different worlds remain, or some agent groups those differently. It always gives up if series that are shorter than any plan lead to more than that.
-- Questions, announcements, repeated rounds, messages and searches all come to an end.
+- A search doesn't give up early: if it does give up, series of up to `steps_ruled_out + 1` steps lead to more than `max_states` different situations. It always gives up if series that are shorter than any plan already lead to more than that. The starting situation isn't counted, and two differ exactly when different worlds remain, or some agent groups those differently.
 
 ### Where the proofs stop
-- The logic doesn't depend on your type of world. The thin layer that does, which is knows.stet, `Partition.of` and `Versions.values_of`, is proved only for the types and functions that this package passes it: Int, and the demo's dates in the calls that the demo makes. The laws in proved.stet are for Int.
-- They're about calls that return. They don't cover time, memory, or a statement that's deep enough to fill the stack.
-- The limit of 2^32 - 1 worlds is checked at run time. It covers versions too, so a showing that would leave more panics.
+- **Your own types and functions aren't covered.** The reasoning works on numbered worlds, so its proofs hold whatever your type is. But the calls above also turn your worlds into those numbers and back, and that part is proved only for Ints, and for the demo's dates in the calls that the demo makes. `add_agent`, `add_fact` and `add_variable` are proved only for the sample functions that this project passes them. Yours go through the same code.
+- Your program's `stet release` proves the parts that it relies on again, for your types. Today that fails if you call `groups_for`, or if your worlds hold a float (REVIEWS.md).
+- The rules are about calls that return. They don't cover time, memory, or a statement that's deep enough to fill the stack.
+- The limit of 2^32 - 1 worlds or versions is checked at run time, by a panic. Showings will usually run out of memory long before it.
 
 ### What's only tested
 The tests use published puzzles, and random situations that are compared with a slow version written from the specification. These rest on the tests alone:
-- Whether a search gives up when it passes `max_states` among series as long as the plan. It counts the situations up to and including the plan's own.
+- Whether a search gives up when it passes `max_states` only among series as long as the plan. It counts the situations up to and including the one that the plan ends in.
 - That an answer has no extra doubts, that outer ones come first, and that only common knowledge has a chain.
 - That removed worlds don't slow questions and searches.
 - That a printed statement reads back as itself. Your names are printed as they are, so one with "and" or "or" in it can still mislead.
