@@ -67,4 +67,55 @@ fn report() -> Text {
 }
 END
 
+# Takes a type of world, two different worlds and any declarations that they need. The report is the
+# same for them all.
+every_call_with() {
+  report="true [2, 1] 1 [1] [0] 1 1 true"
+  cat > "$work/every_call" <<END
+import games/knows { Offer, Situation, Statement }
+
+${3:-}
+
+fn report() -> Text {
+  worlds: List<$1> = [$2]
+  var game = Situation<$1>.new(worlds, actual: worlds[0])
+  game.add_agent("Ann", world => world == worlds[0])
+  game.add_agent("Bo", _ => 0)
+  game.add_fact("first", world => world == worlds[0])
+  game.add_variable("place", world => (worlds.find(world) else -1, 0))
+
+  first: Statement = :fact("first")
+  doubt = game.ask(:common_knowledge(["Ann", "Bo"], first)).doubts[0]
+  var said: List<Text> = ["{doubt.world == worlds[1] and "{doubt}".starts_with("given")}"]
+  said.push("{[game.possible_for("Bo").size, game.groups_for("Bo").size]}")
+  said.push("{game.possible_for("Ann").size}")
+
+  goal: Statement = :knows_value("Bo", "place")
+  offers: List<Offer> = [:tell(["Bo"], [:whether(first)])]
+  said.push("{game.plan([:not(first), first], goal) else []}")
+  said.push("{game.plan_with_tellings(offers, goal, max_states: 9) else []}")
+
+  game.carry_out(offers[0])
+  game.tell(["Ann"], [:value("place")])
+  game.show(["Bo"], [first, :all([])], position: 1)
+  said.push("{game.repeat_round([first])}")
+  game.announce(goal)
+  said.push("{game.remaining().size} {game.actual_world() == worlds[0]}")
+  said.join(" ")
+}
+END
+  command_reports "every call, with worlds that are $1" "$report" < "$work/every_call"
+}
+
+every_call_with Int '1, 2'
+every_call_with Bool 'true, false'
+every_call_with u32 '1, 2'
+every_call_with Die '1, 6' 'type Die = Int where 1 <= it <= 6'
+every_call_with Text '"HH", "HT"'
+every_call_with '(Int, Text)' '(1, "a"), (1, "b")'
+every_call_with 'List<Int>' '[], [1]'
+every_call_with 'Map<Text, Int>' 'Map(), Map.of_pairs([("a", 1)])'
+every_call_with Card 'Card { rank: 1 }, Card { rank: 2 }' 'data Card { rank: Int, suit: Text = "" }'
+every_call_with Tree ':leaf, :fork([:leaf])' 'type Tree = leaf | fork(List<Tree>)'
+
 [ "$failures" = 0 ]
