@@ -179,7 +179,7 @@ logic/meaning.stet defines what a statement means and what each announcement and
 
 ### Where the proofs stop
 - **Your own types and functions aren't covered.** The reasoning works on numbered worlds, so its proofs hold whatever your type is. But the calls above also turn your worlds into those numbers and back, and that part is proved only for Ints, and for the demo's dates in the calls that the demo makes. `add_agent`, `add_fact` and `add_variable` are proved only for the sample functions that this project passes them. Yours go through the same code.
-- Your program's `stet release` proves the parts that it relies on again, for your types. Today that fails if you call `groups_for`, or if your worlds hold a float (REVIEWS.md).
+- Your program's `stet release` proves the parts that it relies on again, for your types. Today that fails if your worlds hold a float (REVIEWS.md).
 - The rules are about calls that return. They don't cover time, memory, or a statement that's deep enough to fill the stack.
 - The limit of 2^32 - 1 worlds or versions is checked at run time, by a panic. Showings will usually run out of memory long before it.
 

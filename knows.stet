@@ -220,7 +220,13 @@ pub fn Situation.groups_for(self, agent: Str) -> List<List<W>> fails UnknownName
   prove has_one_of_each_group(@model, @state, agent, samples)
   prove every at, sample in samples { entries[at].value == @state.group_of(@model, agent, sample) }
   prove any at in 0..samples.size { entries[at].value == @state.group_of(@model, agent, @actual) }
-  groups.map((_, group) => @values_of(group))
+
+  // With `groups.map`, an importer's release would have to meet `values_of`'s needs for any Map.
+  var lists = List<List<W>>()
+  lists.reserve(groups.size)
+  for _, group in groups { lists.push(@values_of(group)) }
+
+  lists
 }
 
 fn Situation.values_of(self, versions: [World]) -> List<W> {
