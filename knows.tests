@@ -26,6 +26,12 @@ test "the actual world has to be one of the worlds" {
   expect Situation<Int>.new([], 0) fails ActualNotListed {}
 }
 
+test "NaN may be listed, but can't be the actual world" {
+  nan = 0.0 / 0.0
+  expect "{Situation<F64>.new([1.5, nan], 1.5).remaining()}" == "[1.5, NaN]"
+  expect Situation<F64>.new([1.5, nan], nan) fails ActualNotListed {}
+}
+
 test "an agent can't be added twice, or used before it's added" {
   var coins = two_coins("HT")
   expect coins.add_agent("Ann", _ => 0) fails NameTaken { name: "Ann" }

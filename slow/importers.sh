@@ -67,6 +67,41 @@ fn report() -> Text {
 }
 END
 
+command_reports "floats" "[1.5, 2.5] [1.5, NaN] the actual world isn't one of the worlds" <<'END'
+import games/knows { Situation }
+
+fn remaining_of(prices: [F64], actual: F64) -> Text {
+  situation = Situation<F64>.new(prices, actual) catch e { return "{e}" }
+  "{situation.remaining()}"
+}
+
+fn report() -> Text {
+  nan = 0.0 / 0.0
+  "{remaining_of([1.5, 2.5], 1.5)} {remaining_of([1.5, nan], 1.5)} {remaining_of([1.5, nan], nan)}"
+}
+END
+
+command_reports "records with a float" "false vase 1.5; 2 true" <<'END'
+import games/knows { Situation, Statement }
+
+data Item { name: Text, price: F64 }
+
+fn report() -> Text {
+  vase = Item { name: "vase", price: 2.5 }
+  items: List<Item> = [Item { name: "vase", price: 1.5 }, vase, Item { name: "lamp", price: 2.5 }]
+  var shop = Situation<Item>.new(items, actual: vase)
+  shop.add_agent("Ann", item => item.name)
+  shop.add_fact("the price is over 2", item => item.price > 2.0)
+
+  ann_knows: Statement = :knows("Ann", :fact("the price is over 2"))
+  answer = shop.ask(ann_knows)
+  other = answer.doubts[0].world
+  shop.announce(:fact("the price is over 2"))
+  after = "{shop.remaining().size} {shop.ask(ann_knows).is_true}"
+  "{answer.is_true} {other.name} {other.price}; {after}"
+}
+END
+
 # Takes a type of world, two different worlds and any declarations that they need. The report is the
 # same for them all.
 every_call_with() {
