@@ -271,3 +271,24 @@ pub fn knows_it_is_lucky(numbers: [Int], actual: Int) -> Bool {
   game.add_fact("lucky", number => number % 13 == 0)
   game.ask(:knows("Ann", :fact("lucky"))).is_true
 }
+
+pub data Item { name: Text, price: F64 }
+
+// Makes every call with worlds that may not equal themselves, so that the calls' claims have to
+// hold for those too. An importer's release may need any of them.
+pub fn with_floats(items: [Item], actual: Item, said: Statement) -> Situation<Item> {
+  require items.size <= max_worlds
+
+  var shop = Situation<Item>.new(items, actual)
+  shop.add_agent("Ann", item => item.name)
+  shop.add_fact("dear", item => item.price > 2.0)
+  shop.add_variable("the price", item => item.price.bits())
+  _ = (shop.remaining(), shop.actual_world(), shop.possible_for("Ann"), shop.groups_for("Ann"))
+  _ = (shop.ask(said), shop.plan([said], said), shop.plan_with_tellings([:announce(said)], said))
+  _ = shop.repeat_round([said])
+  shop.announce(said)
+  shop.tell(["Ann"], [:whether(said)])
+  shop.show(["Ann"], [said], 0)
+  shop.carry_out(:announce(said))
+  shop
+}

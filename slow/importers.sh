@@ -153,4 +153,21 @@ every_call_with 'Map<Text, Int>' 'Map(), Map.of_pairs([("a", 1)])'
 every_call_with Card 'Card { rank: 1 }, Card { rank: 2 }' 'data Card { rank: Int, suit: Text = "" }'
 every_call_with Tree ':leaf, :fork([:leaf])' 'type Tree = leaf | fork(List<Tree>)'
 
+# A value of these types needn't equal itself, as far as a proof knows.
+every_call_with F64 '1.5, 2.5'
+every_call_with 'List<F32>' '[], [1.5]'
+every_call_with 'Map<Text, F64>' 'Map(), Map.of_pairs([("a", 1.5)])'
+every_call_with Item 'Item { price: 1.5 }, Item { price: 2.5 }' 'data Item { price: F64, name: Text = "" }'
+every_call_with Mobile ':weight(1.5), :bar([])' 'type Mobile = weight(F64) | bar(List<Mobile>)'
+every_call_with Hand 'Hand { cards: [1, 2] }, Hand { cards: [3] }' '
+type Hand { cards: List<Int> }
+
+Hand is Equal {
+  fn equals(self, other: Self) -> Bool { @cards.sorted() == other.cards.sorted() }
+}
+
+Hand is Shown {
+  fn text(self) -> Text { "{@cards}" }
+}'
+
 [ "$failures" = 0 ]
