@@ -151,7 +151,7 @@ A **showing** removes the worlds where all its statements were false. List whoev
 An agent who's added later was an onlooker of all earlier messages.
 
 ## What's proved
-logic/meaning.stet defines what a statement means and what each announcement and message does, and the code is proved to agree with it. The calls themselves are proved for worlds that are Ints, as "Where the proofs stop" explains. In these rules, each version of a world counts as a world, and a world that you listed twice counts as two.
+logic/meaning.stet defines what a statement means and what each announcement and message does, and the code is proved to agree with it. The calls themselves are proved for a few types of world, as "Where the proofs stop" explains. In these rules, each version of a world counts as a world, and a world that you listed twice counts as two.
 
 **Knowledge**
 - An agent knows something exactly when it's true in every world that the agent still considers possible, at any depth of nesting. Nobody knows something false.
@@ -178,8 +178,8 @@ logic/meaning.stet defines what a statement means and what each announcement and
 - A search doesn't give up early: if it does give up, series of up to `steps_ruled_out + 1` steps lead to more than `max_states` different situations. It always gives up if series that are shorter than any plan already lead to more than that. The starting situation isn't counted, and two differ exactly when different worlds remain, or some agent groups those differently.
 
 ### Where the proofs stop
-- **Your own types and functions aren't covered.** The reasoning works on numbered worlds, so its proofs hold whatever your type is. But the calls above also turn your worlds into those numbers and back, and that part is proved only for Ints, and for the demo's dates in the calls that the demo makes. `add_agent`, `add_fact` and `add_variable` are proved only for the sample functions that this project passes them. Yours go through the same code.
-- Your program's `stet release` proves the parts that it relies on again, for your types. Today that fails if your worlds hold a float (REVIEWS.md).
+- **Your own types and functions aren't covered.** The reasoning works on numbered worlds, so its proofs hold whatever your type is. But the calls above also turn your worlds into those numbers and back, and that part is proved only for Ints, for a record that holds a float, and for the demo's dates in the calls that the demo makes. `add_agent`, `add_fact` and `add_variable` are proved only for the sample functions that this project passes them. Yours go through the same code.
+- Your program's `stet release` proves the parts that it relies on again, for your types.
 - The rules are about calls that return. They don't cover time, memory, or a statement that's deep enough to fill the stack.
 - The limit of 2^32 - 1 worlds or versions is checked at run time, by a panic. Showings will usually run out of memory long before it.
 

@@ -79,7 +79,7 @@ pub fn Situation.new(take worlds: List<W>, actual: W) -> Situation<W> fails Actu
 
   claim fails == not worlds.has(actual)
   claim if succeeds {
-    result.remaining() == old worlds and result.actual_world() == actual
+    identical(result.values, old worlds) and result.actual_world() == actual
   }
 
   claim if succeeds { result.model.has_no_names() }
@@ -166,8 +166,8 @@ fn Situation.value_of(self, version: World) -> W {
 
 // Returns the worlds that nothing has removed, in the order that they were given.
 pub fn Situation.remaining(self) -> List<W> {
-  claim result == @listed(@state.worlds) and result.has(@actual_world())
-  claim every version in @state.worlds { result.has(@value_of(version)) }
+  claim identical(result, @listed(@state.worlds)) and has_identical(result, @actual_world())
+  claim every version in @state.worlds { has_identical(result, @value_of(version)) }
 
   @values_of(@state.worlds)
 }
@@ -175,10 +175,12 @@ pub fn Situation.remaining(self) -> List<W> {
 // Returns the remaining worlds that the agent can't tell from the actual one, which is among them.
 pub fn Situation.possible_for(self, agent: Str) -> List<W> fails UnknownName {
   claim succeeds == @model.agents.has(agent)
-  claim if succeeds { result == @group_of(agent, @actual) }
+  claim if succeeds { identical(result, @group_of(agent, @actual)) }
   claim if succeeds {
     every version in @state.worlds {
-      if confuses(@model, @state, agent, @actual, version) { result.has(@value_of(version)) }
+      if confuses(@model, @state, agent, @actual, version) {
+        has_identical(result, @value_of(version))
+      }
     }
   }
 
@@ -190,11 +192,14 @@ pub fn Situation.possible_for(self, agent: Str) -> List<W> fails UnknownName {
 // several if the agent can tell its versions apart.
 pub fn Situation.groups_for(self, agent: Str) -> List<List<W>> fails UnknownName {
   claim succeeds == @model.agents.has(agent)
-  claim if succeeds { result.has(@group_of(agent, @actual)) }
+  claim if succeeds {
+    any group in result { identical(group, @group_of(agent, @actual)) }
+  }
+
   claim if succeeds {
     every group in result {
       every value in group {
-        any version in @state.worlds { value == @value_of(version) }
+        any version in @state.worlds { identical(value, @value_of(version)) }
       }
     }
   }
@@ -203,7 +208,7 @@ pub fn Situation.groups_for(self, agent: Str) -> List<List<W>> fails UnknownName
     any samples: List<World> {
       has_one_of_each_group(@model, @state, agent, samples)
         and result.size == samples.size
-        and every at, sample in samples { result[at] == @group_of(agent, sample) }
+        and every at, sample in samples { identical(result[at], @group_of(agent, sample)) }
     }
   }
 
@@ -233,14 +238,19 @@ fn Situation.values_of(self, versions: [World]) -> List<W> {
   proved require are_in_given_order(versions)
   proved require every version in versions { @state.worlds.has(version) }
 
-  claim result == @listed(versions)
-  claim every version in versions { result.has(@value_of(version)) }
+  claim identical(result, @listed(versions))
+  claim every version in versions { has_identical(result, @value_of(version)) }
   claim every value in result {
-    any version in @state.worlds { value == @value_of(version) }
+    any version in @state.worlds { identical(value, @value_of(version)) }
   }
 
   proof @versions.lists_each_once(versions)
   @versions.values_of(versions, @values)
+}
+
+// Unlike `has`, this finds a value that doesn't equal itself, such as NaN.
+spec fn has_identical<W: Owned>(values: [W], value: W) -> Bool {
+  any listed in values { identical(listed, value) }
 }
 
 // The remaining worlds that the agent can't tell from `here`.
@@ -272,8 +282,9 @@ pub fn Situation.ask(self, question: Statement) -> Answer<W> fails UnknownName {
 
   claim if succeeds and question is :knows(agent, _) and not result.is_true {
     any doubt in result.doubts {
-      doubt.from == @actual_world() and any version in @state.worlds {
-        confuses(@model, @state, agent, @actual, version) and doubt.world == @value_of(version)
+      identical(doubt.from, @actual_world()) and any version in @state.worlds {
+        confuses(@model, @state, agent, @actual, version)
+          and identical(doubt.world, @value_of(version))
       }
     }
   }
@@ -319,7 +330,9 @@ spec fn Situation.gives(self, found: Doubt<World>, given: Doubt<W>) -> Bool {
 }
 
 spec fn Situation.is_version(self, version: World, value: W, shown: [Size]) -> Bool {
-  @values.get(@versions.origin(version)) == value and @versions.history(version) == shown
+  @values.get(@versions.origin(version)) is some(listed)
+    and identical(listed, value)
+    and @versions.history(version) == shown
 }
 
 // Says something that everyone hears and believes, which removes the worlds where it was false. A
@@ -402,7 +415,7 @@ pub fn Situation.show(edit self, listeners: [Text], statements: [Statement], pos
       and statements.get(position) is some(shown)
       and holds(before.model, before.state, shown, before.actual))
   claim if fails { identical(self, before) }
-  claim identical(@values, before.values) and @actual_world() == before.actual_world()
+  claim identical(@values, before.values) and identical(@actual_world(), before.actual_world())
   claim if succeeds {
     any choices: List<Choice> {
       @is_after_showing(before, listeners, statements, position, choices)

@@ -5,6 +5,18 @@ import ./logic/offer { announcing }
 import ./logic/partition { max_worlds }
 import ./logic/search { one_precedes }
 
+// A new situation has all the worlds that it was given, in their order. This isn't a claim of
+// `new`, since importers would prove that again for their own types, and some of those proofs fail.
+pub fn starts_with_all<W: Owned + Copy + Equal>(worlds: [W], actual: W) -> Situation<W> {
+  require worlds.size <= max_worlds
+
+  claim if succeeds { identical(result.remaining(), worlds) }
+
+  situation = Situation<W>.new(worlds, actual)
+  proof situation.lists_all()
+  situation
+}
+
 // Nobody knows something that's false.
 pub proof fn knowledge_is_true(situation: Situation<Int>, agent: Text, statement: Statement) {
   claim if situation.ask(:knows(agent, statement)) returns answer and answer.is_true {
@@ -265,7 +277,7 @@ pub fn knows_it_is_lucky(numbers: [Int], actual: Int) -> Bool {
     }
   }
 
-  var game = Situation<Int>.new(numbers, actual)
+  var game = starts_with_all(numbers, actual)
   game.add_variable("the number", number => number)
   game.add_agent("Ann", number => number / 10)
   game.add_fact("lucky", number => number % 13 == 0)
@@ -279,7 +291,7 @@ pub data Item { name: Text, price: F64 }
 pub fn with_floats(items: [Item], actual: Item, said: Statement) -> Situation<Item> {
   require items.size <= max_worlds
 
-  var shop = Situation<Item>.new(items, actual)
+  var shop = starts_with_all(items, actual)
   shop.add_agent("Ann", item => item.name)
   shop.add_fact("dear", item => item.price > 2.0)
   shop.add_variable("the price", item => item.price.bits())

@@ -137,6 +137,7 @@ pub proof fn Versions.lists_each_once(self, versions: [World]) {
   require are_in_given_order(versions) and every version in versions { version < @count }
 
   claim are_in_given_order(@worlds_among(versions))
+  claim if @shown.is_empty() { @worlds_among(versions) == versions }
   claim every world: World {
     @worlds_among(versions).has(world) == any version in versions { @origin(version) == world }
   }

@@ -2,6 +2,15 @@
 
 part of knows
 
+// Until something is said or shown, each world remains as its own only version.
+internal proof fn Situation.lists_all(self) {
+  require @versions == Versions.new(@values.size) and @state == State.new(@values.size)
+
+  claim identical(@listed(@state.worlds), @values)
+
+  @versions.lists_each_once(@state.worlds)
+}
+
 // A telling leaves an agent who isn't a listener with the same possible worlds.
 internal proof fn Situation.told_nothing(
   self,
