@@ -13,7 +13,10 @@ trap 'rm -rf "$work"' EXIT
 failures=0
 
 stet new "$work/command" tool empty > /dev/null
-(cd "$work/command" && stet add "$package" games/knows > /dev/null)
+stet new "$work/page" web > /dev/null
+for project in command page; do
+  (cd "$work/$project" && stet add "$package" games/knows > /dev/null)
+done
 
 # Takes a title and the right report, and reads a module that has `fn report() -> Text`.
 command_reports() {
@@ -23,6 +26,20 @@ command_reports() {
 
 release_and_run() {
   stet release && said=$(out/main) && echo "It printed: $said" && [ "$said" = "$1" ]
+}
+
+# The same, for a page. Its release runs the test that reads the report back.
+page_reports() {
+  source=$work/page/site/src
+  { cat; printf '\nview Page() {\n  <p>{report() catch e { "{e}" }}</p>\n}\n'; } > "$source/app.stet"
+  cat > "$source/app.tests" <<END
+import test_tabs { css, open_tab }
+
+test "the page shows the report" with test_tabs {
+  expect open_tab("/").texts(css("p")) == [\`$2\`]
+}
+END
+  check page "$1" stet release
 }
 
 check() {
@@ -38,6 +55,46 @@ check() {
     failures=$((failures + 1))
   fi
 }
+
+page_reports "two coins" 'HH HT TH TT; false HT; [1, 0]; ["HH"] HH [["HH", "TH"], ["HT", "TT"]]' <<'END'
+import games/knows { Situation, Statement }
+
+fn report() -> Text {
+  var coins = Situation<Text>.new(["HH", "HT", "TH", "TT"], actual: "HH")
+  coins.add_agent("Ann", world => world[0])
+  coins.add_agent("Bo", world => world[1])
+  coins.add_fact("there's a head", world => world.has('H'))
+  coins.add_variable("both coins", world => world)
+
+  ann_knows: Statement = :knows_value("Ann", "both coins")
+  answer = coins.ask(ann_knows)
+  offers: List<Statement> = [:not(:knows_value("Bo", "both coins")), :fact("there's a head")]
+  plan = coins.plan(offers, goal: ann_knows) else []
+  before = "{coins.remaining().join(" ")}; {answer.is_true} {answer.doubts[0].world}; {plan}"
+
+  coins.tell(["Ann"], [:value("both coins")])
+  "{before}; {coins.possible_for("Ann")} {coins.actual_world()} {coins.groups_for("Bo")}"
+}
+END
+
+page_reports "three dates" '["July 16"] true' <<'END'
+import games/knows { Situation }
+
+data Date { month: Text, day: Int }
+
+fn report() -> Text {
+  birthday = Date { month: "July", day: 16 }
+  dates: List<Date> = [Date { month: "May", day: 15 }, Date { month: "May", day: 16 }, birthday]
+  var puzzle = Situation<Date>.new(dates, actual: birthday)
+  puzzle.add_agent("Ann", date => date.month)
+  puzzle.add_agent("Bo", date => date.day)
+  puzzle.add_variable("the date", date => date)
+
+  puzzle.announce(:knows_value("Ann", "the date"))
+  left = puzzle.remaining().map(date => "{date.month} {date.day}")
+  "{left} {puzzle.ask(:knows_value("Bo", "the date")).is_true}"
+}
+END
 
 command_reports "an agent's groups" '[["HH", "HT"], ["TH", "TT"]] [[1, 3], [2, 4]]' <<'END'
 import games/knows { Situation }
