@@ -197,6 +197,7 @@ fn report() -> Text {
 }
 END
   command_reports "every call, with worlds that are $1" "$report" < "$work/every_call"
+  page_reports "every call, with worlds that are $1" "$report" < "$work/every_call"
 }
 
 every_call_with Int '1, 2'
