@@ -23,7 +23,7 @@ import ./logic/showing { Choice, after_showing, choices_in }
 import ./logic/state { State, are_same, follows_from_both, holds_in_both, one_state_follows }
 import ./logic/statement
 import ./logic/truth { after_saying, after_telling, is_true_at }
-import ./logic/versions { Versions }
+import ./logic/versions { Versions, value_at }
 
 pub type Statement = statement.Statement
 pub type Topic = statement.Topic
@@ -63,6 +63,9 @@ FalseShowing is Shown {
 pub data Answer<W: Owned> { is_true: Bool, doubts: List<Doubt<W>> }
 
 // Some possible worlds, each a value of your own type W, and the agents who wonder which is actual.
+//
+// Each importer's release checks generic code again for its own W, and a page's rejects any guard
+// there that takes a claim to prove. So such a guard belongs in a function that isn't generic.
 pub type Situation<W: Owned + Copy + Equal> {
   values: List<W>,
   versions: Versions,
@@ -161,7 +164,7 @@ pub fn Situation.actual_world(self) -> W { @value_of(@actual) }
 fn Situation.value_of(self, version: World) -> W {
   proved require version < @versions.count
 
-  @values[@versions.world_of(version)]
+  value_at(@values, @versions.world_of(version))
 }
 
 // Returns the worlds that nothing has removed, in the order that they were given.
@@ -387,13 +390,7 @@ pub fn Situation.tell(edit self, listeners: [Text], topics: [Topic]) fails Unkno
   claim identical(self, Situation { ..old self, state: @state })
 
   @model.check_telling(listeners, topics)
-  for done, agent in listeners {
-    invariant @state.fits(@model) and are_same(@model, old @state, @state)
-    invariant every earlier in 0..done { @state.listeners.has(listeners[earlier]) }
-
-    @state.add_listener(@model, agent)
-  }
-
+  @state.add_listeners(@model, listeners)
   spec ready = @state
   @state = after_telling(@model, @state, listeners, topics)
   proof follows_from_both(@model, ready, old @state, :tell(listeners, topics), @state)
@@ -596,11 +593,7 @@ internal fn Situation.problem(self, offers: [Offer], goal: Statement) -> Problem
 
   // If every state has groups for the same listeners, then states that are the same are equal.
   var start = copy @state
-  for offer in offers {
-    for agent in offer.listeners() {
-      if @model.agents.has(agent) { start.add_listener(@model, agent) }
-    }
-  }
+  for offer in offers { start.add_listeners(@model, offer.listeners()) }
 
   Problem { model: @model, start, actual: @actual, offers, goal }
 }

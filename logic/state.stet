@@ -141,6 +141,21 @@ pub fn State.add_listener(edit self, model: Model, agent: Str) {
   @groups.push(view)
 }
 
+// Does the same for each of these agents that has been added to the model.
+pub fn State.add_listeners(edit self, model: Model, agents: [Text]) {
+  proved require @fits(model)
+
+  claim @fits(model) and are_same(model, old self, self)
+  claim (old @listeners).is_prefix_of(@listeners)
+  claim every agent in agents {
+    if model.agents.has(agent) { @listeners.has(agent) }
+  }
+
+  for agent in agents {
+    if model.agents.has(agent) { @add_listener(model, agent) }
+  }
+}
+
 // Returns the state with just the worlds that have true at their positions.
 pub fn State.keeping(self, truths: [Bool]) -> State {
   proved require truths.size == @worlds.size

@@ -88,10 +88,29 @@ pub fn Versions.values_of<W: Owned + Copy>(self, versions: [World], values: [W])
   claim terminates
   claim identical(result, @worlds_among(versions).map(world => values[world]))
 
-  if @shown.is_empty() { return versions.map(world => values[world]) }
+  proof @lists_each_once(versions)
+  if @shown.is_empty() { return versions.map(world => value_at(values, world)) }
+  @worlds_of(versions).map(world => value_at(values, world))
+}
+
+// This is apart from `values_of`, which each importer proves again for its own type.
+fn Versions.worlds_of(self, versions: [World]) -> List<World> {
+  proved require not @shown.is_empty() and every version in versions { version < @count }
+
+  claim result == @worlds_among(versions)
+
   var worlds = versions.map(version => @origins[version])
   worlds.dedup()
-  worlds.map(world => values[world])
+  worlds
+}
+
+// A page's release would reject a plain index here. See the note on `Situation`.
+pub fn value_at<W: Owned + Copy>(values: [W], world: World) -> W {
+  proved require world < values.size
+
+  claim never panics
+
+  values.get(world) else panic("the caller has proved that it's there")
 }
 
 // Takes groups of worlds, and puts each version in its world's group.
