@@ -1,6 +1,7 @@
 // Checks that asking a deep question takes only a few times as long as announcing it.
 
 import knows { Answer, FalseAnnouncement, Situation, Statement }
+import random
 
 // Each world is linked only to its neighbors, so a doubt moves one world along at each level.
 fn line_of(count: Size) -> Situation<Int> {
@@ -38,7 +39,70 @@ fn ask_200_deep(other: Int) -> Answer<Int> {
   ask_in_time("200 levels, about {other}", line, question)
 }
 
+// Puts a statement inside another, of one of eight kinds. Some have other parts beside it.
+fn wrapped(take inner: Statement, kind: Int, agent: Text) -> Statement {
+  beside: Statement = :knows(agent, :knows("Ann", :fact("positive")))
+  match kind {
+    0 => :knows(agent, inner)
+    1 => :knows_whether(agent, inner)
+    2 => :common_knowledge([agent], inner)
+    3 => :not(:knows(agent, :not(inner)))
+    4 => :knows(agent, :all([inner, beside]))
+    5 => :knows(agent, :any([beside, inner, :knows_value(agent, "n")]))
+    6 => :all([inner, :knows_value(agent, "n")])
+    else => :not(inner)
+  }
+}
+
+fn random_agent(edit rng: random.Rng) -> Text {
+  if rng.below(2) == 0 { "Ann" } else { "Bo" }
+}
+
+fn chain(edit rng: random.Rng, depth: Int, kinds: [Int]) -> Statement {
+  var question: Statement = :fact("positive")
+  for _ in 0..depth {
+    question = wrapped(question, kinds[rng.below(kinds.size)], random_agent(edit rng))
+  }
+
+  question
+}
+
+// Every level has two parts that are equally deep.
+fn tree(edit rng: random.Rng, depth: Int) -> Statement {
+  decreases depth
+
+  if depth <= 0 { return :fact("positive") }
+  :knows(random_agent(edit rng), :all([tree(edit rng, depth - 1), tree(edit rng, depth - 1)]))
+}
+
+fn named_line(count: Size) -> Situation<Int> {
+  var line = line_of(count)
+  line.add_fact("positive", n => n > 0)
+  line.add_variable("n", n => n)
+  line
+}
+
+fn every_shape() {
+  var rng = random.new(1)
+  line = named_line(50_000)
+  for kind in 0..8 {
+    _ = ask_in_time("a chain of kind {kind}", line, chain(edit rng, 200, [kind]))
+  }
+
+  for _ in 0..8 {
+    kinds = List.filled_by(3, _ => rng.below(8))
+    _ = ask_in_time("a chain of kinds {kinds}", line, chain(edit rng, 200, kinds))
+  }
+
+  _ = ask_in_time("a tree", named_line(2000), tree(edit rng, 14))
+
+  // With few worlds, what counts is the work for each part, and for each doubt that's passed up.
+  _ = ask_in_time("10,000 levels", named_line(2), chain(edit rng, 10_000, [1]))
+  _ = ask_in_time("30,000 small doubts", named_line(4), chain(edit rng, 30_000, [6]))
+}
+
 fn main() {
+  every_shape()
   if ask_200_deep(999_798) != (Answer { is_true: true, doubts: [] }) { panic("it should be true") }
 
   answer = ask_200_deep(999_799)
