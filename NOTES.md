@@ -48,7 +48,7 @@ After a showing, each version of a world counts as a world in these.
 - A name that's added late has to make sense in removed worlds. Its function is called on every world, so `n => 6 % n == 0` panics even after "n isn't 0" was announced.
 - A world that's listed twice is kept twice, which changes no answer.
 - The actual world is the first listed that's `==` to `actual`. So worlds that are equal shouldn't differ in a way that a name can see, as 0.0 and -0.0 do.
-- A statement's depth has no limit, so a very deep one is slow to explain, or fills the stack and panics.
+- A statement's depth has no limit, so a very deep one may have doubts that are slow to write out, or fill the stack and panic.
 - `:all([])` is true, `:any([])` is false, and common knowledge among nobody is plain truth.
 
 ### Doubts

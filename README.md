@@ -187,7 +187,7 @@ logic/meaning.stet defines what a statement means and what each announcement and
 The tests use published puzzles, and random situations that are compared with a slow version written from the specification. These rest on the tests alone:
 - Whether a search gives up when it passes `max_states` only among series as long as the plan. It counts the situations up to and including the one that the plan ends in.
 - That an answer has no extra doubts, that outer ones come first, and that only common knowledge has a chain.
-- That removed worlds don't slow questions and searches.
+- That removed worlds don't slow questions and searches, and what "Size" says of a question's time and memory.
 - That a printed statement reads back as itself. Your names are printed as they are, so one with "and" or "or" in it can still mislead.
 - The order of the groups from `groups_for`.
 - Which name or position a failure reports, and the wording of printed text. These have just example tests.
@@ -200,4 +200,7 @@ With 20 agents and a million worlds, a question about each agent takes about 0.1
 - A telling takes a pass over the worlds for each topic and each listener, and keeps 4 bytes a world for each listener, which later announcements update. With a million worlds, telling 19 listeners 20 topics takes about 1 s.
 - **Showings multiply the versions,** and all that's said here of worlds then goes for versions. Each version becomes one for each statement that's true in it, so k showings of 3 statements can make 3^k of one world, even if they show the same card again. Only announcements and showings remove any.
 - A showing rebuilds the tables of every name, and holds the old ones until it's done. Each version keeps about 8 bytes, and 4 more for each agent and variable, 1 for each fact and 8 for each showing so far. With 6 agents and 20 facts, six showings that turn a million worlds into 12 million versions take 2.3 s and 1.7 GB.
-- Explaining an answer takes time and memory that grow with the square of the question's depth. A depth of 1,000 over 1,000 worlds takes 0.7 s, and 10,000 takes over a minute. Statements are walked by recursion, so one that's deep enough to fill the stack panics, as a million levels does.
+- Asking takes at most about four times as long as announcing the same statement, at any depth, apart from writing out the doubts. With a million worlds, 200 nested `:knows` take 1 s to ask, and 0.6 s to announce.
+- A question with up to four levels of `:knows`, `:knows_whether` or `:common_knowledge` takes about as much memory as announcing it, however many parts it has. A deeper one also keeps up to a byte a world for each of those that's in it, which is 200 MB for the question above.
+- Each doubt holds a copy of its statement, so doubts at every level take time and memory that grow with the square of the depth. A depth of 1,000 takes 0.1 s, and 10,000 takes 9 s and 6.5 GB.
+- Statements are walked by recursion, so one that's deep enough to fill the stack panics, as a million levels does.

@@ -8,7 +8,7 @@ must only panic explicitly
 part proofs/knows
 
 import ./logic/common
-import ./logic/doubt { doubts_in, explains, is_clearest, is_genuine }
+import ./logic/doubt { answer_at, explains, is_clearest, is_genuine }
 import ./logic/meaning {
   after_rounds, are_all_choices, are_all_news, can_show, confuses, follows_announcement,
   follows_offer, follows_showing, follows_telling, has_one_of_each_group, has_same_value, holds,
@@ -22,7 +22,7 @@ import ./logic/search { Problem }
 import ./logic/showing { Choice, after_showing, choices_in }
 import ./logic/state { State, are_same, follows_from_both, holds_in_both, one_state_follows }
 import ./logic/statement
-import ./logic/truth { after_saying, after_telling, is_true_at }
+import ./logic/truth { after_saying, after_telling }
 import ./logic/versions { Versions, value_at }
 
 pub type Statement = statement.Statement
@@ -293,11 +293,8 @@ pub fn Situation.ask(self, question: Statement) -> Answer<W> fails UnknownName {
   }
 
   @model.check_names(question)
-  found = doubts_in(@model, @state, question, @actual)
-  Answer {
-    is_true: is_true_at(@model, @state, question, @actual),
-    doubts: found.map(each => @with_values(each)),
-  }
+  (is_true, found) = answer_at(@model, @state, question, @actual)
+  Answer { is_true, doubts: found.map(each => @with_values(each)) }
 }
 
 fn Situation.with_values(self, found: Doubt<World>) -> Doubt<W> {

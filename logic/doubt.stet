@@ -3,10 +3,11 @@
 import ./common { Link, chain_to_false, is_chain }
 import ./meaning { confuses, has_same_value, holds, is_within }
 import ./model { Model }
+import ./notes { Notes, Worked, are_notes_on }
 import ./partition { World }
 import ./state { State }
 import ./statement { Statement }
-import ./truth { truths_of }
+import ./truth { are_truths_of }
 
 // Why a statement about knowledge is false in the world `from`: `world` hasn't been ruled out.
 pub data Doubt<W: Owned> {
@@ -43,56 +44,118 @@ fn version_text<W: Owned + Shown>(world: W, shown: [Size]) -> Text {
   "{world} with {noun} {shown.map(position => "{position}").join(" then ")} shown"
 }
 
-// Returns a doubt for each part of the statement that says someone knows, and is false. What's
-// inside such a part is explained next, in the world that causes the doubt.
-pub fn doubts_in(
+// No part of a question is worked out more often than this. A question that's no deeper needs no
+// notes.
+const max_passes = 4
+
+// Returns whether the statement is true, and a doubt for each part of it that says someone knows,
+// and is false. What's inside such a part is explained next, in the world that causes the doubt.
+pub fn answer_at(
   model: Model,
   state: State,
   statement: Statement,
   here: World,
-) -> List<Doubt<World>> {
+) -> (Bool, List<Doubt<World>>) {
   proved require state.fits(model) and model.defines(statement) and state.worlds.has(here)
 
-  claim every doubt in result { is_genuine(model, state, doubt) }
-  claim every doubt in result { is_clearest(model, state, doubt) }
-  claim explains(model, state, result, statement, here)
+  claim result.0 == holds(model, state, statement, here)
+  claim every doubt in result.1 { is_genuine(model, state, doubt) }
+  claim every doubt in result.1 { is_clearest(model, state, doubt) }
+  claim explains(model, state, result.1, statement, here)
+
+  var doubts = List<Doubt<World>>()
+  is_true = explain(model, state, statement, here, :blank, max_passes, edit doubts)
+  (is_true, doubts)
+}
+
+// Adds the statement's doubts to the list, and returns whether it's true.
+fn explain(
+  model: Model,
+  state: State,
+  statement: Statement,
+  here: World,
+  notes: Notes,
+  spare: Size,
+  edit doubts: List<Doubt<World>>,
+) -> Bool {
+  proved require state.fits(model) and model.defines(statement) and state.worlds.has(here)
+  proved require are_notes_on(model, state, statement, notes, spare)
+  proved require are_right(model, state, doubts)
+
+  claim result == holds(model, state, statement, here)
+  claim are_right(model, state, doubts) and every doubt in old doubts { doubts.has(doubt) }
+  claim explains(model, state, doubts, statement, here)
 
   match statement {
-    :fact(_) => []
-    :not(inner) => doubts_in(model, state, inner, here)
+    :fact(name) => model.facts[name][here]
+    :not(inner) => not explain(model, state, inner, here, notes, spare, edit doubts)
     :all(parts) | :any(parts) => {
-      var doubts = List<Doubt<World>>()
+      var is_all_true = true, is_any_true = false
       for at, part in parts {
+        invariant are_right(model, state, doubts)
+          and every doubt in old doubts { doubts.has(doubt) }
+        invariant every done in 0..at { explains(model, state, doubts, parts[done], here) }
+        invariant is_all_true == every done in 0..at { holds(model, state, parts[done], here) }
+        invariant is_any_true == any done in 0..at { holds(model, state, parts[done], here) }
+
         spec before = doubts
-        found = doubts_in(model, state, part, here)
-        proof more_doubts_still_explain(model, state, found, before + found, part, here)
-        prove every done in 0..at { explains(model, state, before + found, parts[done], here) } by {
-          more_doubts_still_explain(model, state, before, before + found, parts[done], here)
+        is_true = explain(model, state, part, here, notes.on_part(at), spare, edit doubts)
+        prove every done in 0..at { explains(model, state, doubts, parts[done], here) } by {
+          more_doubts_still_explain(model, state, before, doubts, parts[done], here)
         }
 
-        doubts.append(found)
+        if is_true { is_any_true = true } else { is_all_true = false }
       }
 
-      doubts
+      if statement is :all(_) { is_all_true } else { is_any_true }
     }
     :knows(_, inner) | :knows_whether(_, inner) | :common_knowledge(_, inner) => {
-      doubt =
-        doubt_about(model, state, statement, here) else return doubts_in(model, state, inner, here)
+      if notes is :inside(truths, deeper) {
+        there = add_doubt(model, state, statement, here, truths, edit doubts)
+        _ = explain(model, state, inner, there else here, deeper, spare, edit doubts)
+        return there is none
+      }
 
-      deeper = doubts_in(model, state, inner, doubt.world)
-      proof more_doubts_still_explain(model, state, deeper, [doubt] + deeper, inner, doubt.world)
-      [doubt] + deeper
+      var worked = Worked {}
+      worked.work_out(model, state, inner, spare - 1)
+      there = add_doubt(model, state, statement, here, worked.truths, edit doubts)
+      _ = take worked.truths
+      _ = explain(model, state, inner, there else here, worked.notes, spare - 1, edit doubts)
+      there is none
     }
-    :knows_value(_, _) => {
-      doubt = doubt_about(model, state, statement, here) else return []
-      [doubt]
-    }
+    :knows_value(_, _) => add_doubt(model, state, statement, here, [], edit doubts) is none
   }
 }
 
-// Returns why a statement about knowledge is false, or none if it's true.
-fn doubt_about(model: Model, state: State, statement: Statement, here: World) -> Doubt<World>? {
+// If a statement about knowledge is false, this adds its doubt, and returns that doubt's world.
+fn add_doubt(
+  model: Model,
+  state: State,
+  statement: Statement,
+  here: World,
+  truths: [Bool],
+  edit doubts: List<Doubt<World>>,
+) -> World? {
   proved require state.fits(model) and model.defines(statement) and state.worlds.has(here)
+  proved require are_truths_inside(model, state, statement, truths)
+
+  doubt = try doubt_about(model, state, statement, here, truths)
+  world = doubt.world
+  doubts.push(doubt)
+  world
+}
+
+// Returns why a statement about knowledge is false, or none if it's true. `truths` are those of the
+// statement inside it, if it has one.
+fn doubt_about(
+  model: Model,
+  state: State,
+  statement: Statement,
+  here: World,
+  truths: [Bool],
+) -> Doubt<World>? {
+  proved require state.fits(model) and model.defines(statement) and state.worlds.has(here)
+  proved require are_truths_inside(model, state, statement, truths)
 
   claim if statement is not (:fact(_) | :not(_) | :all(_) | :any(_)) {
     (result is none) == holds(model, state, statement, here)
@@ -106,9 +169,7 @@ fn doubt_about(model: Model, state: State, statement: Statement, here: World) ->
 
   world = match statement {
     :fact(_) | :not(_) | :all(_) | :any(_) => return none
-    :knows(agent, inner) => {
-      truths = truths_of(model, state, inner)
-
+    :knows(agent, _) => {
       // If the thing simply isn't so, that's the clearest reason.
       if truths[state.position_of(here)] {
         try first_alike(model, state, agent, here, at => not truths[at])
@@ -116,8 +177,7 @@ fn doubt_about(model: Model, state: State, statement: Statement, here: World) ->
         here
       }
     }
-    :knows_whether(agent, inner) => {
-      truths = truths_of(model, state, inner)
+    :knows_whether(agent, _) => {
       is_true_here = truths[state.position_of(here)]
       try first_alike(model, state, agent, here, at => truths[at] != is_true_here)
     }
@@ -125,8 +185,7 @@ fn doubt_about(model: Model, state: State, statement: Statement, here: World) ->
       labels = model.variables[variable].labels
       try first_alike(model, state, agent, here, at => labels[state.worlds[at]] != labels[here])
     }
-    :common_knowledge(group, inner) => {
-      truths = truths_of(model, state, inner)
+    :common_knowledge(group, _) => {
       (chain, end) = try chain_to_false(model, state, group, truths, state.position_of(here))
       return Doubt { statement, from: here, world: state.worlds[end], chain }
     }
@@ -150,6 +209,25 @@ inline fn first_alike(
   }
 
   none
+}
+
+spec fn are_truths_inside(
+  model: Model,
+  state: State,
+  statement: Statement,
+  truths: [Bool],
+) -> Bool {
+  if statement is :knows(_, inner) | :knows_whether(_, inner) | :common_knowledge(_, inner) {
+    are_truths_of(model, state, inner, truths)
+  } else {
+    statement is :knows_value(_, _)
+  }
+}
+
+spec fn are_right(model: Model, state: State, doubts: [Doubt<World>]) -> Bool {
+  every doubt in doubts {
+    is_genuine(model, state, doubt) and is_clearest(model, state, doubt)
+  }
 }
 
 // Whether the doubt's world still remains, is one that the agent can't rule out, and is at odds

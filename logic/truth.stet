@@ -149,21 +149,50 @@ pub fn truths_of(model: Model, state: State, statement: Statement) -> List<Bool>
 
       truths
     }
-    :knows(agent, inner) => {
-      truths = truths_of(model, state, inner)
-      known(state.view_of(model, agent), truths)
-    }
-    :knows_whether(agent, inner) => {
-      values = truths_of(model, state, inner).map(is_true => u32(Int(is_true)))
-      settled(state.view_of(model, agent), values)
-    }
+    :knows(_, inner) | :knows_whether(_, inner) | :common_knowledge(_, inner) =>
+      truths_around(model, state, statement, truths_of(model, state, inner))
     :knows_value(agent, variable) => {
       values = model.variables[variable]
       settled(state.view_of(model, agent), state.worlds.map(world => values.labels[world]))
     }
-    :common_knowledge(group, inner) =>
-      commonly_known(model, state, group, truths_of(model, state, inner))
   }
+}
+
+// Returns the truths of a statement about knowledge, given those of the statement inside it.
+pub inline fn truths_around(
+  model: Model,
+  state: State,
+  statement: Statement,
+  take inside: List<Bool>,
+) -> List<Bool> {
+  proved require state.fits(model) and model.defines(statement)
+  proved require statement is :knows(_, inner)
+      | :knows_whether(_, inner)
+      | :common_knowledge(_, inner)
+    and are_truths_of(model, state, inner, inside)
+
+  claim are_truths_of(model, state, statement, result)
+
+  match statement {
+    :knows(agent, _) => known(state.view_of(model, agent), inside)
+    :knows_whether(agent, _) => {
+      values = inside.map(is_true => u32(Int(is_true)))
+      _ = take inside
+      settled(state.view_of(model, agent), values)
+    }
+    :common_knowledge(group, _) => commonly_known(model, state, group, inside)
+    :fact(_) | :not(_) | :all(_) | :any(_) | :knows_value(_, _) => never
+  }
+}
+
+pub spec fn are_truths_of(
+  model: Model,
+  state: State,
+  statement: Statement,
+  truths: [Bool],
+) -> Bool {
+  truths.size == state.worlds.size
+    and every at, world in state.worlds { truths[at] == holds(model, state, statement, world) }
 }
 
 // Returns, for each world, whether `truths` is true throughout that world's group.

@@ -68,6 +68,7 @@ fn chain(edit rng: random.Rng, depth: Int, kinds: [Int]) -> Statement {
 }
 
 // Every level has two parts that are equally deep.
+// allow(deep-input): its one caller passes a small number.
 fn tree(edit rng: random.Rng, depth: Int) -> Statement {
   decreases depth
 
