@@ -1,6 +1,7 @@
 // Holds calls to the memory that README.md says they take.
 
-import knows { Situation, Statement }
+import knows { GaveUp, Offer, Situation, Statement }
+import random
 import tasks
 
 const world_count = 20_000
@@ -38,4 +39,36 @@ test "a deeper one keeps a byte a world for each level" {
 
 test "a list of many deep parts keeps tables for no more than two of them" {
   expect_true_within(8 + 2 * 10, known(2, :all(List.filled(50, known(10, :fact("small"))))))
+}
+
+fn search_bytes_by_rule(worlds: Int, listeners: Int, max_states: Int) -> Int {
+  max_states * (listeners + 1) * 8 * worlds
+}
+
+test "a search stays within the rule, with few or many worlds and listeners" {
+  worlds = each(2, 3, 12, 33, 257)
+  listeners = each(0, 1, 4, 20)
+  var rng = random.new(each(0..3))
+
+  // Each of these offers removes one world, so situations stay nearly as large as they can be.
+  var numbers = Situation<Int>.new(List.filled_by(worlds, n => n), actual: 0)
+  var offers = List<Offer>()
+  for other in 1..min(worlds, 12) {
+    numbers.add_fact("not {other}", n => n != other)
+    offers.push(:announce(:fact("not {other}")))
+  }
+
+  // A listener counts whether it's told by an offer, or was told before.
+  for agent in 0..listeners {
+    name = "agent {agent}".pad_end(1 + rng.below(16))
+    numbers.add_agent(name, _ => 0)
+    telling: Offer = :tell([name], [:whether(:fact("not 1"))])
+    if rng.below(4) == 0 { numbers.carry_out(telling) } else { offers.push(telling) }
+  }
+
+  max_states = 100 + rng.below(1000)
+  limits = tasks.Limits { memory: search_bytes_by_rule(worlds, listeners, max_states) }
+  expect tasks.isolated(limits, () => {
+    (numbers.plan_with_tellings(offers, :any([]), max_states) catch GaveUp(_) { none }) is none
+  })
 }
