@@ -187,7 +187,7 @@ logic/meaning.stet defines what a statement means and what each announcement and
 The tests use published puzzles, and random situations that are compared with a slow version written from the specification. These rest on the tests alone:
 - Whether a search gives up when it passes `max_states` only among series as long as the plan. It counts the situations up to and including the one that the plan ends in.
 - That an answer has no extra doubts, that outer ones come first, and that only common knowledge has a chain.
-- That removed worlds don't slow questions and searches, and what "Size" says of a question's time and memory.
+- That removed worlds don't slow questions and searches, and what "Size" says of a question's time and memory, and of a search's memory.
 - That a printed statement reads back as itself. Your names are printed as they are, so one with "and" or "or" in it can still mislead.
 - The order of the groups from `groups_for`.
 - Which name or position a failure reports, and the wording of printed text. These have just example tests.
@@ -195,7 +195,11 @@ The tests use published puzzles, and random situations that are compared with a 
 ## Size
 With 20 agents and a million worlds, a question about each agent takes about 0.1 s, common knowledge among them all about 5 s, and a plan of 20 steps about 1 s (test/large.stet).
 - Questions, messages and searches cost only as much as the worlds that remain. Adding a name or copying a Situation costs as much as all that you started with, plus the versions that the last showing left.
-- A search may have to try exponentially many situations, so pass `max_states` if you don't control the offers. Choose it by your memory, since each situation takes about 8 bytes for each world in it, and as much again for each agent who's a listener of an offer, or of a telling since the last showing. With a million worlds, 500 situations can take 3.5 GB, or 100 with two listeners 2.8 GB.
+- A search may have to try exponentially many situations, so pass `max_states` if you don't control the offers. Choose it by your memory, since a search takes at most **`max_states` × (listeners + 1) × (300 + 12 × worlds) bytes.**
+  - Count the worlds that remain, and each agent who's a listener of an offer, or of a telling since the last showing. With 2 worlds, 20 listeners and a limit of 500,000, that gives 3.4 GB, and the search takes 1.5 GB. With a million worlds, no listeners and a limit of 300, it gives 3.6 GB for 2.4 GB.
+  - It leaves out the Situation and the offers themselves, and the memory to carry out one offer or judge the goal, which is what that takes outside a search.
+  - It allows for listeners' names of up to 16 bytes, and series of up to 20 steps. Beyond those, each situation takes up to three times the length of each name, and 8 bytes a step.
+  - It's measured for native programs, and nothing enforces it.
 - A repeated round costs as much as announcing each of its statements in each round, and there can be as many rounds as worlds. With 20 agents and a million worlds, 19 rounds take 0.7 s. If each round removes just one world, the time grows with the square of their number, so 10,000 take 0.3 s and 100,000 take 32 s.
 - A telling takes a pass over the worlds for each topic and each listener, and keeps 4 bytes a world for each listener, which later announcements update. With a million worlds, telling 19 listeners 20 topics takes about 1 s.
 - **Showings multiply the versions,** and all that's said here of worlds then goes for versions. Each version becomes one for each statement that's true in it, so k showings of 3 statements can make 3^k of one world, even if they show the same card again. Only announcements and showings remove any.

@@ -7,7 +7,7 @@ import unix
 const listeners = 20
 const max_states = 500_000
 
-fn bytes_by_rule(worlds: Int) -> Int { max_states * (listeners + 1) * 8 * worlds }
+fn bytes_by_rule(worlds: Int) -> Int { max_states * (listeners + 1) * (300 + 12 * worlds) }
 
 // Each offer tells one more agent, so each set of them is a situation of its own.
 fn search(worlds: Size) {

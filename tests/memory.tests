@@ -42,7 +42,7 @@ test "a list of many deep parts keeps tables for no more than two of them" {
 }
 
 fn search_bytes_by_rule(worlds: Int, listeners: Int, max_states: Int) -> Int {
-  max_states * (listeners + 1) * 8 * worlds
+  max_states * (listeners + 1) * (300 + 12 * worlds)
 }
 
 test "a search stays within the rule, with few or many worlds and listeners" {
