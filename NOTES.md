@@ -1,7 +1,7 @@
 # Notes
 
 ## Open questions
-- **What should a repeated round do when a statement is false in the actual world at its turn?** The ticket has each statement remove the worlds where it's false, and refuses only unknown names. That would remove the actual world, against rules 2 and 3, so the whole call is refused and changes nothing. It happens in the muddy children puzzle, where "nobody knows" is true for some rounds and then false. Stopping there and keeping what was said might suit such puzzles, but returning a number then would break rule 10, so it would need a call or a result of its own.
+None.
 
 ## Rules that must always hold
 After a showing, each version of a world counts as a world in these.
@@ -15,6 +15,7 @@ After a showing, each version of a world counts as a world in these.
 8. An agent who isn't a listener learns nothing from a telling about which world is actual, and nothing from a showing but that one of its statements was true.
 9. Repeating a round always comes to an end.
 10. When repeating a round returns a number, one more round would remove nothing.
+11. A command or a page that uses the package as README.md describes can be released, with no proof of its own.
 
 ## Other rules
 ### Repeated rounds

@@ -150,6 +150,11 @@ A **showing** removes the worlds where all its statements were false. List whoev
 
 An agent who's added later was an onlooker of all earlier messages.
 
+## Releasing your program
+A command or a page can be released with any of these calls, and needs no proof of its own. Its worlds may hold floats. The actual world is the first listed that's `==` to yours, so NaN may be listed but can't be actual. Two uses are refused:
+- **`must not panic` over code that calls the package.** Statements have no limit on their depth, so one could fill the stack. Write `must only panic explicitly` instead.
+- **An observation or a variable's value that holds a float,** since those have to be keys. Return the float's `bits()`, which tell 0.0 from -0.0, or round it to an Int.
+
 ## What's proved
 logic/meaning.stet defines what a statement means and what each announcement and message does, and the code is proved to agree with it. The calls themselves are proved for a few types of world, as "Where the proofs stop" explains. In these rules, each version of a world counts as a world, and a world that you listed twice counts as two.
 
@@ -178,8 +183,8 @@ logic/meaning.stet defines what a statement means and what each announcement and
 - A search doesn't give up early: if it does give up, series of up to `steps_ruled_out + 1` steps lead to more than `max_states` different situations. It always gives up if series that are shorter than any plan already lead to more than that. The starting situation isn't counted, and two differ exactly when different worlds remain, or some agent groups those differently.
 
 ### Where the proofs stop
-- **Your own types and functions aren't covered.** The reasoning works on numbered worlds, so its proofs hold whatever your type is. But the calls above also turn your worlds into those numbers and back, and that part is proved only for Ints, for a record that holds a float, and for the demo's dates in the calls that the demo makes. `add_agent`, `add_fact` and `add_variable` are proved only for the sample functions that this project passes them. Yours go through the same code.
-- Your program's `stet release` proves the parts that it relies on again, for your types.
+- **Your own types and functions aren't covered.** The reasoning works on numbered worlds, so its proofs hold whatever your type is. But the calls above also turn your worlds into those numbers and back, and that part is proved only for Ints, for a record that holds a float, and for the demo's dates in the calls that the demo makes. Rules that span several calls, such as carrying out a plan, are proved only for Ints. `add_agent`, `add_fact` and `add_variable` are proved only for the sample functions that this project passes them. Yours go through the same code.
+- Your program's `stet release` proves the parts that it relies on again, for your types. That it succeeds is only tested, by slow/importers.sh, which releases a command and a page for each of 16 types of world.
 - The rules are about calls that return. They don't cover time, memory, or a statement that's deep enough to fill the stack.
 - The limit of 2^32 - 1 worlds or versions is checked at run time, by a panic. Showings will usually run out of memory long before it.
 
