@@ -92,9 +92,6 @@ fn explain(
     :all(parts) | :any(parts) => {
       var is_all_true = true, is_any_true = false
       for at, part in parts {
-        invariant are_right(model, state, doubts)
-          and every doubt in old doubts { doubts.has(doubt) }
-        invariant every done in 0..at { explains(model, state, doubts, parts[done], here) }
         invariant is_all_true == every done in 0..at { holds(model, state, parts[done], here) }
         invariant is_any_true == any done in 0..at { holds(model, state, parts[done], here) }
 
