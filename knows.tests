@@ -1,16 +1,4 @@
-const first: Statement = :fact("first is heads")
-const second: Statement = :fact("second is heads")
-
-// Ann sees the first of two coins, and Bo sees the second.
-fn two_coins(actual: Str) -> Situation<Text> {
-  var coins = Situation<Text>.new(["HH", "HT", "TH", "TT"], actual)
-  coins.add_agent("Ann", world => world[0])
-  coins.add_agent("Bo", world => world[1])
-  coins.add_fact("first is heads", world => world[0] == 'H')
-  coins.add_fact("second is heads", world => world[1] == 'H')
-  coins.add_variable("both coins", world => world)
-  coins
-}
+import ./tests/samples { first, second, two_coins }
 
 test "an agent considers possible the worlds that look like the actual one" {
   coins = two_coins("HT")
@@ -36,8 +24,8 @@ test "an agent can't be added twice, or used before it's added" {
   var coins = two_coins("HT")
   expect coins.add_agent("Ann", _ => 0) fails NameTaken { name: "Ann" }
   expect coins.possible_for("Ann") == ["HH", "HT"]
-  expect coins.possible_for("Cy") fails :agent("Cy")
-  expect coins.groups_for("Cy") fails :agent("Cy")
+  expect coins.possible_for("Zed") fails :agent("Zed")
+  expect coins.groups_for("Zed") fails :agent("Zed")
 }
 
 test "an agent, a fact and a variable can share a name, and be added after an announcement" {
@@ -79,7 +67,7 @@ test "questions can be nested" {
 test "a misspelled name is refused, even where it couldn't change the answer" {
   var coins = two_coins("HT")
   expect coins.ask(:any([first, :fact("frist")])) fails :fact("frist")
-  expect coins.ask(:not(:knows("Cy", first))) fails :agent("Cy")
+  expect coins.ask(:not(:knows("Zed", first))) fails :agent("Zed")
   expect coins.add_fact("first is heads", _ => false) fails NameTaken { name: "first is heads" }
   expect coins.ask(first).is_true
 }
@@ -105,7 +93,7 @@ test "a false announcement is refused, and changes nothing" {
   var coins = two_coins("HT")
   expect coins.announce(second) fails FalseAnnouncement { .. }
   expect coins.announce(:knows("Bo", first)) fails FalseAnnouncement { .. }
-  expect coins.announce(:knows("Cy", first)) fails :agent("Cy")
+  expect coins.announce(:knows("Zed", first)) fails :agent("Zed")
   expect coins.remaining() == ["HH", "HT", "TH", "TT"]
 }
 
@@ -207,7 +195,7 @@ test "what everyone knows isn't common knowledge until it's announced" {
 
   coins.announce(some_heads)
   expect coins.ask(is_common) == Answer { is_true: true, doubts: [] }
-  expect coins.ask(:common_knowledge(["Ann", "Cy"], first)) fails :agent("Cy")
+  expect coins.ask(:common_knowledge(["Ann", "Zed"], first)) fails :agent("Zed")
 }
 
 test "common knowledge among one agent is its knowledge, and among none is truth" {
@@ -248,7 +236,7 @@ test "a plan can use an offer that only becomes true along the way" {
 test "a plan refuses a misspelled name, even in an offer that it wouldn't need" {
   coins = two_coins("HH")
   expect coins.plan([first, :fact("third")], first) fails :fact("third")
-  expect coins.plan([], :knows("Cy", first)) fails :agent("Cy")
+  expect coins.plan([], :knows("Zed", first)) fails :agent("Zed")
 }
 
 test "a search that reaches its limit gives up, and doesn't say that there's no plan" {
@@ -302,7 +290,7 @@ test "each failure says what went wrong" {
   expect "{FalseShowing {}}" == "the statement that's shown is false in the actual world"
   expect "{PositionNotListed { position: 2 }}" == "the showing has no statement at position 2"
   expect "{NameTaken { name: "Ann" }}" == "the name \"Ann\" is already in use"
-  expect "{UnknownName.agent("Cy")}" == "there's no agent named \"Cy\""
+  expect "{UnknownName.agent("Zed")}" == "there's no agent named \"Zed\""
   expect "{UnknownName.fact("rain")}" == "there's no fact named \"rain\""
   expect "{UnknownName.variable("age")}" == "there's no variable named \"age\""
   expect "{GaveUp { max_states: 9, steps_ruled_out: 2 }}"

@@ -4,22 +4,9 @@ import knows {
   Doubt, FalseAnnouncement, FalseShowing, GaveUp, Link, Offer, PositionNotListed, Situation,
   Statement, Topic,
 }
+import ./samples { first, holds_a, holds_b, holds_c, second, two_cards, two_coins }
 
-const first: Statement = :fact("the first coin is heads")
-const second: Statement = :fact("the second coin is heads")
 const some_head: Statement = :any([first, second])
-
-// Ann sees the first coin, Bo sees the second, and Cy sees nothing.
-fn two_coins(actual: Str = "HH") -> Situation<Text> {
-  var coins = Situation<Text>.new(["HH", "HT", "TH", "TT"], actual)
-  coins.add_agent("Ann", world => world[0])
-  coins.add_agent("Bo", world => world[1])
-  coins.add_agent("Cy", _ => 0)
-  coins.add_fact("the first coin is heads", world => world[0] == 'H')
-  coins.add_fact("the second coin is heads", world => world[1] == 'H')
-  coins.add_variable("both coins", world => world)
-  coins
-}
 
 // The remaining worlds, and how Ann, Bo and Cy each group them.
 fn outline(situation: Situation<Text>) -> (List<Text>, List<List<List<Text>>>) {
@@ -145,24 +132,6 @@ test "a plan refuses a misspelled name in a telling that it wouldn't need" {
   expect two_coins().plan_with_tellings([:tell([], [:value("dice")])], first) fails :variable(
     "dice"
   )
-}
-
-const holds_a: Statement = :fact("Bo holds a")
-const holds_b: Statement = :fact("Bo holds b")
-const holds_c: Statement = :fact("Bo holds c")
-
-// Bo holds two of four cards, and sees them. Ann and Cy see nothing.
-fn two_cards(hands: [Text] = ["ab", "ac", "ad", "bc", "bd", "cd"]) -> Situation<Text> {
-  var cards = Situation<Text>.new(hands, "ab")
-  cards.add_agent("Ann", _ => 0)
-  cards.add_agent("Bo", hand => hand)
-  cards.add_agent("Cy", _ => 0)
-  for card in "abcd".bytes {
-    cards.add_fact("Bo holds {Char(card)}", hand => hand.has(card))
-  }
-
-  cards.add_variable("Bo's hand", hand => hand)
-  cards
 }
 
 test "listeners learn which statement was shown, and others only that one was" {

@@ -1,6 +1,7 @@
 // Repeated rounds of announcements, as a program that imports the package sees them.
 
 import knows { FalseAnnouncement, Situation, Statement }
+import ./samples { holds_a, holds_b, two_cards }
 
 const numbers: List<Int> = [11, 12, 21, 22, 23, 33, 34, 44]
 const ann_is_unsure: Statement = :not(:knows_value("Ann", "the number"))
@@ -63,13 +64,8 @@ test "what a listener heard stays with it through the rounds" {
 }
 
 test "a round that removes only a version is counted" {
-  var cards = Situation<Text>.new(["ab", "ac", "ad", "bc", "bd", "cd"], "ab")
-  cards.add_agent("Ann", _ => 0)
-  cards.add_agent("Bo", hand => hand)
-  cards.add_fact("Bo holds a", hand => hand.has('a'))
-  cards.add_fact("Bo holds b", hand => hand.has('b'))
-  holds_b: Statement = :fact("Bo holds b")
-  cards.show(["Ann", "Bo"], [:fact("Bo holds a"), holds_b], 1)
+  var cards = two_cards()
+  cards.show(["Ann", "Bo"], [holds_a, holds_b], 1)
   expect cards.remaining() == ["ab", "ac", "ad", "bc", "bd"]
 
   expect cards.repeat_round([:any([:knows("Ann", holds_b), :not(holds_b)])]) == 1
