@@ -1,17 +1,16 @@
 // Checks that README.md's rule for a search's memory is safe, and no more than three times too
 // high. Build it with `stet build slow/search_memory.stet -o tmp/search_memory`. It needs 4 GB.
 
-import knows { GaveUp, Offer, Situation }
+import knows { GaveUp, Offer }
 import unix
+import ../tests/samples { numbers_below, search_bytes_by_rule }
 
 const listeners = 20
 const max_states = 500_000
 
-fn bytes_by_rule(worlds: Int) -> Int { max_states * (listeners + 1) * (300 + 12 * worlds) }
-
 // Each offer tells one more agent, so each set of them is a situation of its own.
 fn search(worlds: Size) {
-  var numbers = Situation<Int>.new(List.filled_by(worlds, n => n), actual: 0)
+  var numbers = numbers_below(worlds, actual: 0)
   numbers.add_fact("it's 0", n => n == 0)
   numbers.add_fact("impossible", _ => false)
   names = List.filled_by(listeners, agent => "agent {agent}")
@@ -31,7 +30,7 @@ fn main() {
   for worlds in [2, 8, 32] {
     search(worlds)
     :ok(_, _, peak) = Process.resource_usage() else panic("can't read the peak memory")
-    rule = bytes_by_rule(worlds)
+    rule = search_bytes_by_rule(worlds, listeners, max_states)
     Console.print("{worlds} worlds: {peak / 1_000_000} MB, where the rule gives {rule / 1_000_000}")
     if not (rule / 3 <= peak <= rule) { panic("the rule is wrong") }
   }

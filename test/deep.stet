@@ -2,14 +2,7 @@
 
 import knows { Answer, FalseAnnouncement, Situation, Statement }
 import random
-
-// Each world is linked only to its neighbors, so a doubt moves one world along at each level.
-fn line_of(count: Size) -> Situation<Int> {
-  var line = Situation<Int>.new(List.filled_by(count, n => n), actual: count - 1)
-  line.add_agent("Ann", n => n / 2)
-  line.add_agent("Bo", n => (n + 1) / 2)
-  line
-}
+import ../tests/samples { known_in_turn, line_of }
 
 // Returns the answer, if it came soon enough. The margin is wide, so that a busy machine doesn't
 // fail this.
@@ -31,12 +24,7 @@ fn ask_in_time(what: Str, situation: Situation<Int>, question: Statement) -> Ans
 fn ask_200_deep(other: Int) -> Answer<Int> {
   var line = line_of(1_000_000)
   line.add_fact("it isn't", n => n != other)
-  var question: Statement = :fact("it isn't")
-  for level in 0..200 {
-    question = :knows(if level % 2 == 0 { "Bo" } else { "Ann" }, question)
-  }
-
-  ask_in_time("200 levels, about {other}", line, question)
+  ask_in_time("200 levels, about {other}", line, known_in_turn(200, :fact("it isn't")))
 }
 
 // Puts a statement inside another, of one of eight kinds. Some have other parts beside it.
@@ -76,16 +64,9 @@ fn tree(edit rng: random.Rng, depth: Int) -> Statement {
   :knows(random_agent(edit rng), :all([tree(edit rng, depth - 1), tree(edit rng, depth - 1)]))
 }
 
-fn named_line(count: Size) -> Situation<Int> {
-  var line = line_of(count)
-  line.add_fact("positive", n => n > 0)
-  line.add_variable("n", n => n)
-  line
-}
-
 fn every_shape() {
   var rng = random.new(1)
-  line = named_line(50_000)
+  line = line_of(50_000)
   for kind in 0..8 {
     _ = ask_in_time("a chain of kind {kind}", line, chain(edit rng, 200, [kind]))
   }
@@ -95,11 +76,11 @@ fn every_shape() {
     _ = ask_in_time("a chain of kinds {kinds}", line, chain(edit rng, 200, kinds))
   }
 
-  _ = ask_in_time("a tree", named_line(2000), tree(edit rng, 14))
+  _ = ask_in_time("a tree", line_of(2000), tree(edit rng, 14))
 
   // With few worlds, what counts is the work for each part, and for each doubt that's passed up.
-  _ = ask_in_time("10,000 levels", named_line(2), chain(edit rng, 10_000, [1]))
-  _ = ask_in_time("30,000 small doubts", named_line(4), chain(edit rng, 30_000, [6]))
+  _ = ask_in_time("10,000 levels", line_of(2), chain(edit rng, 10_000, [1]))
+  _ = ask_in_time("30,000 small doubts", line_of(4), chain(edit rng, 30_000, [6]))
 }
 
 fn main() {

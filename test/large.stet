@@ -1,15 +1,14 @@
 // Runs each call on large situations, checks its answer, and prints how long it took.
 
-import knows { FalseAnnouncement, Offer, Situation, Statement, Topic }
+import knows { FalseAnnouncement, Statement, Topic }
+import ../tests/samples {
+  all_know_the_coins, gossips_named, known_in_turn, line_of, numbers_below, phone_calls,
+}
 
 fn check<E>(what: Str, is_right: fn() -> Bool fails E) fails E {
   start = Clock.monotonic()
   if not is_right() { panic("wrong answer: {what}") }
   Console.print("{what}: {(Clock.monotonic() - start).ms()} ms")
-}
-
-fn numbers_below(count: Size, actual: Int) -> Situation<Int> {
-  Situation<Int>.new(List.filled_by(count, n => n), actual)
 }
 
 // There are many worlds and many agents.
@@ -53,17 +52,6 @@ fn muddy_children(count: Int) {
   })
 }
 
-// Each world is linked only to its neighbors, so chains of doubt and plans are very long.
-fn line_of(count: Size) -> Situation<Int> {
-  var line = numbers_below(count, count - 1)
-  line.add_agent("Ann", n => n / 2)
-  line.add_agent("Bo", n => (n + 1) / 2)
-  line.add_fact("positive", n => n > 0)
-  line.add_fact("last", n => n == count - 1)
-  line.add_variable("n", n => n)
-  line
-}
-
 fn long_chains() {
   positive: Statement = :fact("positive")
   check("a chain through a million worlds", () => {
@@ -72,12 +60,7 @@ fn long_chains() {
   })
 
   check("a question 1,000 levels deep", () => {
-    var nested = positive
-    for depth in 0..1000 {
-      nested = :knows(if depth % 2 == 0 { "Bo" } else { "Ann" }, nested)
-    }
-
-    line_of(1000).ask(nested).doubts.size == 1000
+    line_of(1000).ask(known_in_turn(1000, positive)).doubts.size == 1000
   })
 
   check("a plan of 9,999 steps", () => {
@@ -133,21 +116,9 @@ fn few_worlds_left() {
   })
 }
 
-// Each agent sees one of the coins, which are all heads.
-fn coins_seen_by(names: [Text]) -> Situation<Int> {
-  var coins = numbers_below(1 << names.size, (1 << names.size) - 1)
-  for coin, name in names {
-    coins.add_agent(name, heads => heads & (1 << coin))
-    coins.add_fact(name, heads => (heads & (1 << coin)) != 0)
-  }
-
-  coins.add_variable("all", heads => heads)
-  coins
-}
-
 fn many_listeners(count: Int) {
   names = List.filled_by(count, coin => "{coin}")
-  var coins = coins_seen_by(names)
+  var coins = gossips_named(names)
   check("a telling of {count} topics to {count - 1} listeners", () => {
     coins.tell(names[1..], names.map(name => Topic.whether(:fact(name))))
     coins.possible_for("1").size == 1 and coins.possible_for("0").size == 1 << (count - 1)
@@ -181,22 +152,10 @@ fn many_listeners(count: Int) {
 // It takes 2n - 4 phone calls for n gossips to share all that they know.
 fn gossip(count: Int) {
   names = List.filled_by(count, coin => "{coin}")
-  var calls = List<Offer>()
-  for at, caller in names {
-    for other in names[at + 1..] {
-      pair: List<Text> = [caller, other]
-      calls.push(
-        :tell(
-          pair,
-          pair.flat_map(agent => names.map(coin => Topic.whether(:knows(agent, :fact(coin))))),
-        )
-      )
-    }
-  }
-
-  goal: Statement = :all(names.map(name => Statement.knows_value(name, "all")))
+  calls = phone_calls(names)
+  goal = all_know_the_coins(names)
   check("a plan for {count} gossips", () => {
-    coins_seen_by(names).plan_with_tellings(calls, goal)?.size == 2 * count - 4
+    gossips_named(names).plan_with_tellings(calls, goal)?.size == 2 * count - 4
   })
 }
 

@@ -3,11 +3,12 @@
 import knows { GaveUp, Offer, Situation, Statement }
 import random
 import tasks
+import ./samples { numbers_below, search_bytes_by_rule }
 
 const world_count = 20_000
 
 fn pairs() -> Situation<Int> {
-  var numbers = Situation<Int>.new(List.filled_by(world_count, n => n), actual: 0)
+  var numbers = numbers_below(world_count, actual: 0)
   numbers.add_agent("Ann", n => n / 2)
   numbers.add_fact("small", n => n < 100)
   numbers
@@ -41,17 +42,13 @@ test "a list of many deep parts keeps tables for no more than two of them" {
   expect_true_within(8 + 2 * 10, known(2, :all(List.filled(50, known(10, :fact("small"))))))
 }
 
-fn search_bytes_by_rule(worlds: Int, listeners: Int, max_states: Int) -> Int {
-  max_states * (listeners + 1) * (300 + 12 * worlds)
-}
-
 test "a search stays within the rule, with few or many worlds and listeners" {
   worlds = each(2, 3, 12, 33, 257)
   listeners = each(0, 1, 4, 20)
   var rng = random.new(each(0..3))
 
   // Each of these offers removes one world, so situations stay nearly as large as they can be.
-  var numbers = Situation<Int>.new(List.filled_by(worlds, n => n), actual: 0)
+  var numbers = numbers_below(worlds, actual: 0)
   var offers = List<Offer>()
   for other in 1..min(worlds, 12) {
     numbers.add_fact("not {other}", n => n != other)

@@ -1,6 +1,7 @@
 // Published puzzles, whose answers don't come from this package.
 
-import knows { Offer, Situation, Statement, Topic }
+import knows { Situation, Statement }
+import ./samples { all_know_the_coins, gossips_named, phone_calls }
 
 test "Cheryl's birthday is July 16" {
   dates = [
@@ -90,23 +91,9 @@ test "k muddy children know after one hint and k - 1 rounds of nobody knowing" {
 
 test "four gossips need four phone calls to share all their secrets" {
   names: List<Text> = ["A", "B", "C", "D"]
-  var gossips = Situation<Int>.new(List.filled_by(16, heads => heads), 15)
-  for coin, name in names {
-    gossips.add_agent(name, heads => heads & (1 << coin))
-    gossips.add_fact(name, heads => (heads & (1 << coin)) != 0)
-  }
-
-  gossips.add_variable("all the coins", heads => heads)
-  var calls = List<Offer>()
-  for at, caller in names {
-    for other in names[at + 1..] {
-      pair: List<Text> = [caller, other]
-      topics = pair.flat_map(agent => names.map(coin => Topic.whether(:knows(agent, :fact(coin)))))
-      calls.push(:tell(pair, topics))
-    }
-  }
-
-  goal: Statement = :all(names.map(name => Statement.knows_value(name, "all the coins")))
+  var gossips = gossips_named(names)
+  calls = phone_calls(names)
+  goal = all_know_the_coins(names)
   plan = gossips.plan_with_tellings(calls, goal) else panic("expected a plan")
   expect plan == [0, 5, 1, 4]
   for step in plan {
