@@ -3,6 +3,10 @@
 import knows { GaveUp, Offer, Situation, Statement }
 import random
 import tasks
+import ./model {
+  agents, digit, game_of, random_goal, random_name, random_offer, random_offers, random_statement,
+  random_worlds, situation_of,
+}
 import ./samples { numbers_below, search_bytes_by_rule }
 
 const world_count = 20_000
@@ -68,4 +72,56 @@ test "a search stays within the rule, with few or many worlds and listeners" {
   expect tasks.isolated(limits, () => {
     (numbers.plan_with_tellings(offers, :any([]), max_states) catch GaveUp(_) { none }) is none
   })
+}
+
+// Like `situation_of`, once `count` other worlds have been removed. No two of those looked alike.
+fn narrowed_to(worlds: [Int], actual: Int, count: Size) -> Situation<Int> {
+  var situation = Situation<Int>.new(List.filled_by(count, at => -1 - at) + worlds, actual)
+  for name in agents {
+    situation.add_agent(name, world => if world < 0 { world } else { digit(world, name) })
+    situation.add_fact(name, world => world >= 0 and digit(world, name) == 0)
+    situation.add_variable(name, world => if world < 0 { world } else { digit(world, name) })
+  }
+
+  situation.add_fact("kept", world => world >= 0)
+  situation.announce(:fact("kept"))
+  situation
+}
+
+// Unlike time, memory is the same in every run. The limit is under a byte for each removed world.
+test "removed worlds change no answer, and take no memory to work one out" {
+  var rng = random.new(each(0..3))
+  worlds = random_worlds(edit rng)
+  actual = worlds[rng.below(worlds.size)]
+  narrowed = narrowed_to(worlds, actual, 100_000)
+  small = situation_of(worlds, actual)
+  game = game_of(worlds, actual)
+
+  for _ in 0..100 {
+    question = random_statement(edit rng, rng.below(4))
+    offers = random_offers(edit rng, game)
+    goal = random_goal(edit rng)
+    agent = random_name(edit rng)
+    tasks.isolated(limits: tasks.Limits { memory: 64 << 10 }, () => {
+      expect narrowed.ask(question) == small.ask(question)
+      expect narrowed.plan(offers, goal) == small.plan(offers, goal)
+      expect narrowed.possible_for(agent) == small.possible_for(agent)
+      expect narrowed.groups_for(agent) == small.groups_for(agent)
+    })
+  }
+}
+
+test "removed worlds take no memory in a search among tellings" {
+  var rng = random.new(each(0..3))
+  worlds = random_worlds(edit rng)
+  narrowed = narrowed_to(worlds, worlds[0], 100_000)
+  small = situation_of(worlds, worlds[0])
+
+  for _ in 0..100 {
+    offers = List.filled_by(4, _ => random_offer(edit rng, game_of(worlds, worlds[0])))
+    goal = random_goal(edit rng)
+    tasks.isolated(limits: tasks.Limits { memory: 64 << 10 }, () => {
+      expect narrowed.plan_with_tellings(offers, goal) == small.plan_with_tellings(offers, goal)
+    })
+  }
 }

@@ -3,13 +3,12 @@
 
 import knows { Doubt, FalseAnnouncement, FalseShowing, GaveUp, Offer, Situation, Statement, Topic }
 import random
-import tasks
 
-const agents: List<Text> = ["0", "1", "2"]
+pub const agents: List<Text> = ["0", "1", "2"]
 
 // A world is a number, and agent i sees only its digit i in base 3. The fact "i" says that this
 // digit is 0, and the variable "i" is the digit itself.
-fn digit(world: Int, name: Str) -> Int {
+pub fn digit(world: Int, name: Str) -> Int {
   place = name.to_int() else panic("every name is a digit's place")
   world / 3.pow(place) % 3
 }
@@ -20,7 +19,7 @@ fn add_names(edit situation: Situation<Int>, name: Str) {
   situation.add_variable(name, world => digit(world, name))
 }
 
-fn situation_of(worlds: [Int], actual: Int) -> Situation<Int> {
+pub fn situation_of(worlds: [Int], actual: Int) -> Situation<Int> {
   var situation = Situation<Int>.new(worlds, actual)
   for name in agents { add_names(edit situation, name) }
 
@@ -28,14 +27,14 @@ fn situation_of(worlds: [Int], actual: Int) -> Situation<Int> {
 }
 
 // A version of the world at `place` in the list. It remembers each answer that was heard in it.
-data Version { place: Size, value: Int, shown: List<Size> = [], heard: List<Heard> = [] }
+pub data Version { place: Size, value: Int, shown: List<Size> = [], heard: List<Heard> = [] }
 
-data Heard { listeners: List<Text>, answer: Int }
+pub data Heard { listeners: List<Text>, answer: Int }
 
 // The versions that remain, and the actual one.
-data Game { worlds: List<Version>, actual: Version }
+pub data Game { worlds: List<Version>, actual: Version }
 
-fn game_of(values: [Int], actual: Int) -> Game {
+pub fn game_of(values: [Int], actual: Int) -> Game {
   worlds = List.filled_by(values.size, place => Version { place, value: values[place] })
   Game { worlds, actual: version_in(worlds, actual, []) }
 }
@@ -195,9 +194,9 @@ fn search(start: Game, offers: [Offer], goal: Statement) -> (List<Size>?, List<S
   (none, lengths)
 }
 
-fn random_name(edit rng: random.Rng) -> Text { agents[rng.below(agents.size)] }
+pub fn random_name(edit rng: random.Rng) -> Text { agents[rng.below(agents.size)] }
 
-fn random_statement(edit rng: random.Rng, depth: Int) -> Statement {
+pub fn random_statement(edit rng: random.Rng, depth: Int) -> Statement {
   name = random_name(edit rng)
   if depth == 0 {
     return if rng.below(2) == 0 { :fact(name) } else { :knows_value(random_name(edit rng), name) }
@@ -215,7 +214,7 @@ fn random_statement(edit rng: random.Rng, depth: Int) -> Statement {
 }
 
 // These are unsorted, and may have repeats.
-fn random_worlds(edit rng: random.Rng, max_count: Int = 12) -> List<Int> {
+pub fn random_worlds(edit rng: random.Rng, max_count: Int = 12) -> List<Int> {
   List.filled_by(1 + rng.below(max_count), _ => rng.below(27))
 }
 
@@ -225,7 +224,7 @@ fn random_news(edit rng: random.Rng, game: Game) -> Statement {
   if is_true(game.worlds, said, game.actual) or rng.below(4) == 0 { said } else { :not(said) }
 }
 
-fn random_offers(edit rng: random.Rng, game: Game) -> List<Statement> {
+pub fn random_offers(edit rng: random.Rng, game: Game) -> List<Statement> {
   List.filled_by(5, _ => random_news(edit rng, game))
 }
 
@@ -233,7 +232,7 @@ fn random_listeners(edit rng: random.Rng) -> List<Text> {
   List.filled_by(rng.below(4), _ => random_name(edit rng))
 }
 
-fn random_offer(edit rng: random.Rng, game: Game) -> Offer {
+pub fn random_offer(edit rng: random.Rng, game: Game) -> Offer {
   if rng.below(3) == 0 { return :announce(random_news(edit rng, game)) }
   topics = List.filled_by(rng.below(4), _ => {
     if rng.below(4) == 0 {
@@ -281,7 +280,7 @@ fn random_round(edit rng: random.Rng, game: Game) -> List<Statement> {
 }
 
 // Goals that start out true, or that nothing can reach, are common enough among random ones.
-fn random_goal(edit rng: random.Rng) -> Statement {
+pub fn random_goal(edit rng: random.Rng) -> Statement {
   if rng.below(3) == 0 { return random_statement(edit rng, 2) }
   :all(List.filled_by(3, _ => Statement.knows_value(random_name(edit rng), random_name(edit rng))))
 }
@@ -507,56 +506,4 @@ test "with tellings on offer, plans and limits agree with the slow version" (see
   for step in plan { situation.carry_out(offers[step]) }
 
   expect situation.ask(goal).is_true
-}
-
-// Like `situation_of`, once `count` other worlds have been removed. No two of those looked alike.
-fn narrowed_to(worlds: [Int], actual: Int, count: Size) -> Situation<Int> {
-  var situation = Situation<Int>.new(List.filled_by(count, at => -1 - at) + worlds, actual)
-  for name in agents {
-    situation.add_agent(name, world => if world < 0 { world } else { digit(world, name) })
-    situation.add_fact(name, world => world >= 0 and digit(world, name) == 0)
-    situation.add_variable(name, world => if world < 0 { world } else { digit(world, name) })
-  }
-
-  situation.add_fact("kept", world => world >= 0)
-  situation.announce(:fact("kept"))
-  situation
-}
-
-// Unlike time, memory is the same in every run. The limit is under a byte for each removed world.
-test "removed worlds change no answer, and take no memory to work one out" {
-  var rng = random.new(each(0..3))
-  worlds = random_worlds(edit rng)
-  actual = worlds[rng.below(worlds.size)]
-  narrowed = narrowed_to(worlds, actual, 100_000)
-  small = situation_of(worlds, actual)
-  game = game_of(worlds, actual)
-
-  for _ in 0..100 {
-    question = random_statement(edit rng, rng.below(4))
-    offers = random_offers(edit rng, game)
-    goal = random_goal(edit rng)
-    agent = random_name(edit rng)
-    tasks.isolated(limits: tasks.Limits { memory: 64 << 10 }, () => {
-      expect narrowed.ask(question) == small.ask(question)
-      expect narrowed.plan(offers, goal) == small.plan(offers, goal)
-      expect narrowed.possible_for(agent) == small.possible_for(agent)
-      expect narrowed.groups_for(agent) == small.groups_for(agent)
-    })
-  }
-}
-
-test "removed worlds take no memory in a search among tellings" {
-  var rng = random.new(each(0..3))
-  worlds = random_worlds(edit rng)
-  narrowed = narrowed_to(worlds, worlds[0], 100_000)
-  small = situation_of(worlds, worlds[0])
-
-  for _ in 0..100 {
-    offers = List.filled_by(4, _ => random_offer(edit rng, game_of(worlds, worlds[0])))
-    goal = random_goal(edit rng)
-    tasks.isolated(limits: tasks.Limits { memory: 64 << 10 }, () => {
-      expect narrowed.plan_with_tellings(offers, goal) == small.plan_with_tellings(offers, goal)
-    })
-  }
 }
