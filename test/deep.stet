@@ -27,18 +27,28 @@ fn ask_200_deep(other: Int) -> Answer<Int> {
   ask_in_time("200 levels, about {other}", line, known_in_turn(200, :fact("it isn't")))
 }
 
-// Puts a statement inside another, of one of eight kinds. Some have other parts beside it.
-fn wrapped(take inner: Statement, kind: Int, agent: Text) -> Statement {
+// A way to put a statement inside another. Some put other parts beside it.
+type Shape =
+  | knows
+  | knows_whether
+  | common_knowledge
+  | considers_possible
+  | knows_all
+  | knows_any
+  | all_with_a_doubt
+  | denial
+
+fn wrapped(take inner: Statement, shape: Shape, agent: Text) -> Statement {
   beside: Statement = :knows(agent, :knows("Ann", :fact("positive")))
-  match kind {
-    0 => :knows(agent, inner)
-    1 => :knows_whether(agent, inner)
-    2 => :common_knowledge([agent], inner)
-    3 => :not(:knows(agent, :not(inner)))
-    4 => :knows(agent, :all([inner, beside]))
-    5 => :knows(agent, :any([beside, inner, :knows_value(agent, "n")]))
-    6 => :all([inner, :knows_value(agent, "n")])
-    else => :not(inner)
+  match shape {
+    :knows => :knows(agent, inner)
+    :knows_whether => :knows_whether(agent, inner)
+    :common_knowledge => :common_knowledge([agent], inner)
+    :considers_possible => :not(:knows(agent, :not(inner)))
+    :knows_all => :knows(agent, :all([inner, beside]))
+    :knows_any => :knows(agent, :any([beside, inner, :knows_value(agent, "n")]))
+    :all_with_a_doubt => :all([inner, :knows_value(agent, "n")])
+    :denial => :not(inner)
   }
 }
 
@@ -46,10 +56,10 @@ fn random_agent(edit rng: random.Rng) -> Text {
   if rng.below(2) == 0 { "Ann" } else { "Bo" }
 }
 
-fn chain(edit rng: random.Rng, depth: Int, kinds: [Int]) -> Statement {
+fn chain(edit rng: random.Rng, depth: Int, shapes: [Shape]) -> Statement {
   var question: Statement = :fact("positive")
   for _ in 0..depth {
-    question = wrapped(question, kinds[rng.below(kinds.size)], random_agent(edit rng))
+    question = wrapped(question, shapes[rng.below(shapes.size)], random_agent(edit rng))
   }
 
   question
@@ -67,20 +77,20 @@ fn tree(edit rng: random.Rng, depth: Int) -> Statement {
 fn every_shape() {
   var rng = random.new(1)
   line = line_of(50_000)
-  for kind in 0..8 {
-    _ = ask_in_time("a chain of kind {kind}", line, chain(edit rng, 200, [kind]))
+  for shape in Shape.all {
+    _ = ask_in_time("a chain of {shape}", line, chain(edit rng, 200, [shape]))
   }
 
   for _ in 0..8 {
-    kinds = List.filled_by(3, _ => rng.below(8))
-    _ = ask_in_time("a chain of kinds {kinds}", line, chain(edit rng, 200, kinds))
+    shapes = List.filled_by(3, _ => Shape.all[rng.below(Shape.all.size)])
+    _ = ask_in_time("a chain of {shapes}", line, chain(edit rng, 200, shapes))
   }
 
   _ = ask_in_time("a tree", line_of(2000), tree(edit rng, 14))
 
   // With few worlds, what counts is the work for each part, and for each doubt that's passed up.
-  _ = ask_in_time("10,000 levels", line_of(2), chain(edit rng, 10_000, [1]))
-  _ = ask_in_time("30,000 small doubts", line_of(4), chain(edit rng, 30_000, [6]))
+  _ = ask_in_time("10,000 levels", line_of(2), chain(edit rng, 10_000, [:knows_whether]))
+  _ = ask_in_time("30,000 small doubts", line_of(4), chain(edit rng, 30_000, [:all_with_a_doubt]))
 }
 
 fn main() {
