@@ -1,4 +1,4 @@
-import ./tests/samples { first, second, two_coins }
+import ./tests/samples { first, known_in_turn, line_of, second, two_coins }
 
 test "an agent considers possible the worlds that look like the actual one" {
   coins = two_coins("HT")
@@ -18,6 +18,18 @@ test "NaN may be listed, but can't be the actual world" {
   nan = 0.0 / 0.0
   expect "{Situation<F64>.new([1.5, nan], 1.5).remaining()}" == "[1.5, NaN]"
   expect Situation<F64>.new([1.5, nan], nan) fails ActualNotListed {}
+}
+
+test "the actual world is the first that's equal to it, and bits tell floats apart" {
+  var floats = Situation<F64>.new([0.0, -0.0, 0.0 / 0.0], -0.0)
+  floats.add_agent("Ann", _ => 0)
+  floats.add_agent("Bo", number => number.bits())
+  floats.add_fact("under 1", number => number < 1.0)
+  expect floats.actual_world().bits() == 0
+  expect floats.groups_for("Bo").map(group => group.size) == [1, 1, 1]
+
+  answer = floats.ask(:knows("Ann", :fact("under 1")))
+  expect not answer.is_true and answer.doubts.map(doubt => doubt.world.is_nan()) == [true]
 }
 
 test "an agent can't be added twice, or used before it's added" {
@@ -143,8 +155,11 @@ test "a doubt's world is the first that will do, in the order given" {
 }
 
 // The worlds that each doubt in the answer leads from and to.
-fn hops(coins: Situation<Text>, question: Statement) -> List<Text> {
-  coins.ask(question).doubts.map(doubt => "{doubt.from}>{doubt.world}")
+fn hops<W: Owned + Copy + Equal + Shown>(
+  situation: Situation<W>,
+  question: Statement,
+) -> List<Text> {
+  situation.ask(question).doubts.map(doubt => "{doubt.from}>{doubt.world}")
 }
 
 test "each doesn't know in a larger question has its own doubt" {
@@ -163,6 +178,35 @@ test "what's inside a doubt is explained in that doubt's world, and not in the a
   expect hops(coins, bo_knows) == ["HH>TH"]
   expect hops(coins, :knows_whether("Ann", bo_knows)) == ["HH>HT"]
   expect hops(coins, :knows("Ann", :not(bo_knows))) == ["HH>HT"]
+}
+
+// The worlds are 0 to 9, and each but the actual one has a fact that denies it.
+fn ten_in_line() -> Situation<Int> {
+  var line = line_of(10)
+  for other in 0..9 { line.add_fact("it isn't {other}", n => n != other) }
+
+  line
+}
+
+fn five_levels_about(number: Int) -> Statement { known_in_turn(5, :fact("it isn't {number}")) }
+
+const down_to_3: List<Text> = ["9>8", "8>7", "7>6", "6>5", "5>4", "4>3"]
+
+test "the deep parts of a list are explained, whichever comes first" {
+  line = ten_in_line()
+  parts = each([3, 2], [2, 3]).map(five_levels_about)
+  expect not line.ask(:knows("Ann", :all(parts))).is_true
+  expect hops(line, :knows("Ann", :all(parts))) == down_to_3
+  expect line.ask(:knows("Ann", :any(parts))) == Answer { is_true: true, doubts: [] }
+}
+
+test "a deep question goes by what a listener was told" {
+  var line = ten_in_line()
+  question: Statement = :knows("Ann", five_levels_about(3))
+  expect not line.ask(question).is_true and hops(line, question) == down_to_3
+
+  line.tell(["Bo"], [:whether(:not(:fact("it isn't 5")))])
+  expect line.ask(question) == Answer { is_true: true, doubts: [] }
 }
 
 test "an agent knows whether something is so if it knows either way" {

@@ -1,7 +1,7 @@
 // Private messages, as a program that imports the package sees them.
 
 import knows {
-  Doubt, FalseAnnouncement, FalseShowing, GaveUp, Link, Offer, PositionNotListed, Situation,
+  Answer, Doubt, FalseAnnouncement, FalseShowing, GaveUp, Link, Offer, PositionNotListed, Situation,
   Statement, Topic,
 }
 import ./samples { first, holds_a, holds_b, holds_c, second, two_cards, two_coins }
@@ -127,6 +127,31 @@ test "either kind of search builds on earlier tellings" {
   expect coins.plan_with_tellings([:tell(["Cy"], [:whether(first)])], goal, max_states: 0) is none
 }
 
+test "after a telling, both kinds of search count the same states" {
+  var coins = two_coins()
+  coins.tell(["Cy"], [:whether(first)])
+  said: List<Statement> = [:all([]), first, second]
+  offers = said.map(statement => Offer.announce(statement))
+  goal: Statement = :all([:knows("Bo", first), :knows("Cy", second)])
+  expect coins.plan(said, goal, max_states: 3) == [1, 2]
+  expect coins.plan_with_tellings(offers, goal, max_states: 3) == [1, 2]
+
+  expect coins.plan(said, goal, max_states: 2) fails GaveUp { max_states: 2, steps_ruled_out: 1 }
+  expect coins.plan_with_tellings(offers, goal, max_states: 2) fails GaveUp {
+    max_states: 2,
+    steps_ruled_out: 1,
+  }
+}
+
+test "of several misspelled names, a search reports its goal's, and a showing its listener's" {
+  var coins = two_coins()
+  rain: Statement = :fact("rain")
+  expect coins.plan([rain], :knows("Zed", first)) fails :agent("Zed")
+  expect coins.plan_with_tellings([:announce(rain)], :knows("Zed", first)) fails :agent("Zed")
+  expect coins.plan_with_tellings([:tell(["Yan"], [])], rain) fails :fact("rain")
+  expect coins.show(["Zed"], [rain], 5) fails :agent("Zed")
+}
+
 test "a plan refuses a misspelled name in a telling that it wouldn't need" {
   expect two_coins().plan_with_tellings([:tell(["Zed"], [])], first) fails :agent("Zed")
   expect two_coins().plan_with_tellings([:tell([], [:value("dice")])], first) fails :variable(
@@ -147,6 +172,19 @@ test "listeners learn which statement was shown, and others only that one was" {
 
   // Bo can tell the two versions of ab apart.
   expect cards.groups_for("Bo") == [["ab"], ["ab"], ["ac"], ["ad"], ["bc"], ["bd"]]
+}
+
+test "whoever shows a card doesn't know which was seen, unless they're a listener too" {
+  question: Statement = :knows("Bo", :knows("Ann", holds_a))
+  var to_ann = two_cards(), to_both = two_cards()
+  to_ann.show(["Ann"], [holds_a, holds_b], 0)
+  answer = to_ann.ask(question)
+  expect not answer.is_true
+  expect answer.doubts.map(doubt => (doubt.from, doubt.from_shown, doubt.world, doubt.world_shown))
+    == [("ab", [0], "ab", [1]), ("ab", [1], "bc", [1])]
+
+  to_both.show(["Ann", "Bo"], [holds_a, holds_b], 0)
+  expect to_both.ask(question) == Answer { is_true: true, doubts: [] }
 }
 
 test "knowledge, plans and announcements treat each version as a world" {

@@ -86,3 +86,12 @@ test "a statement may be false at the start, if it's true by its turn" {
   expect digits.repeat_round([:fact("it's 34"), :not(bo_is_unsure)]) == 1
   expect digits.remaining() == [34]
 }
+
+test "a round that's false only in the actual version is refused, though its world has another" {
+  var cards = two_cards()
+  cards.show(["Ann", "Bo"], [holds_a, holds_b], 0)
+  expect cards.repeat_round([
+    :any([:knows("Ann", holds_b), :not(holds_b)]),
+  ]) fails FalseAnnouncement {}
+  expect cards.groups_for("Ann") == [["ab", "ac", "ad"], ["ab", "bc", "bd"]]
+}
