@@ -143,11 +143,6 @@ pub spec fn can_walk(model: Model, state: State, group: [Text], truths: [Bool]) 
   state.fits(model)
     and (every agent in group { model.agents.has(agent) })
     and truths.size == state.worlds.size
-    and every a in 0..state.worlds.size {
-      every b in 0..state.worlds.size {
-        if state.worlds[a] == state.worlds[b] { truths[a] == truths[b] }
-      }
-    }
 }
 
 spec fn are_views_of(model: Model, state: State, group: [Text], views: [Members]) -> Bool {

@@ -265,7 +265,6 @@ pub proof fn Problem.states_are_sets(self, a: [Size], b: [Size]) {
   }
 
   @keeps_listeners(a)
-  @keeps_listeners(b)  // The prover could find this half by itself.
   if @outcome(a) is some(one) and @outcome(b) is some(other) and are_same(@model, one, other) {
     same_states_are_equal(@model, one, other)
   }

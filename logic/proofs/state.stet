@@ -10,7 +10,6 @@ pub proof fn same_states_are_equal(model: Model, one: State, other: State) {
 
   prove every at in 0..one.groups.size { one.groups[at] == other.groups[at] } by {
     labels_are_groups(model, one, at)
-    labels_are_groups(model, other, at)  // The prover could find this half by itself.
     tidy_labels_are_equal(one.groups[at], other.groups[at])
   }
 }
