@@ -16,14 +16,14 @@ import ./logic/meaning {
 }
 import ./logic/model { Model, adds_only }
 import ./logic/offer as offering { announcing }
-import ./logic/partition { Partition, World, are_in_given_order, max_worlds }
+import ./logic/partition { Partition }
 import ./logic/round { after_repeating }
 import ./logic/search { Problem }
 import ./logic/showing { Choice, after_showing, choices_in }
 import ./logic/state { State, are_same, follows_from_both, holds_in_both, one_state_follows }
 import ./logic/statement
 import ./logic/truth { after_saying, after_telling }
-import ./logic/versions { Versions, value_at }
+import ./logic/versions { Origins, Version, are_ascending, max_worlds, value_at }
 
 pub type Statement = statement.Statement
 pub type Topic = statement.Topic
@@ -68,14 +68,14 @@ pub data Answer<W: Owned> { is_true: Bool, doubts: List<Doubt<W>> }
 // there that takes a claim to prove. So such a guard belongs in a function that isn't generic.
 pub type Situation<W: Owned + Copy + Equal> {
   values: List<W>,
-  versions: Versions,
+  origins: Origins,
   model: Model,
   state: State,
-  actual: World,
+  actual: Version,
 }
-  claim @state.worlds.has(@actual)
-  claim @values.size <= max_worlds and @versions.are_of(@values.size)
-  claim @model.world_count == @versions.count and @state.fits(@model)
+  claim @state.versions.has(@actual)
+  claim @values.size <= max_worlds and @origins.are_of(@values.size)
+  claim @model.version_count == @origins.version_count and @state.fits(@model)
 
 pub fn Situation.new(take worlds: List<W>, actual: W) -> Situation<W> fails ActualNotListed {
   require worlds.size <= max_worlds
@@ -89,11 +89,11 @@ pub fn Situation.new(take worlds: List<W>, actual: W) -> Situation<W> fails Actu
 
   position = worlds.find(actual) else fail ActualNotListed {}
   Situation {
-    versions: Versions.new(worlds.size),
+    origins: Origins.new(worlds.size),
     model: Model.new(worlds.size),
     state: State.new(worlds.size),
     values: worlds,
-    actual: World(position),
+    actual: Version(position),
   }
 }
 
@@ -109,15 +109,15 @@ pub fn Situation.add_agent<W: Owned + Copy + Equal, K: Key + Owned + Copy>(
   claim identical((@model.facts, @model.variables), old (@model.facts, @model.variables))
   claim if succeeds { adds_only(name, old @model.agents, @model.agents) }
   claim if succeeds {
-    every a in 0..@versions.count {
-      every b in 0..@versions.count {
-        confuses(@model, @state, name, World(a), World(b))
-          == (observe(@value_of(World(a))) == observe(@value_of(World(b))))
+    every a in 0..@origins.version_count {
+      every b in 0..@origins.version_count {
+        confuses(@model, @state, name, Version(a), Version(b))
+          == (observe(@value_of(Version(a))) == observe(@value_of(Version(b))))
       }
     }
   }
 
-  @model.add_agent(name, @versions.spread_groups(Partition.of(@values.map(observe))))
+  @model.add_agent(name, @origins.spread_groups(Partition.of(@values.map(observe))))
 }
 
 // Adds something that's true in some worlds, which statements can then call `:fact(name)`.
@@ -128,12 +128,12 @@ pub fn Situation.add_fact(edit self, name: Str, is_true: pure fn(W) -> Bool) fai
   claim identical((@model.agents, @model.variables), old (@model.agents, @model.variables))
   claim if succeeds { adds_only(name, old @model.facts, @model.facts) }
   claim if succeeds {
-    every at in 0..@versions.count {
-      holds(@model, @state, :fact(name), World(at)) == is_true(@value_of(World(at)))
+    every at in 0..@origins.version_count {
+      holds(@model, @state, :fact(name), Version(at)) == is_true(@value_of(Version(at)))
     }
   }
 
-  @model.add_fact(name, @versions.spread_truths(@values.map(is_true)))
+  @model.add_fact(name, @origins.spread_truths(@values.map(is_true)))
 }
 
 // Adds something that has a value in each world, such as a card or a date, for `:knows_value`.
@@ -148,31 +148,31 @@ pub fn Situation.add_variable<W: Owned + Copy + Equal, K: Key + Owned + Copy>(
   claim identical((@model.agents, @model.facts), old (@model.agents, @model.facts))
   claim if succeeds { adds_only(name, old @model.variables, @model.variables) }
   claim if succeeds {
-    every a in 0..@versions.count {
-      every b in 0..@versions.count {
-        has_same_value(@model, name, World(a), World(b))
-          == (value_in(@value_of(World(a))) == value_in(@value_of(World(b))))
+    every a in 0..@origins.version_count {
+      every b in 0..@origins.version_count {
+        has_same_value(@model, name, Version(a), Version(b))
+          == (value_in(@value_of(Version(a))) == value_in(@value_of(Version(b))))
       }
     }
   }
 
-  @model.add_variable(name, @versions.spread_groups(Partition.of(@values.map(value_in))))
+  @model.add_variable(name, @origins.spread_groups(Partition.of(@values.map(value_in))))
 }
 
 pub fn Situation.actual_world(self) -> W { @value_of(@actual) }
 
-fn Situation.value_of(self, version: World) -> W {
-  proved require version < @versions.count
+fn Situation.value_of(self, version: Version) -> W {
+  proved require version < @origins.version_count
 
-  value_at(@values, @versions.world_of(version))
+  value_at(@values, @origins.world_of(version))
 }
 
 // Returns the worlds that nothing has removed, in the order that they were given.
 pub fn Situation.remaining(self) -> List<W> {
-  claim identical(result, @listed(@state.worlds)) and has_identical(result, @actual_world())
-  claim every version in @state.worlds { has_identical(result, @value_of(version)) }
+  claim identical(result, @listed(@state.versions)) and has_identical(result, @actual_world())
+  claim every version in @state.versions { has_identical(result, @value_of(version)) }
 
-  @values_of(@state.worlds)
+  @values_of(@state.versions)
 }
 
 // Returns the remaining worlds that the agent can't tell from the actual one, which is among them.
@@ -180,7 +180,7 @@ pub fn Situation.possible_for(self, agent: Str) -> List<W> fails UnknownName {
   claim succeeds == @model.agents.has(agent)
   claim if succeeds { identical(result, @group_of(agent, @actual)) }
   claim if succeeds {
-    every version in @state.worlds {
+    every version in @state.versions {
       if confuses(@model, @state, agent, @actual, version) {
         has_identical(result, @value_of(version))
       }
@@ -202,13 +202,13 @@ pub fn Situation.groups_for(self, agent: Str) -> List<List<W>> fails UnknownName
   claim if succeeds {
     every group in result {
       every value in group {
-        any version in @state.worlds { identical(value, @value_of(version)) }
+        any version in @state.versions { identical(value, @value_of(version)) }
       }
     }
   }
 
   claim if succeeds {
-    any samples: List<World> {
+    any samples: List<Version> {
       has_one_of_each_group(@model, @state, agent, samples)
         and result.size == samples.size
         and every at, sample in samples { identical(result[at], @group_of(agent, sample)) }
@@ -221,7 +221,7 @@ pub fn Situation.groups_for(self, agent: Str) -> List<List<W>> fails UnknownName
   spec samples = entries.map(entry => entry.value[0])
   prove every at, sample in samples {
     entries[at].value.has(sample)
-      and @state.worlds.has(sample)
+      and @state.versions.has(sample)
       and label_of(@model, @state, agent, sample) == entries[at].key
   }
 
@@ -237,18 +237,18 @@ pub fn Situation.groups_for(self, agent: Str) -> List<List<W>> fails UnknownName
   lists
 }
 
-fn Situation.values_of(self, versions: [World]) -> List<W> {
-  proved require are_in_given_order(versions)
-  proved require every version in versions { @state.worlds.has(version) }
+fn Situation.values_of(self, versions: [Version]) -> List<W> {
+  proved require are_ascending(versions)
+  proved require every version in versions { @state.versions.has(version) }
 
   claim identical(result, @listed(versions))
   claim every version in versions { has_identical(result, @value_of(version)) }
   claim every value in result {
-    any version in @state.worlds { identical(value, @value_of(version)) }
+    any version in @state.versions { identical(value, @value_of(version)) }
   }
 
-  proof @versions.lists_each_once(versions)
-  @versions.values_of(versions, @values)
+  proof @origins.lists_each_once(versions)
+  @origins.values_of(versions, @values)
 }
 
 // Unlike `has`, this finds a value that doesn't equal itself, such as NaN.
@@ -257,13 +257,13 @@ spec fn has_identical<W: Owned>(values: [W], value: W) -> Bool {
 }
 
 // The remaining worlds that the agent can't tell from `here`.
-spec fn Situation.group_of(self, agent: Str, here: World) -> [W] {
+spec fn Situation.group_of(self, agent: Str, here: Version) -> [W] {
   @listed(@state.group_of(@model, agent, here))
 }
 
 // The worlds that these are versions of.
-spec fn Situation.listed(self, versions: [World]) -> [W] {
-  @versions.worlds_among(versions).map(world => @values[world])
+spec fn Situation.listed(self, versions: [Version]) -> [W] {
+  @origins.worlds_among(versions).map(world => @values[world])
 }
 
 // Says whether a statement is true in the actual world, and which worlds cause any doubts in it.
@@ -272,7 +272,7 @@ pub fn Situation.ask(self, question: Statement) -> Answer<W> fails UnknownName {
   claim succeeds == @model.defines(question)
   claim if succeeds { result.is_true == holds(@model, @state, question, @actual) }
   claim if succeeds {
-    any found: List<Doubt<World>> {
+    any found: List<Doubt<Version>> {
       explains(@model, @state, found, question, @actual)
         and found.size == result.doubts.size
         and every at, each in found {
@@ -285,7 +285,7 @@ pub fn Situation.ask(self, question: Statement) -> Answer<W> fails UnknownName {
 
   claim if succeeds and question is :knows(agent, _) and not result.is_true {
     any doubt in result.doubts {
-      identical(doubt.from, @actual_world()) and any version in @state.worlds {
+      identical(doubt.from, @actual_world()) and any version in @state.versions {
         confuses(@model, @state, agent, @actual, version)
           and identical(doubt.world, @value_of(version))
       }
@@ -297,9 +297,9 @@ pub fn Situation.ask(self, question: Statement) -> Answer<W> fails UnknownName {
   Answer { is_true, doubts: found.map(each => @with_values(each)) }
 }
 
-fn Situation.with_values(self, found: Doubt<World>) -> Doubt<W> {
-  proved require found.from < @versions.count and found.world < @versions.count
-  proved require every link in found.chain { link.world < @versions.count }
+fn Situation.with_values(self, found: Doubt<Version>) -> Doubt<W> {
+  proved require found.from < @origins.version_count and found.world < @origins.version_count
+  proved require every link in found.chain { link.world < @origins.version_count }
 
   claim @gives(found, result)
 
@@ -310,15 +310,15 @@ fn Situation.with_values(self, found: Doubt<World>) -> Doubt<W> {
     chain: found.chain.map(link => Link<W> {
       agent: link.agent,
       world: @value_of(link.world),
-      shown: @versions.shown_in(link.world),
+      shown: @origins.shown_in(link.world),
     }),
-    from_shown: @versions.shown_in(found.from),
-    world_shown: @versions.shown_in(found.world),
+    from_shown: @origins.shown_in(found.from),
+    world_shown: @origins.shown_in(found.world),
   }
 }
 
 // Whether `given` is the same doubt as `found`, with each version in the user's terms.
-spec fn Situation.gives(self, found: Doubt<World>, given: Doubt<W>) -> Bool {
+spec fn Situation.gives(self, found: Doubt<Version>, given: Doubt<W>) -> Bool {
   given.statement == found.statement
     and @is_version(found.from, given.from, given.from_shown)
     and @is_version(found.world, given.world, given.world_shown)
@@ -329,10 +329,10 @@ spec fn Situation.gives(self, found: Doubt<World>, given: Doubt<W>) -> Bool {
     }
 }
 
-spec fn Situation.is_version(self, version: World, value: W, shown: [Size]) -> Bool {
-  @values.get(@versions.origin(version)) is some(listed)
+spec fn Situation.is_version(self, version: Version, value: W, shown: [Size]) -> Bool {
+  @values.get(@origins.origin(version)) is some(listed)
     and identical(listed, value)
-    and @versions.history(version) == shown
+    and @origins.history(version) == shown
 }
 
 // Says something that everyone hears and believes, which removes the worlds where it was false. A
@@ -341,7 +341,7 @@ pub fn Situation.announce(edit self, said: Statement) fails UnknownName | FalseA
   claim terminates
   claim succeeds == (@model.defines(said) and holds(@model, old @state, said, @actual))
   claim (fails UnknownName) == not @model.defines(said)
-  claim if succeeds { @state.worlds == survivors(@model, old @state, said) }
+  claim if succeeds { @state.versions == survivors(@model, old @state, said) }
   claim if succeeds { follows_announcement(@model, old @state, said, @state) }
   claim if fails { identical(self, old self) }
   claim identical(self, Situation { ..old self, state: @state })
@@ -426,10 +426,10 @@ pub fn Situation.show(edit self, listeners: [Text], statements: [Statement], pos
     == holds(@model, @state, statements[position], @actual)
   actual = choices.find_where(choice => choice.at == here and choice.position == position)
     else fail FalseShowing {}
-  sources = choices.map(choice => @state.worlds[choice.at])
-  @versions = @versions.after_showing(sources, choices.map(choice => choice.position))
+  sources = choices.map(choice => @state.versions[choice.at])
+  @origins = @origins.after_showing(sources, choices.map(choice => choice.position))
   (@model, @state) = after_showing(@model, @state, listeners, choices)
-  @actual = World(actual)
+  @actual = Version(actual)
 }
 
 spec fn Situation.is_after_showing(
@@ -453,12 +453,12 @@ spec fn Situation.has_versions_for(
   before: Situation<W>,
   position: Int,
 ) -> Bool {
-  @state.worlds.size == choices.size and every at, choice in choices {
-    before.state.worlds.get(choice.at) is some(source)
-      and @versions.origin(@state.worlds[at]) == before.versions.origin(source)
-      and @versions.history(@state.worlds[at])
-        == before.versions.history(source) + [choice.position]
-      and (@state.worlds[at] == @actual)
+  @state.versions.size == choices.size and every at, choice in choices {
+    before.state.versions.get(choice.at) is some(source)
+      and @origins.origin(@state.versions[at]) == before.origins.origin(source)
+      and @origins.history(@state.versions[at])
+        == before.origins.history(source) + [choice.position]
+      and (@state.versions[at] == @actual)
         == (source == before.actual and choice.position == position)
   }
 }
@@ -531,7 +531,7 @@ pub fn Situation.plan(
 }
 
 // Like `plan`, but an offer may be an announcement or a telling. Two states differ if different
-// worlds remain, or some agent groups them differently.
+// versions remain, or some agent groups them differently.
 pub fn Situation.plan_with_tellings(
   self,
   offers: [Offer],

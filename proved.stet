@@ -2,8 +2,8 @@
 
 import ./knows { GaveUp, Offer, Situation, Statement, Topic }
 import ./logic/offer { announcing }
-import ./logic/partition { max_worlds }
 import ./logic/search { one_precedes }
+import ./logic/versions { max_worlds }
 
 // A new situation has all the worlds that it was given, in their order. This isn't a claim of
 // `new`, since importers would prove that again for their own types, and some of those proofs fail.

@@ -3,9 +3,9 @@
 import ./meaning { are_connected, confuses, is_within }
 import ./members { Members }
 import ./model { Model }
-import ./partition { World }
 import ./routes { Route, are_complete, are_shortest, are_sound, routes_to_false }
 import ./state { State }
+import ./versions { Version }
 
 // One step in a chain of doubts: the agent can't tell the world before it from `world`.
 pub data Link<W: Owned> {
@@ -16,18 +16,19 @@ pub data Link<W: Owned> {
   shown: List<Size> = [],
 }
 
-// Returns, for each world, whether `truths` is true in every world that the group connects it to.
+// Returns, for each version, whether `truths` is true in every version that the group connects it
+// to.
 pub fn commonly_known(model: Model, state: State, group: [Text], truths: [Bool]) -> List<Bool> {
   proved require can_walk(model, state, group, truths)
 
-  claim result.size == state.worlds.size
-  claim every at, here in state.worlds {
+  claim result.size == state.versions.size
+  claim every at, here in state.versions {
     result[at] == is_true_around(model, state, group, truths, here)
   }
 
   views = views_of(model, state, group)
   routes = routes_to_false(views, truths)
-  prove every at, here in state.worlds {
+  prove every at, here in state.versions {
     (routes[at] is none) == is_true_around(model, state, group, truths, here)
   } by {
     routes_decide(model, state, group, truths, views, routes, at)
@@ -36,28 +37,28 @@ pub fn commonly_known(model: Model, state: State, group: [Text], truths: [Bool])
   routes.map(route => route is none)
 }
 
-// Returns a shortest chain of doubts from the world at `start` to one where `truths` is false, and
-// that world's position. Returns none if there's no such chain.
+// Returns a shortest chain of doubts from the version at `start` to one where `truths` is false,
+// and that version's position. Returns none if there's no such chain.
 pub fn chain_to_false(
   model: Model,
   state: State,
   group: [Text],
   truths: [Bool],
   start: Size,
-) -> (List<Link<World>>, Size)? {
-  proved require can_walk(model, state, group, truths) and start < state.worlds.size
+) -> (List<Link<Version>>, Size)? {
+  proved require can_walk(model, state, group, truths) and start < state.versions.size
 
-  claim (result is none) == is_true_around(model, state, group, truths, state.worlds[start])
+  claim (result is none) == is_true_around(model, state, group, truths, state.versions[start])
   claim if result is some((chain, end)) {
-    end < state.worlds.size
+    end < state.versions.size
       and not truths[end]
-      and is_chain(model, state, group, state.worlds[start], chain, state.worlds[end])
+      and is_chain(model, state, group, state.versions[start], chain, state.versions[end])
   }
 
   claim if result is some((chain, _)) {
-    every end in 0..state.worlds.size {
+    every end in 0..state.versions.size {
       every hops in 0..chain.size {
-        if is_within(model, state, group, hops, state.worlds[start], state.worlds[end]) {
+        if is_within(model, state, group, hops, state.versions[start], state.versions[end]) {
           truths[end]
         }
       }
@@ -68,11 +69,11 @@ pub fn chain_to_false(
   routes = routes_to_false(views, truths)
   proof routes_decide(model, state, group, truths, views, routes, start)
 
-  var chain = List<Link<World>>(), at = start, route = try routes[start]
+  var chain = List<Link<Version>>(), at = start, route = try routes[start]
   spec length = route.length
-  prove every end in 0..state.worlds.size {
+  prove every end in 0..state.versions.size {
     every hops in 0..length {
-      if is_within(model, state, group, hops, state.worlds[start], state.worlds[end]) {
+      if is_within(model, state, group, hops, state.versions[start], state.versions[end]) {
         truths[end]
       }
     }
@@ -81,13 +82,13 @@ pub fn chain_to_false(
   }
 
   while route.first is some(hop) {
-    invariant at < state.worlds.size and routes[at] == route
+    invariant at < state.versions.size and routes[at] == route
     invariant chain.size + route.length <= length
     decreases route.length
 
-    chain.push(Link { agent: group[hop.agent], world: state.worlds[hop.to] })
+    chain.push(Link { agent: group[hop.agent], world: state.versions[hop.to] })
     at = hop.to
-    route = routes[at] else panic("a hop leads to a world that has a route")
+    route = routes[at] else panic("a hop leads to a version that has a route")
   }
 
   (chain, at)
@@ -104,19 +105,19 @@ fn views_of(model: Model, state: State, group: [Text]) -> List<Members> {
   views
 }
 
-// Whether each link is to a remaining world, which a member of the group can't tell from the one
+// Whether each link is to a remaining version, which a member of the group can't tell from the one
 // before.
 pub spec fn is_chain(
   model: Model,
   state: State,
   group: [Text],
-  from: World,
-  chain: [Link<World>],
-  to: World,
+  from: Version,
+  chain: [Link<Version>],
+  to: Version,
 ) -> Bool {
   to == (chain.last()?.world else from) and every at, link in chain {
     group.has(link.agent)
-      and state.worlds.has(link.world)
+      and state.versions.has(link.world)
       and confuses(
         model,
         state,
@@ -132,9 +133,9 @@ pub spec fn is_true_around(
   state: State,
   group: [Text],
   truths: [Bool],
-  here: World,
+  here: Version,
 ) -> Bool {
-  every at, there in state.worlds {
+  every at, there in state.versions {
     if are_connected(model, state, group, here, there) { truths.get(at) == true }
   }
 }
@@ -142,15 +143,15 @@ pub spec fn is_true_around(
 pub spec fn can_walk(model: Model, state: State, group: [Text], truths: [Bool]) -> Bool {
   state.fits(model)
     and (every agent in group { model.agents.has(agent) })
-    and truths.size == state.worlds.size
+    and truths.size == state.versions.size
 }
 
 spec fn are_views_of(model: Model, state: State, group: [Text], views: [Members]) -> Bool {
   views.size == group.size and every agent, view in views {
-    view.labels.size == state.worlds.size and every a in 0..state.worlds.size {
-      every b in 0..state.worlds.size {
+    view.labels.size == state.versions.size and every a in 0..state.versions.size {
+      every b in 0..state.versions.size {
         (view.labels[a] == view.labels[b])
-          == confuses(model, state, group[agent], state.worlds[a], state.worlds[b])
+          == confuses(model, state, group[agent], state.versions[a], state.versions[b])
       }
     }
   }
@@ -168,17 +169,19 @@ proof fn routes_decide(
   require can_walk(model, state, group, truths) and are_views_of(model, state, group, views)
   require are_sound(views, truths, routes)
     and are_complete(views, routes)
-    and at < state.worlds.size
+    and at < state.versions.size
   require are_shortest(views, truths, routes)
 
-  claim (routes[at] is none) == is_true_around(model, state, group, truths, state.worlds[at])
+  claim (routes[at] is none) == is_true_around(model, state, group, truths, state.versions[at])
 
   if routes[at] is some(route) {
     a_route_connects(model, state, group, truths, views, routes, at, route)
   } else {
-    prove every end in 0..state.worlds.size {
+    prove every end in 0..state.versions.size {
       every hops: Size {
-        if is_within(model, state, group, hops, state.worlds[at], state.worlds[end]) { truths[end] }
+        if is_within(model, state, group, hops, state.versions[at], state.versions[end]) {
+          truths[end]
+        }
       }
     } by {
       no_route_is_missed(model, state, group, truths, views, routes, at, hops, end)
@@ -196,13 +199,13 @@ proof fn a_route_connects(
   at: Size,
   route: Route,
 ) {
-  require are_views_of(model, state, group, views) and truths.size == state.worlds.size
-  require are_sound(views, truths, routes) and at < state.worlds.size and routes[at] == route
+  require are_views_of(model, state, group, views) and truths.size == state.versions.size
+  require are_sound(views, truths, routes) and at < state.versions.size and routes[at] == route
 
-  claim any end in 0..state.worlds.size {
+  claim any end in 0..state.versions.size {
     not truths[end] and any hops: Size {
       hops <= route.length
-        and is_within(model, state, group, hops, state.worlds[at], state.worlds[end])
+        and is_within(model, state, group, hops, state.versions[at], state.versions[end])
     }
   }
 
@@ -210,10 +213,10 @@ proof fn a_route_connects(
 
   if route.first is some(hop) and routes[hop.to] is some(onward) {
     a_route_connects(model, state, group, truths, views, routes, hop.to, onward)
-    prove every end in 0..state.worlds.size {
+    prove every end in 0..state.versions.size {
       every hops: Size {
-        if is_within(model, state, group, hops, state.worlds[hop.to], state.worlds[end]) {
-          is_within(model, state, group, hops + 1, state.worlds[at], state.worlds[end])
+        if is_within(model, state, group, hops, state.versions[hop.to], state.versions[end]) {
+          is_within(model, state, group, hops + 1, state.versions[at], state.versions[end])
         }
       }
     }
@@ -239,16 +242,16 @@ proof fn no_route_is_missed(
   require can_walk(model, state, group, truths) and are_views_of(model, state, group, views)
   require are_sound(views, truths, routes) and are_complete(views, routes)
   require are_shortest(views, truths, routes)
-  require at < state.worlds.size and end < state.worlds.size and is_longer(routes[at], hops)
-  require is_within(model, state, group, hops, state.worlds[at], state.worlds[end])
+  require at < state.versions.size and end < state.versions.size and is_longer(routes[at], hops)
+  require is_within(model, state, group, hops, state.versions[at], state.versions[end])
 
   claim truths[end]
   decreases hops
 
   if hops > 0 {
-    prove every next in 0..state.worlds.size {
+    prove every next in 0..state.versions.size {
       if is_longer(routes[next], hops - 1)
-          and is_within(model, state, group, hops - 1, state.worlds[next], state.worlds[end]) {
+          and is_within(model, state, group, hops - 1, state.versions[next], state.versions[end]) {
         truths[end]
       }
     } by {

@@ -1,15 +1,17 @@
-// Finds the worlds that cause each "doesn't know" in an answer.
+// Finds the versions that cause each "doesn't know" in an answer.
 
 import ./common { Link, chain_to_false, is_chain }
 import ./meaning { confuses, has_same_value, holds, is_within }
 import ./model { Model }
 import ./notes { Notes, Worked, are_notes_on }
-import ./partition { World }
 import ./state { State }
 import ./statement { Statement }
 import ./truth { are_truths_of }
+import ./versions { Version }
 
 // Why a statement about knowledge is false in the world `from`: `world` hasn't been ruled out.
+//
+// The logic finds a `Doubt<Version>`, and `Situation.ask` then puts the user's values in it.
 pub data Doubt<W: Owned> {
   statement: Statement,
   from: W,
@@ -49,21 +51,21 @@ fn version_text<W: Owned + Shown>(world: W, shown: [Size]) -> Text {
 const max_passes = 4
 
 // Returns whether the statement is true, and a doubt for each part of it that says someone knows,
-// and is false. What's inside such a part is explained next, in the world that causes the doubt.
+// and is false. What's inside such a part is explained next, in the version that causes the doubt.
 pub fn answer_at(
   model: Model,
   state: State,
   statement: Statement,
-  here: World,
-) -> (Bool, List<Doubt<World>>) {
-  proved require state.fits(model) and model.defines(statement) and state.worlds.has(here)
+  here: Version,
+) -> (Bool, List<Doubt<Version>>) {
+  proved require state.fits(model) and model.defines(statement) and state.versions.has(here)
 
   claim result.0 == holds(model, state, statement, here)
   claim every doubt in result.1 { is_genuine(model, state, doubt) }
   claim every doubt in result.1 { is_clearest(model, state, doubt) }
   claim explains(model, state, result.1, statement, here)
 
-  var doubts = List<Doubt<World>>()
+  var doubts = List<Doubt<Version>>()
   is_true = explain(model, state, statement, here, :blank, max_passes, edit doubts)
   (is_true, doubts)
 }
@@ -73,12 +75,12 @@ fn explain(
   model: Model,
   state: State,
   statement: Statement,
-  here: World,
+  here: Version,
   notes: Notes,
   spare: Size,
-  edit doubts: List<Doubt<World>>,
+  edit doubts: List<Doubt<Version>>,
 ) -> Bool {
-  proved require state.fits(model) and model.defines(statement) and state.worlds.has(here)
+  proved require state.fits(model) and model.defines(statement) and state.versions.has(here)
   proved require are_notes_on(model, state, statement, notes, spare)
   proved require are_right(model, state, doubts)
 
@@ -124,22 +126,22 @@ fn explain(
   }
 }
 
-// If a statement about knowledge is false, this adds its doubt, and returns that doubt's world.
+// If a statement about knowledge is false, this adds its doubt, and returns that doubt's version.
 fn add_doubt(
   model: Model,
   state: State,
   statement: Statement,
-  here: World,
+  here: Version,
   truths: [Bool],
-  edit doubts: List<Doubt<World>>,
-) -> World? {
-  proved require state.fits(model) and model.defines(statement) and state.worlds.has(here)
+  edit doubts: List<Doubt<Version>>,
+) -> Version? {
+  proved require state.fits(model) and model.defines(statement) and state.versions.has(here)
   proved require are_truths_inside(model, state, statement, truths)
 
   doubt = try doubt_about(model, state, statement, here, truths)
-  world = doubt.world
+  there = doubt.world
   doubts.push(doubt)
-  world
+  there
 }
 
 // Returns why a statement about knowledge is false, or none if it's true. `truths` are those of the
@@ -148,10 +150,10 @@ fn doubt_about(
   model: Model,
   state: State,
   statement: Statement,
-  here: World,
+  here: Version,
   truths: [Bool],
-) -> Doubt<World>? {
-  proved require state.fits(model) and model.defines(statement) and state.worlds.has(here)
+) -> Doubt<Version>? {
+  proved require state.fits(model) and model.defines(statement) and state.versions.has(here)
   proved require are_truths_inside(model, state, statement, truths)
 
   claim if statement is not (:fact(_) | :not(_) | :all(_) | :any(_)) {
@@ -164,7 +166,7 @@ fn doubt_about(
 
   claim if result is some(doubt) { is_clearest(model, state, doubt) }
 
-  world = match statement {
+  version = match statement {
     :fact(_) | :not(_) | :all(_) | :any(_) => return none
     :knows(agent, _) => {
       // If the thing simply isn't so, that's the clearest reason.
@@ -180,28 +182,28 @@ fn doubt_about(
     }
     :knows_value(agent, variable) => {
       labels = model.variables[variable].labels
-      try first_alike(model, state, agent, here, at => labels[state.worlds[at]] != labels[here])
+      try first_alike(model, state, agent, here, at => labels[state.versions[at]] != labels[here])
     }
     :common_knowledge(group, _) => {
       (chain, end) = try chain_to_false(model, state, group, truths, state.position_of(here))
-      return Doubt { statement, from: here, world: state.worlds[end], chain }
+      return Doubt { statement, from: here, world: state.versions[end], chain }
     }
   }
 
-  Doubt { statement, from: here, world }
+  Doubt { statement, from: here, world: version }
 }
 
-// Returns the first world that looks like `here`, and whose position passes the test.
+// Returns the first version that looks like `here`, and whose position passes the test.
 inline fn first_alike(
   model: Model,
   state: State,
   agent: Str,
-  here: World,
+  here: Version,
   passes: pure fn(Size) -> Bool,
-) -> World? {
+) -> Version? {
   labels = state.labels_of(model, agent)
   label_here = labels.of(state.position_of(here), here)
-  for at, there in state.worlds {
+  for at, there in state.versions {
     if labels.of(at, there) == label_here and passes(at) { return there }
   }
 
@@ -221,18 +223,18 @@ spec fn are_truths_inside(
   }
 }
 
-spec fn are_right(model: Model, state: State, doubts: [Doubt<World>]) -> Bool {
+spec fn are_right(model: Model, state: State, doubts: [Doubt<Version>]) -> Bool {
   every doubt in doubts {
     is_genuine(model, state, doubt) and is_clearest(model, state, doubt)
   }
 }
 
-// Whether the doubt's world still remains, is one that the agent can't rule out, and is at odds
+// Whether the doubt's version still remains, is one that the agent can't rule out, and is at odds
 // with what the agent was said to know.
-pub spec fn is_genuine(model: Model, state: State, doubt: Doubt<World>) -> Bool {
-  state.worlds.has(doubt.from)
-    and state.worlds.has(doubt.world)
-    and (every link in doubt.chain { state.worlds.has(link.world) })
+pub spec fn is_genuine(model: Model, state: State, doubt: Doubt<Version>) -> Bool {
+  state.versions.has(doubt.from)
+    and state.versions.has(doubt.world)
+    and (every link in doubt.chain { state.versions.has(link.world) })
     and match doubt.statement {
       :fact(_) | :not(_) | :all(_) | :any(_) => false
       :knows(agent, inner) => confuses(model, state, agent, doubt.from, doubt.world)
@@ -247,19 +249,19 @@ pub spec fn is_genuine(model: Model, state: State, doubt: Doubt<World>) -> Bool 
     }
 }
 
-// Whether the doubt has the right one of the worlds that would do. If the thing simply isn't so,
-// that's the world that it's asked in. Otherwise it's the first in the order given, or for common
+// Whether the doubt has the right one of the versions that would do. If the thing simply isn't so,
+// that's the version that it's asked in. Otherwise it's the first in the order given, or for common
 // knowledge, one that no shorter chain could replace.
-pub spec fn is_clearest(model: Model, state: State, doubt: Doubt<World>) -> Bool {
+pub spec fn is_clearest(model: Model, state: State, doubt: Doubt<Version>) -> Bool {
   match doubt.statement {
     :fact(_) | :not(_) | :all(_) | :any(_) => false
     :knows(_, inner) if not holds(model, state, inner, doubt.from) => doubt.world == doubt.from
-    :knows(_, _) | :knows_whether(_, _) | :knows_value(_, _) => every there in state.worlds {
+    :knows(_, _) | :knows_whether(_, _) | :knows_value(_, _) => every there in state.versions {
       if there < doubt.world {
         not is_genuine(model, state, Doubt { ..doubt, world: there })
       }
     }
-    :common_knowledge(group, inner) => every there in state.worlds {
+    :common_knowledge(group, inner) => every there in state.versions {
       every hops in 0..doubt.chain.size {
         if is_within(model, state, group, hops, doubt.from, there) {
           holds(model, state, inner, there)
@@ -273,9 +275,9 @@ pub spec fn is_clearest(model: Model, state: State, doubt: Doubt<World>) -> Bool
 pub spec fn explains(
   model: Model,
   state: State,
-  doubts: [Doubt<World>],
+  doubts: [Doubt<Version>],
   statement: Statement,
-  here: World,
+  here: Version,
 ) -> Bool {
   match statement {
     :fact(_) => true
@@ -300,10 +302,10 @@ pub spec fn explains(
 proof fn more_doubts_still_explain(
   model: Model,
   state: State,
-  few: [Doubt<World>],
-  more: [Doubt<World>],
+  few: [Doubt<Version>],
+  more: [Doubt<Version>],
   statement: Statement,
-  here: World,
+  here: Version,
 ) {
   require explains(model, state, few, statement, here)
   require every doubt in few { more.has(doubt) }
@@ -319,7 +321,7 @@ proof fn more_doubts_still_explain(
       }
     }
     :knows(_, inner) | :knows_whether(_, inner) | :common_knowledge(_, inner) => {
-      prove every there: World {
+      prove every there: Version {
         if explains(model, state, few, inner, there) { explains(model, state, more, inner, there) }
       } by {
         more_doubts_still_explain(model, state, few, more, inner, there)

@@ -42,12 +42,12 @@ test "notes change no answer or doubt, however few passes there are" (seed: u32)
   model = random_model(edit rng, 8)
   state = State.new(8)
   question = random_statement(edit rng, 8)
-  here = World(rng.below(8))
+  here = Version(rng.below(8))
 
-  var expected = List<Doubt<World>>()
+  var expected = List<Doubt<Version>>()
   is_true = explain(model, state, question, here, :blank, 100, edit expected)
   for passes in 1..=max_passes {
-    var doubts = List<Doubt<World>>()
+    var doubts = List<Doubt<Version>>()
     expect explain(model, state, question, here, :blank, passes, edit doubts) == is_true
     expect doubts == expected
   }

@@ -3,79 +3,80 @@
 
 import ./model { Model }
 import ./offer { Offer }
-import ./partition { Partition, World }
+import ./partition { Partition }
 import ./showing { Choice }
 import ./state { State, next_state }
 import ./statement { Statement, Topic }
+import ./versions { Version }
 
-// Whether the statement is true in the world `here`, given the state.
-pub spec fn holds(model: Model, state: State, statement: Statement, here: World) -> Bool {
+// Whether the statement is true in the version `here`, given the state.
+pub spec fn holds(model: Model, state: State, statement: Statement, here: Version) -> Bool {
   match statement {
     :fact(name) => model.facts.get(name) is some(truths) and truths.get(here) == true
     :not(inner) => not holds(model, state, inner, here)
     :all(parts) => every part in parts { holds(model, state, part, here) }
     :any(parts) => any part in parts { holds(model, state, part, here) }
-    :knows(agent, inner) => every there in state.worlds {
+    :knows(agent, inner) => every there in state.versions {
       if confuses(model, state, agent, here, there) { holds(model, state, inner, there) }
     }
-    :knows_whether(agent, inner) => every there in state.worlds {
+    :knows_whether(agent, inner) => every there in state.versions {
       if confuses(model, state, agent, here, there) {
         holds(model, state, inner, there) == holds(model, state, inner, here)
       }
     }
-    :knows_value(agent, variable) => every there in state.worlds {
+    :knows_value(agent, variable) => every there in state.versions {
       if confuses(model, state, agent, here, there) { has_same_value(model, variable, here, there) }
     }
-    :common_knowledge(group, inner) => every there in state.worlds {
+    :common_knowledge(group, inner) => every there in state.versions {
       if are_connected(model, state, group, here, there) { holds(model, state, inner, there) }
     }
   }
 }
 
-// Whether the agent can't tell the two worlds apart.
-pub spec fn confuses(model: Model, state: State, agent: Str, a: World, b: World) -> Bool {
+// Whether the agent can't tell the two versions apart.
+pub spec fn confuses(model: Model, state: State, agent: Str, a: Version, b: Version) -> Bool {
   model.agents.has(agent) and label_of(model, state, agent, a) == label_of(model, state, agent, b)
 }
 
-// Which of the agent's groups the world is in. A listener has groups of its own, and any other
+// Which of the agent's groups the version is in. A listener has groups of its own, and any other
 // agent goes by what it observes.
-pub spec fn label_of(model: Model, state: State, agent: Str, world: World) -> u32? {
+pub spec fn label_of(model: Model, state: State, agent: Str, version: Version) -> u32? {
   if state.listeners.find_where(listener => listener == agent) is some(at) {
-    state.heard_label(at, world)
+    state.heard_label(at, version)
   } else {
-    (try model.agents.get(agent)).labels.get(world)
+    (try model.agents.get(agent)).labels.get(version)
   }
 }
 
-// Whether the agent confuses each remaining world with exactly one of `samples`, which are among
+// Whether the agent confuses each remaining version with exactly one of `samples`, which are among
 // them.
 pub spec fn has_one_of_each_group(
   model: Model,
   state: State,
   agent: Str,
-  samples: [World],
+  samples: [Version],
 ) -> Bool {
-  (every sample in samples { state.worlds.has(sample) })
-    and (every world in state.worlds {
-      any sample in samples { confuses(model, state, agent, sample, world) }
+  (every sample in samples { state.versions.has(sample) })
+    and (every version in state.versions {
+      any sample in samples { confuses(model, state, agent, sample, version) }
     })
     and every at, sample in samples {
       every earlier in 0..at { not confuses(model, state, agent, samples[earlier], sample) }
     }
 }
 
-pub spec fn has_same_value(model: Model, variable: Str, a: World, b: World) -> Bool {
+pub spec fn has_same_value(model: Model, variable: Str, a: Version, b: Version) -> Bool {
   model.variables.get(variable) is some(values) and values.are_alike(a, b)
 }
 
 // Whether someone in the group considers it possible that someone in it considers it possible, and
-// so on for any number of hops, that the world is `to`.
+// so on for any number of hops, that the version is `to`.
 pub spec fn are_connected(
   model: Model,
   state: State,
   group: [Text],
-  from: World,
-  to: World,
+  from: Version,
+  to: Version,
 ) -> Bool {
   any hops: Size { is_within(model, state, group, hops, from, to) }
 }
@@ -85,39 +86,45 @@ pub spec fn is_within(
   state: State,
   group: [Text],
   hops: Int,
-  from: World,
-  to: World,
+  from: Version,
+  to: Version,
 ) -> Bool {
   decreases hops
 
   if hops <= 0 { return from == to }
-  any next in state.worlds {
+  any next in state.versions {
     (any agent in group { confuses(model, state, agent, from, next) })
       and is_within(model, state, group, hops - 1, next, to)
   }
 }
 
-// The worlds that remain once the statement has been announced.
-pub spec fn survivors(model: Model, state: State, said: Statement) -> [World] {
-  state.worlds.filter(world => holds(model, state, said, world))
+// The versions that remain once the statement has been announced.
+pub spec fn survivors(model: Model, state: State, said: Statement) -> [Version] {
+  state.versions.filter(version => holds(model, state, said, version))
 }
 
-// Whether the agent still can't tell the two worlds apart, once a telling is made in this state.
+// Whether the agent still can't tell the two versions apart, once a telling is made in this state.
 pub spec fn confuses_once_told(
   model: Model,
   state: State,
   listeners: [Text],
   topics: [Topic],
   agent: Str,
-  a: World,
-  b: World,
+  a: Version,
+  b: Version,
 ) -> Bool {
   confuses(model, state, agent, a, b)
     and (not listeners.has(agent)
       or every topic in topics { has_same_answer(model, state, topic, a, b) })
 }
 
-pub spec fn has_same_answer(model: Model, state: State, topic: Topic, a: World, b: World) -> Bool {
+pub spec fn has_same_answer(
+  model: Model,
+  state: State,
+  topic: Topic,
+  a: Version,
+  b: Version,
+) -> Bool {
   match topic {
     :whether(statement) => holds(model, state, statement, a) == holds(model, state, statement, b)
     :value(variable) => has_same_value(model, variable, a, b)
@@ -125,16 +132,16 @@ pub spec fn has_same_answer(model: Model, state: State, topic: Topic, a: World, 
 }
 
 // Whether `after` is what an announcement leaves. It makes no agent any better or worse at telling
-// apart the worlds that remain.
+// apart the versions that remain.
 pub spec fn follows_announcement(
   model: Model,
   before: State,
   said: Statement,
   after: State,
 ) -> Bool {
-  after.worlds == survivors(model, before, said) and every agent: Text {
-    every a in after.worlds {
-      every b in after.worlds {
+  after.versions == survivors(model, before, said) and every agent: Text {
+    every a in after.versions {
+      every b in after.versions {
         confuses(model, after, agent, a, b) == confuses(model, before, agent, a, b)
       }
     }
@@ -149,9 +156,9 @@ pub spec fn follows_telling(
   topics: [Topic],
   after: State,
 ) -> Bool {
-  after.worlds == before.worlds and every agent: Text {
-    every a in after.worlds {
-      every b in after.worlds {
+  after.versions == before.versions and every agent: Text {
+    every a in after.versions {
+      every b in after.versions {
         confuses(model, after, agent, a, b)
           == confuses_once_told(model, before, listeners, topics, agent, a, b)
       }
@@ -160,7 +167,7 @@ pub spec fn follows_telling(
 }
 
 // Whether the offer can be carried out. A telling always can, as it gives whichever answer is true.
-pub spec fn is_allowed(model: Model, state: State, offer: Offer, actual: World) -> Bool {
+pub spec fn is_allowed(model: Model, state: State, offer: Offer, actual: Version) -> Bool {
   match offer {
     :announce(said) => holds(model, state, said, actual)
     :tell(_, _) => true
@@ -174,8 +181,8 @@ pub spec fn follows_offer(model: Model, before: State, offer: Offer, after: Stat
   }
 }
 
-// The state once each statement has been announced in turn, whichever world is actual. Each step is
-// proved to meet `follows_announcement`, in `next_state_follows`.
+// The state once each statement has been announced in turn, whichever version is actual. Each step
+// is proved to meet `follows_announcement`, in `next_state_follows`.
 pub spec fn after_round(model: Model, state: State, round: [Statement]) -> State {
   last = round.last() else return state
   next_state(model, after_round(model, state, round[..round.size - 1]), :announce(last))
@@ -191,28 +198,29 @@ pub spec fn after_rounds(model: Model, state: State, round: [Statement], count: 
 // Whether each of the first `count` rounds removes something.
 pub spec fn are_all_news(model: Model, state: State, round: [Statement], count: Int) -> Bool {
   every done in 0..count {
-    after_rounds(model, state, round, done + 1).worlds.size
-      < after_rounds(model, state, round, done).worlds.size
+    after_rounds(model, state, round, done + 1).versions.size
+      < after_rounds(model, state, round, done).versions.size
   }
 }
 
-// Whether each statement is true in every remaining world, so that saying it would remove nothing.
+// Whether each statement is true in every remaining version, so that saying it would remove
+// nothing.
 pub spec fn is_old_news(model: Model, state: State, round: [Statement]) -> Bool {
   every said in round {
-    every world in state.worlds { holds(model, state, said, world) }
+    every version in state.versions { holds(model, state, said, version) }
   }
 }
 
-// Whether some number of rounds would remove the world, since a statement is false there at its
+// Whether some number of rounds would remove the version, since a statement is false there at its
 // turn.
-pub spec fn would_remove(model: Model, state: State, round: [Statement], world: World) -> Bool {
+pub spec fn would_remove(model: Model, state: State, round: [Statement], version: Version) -> Bool {
   any count: Size {
-    not after_rounds(model, state, round, count).worlds.has(world)
+    not after_rounds(model, state, round, count).versions.has(version)
   }
 }
 
-// Whether these are all the ways to show a true statement in a remaining world, each listed once,
-// by its world and then by its position.
+// Whether these are all the ways to show a true statement in a remaining version, each listed once,
+// by its version and then by its position.
 pub spec fn are_all_choices(
   model: Model,
   state: State,
@@ -231,13 +239,13 @@ pub spec fn are_all_choices(
 }
 
 pub spec fn can_show(model: Model, state: State, statements: [Statement], choice: Choice) -> Bool {
-  state.worlds.get(choice.at) is some(world)
+  state.versions.get(choice.at) is some(version)
     and statements.get(choice.position) is some(statement)
-    and holds(model, state, statement, world)
+    and holds(model, state, statement, version)
 }
 
-// Whether a showing leaves a world for each choice, with the facts and values of the world that it
-// came from. An agent tells two apart if it could before, or is a listener and their positions
+// Whether a showing leaves a version for each choice, with the facts and values of the version that
+// it came from. An agent tells two apart if it could before, or is a listener and their positions
 // differ.
 pub spec fn follows_showing(
   model: Model,
@@ -247,14 +255,14 @@ pub spec fn follows_showing(
   new_model: Model,
   after: State,
 ) -> Bool {
-  sources = choices.map(choice => before.worlds.get(choice.at) else 0)
-  after.worlds.size == choices.size
-    and (every at, version in after.worlds { version == at })
+  sources = choices.map(choice => before.versions.get(choice.at) else 0)
+  after.versions.size == choices.size
+    and (every at, version in after.versions { version == at })
     and new_model.has_same_names(model)
     and are_copies(model, sources, new_model)
     and every agent: Text {
-      every a, one in after.worlds {
-        every b, other in after.worlds {
+      every a, one in after.versions {
+        every b, other in after.versions {
           confuses(new_model, after, agent, one, other)
             == (confuses(model, before, agent, sources[a], sources[b])
               and (choices[a].position == choices[b].position or not listeners.has(agent)))
@@ -263,8 +271,8 @@ pub spec fn follows_showing(
     }
 }
 
-// Whether each of the new model's worlds has the facts and values of its source in the old one.
-pub spec fn are_copies(model: Model, sources: [World], new_model: Model) -> Bool {
+// Whether each of the new model's versions has the facts and values of its source in the old one.
+pub spec fn are_copies(model: Model, sources: [Version], new_model: Model) -> Bool {
   (every name, truths in model.facts {
     new_model.facts.get(name) is some(copies) and is_copy_of_truths(truths, sources, copies)
   })
@@ -273,11 +281,11 @@ pub spec fn are_copies(model: Model, sources: [World], new_model: Model) -> Bool
     }
 }
 
-pub spec fn is_copy_of_truths(truths: [Bool], sources: [World], copies: [Bool]) -> Bool {
+pub spec fn is_copy_of_truths(truths: [Bool], sources: [Version], copies: [Bool]) -> Bool {
   copies.size == sources.size and every at, source in sources { truths.get(source) == copies[at] }
 }
 
-pub spec fn is_copy_of_values(values: Partition, sources: [World], copies: Partition) -> Bool {
+pub spec fn is_copy_of_values(values: Partition, sources: [Version], copies: Partition) -> Bool {
   copies.labels.size == sources.size and every a, one in sources {
     every b, other in sources {
       (copies.labels[a] == copies.labels[b]) == values.are_alike(one, other)

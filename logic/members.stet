@@ -2,8 +2,8 @@
 
 import ./partition { Partition }
 
-// Members are positions in the list of remaining worlds. Each group is linked from its last member
-// back to its first.
+// Members are positions in the list of remaining versions. Each group is linked from its last
+// member back to its first.
 pub type Members { pub readonly labels: List<u32>, last: List<Size?>, previous: List<Size?> }
   claim @previous.size == @labels.size
   claim every at, label in @labels {

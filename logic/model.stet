@@ -1,19 +1,20 @@
-// What each name stands for in each world. Announcements and tellings never change this.
+// What each name stands for in each version. Announcements and tellings never change this.
 
 import ./meaning { are_copies, is_copy_of_truths, is_copy_of_values }
 import ./offer { Offer }
-import ./partition { Partition, World }
+import ./partition { Partition }
 import ./statement { Statement, Topic }
+import ./versions { Version }
 
 pub type Model {
-  pub readonly world_count: Size,
+  pub readonly version_count: Size,
   pub readonly agents: Map<Text, Partition>,
   pub readonly facts: Map<Text, List<Bool>>,
   pub readonly variables: Map<Text, Partition>,
 }
-  claim every _, view in @agents { view.labels.size == @world_count }
-  claim every _, truths in @facts { truths.size == @world_count }
-  claim every _, values in @variables { values.labels.size == @world_count }
+  claim every _, view in @agents { view.labels.size == @version_count }
+  claim every _, truths in @facts { truths.size == @version_count }
+  claim every _, values in @variables { values.labels.size == @version_count }
 
 pub data NameTaken { name: Text }
 
@@ -33,38 +34,38 @@ UnknownName is Shown {
   }
 }
 
-pub fn Model.new(world_count: Size) -> Model {
-  Model { world_count, agents: Map(), facts: Map(), variables: Map() }
+pub fn Model.new(version_count: Size) -> Model {
+  Model { version_count, agents: Map(), facts: Map(), variables: Map() }
 }
 
 pub fn Model.add_agent(edit self, name: Str, take view: Partition) fails NameTaken {
-  proved require view.labels.size == @world_count
+  proved require view.labels.size == @version_count
 
   if @agents.has(name) { fail NameTaken { name } }
   @agents[name] = view
 }
 
 pub fn Model.add_fact(edit self, name: Str, take truths: List<Bool>) fails NameTaken {
-  proved require truths.size == @world_count
+  proved require truths.size == @version_count
 
   if @facts.has(name) { fail NameTaken { name } }
   @facts[name] = truths
 }
 
 pub fn Model.add_variable(edit self, name: Str, take values: Partition) fails NameTaken {
-  proved require values.labels.size == @world_count
+  proved require values.labels.size == @version_count
 
   if @variables.has(name) { fail NameTaken { name } }
   @variables[name] = values
 }
 
-// Returns a model with these agents, and with a world for each of `sources` that has the same facts
-// and values as it.
-pub fn Model.copied_from(self, sources: [World], take agents: Map<Text, Partition>) -> Model {
-  proved require @has_worlds(sources)
+// Returns a model with these agents, and with a version for each of `sources` that has the same
+// facts and values as it.
+pub fn Model.copied_from(self, sources: [Version], take agents: Map<Text, Partition>) -> Model {
+  proved require @has_versions(sources)
     and every _, view in agents { view.labels.size == sources.size }
 
-  claim result.world_count == sources.size and identical(result.agents, old agents)
+  claim result.version_count == sources.size and identical(result.agents, old agents)
   claim are_copies(self, sources, result)
   claim every name: Text {
     result.facts.has(name) == @facts.has(name)
@@ -97,7 +98,7 @@ pub fn Model.copied_from(self, sources: [World], take agents: Map<Text, Partitio
     variables[name] = values.among(sources)
   }
 
-  Model { world_count: sources.size, agents, facts, variables }
+  Model { version_count: sources.size, agents, facts, variables }
 }
 
 pub fn Model.view_of(self, agent: Str) -> read Partition fails UnknownName {
@@ -190,8 +191,8 @@ pub spec fn Model.defines_topic(self, topic: Topic) -> Bool {
   }
 }
 
-pub spec fn Model.has_worlds(self, worlds: [World]) -> Bool {
-  every world in worlds { world < @world_count }
+pub spec fn Model.has_versions(self, versions: [Version]) -> Bool {
+  every version in versions { version < @version_count }
 }
 
 pub spec fn Model.has_same_names(self, other: Model) -> Bool {

@@ -47,16 +47,16 @@ pub fn Worked.work_out(edit self, model: Model, state: State, statement: Stateme
     }
     :all(parts) | :any(parts) => {
       needs_all = statement is :all(_)
-      @truths = List.filled(state.worlds.size, needs_all)
+      @truths = List.filled(state.versions.size, needs_all)
       if spare == 0 { @notes = :each_part([]) }
       for position, part in parts {
-        invariant @truths.size == state.worlds.size and @depth >= 0
-        invariant every at, world in state.worlds {
+        invariant @truths.size == state.versions.size and @depth >= 0
+        invariant every at, version in state.versions {
           @truths[at]
             == if needs_all {
-              every done in 0..position { holds(model, state, parts[done], world) }
+              every done in 0..position { holds(model, state, parts[done], version) }
             } else {
-              any done in 0..position { holds(model, state, parts[done], world) }
+              any done in 0..position { holds(model, state, parts[done], version) }
             }
         }
 

@@ -1,24 +1,14 @@
-// Splits the worlds into groups that look alike. That describes both what an agent can observe and
-// what value a variable has.
+// Splits numbered members into groups that look alike. That describes both what an agent can
+// observe and what value a variable has. The members may be members, versions or positions in a
+// list.
 
-// A world's position in the list that the user gave, or after a showing, a version's among them
-// all.
-pub type World = u32
+import ./versions { max_versions }
 
-pub const max_worlds = 0xffff_ffff
-
-// Whether these are in the order of the user's list, with no position repeated.
-pub spec fn are_in_given_order(worlds: [World]) -> Bool {
-  every at, world in worlds {
-    every before in 0..at { worlds[before] < world }
-  }
-}
-
-// Two worlds are in the same group if they have the same label.
+// Two members are in the same group if they have the same label.
 pub type Partition { pub readonly labels: List<u32>, pub readonly group_count: Size }
   claim every label in @labels { label < @group_count }
 
-// Takes a key for each world, and puts two worlds in the same group if their keys are equal.
+// Takes a key for each member, and puts two members in the same group if their keys are equal.
 pub fn Partition.of<K: Key + Owned + Copy>(keys: [K]) -> Partition {
   claim result.labels.size == keys.size and result.group_count <= keys.size
   claim every a in 0..keys.size {
@@ -46,27 +36,28 @@ pub fn Partition.of<K: Key + Owned + Copy>(keys: [K]) -> Partition {
 }
 
 // A new label costs about as much as clearing this many entries of a table.
-const max_groups_per_world = 32
+const max_groups_per_member = 32
 
-// Returns the groups among just `worlds`, with a label for each position in that list. Callers make
-// tables with an entry for each group, so if nearly all are now empty, the rest get new labels.
-pub fn Partition.among(self, worlds: [World]) -> Partition {
-  proved require every world in worlds { world < @labels.size }
+// Returns the groups among just `members`, with a label for each position in that list. Callers
+// make tables with an entry for each group, so if nearly all are now empty, the rest get new
+// labels.
+pub fn Partition.among(self, members: [u32]) -> Partition {
+  proved require every member in members { member < @labels.size }
 
-  claim result.labels.size == worlds.size
-  claim result.group_count <= max_groups_per_world * worlds.size
-  claim every a, one in worlds {
-    every b, other in worlds {
+  claim result.labels.size == members.size
+  claim result.group_count <= max_groups_per_member * members.size
+  claim every a, one in members {
+    every b, other in members {
       (result.labels[a] == result.labels[b]) == @are_alike(one, other)
     }
   }
 
-  labels = worlds.map(world => @labels[world])
-  if @group_count > max_groups_per_world * worlds.size { return Partition.of(labels) }
+  labels = members.map(member => @labels[member])
+  if @group_count > max_groups_per_member * members.size { return Partition.of(labels) }
   Partition { labels, group_count: @group_count }
 }
 
-// Returns the groups whose worlds are together here, and have the same key too.
+// Returns the groups whose members are together here, and have the same key too.
 pub fn Partition.split_by<K: Key + Owned + Copy>(self, keys: [K]) -> Partition {
   proved require keys.size == @labels.size
 
@@ -80,9 +71,9 @@ pub fn Partition.split_by<K: Key + Owned + Copy>(self, keys: [K]) -> Partition {
   Partition.of(List.filled_by(keys.size, at => (@labels[at], keys[at])))
 }
 
-// Returns the same groups, each labeled by the position of its first world.
+// Returns the same groups, each labeled by the position of its first member.
 pub fn Partition.tidied(self) -> Partition {
-  proved require @labels.size <= max_worlds
+  proved require @labels.size <= max_versions
 
   claim result.labels.size == @labels.size and result.is_tidy()
   claim every a in 0..@labels.size {
@@ -103,36 +94,36 @@ pub fn Partition.tidied(self) -> Partition {
   Partition { labels: @labels.map(label => first[label]), group_count: @labels.size }
 }
 
-// Whether each label is the position of the first world that has it.
+// Whether each label is the position of the first member that has it.
 pub spec fn Partition.is_tidy(self) -> Bool {
   @group_count == @labels.size
     and every at, label in @labels { label <= at and @labels[label] == label }
 }
 
-// The tidy groups of the worlds that are alike, with a label for each position in `worlds`.
-pub spec fn Partition.relating(worlds: [World], are_alike: fn(World, World) -> Bool) -> Partition {
+// The tidy groups of the members that are alike, with a label for each position in `members`.
+pub spec fn Partition.relating(members: [u32], are_alike: fn(u32, u32) -> Bool) -> Partition {
   opaque
 
-  require worlds.size <= max_worlds
-  require every a in worlds {
-    every b in worlds {
+  require members.size <= max_versions
+  require every a in members {
+    every b in members {
       if are_alike(a, b) {
-        every c in worlds { are_alike(a, c) == are_alike(b, c) } and are_alike(b, a)
+        every c in members { are_alike(a, c) == are_alike(b, c) } and are_alike(b, a)
       }
     }
   }
 
-  claim result.labels.size == worlds.size and result.is_tidy()
-  claim every a, one in worlds {
-    every b, other in worlds {
+  claim result.labels.size == members.size and result.is_tidy()
+  claim every a, one in members {
+    every b, other in members {
       (result.labels[a] == result.labels[b]) == (one == other or are_alike(one, other))
     }
   }
 
-  labels = worlds.map(
-    world => u32(worlds.find_where(first => first == world or are_alike(first, world)) else 0)
+  labels = members.map(
+    member => u32(members.find_where(first => first == member or are_alike(first, member)) else 0)
   )
-  Partition { labels, group_count: worlds.size }
+  Partition { labels, group_count: members.size }
 }
 
 // There's only one tidy way to label the same groups.
@@ -147,6 +138,4 @@ pub proof fn tidy_labels_are_equal(one: Partition, other: Partition) {
   claim one == other
 }
 
-pub spec fn Partition.are_alike(self, a: World, b: World) -> Bool {
-  @labels.get(a) == @labels.get(b)
-}
+pub spec fn Partition.are_alike(self, a: u32, b: u32) -> Bool { @labels.get(a) == @labels.get(b) }

@@ -6,10 +6,10 @@ import ./meaning {
   after_round, after_rounds, are_all_news, follows_announcement, holds, is_old_news, would_remove,
 }
 import ./model { Model }
-import ./partition { World }
 import ./state { State, next_state, next_state_follows, one_state_follows, same_states_are_equal }
 import ./statement { Statement }
 import ./truth { after_saying }
+import ./versions { Version }
 
 // Returns the state that a round no longer changes, and how many rounds removed something on the
 // way there. Returns none if a statement is false at its turn.
@@ -17,9 +17,9 @@ pub fn after_repeating(
   model: Model,
   start: State,
   round: [Statement],
-  actual: World,
+  actual: Version,
 ) -> (State, Size)? {
-  proved require start.fits(model) and start.worlds.has(actual)
+  proved require start.fits(model) and start.versions.has(actual)
   proved require every said in round { model.defines(said) }
 
   claim (result is none) == would_remove(model, start, round, actual)
@@ -29,16 +29,16 @@ pub fn after_repeating(
       and is_old_news(model, left, round)
   }
 
-  claim if result is some((left, _)) { left.fits(model) and left.worlds.has(actual) }
+  claim if result is some((left, _)) { left.fits(model) and left.versions.has(actual) }
 
   var state = copy start, count: Size = 0
   loop {
     invariant state == after_rounds(model, start, round, count)
-    invariant count + state.worlds.size <= start.worlds.size
-    decreases state.worlds.size
+    invariant count + state.versions.size <= start.versions.size
+    decreases state.versions.size
 
     spec before = state
-    size_before = state.worlds.size
+    size_before = state.versions.size
     prove after_rounds(model, start, round, count + 1) == after_round(model, before, round)
     proof round_only_removes(model, before, round)
     for done, said in round {
@@ -51,7 +51,7 @@ pub fn after_repeating(
       proof is_next_state(model, heard, said, state)
     }
 
-    if state.worlds.size == size_before {
+    if state.versions.size == size_before {
       proof never_removes(model, start, round, count, actual)
       return (state, count)
     }

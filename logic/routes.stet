@@ -1,19 +1,19 @@
-// Finds the worlds from which some agents' doubts lead, one hop at a time, to a world where
+// Finds the versions from which some agents' doubts lead, one hop at a time, to a version where
 // something is false. It's common knowledge among them everywhere else.
 //
-// Worlds are referred to by their positions among those that remain, and agents by their positions
-// in `views`.
+// Versions are referred to by their positions among those that remain, and agents by their
+// positions in `views`.
 
 import ./members { Members }
 
-// The agent can't tell this world from the world `to`.
+// The agent can't tell this version from the version `to`.
 pub data Hop { agent: Size, to: Size }
 
-// The route goes on from where its first hop leads. It has no hops in a false world.
+// The route goes on from where its first hop leads. It has no hops in a false version.
 pub data Route { length: Size, first: Hop? }
 
-// Returns a shortest route from each world to a false one, if there is any. This is a breadth-first
-// search back from all the false worlds, which visits each agent's group once.
+// Returns a shortest route from each version to a false one, if there is any. This is a
+// breadth-first search back from all the false versions, which visits each agent's group once.
 pub fn routes_to_false(views: [Members], truths: [Bool]) -> List<Route?> {
   proved require every view in views { view.labels.size == truths.size }
 
@@ -42,7 +42,7 @@ pub fn routes_to_false(views: [Members], truths: [Bool]) -> List<Route?> {
     invariant are_shortest(views, truths, routes) and is_nearest_first(queue, head, routes)
     decreases routes.count(route => route is none) + queue.size - head
 
-    // The worlds before `head` have passed their routes on, so all have when the queue runs out.
+    // The versions before `head` have passed their routes on, so all have when the queue runs out.
     invariant every done in 0..head {
       every view in views { has_spread(view, routes, queue[done]) }
     }
@@ -74,7 +74,8 @@ pub fn routes_to_false(views: [Members], truths: [Bool]) -> List<Route?> {
   routes
 }
 
-// Gives a route that begins with `hop` to each world that has none, in the group that it leads to.
+// Gives a route that begins with `hop` to each version that has none, in the group that it leads
+// to.
 fn spread(
   view: Members,
   hop: Hop,
@@ -94,7 +95,7 @@ fn spread(
   claim routes.count(route => route is none) + queue.size
     == (old routes).count(route => route is none) + old queue.size
 
-  onward = routes[hop.to] else panic("a hop leads to a world that has a route")
+  onward = routes[hop.to] else panic("a hop leads to a version that has a route")
   route = Route { length: onward.length + 1, first: hop }
   members = view.alike(hop.to)
   for member in members {
@@ -112,7 +113,7 @@ fn spread(
   }
 }
 
-// Whether every false world has a route, and every route really leads to a false world.
+// Whether every false version has a route, and every route really leads to a false version.
 pub spec fn are_sound(views: [Members], truths: [Bool], routes: [Route?]) -> Bool {
   routes.size == truths.size and every at, entry in routes {
     if entry is some(route) {
@@ -130,7 +131,7 @@ pub spec fn are_sound(views: [Members], truths: [Bool], routes: [Route?]) -> Boo
   }
 }
 
-// Whether every world that's one hop from a world with a route has one too.
+// Whether every version that's one hop from a version with a route has one too.
 pub spec fn are_complete(views: [Members], routes: [Route?]) -> Bool {
   every at, route in routes {
     if route is not none {
@@ -139,7 +140,7 @@ pub spec fn are_complete(views: [Members], routes: [Route?]) -> Bool {
   }
 }
 
-// Whether a false world's route is empty, and no route could be cut short by another first hop.
+// Whether a false version's route is empty, and no route could be cut short by another first hop.
 pub spec fn are_shortest(views: [Members], truths: [Bool], routes: [Route?]) -> Bool {
   every at, entry in routes {
     if entry is some(route) {
@@ -154,7 +155,7 @@ pub spec fn are_shortest(views: [Members], truths: [Bool], routes: [Route?]) -> 
   }
 }
 
-// Whether every world in the same group as the one at `at` has a route.
+// Whether every version in the same group as the one at `at` has a route.
 pub spec fn has_spread(view: Members, routes: [Route?], at: Int) -> Bool {
   every other, route in routes {
     if view.labels.get(other) == view.labels.get(at) { route is not none }

@@ -1,7 +1,8 @@
 import ./partition { Partition }
 
-test "each world gets a shortest route to a false one, unless it's cut off from them all" {
-  // The first agent links worlds 0-1 and 2-3, and the second links 1-2 and 0-4. World 5 is alone.
+test "each version gets a shortest route to a false one, unless it's cut off from them all" {
+  // The first agent links versions 0-1 and 2-3, and the second links 1-2 and 0-4. Version 5 is
+  // alone.
   views = [
     Members.new(Partition.of([0, 0, 1, 1, 2, 3])),
     Members.new(Partition.of([0, 1, 1, 2, 0, 3])),

@@ -6,17 +6,17 @@ part proofs/search
 import ./meaning { follows_offer, holds, is_allowed }
 import ./model { Model }
 import ./offer { Offer }
-import ./partition { World }
 import ./state {
   State, are_same, next_state, next_state_follows, same_states_are_equal, uncertainty,
 }
 import ./statement { Statement }
 import ./truth { after_offer, is_true_at }
+import ./versions { Version }
 
 pub data Problem {
   model: read Model,
   start: State,
-  actual: World,
+  actual: Version,
   offers: [Offer],
   goal: read Statement,
 }
@@ -71,12 +71,12 @@ pub fn Problem.shortest_plan(self, max_states: Size?) -> List<Size>? fails GaveU
   var frontier: List<Node> = [Node { state: @start, steps: [] }]
   var seen = Set<State>(), state_count = 0, depth: Size = 0
 
-  // A telling can change a state without removing a world, but only if there are listeners.
+  // A telling can change a state without removing a version, but only if there are listeners.
   can_regroup = not @start.listeners.is_empty()
   if can_regroup { seen.add(@start) }
 
   spec var visited: List<State> = [@start]
-  spec var max_size: Int = @start.worlds.size  // No state in the frontier is larger.
+  spec var max_size: Int = @start.versions.size  // No state in the frontier is larger.
   while not frontier.is_empty() {
     invariant @is_level(frontier, depth) and @is_tracked(visited, seen, frontier)
     invariant every state in visited { is_in(state, frontier) or @is_expanded(state, visited) }
@@ -111,7 +111,7 @@ pub fn Problem.shortest_plan(self, max_states: Size?) -> List<Size>? fails GaveU
         }
 
         left = after_offer(@model, node.state, offer, @actual) else continue
-        if left.worlds.size == node.state.worlds.size and not can_regroup { continue }
+        if left.versions.size == node.state.versions.size and not can_regroup { continue }
         if seen.has(left) { continue }
 
         steps = node.steps + [step]
@@ -155,9 +155,9 @@ pub fn Problem.shortest_plan(self, max_states: Size?) -> List<Size>? fails GaveU
     proof @one_step_further(earlier, visited, depth)
 
     // States never grow, so those that are too large to come up again needn't be kept.
-    largest = next.map(node => node.state.worlds.size).max() else 0
+    largest = next.map(node => node.state.versions.size).max() else 0
     prove largest <= max_size  // So none that was dropped earlier is needed again.
-    seen.retain(state => state.worlds.size < largest + Int(can_regroup))
+    seen.retain(state => state.versions.size < largest + Int(can_regroup))
     spec max_size = largest
     frontier = next
     depth += 1
@@ -226,7 +226,7 @@ pub spec fn Problem.reaches(self, state: State, length: Int) -> Bool {
 
 pub spec fn Problem.is_well_formed(self) -> Bool {
   @start.fits(@model)
-    and @start.worlds.has(@actual)
+    and @start.versions.has(@actual)
     and @model.defines(@goal)
     and every offer in @offers { @start.is_ready_for(@model, offer) }
 }
@@ -256,7 +256,7 @@ pub proof fn Problem.follows_rules(self, steps: [Size], step: Size) {
   if @outcome(steps) is some(before) { next_state_follows(@model, before, @offers[step]) }
 }
 
-// Two states are equal exactly when the same worlds remain, and every agent groups them alike.
+// Two states are equal exactly when the same versions remain, and every agent groups them alike.
 pub proof fn Problem.states_are_sets(self, a: [Size], b: [Size]) {
   require @is_well_formed()
 

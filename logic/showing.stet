@@ -1,37 +1,38 @@
-// A showing replaces the remaining worlds with their versions, one for each statement that could be
-// shown. Those get a model of their own, in which the rest of the logic treats them as worlds.
+// A showing replaces each remaining version with new ones, one for each statement that could be
+// shown there. Those get a model of their own, and are numbered afresh.
 
 import ./meaning { are_all_choices, confuses, follows_showing }
 import ./model { Model }
-import ./partition { Partition, max_worlds }
+import ./partition { Partition }
 import ./state { State }
 import ./statement { Statement }
 import ./truth { truths_of }
+import ./versions { max_versions }
 
-// A new version: the remaining world that's `at` this place, with the statement at `position`
+// A new version: the remaining version that's `at` this place, with the statement at `position`
 // shown.
 pub data Choice { at: u32, position: Size }
 
-// Returns each way that a true statement could be shown, by its world and then by its position.
+// Returns each way that a true statement could be shown, by its version and then by its position.
 pub fn choices_in(model: Model, state: State, statements: [Statement]) -> List<Choice> {
   proved require state.fits(model) and every statement in statements { model.defines(statement) }
 
-  claim are_all_choices(model, state, statements, result) and result.size <= max_worlds
-  claim every choice in result { choice.at < state.worlds.size }
+  claim are_all_choices(model, state, statements, result) and result.size <= max_versions
+  claim every choice in result { choice.at < state.versions.size }
 
   truths = statements.map(statement => truths_of(model, state, statement))
   var choices = List<Choice>()
-  for at in 0..state.worlds.size {
+  for at in 0..state.versions.size {
     for position, is_true in truths {
       if is_true[at] { choices.push(Choice { at: u32(at), position }) }
     }
   }
 
-  if choices.size > max_worlds { panic("a showing can't leave more than 2^32 - 1 versions") }
+  if choices.size > max_versions { panic("a showing can't leave more than 2^32 - 1 versions") }
   choices
 }
 
-// Returns a model and a state that have a world for each choice. What the new model's agents
+// Returns a model and a state that have a version for each choice. What the new model's agents
 // observe includes all that they've been told or shown so far.
 pub fn after_showing(
   model: Model,
@@ -39,10 +40,10 @@ pub fn after_showing(
   listeners: [Text],
   choices: [Choice],
 ) -> (Model, State) {
-  proved require state.fits(model) and choices.size <= max_worlds
-  proved require every choice in choices { choice.at < state.worlds.size }
+  proved require state.fits(model) and choices.size <= max_versions
+  proved require every choice in choices { choice.at < state.versions.size }
 
-  claim result.0.world_count == choices.size and result.1.fits(result.0)
+  claim result.0.version_count == choices.size and result.1.fits(result.0)
   claim follows_showing(model, state, listeners, choices, result.0, result.1)
 
   var agents = Map<Text, Partition>()
@@ -58,8 +59,8 @@ pub fn after_showing(
     agents[agent] = view_after(model, state, listeners, choices, agent)
   }
 
-  sources = choices.map(choice => state.worlds[choice.at])
-  prove sources == choices.map(choice => state.worlds.get(choice.at) else 0)
+  sources = choices.map(choice => state.versions[choice.at])
+  prove sources == choices.map(choice => state.versions.get(choice.at) else 0)
   (model.copied_from(sources, agents), State.new(choices.size))
 }
 
@@ -71,7 +72,7 @@ fn view_after(
   agent: Str,
 ) -> Partition {
   proved require state.fits(model) and model.agents.has(agent)
-  proved require every choice in choices { choice.at < state.worlds.size }
+  proved require every choice in choices { choice.at < state.versions.size }
 
   claim is_view_after(model, state, listeners, choices, agent, result)
 
@@ -94,8 +95,8 @@ spec fn is_view_after(
           model,
           state,
           agent,
-          state.worlds.get(one.at) else 0,
-          state.worlds.get(other.at) else 0,
+          state.versions.get(one.at) else 0,
+          state.versions.get(other.at) else 0,
         ) and (one.position == other.position or not listeners.has(agent)))
     }
   }

@@ -1,4 +1,4 @@
-// All that announcements and tellings can change: which worlds remain, and how listeners group
+// All that announcements and tellings can change: which versions remain, and how listeners group
 // them.
 
 part proofs/state
@@ -9,45 +9,46 @@ import ./meaning {
 }
 import ./model { Model }
 import ./offer { Offer }
-import ./partition { Partition, World, are_in_given_order, max_worlds, tidy_labels_are_equal }
+import ./partition { Partition, tidy_labels_are_equal }
 import ./statement { Statement, Topic }
+import ./versions { Version, are_ascending, max_versions }
 
-// Each of `listeners` has its entry in `groups`, with a label for each position in `worlds`. Any
+// Each of `listeners` has its entry in `groups`, with a label for each position in `versions`. Any
 // other agent goes by what it observes, and so takes no time or memory here.
 pub type State {
-  pub readonly worlds: List<World>,
+  pub readonly versions: List<Version>,
   pub readonly listeners: List<Text>,
   pub readonly groups: List<Partition>,
 }
-  claim are_in_given_order(@worlds) and @worlds.size <= max_worlds
+  claim are_ascending(@versions) and @versions.size <= max_versions
   claim @groups.size == @listeners.size and @listeners.all_distinct(agent => agent)
 
   // A search compares states with `==`, so the same groups have to have the same labels.
-  claim every view in @groups { view.labels.size == @worlds.size and view.is_tidy() }
+  claim every view in @groups { view.labels.size == @versions.size and view.is_tidy() }
 
-pub fn State.new(world_count: Size) -> State {
-  require world_count <= max_worlds
+pub fn State.new(version_count: Size) -> State {
+  require version_count <= max_versions
 
-  claim result.worlds.size == world_count and result.listeners.is_empty()
-  claim every at, world in result.worlds { world == at }
+  claim result.versions.size == version_count and result.listeners.is_empty()
+  claim every at, version in result.versions { version == at }
 
-  State { worlds: List.filled_by(world_count, at => World(at)), listeners: [], groups: [] }
+  State { versions: List.filled_by(version_count, at => Version(at)), listeners: [], groups: [] }
 }
 
-// Returns the groups that the agent can't tell apart, with a label for each position in `worlds`.
+// Returns the groups that the agent can't tell apart, with a label for each position in `versions`.
 pub fn State.view_of(self, model: Model, agent: Str) -> Partition {
   require model.agents.has(agent)
   proved require @fits(model)
 
-  claim result.labels.size == @worlds.size
-  claim every a, one in @worlds {
-    every b, other in @worlds {
+  claim result.labels.size == @versions.size
+  claim every a, one in @versions {
+    every b, other in @versions {
       (result.labels[a] == result.labels[b]) == confuses(model, self, agent, one, other)
     }
   }
 
   if @listeners.find_where(listener => listener == agent) is some(at) { return @groups[at] }
-  model.agents[agent].among(@worlds)
+  model.agents[agent].among(@versions)
 }
 
 // One agent's labels, where they're kept. A single pass reads these faster than it could make a
@@ -57,10 +58,11 @@ pub data Labels { labels: [u32], are_by_position: Bool }
 pub fn State.labels_of(self, model: Model, agent: Str) -> Labels {
   proved require @fits(model) and model.agents.has(agent)
 
-  claim result.labels.size == if result.are_by_position { @worlds.size } else { model.world_count }
-  claim every at, world in @worlds {
-    result.labels.get(if result.are_by_position { at } else { world })
-      == label_of(model, self, agent, world)
+  claim result.labels.size
+    == if result.are_by_position { @versions.size } else { model.version_count }
+  claim every at, version in @versions {
+    result.labels.get(if result.are_by_position { at } else { version })
+      == label_of(model, self, agent, version)
   }
 
   if @listeners.find_where(listener => listener == agent) is some(at) {
@@ -71,60 +73,62 @@ pub fn State.labels_of(self, model: Model, agent: Str) -> Labels {
 }
 
 // Returns the label of `world`, whose position among those that remain is `at`.
-pub fn Labels.of(self, at: Size, world: World) -> u32 {
-  proved require (if @are_by_position { at } else { world }) < @labels.size
+pub fn Labels.of(self, at: Size, version: Version) -> u32 {
+  proved require (if @are_by_position { at } else { version }) < @labels.size
 
-  @labels[if @are_by_position { at } else { world }]
+  @labels[if @are_by_position { at } else { version }]
 }
 
-// Returns the remaining worlds that the agent can't tell from `here`.
-pub fn State.alike(self, model: Model, agent: Str, here: World) -> List<World> {
-  proved require @fits(model) and model.agents.has(agent) and @worlds.has(here)
+// Returns the remaining versions that the agent can't tell from `here`.
+pub fn State.alike(self, model: Model, agent: Str, here: Version) -> List<Version> {
+  proved require @fits(model) and model.agents.has(agent) and @versions.has(here)
 
   claim result == @group_of(model, agent, here)
 
   labels = @labels_of(model, agent)
   label_here = labels.of(@position_of(here), here)
-  var found = List<World>()
-  for at, world in @worlds {
-    if labels.of(at, world) == label_here { found.push(world) }
+  var found = List<Version>()
+  for at, version in @versions {
+    if labels.of(at, version) == label_here { found.push(version) }
   }
 
   found
 }
 
-// Splits the remaining worlds into the groups that the agent can't tell apart, by their labels.
-pub fn State.groups_of(self, model: Model, agent: Str) -> Map<u32, List<World>> {
+// Splits the remaining versions into the groups that the agent can't tell apart, by their labels.
+pub fn State.groups_of(self, model: Model, agent: Str) -> Map<u32, List<Version>> {
   proved require @fits(model) and model.agents.has(agent)
 
   claim every label, group in result {
     not group.is_empty()
-      and group == @worlds.filter(world => label_of(model, self, agent, world) == label)
+      and group == @versions.filter(version => label_of(model, self, agent, version) == label)
   }
 
-  claim every _, group in result { are_in_given_order(group) and model.has_worlds(group) }
+  claim every _, group in result { are_ascending(group) and model.has_versions(group) }
 
-  claim every world in @worlds {
-    label_of(model, self, agent, world) is some(label) and result.has(label)
+  claim every version in @versions {
+    label_of(model, self, agent, version) is some(label) and result.has(label)
   }
 
   labels = @labels_of(model, agent)
-  var groups = Map<u32, List<World>>()
-  for at, world in @worlds { groups.get_or_insert(labels.of(at, world), []).push(world) }
+  var groups = Map<u32, List<Version>>()
+  for at, version in @versions {
+    groups.get_or_insert(labels.of(at, version), []).push(version)
+  }
 
   groups
 }
 
-pub spec fn State.group_of(self, model: Model, agent: Str, here: World) -> [World] {
-  @worlds.filter(world => confuses(model, self, agent, here, world))
+pub spec fn State.group_of(self, model: Model, agent: Str, here: Version) -> [Version] {
+  @versions.filter(version => confuses(model, self, agent, here, version))
 }
 
-pub fn State.position_of(self, world: World) -> Size {
-  proved require @worlds.has(world)
+pub fn State.position_of(self, version: Version) -> Size {
+  proved require @versions.has(version)
 
-  claim @worlds.get(result) == world
+  claim @versions.get(result) == version
 
-  @worlds.find(world) else panic("the caller has proved that it's there")
+  @versions.find(version) else panic("the caller has proved that it's there")
 }
 
 // Gives the agent groups of its own, so that it can be told things. They start as what it observes.
@@ -156,48 +160,48 @@ pub fn State.add_listeners(edit self, model: Model, agents: [Text]) {
   }
 }
 
-// Returns the state with just the worlds that have true at their positions.
+// Returns the state with just the versions that have true at their positions.
 pub fn State.keeping(self, truths: [Bool]) -> State {
-  proved require truths.size == @worlds.size
+  proved require truths.size == @versions.size
 
   claim result.listeners == @listeners
-  claim result.worlds == @worlds.filter(world => @is_marked(world, truths))
+  claim result.versions == @versions.filter(version => @is_marked(version, truths))
   claim every listener in 0..@listeners.size {
-    every a in result.worlds {
-      every b in result.worlds {
+    every a in result.versions {
+      every b in result.versions {
         result.are_grouped(listener, a, b) == @are_grouped(listener, a, b)
       }
     }
   }
 
-  var worlds = List<World>(), positions = List<u32>()
-  worlds.reserve(truths.count(is_true => is_true))
+  var versions = List<Version>(), positions = List<u32>()
+  versions.reserve(truths.count(is_true => is_true))
   has_groups = not @groups.is_empty()
-  for at, world in @worlds {
-    invariant worlds == @worlds[..at].filter(done => @is_marked(done, truths))
-    invariant if has_groups { positions.size == worlds.size }
+  for at, version in @versions {
+    invariant versions == @versions[..at].filter(done => @is_marked(done, truths))
+    invariant if has_groups { positions.size == versions.size }
     invariant every kept, position in positions {
-      position < at and worlds.get(kept) == @worlds[position]
+      position < at and versions.get(kept) == @versions[position]
     }
 
     if truths[at] {
-      worlds.push(world)
+      versions.push(version)
       if has_groups { positions.push(u32(at)) }
     }
   }
 
   groups = @groups.map(view => view.among(positions).tidied())
-  State { worlds, listeners: copy @listeners, groups }
+  State { versions, listeners: copy @listeners, groups }
 }
 
-// Returns the state in which `listeners` can also tell apart any worlds whose answers differ.
+// Returns the state in which `listeners` can also tell apart any versions whose answers differ.
 pub fn State.hearing(self, listeners: [Text], answers: [u32]) -> State {
-  proved require answers.size == @worlds.size
+  proved require answers.size == @versions.size
 
-  claim result.worlds == @worlds and result.listeners == @listeners
+  claim result.versions == @versions and result.listeners == @listeners
   claim every listener, agent in @listeners {
-    every a, one in @worlds {
-      every b, other in @worlds {
+    every a, one in @versions {
+      every b, other in @versions {
         result.are_grouped(listener, one, other)
           == (@are_grouped(listener, one, other)
             and (not listeners.has(agent) or answers[a] == answers[b]))
@@ -209,21 +213,21 @@ pub fn State.hearing(self, listeners: [Text], answers: [u32]) -> State {
     if listeners.has(@listeners[at]) { @groups[at].split_by(answers).tidied() } else { @groups[at] }
   })
 
-  State { worlds: copy @worlds, listeners: copy @listeners, groups }
+  State { versions: copy @versions, listeners: copy @listeners, groups }
 }
 
-// Whether the world has true at its position.
-pub spec fn State.is_marked(self, world: World, truths: [Bool]) -> Bool {
-  @worlds.find(world) is some(at) and truths.get(at) == true
+// Whether the version has true at its position.
+pub spec fn State.is_marked(self, version: Version, truths: [Bool]) -> Bool {
+  @versions.find(version) is some(at) and truths.get(at) == true
 }
 
-// Whether the listener at this place in `listeners` has the two worlds in one group.
-pub spec fn State.are_grouped(self, listener: Int, a: World, b: World) -> Bool {
+// Whether the listener at this place in `listeners` has the two versions in one group.
+pub spec fn State.are_grouped(self, listener: Int, a: Version, b: Version) -> Bool {
   @heard_label(listener, a) == @heard_label(listener, b)
 }
 
-pub spec fn State.heard_label(self, listener: Int, world: World) -> u32? {
-  (try @groups.get(listener)).labels.get(try @worlds.find(world))
+pub spec fn State.heard_label(self, listener: Int, version: Version) -> u32? {
+  (try @groups.get(listener)).labels.get(try @versions.find(version))
 }
 
 // The state after an offer is carried out.
@@ -237,23 +241,23 @@ pub spec fn next_state(model: Model, state: State, offer: Offer) -> State {
 }
 
 spec fn announced(model: Model, state: State, said: Statement) -> State {
-  worlds = survivors(model, state, said)
+  versions = survivors(model, state, said)
   groups = state.listeners.map(agent => {
-    Partition.relating(worlds, (a, b) => confuses(model, state, agent, a, b))
+    Partition.relating(versions, (a, b) => confuses(model, state, agent, a, b))
   })
 
-  State { worlds, listeners: state.listeners, groups }
+  State { versions, listeners: state.listeners, groups }
 }
 
 spec fn told(model: Model, state: State, listeners: [Text], topics: [Topic]) -> State {
   groups = state.listeners.map(agent => {
     Partition.relating(
-      state.worlds,
+      state.versions,
       (a, b) => confuses_once_told(model, state, listeners, topics, agent, a, b),
     )
   })
 
-  State { worlds: state.worlds, listeners: state.listeners, groups }
+  State { versions: state.versions, listeners: state.listeners, groups }
 }
 
 // Whether the offer's names have all been added, and its listeners have groups of their own.
@@ -264,16 +268,16 @@ pub spec fn State.is_ready_for(self, model: Model, offer: Offer) -> Bool {
   }
 }
 
-// Whether the model has all these worlds and listeners.
+// Whether the model has all these versions and listeners.
 pub spec fn State.fits(self, model: Model) -> Bool {
-  model.has_worlds(@worlds) and every agent in @listeners { model.agents.has(agent) }
+  model.has_versions(@versions) and every agent in @listeners { model.agents.has(agent) }
 }
 
-// Whether the same worlds remain, and every agent groups them in the same way.
+// Whether the same versions remain, and every agent groups them in the same way.
 pub spec fn are_same(model: Model, one: State, other: State) -> Bool {
-  one.worlds == other.worlds and every agent: Text {
-    every a in one.worlds {
-      every b in one.worlds {
+  one.versions == other.versions and every agent: Text {
+    every a in one.versions {
+      every b in one.versions {
         confuses(model, one, agent, a, b) == confuses(model, other, agent, a, b)
       }
     }

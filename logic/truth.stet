@@ -1,19 +1,20 @@
-// Works out a statement in all the remaining worlds at once. Each part of the statement takes a few
-// passes over the worlds, however deeply it's nested.
+// Works out a statement in all the remaining versions at once. Each part of the statement takes a
+// few passes over the versions, however deeply it's nested.
 
 import ./common { commonly_known }
 import ./meaning { follows_announcement, follows_telling, has_same_answer, holds, is_allowed }
 import ./model { Model }
 import ./offer { Offer }
-import ./partition { Partition, World }
+import ./partition { Partition }
 import ./state {
   State, next_state, next_state_follows, offers_make_progress, one_state_follows,
   same_states_are_equal, uncertainty,
 }
 import ./statement { Statement, Topic }
+import ./versions { Version }
 
-pub fn is_true_at(model: Model, state: State, statement: Statement, here: World) -> Bool {
-  proved require state.fits(model) and model.defines(statement) and state.worlds.has(here)
+pub fn is_true_at(model: Model, state: State, statement: Statement, here: Version) -> Bool {
+  proved require state.fits(model) and model.defines(statement) and state.versions.has(here)
 
   claim result == holds(model, state, statement, here)
 
@@ -21,21 +22,23 @@ pub fn is_true_at(model: Model, state: State, statement: Statement, here: World)
 }
 
 // Returns the state after an offer, or none if it's a false announcement.
-pub fn after_offer(model: Model, state: State, offer: Offer, actual: World) -> State? {
-  proved require state.fits(model) and state.is_ready_for(model, offer) and state.worlds.has(actual)
+pub fn after_offer(model: Model, state: State, offer: Offer, actual: Version) -> State? {
+  proved require state.fits(model)
+    and state.is_ready_for(model, offer)
+    and state.versions.has(actual)
 
   claim (result is not none) == is_allowed(model, state, offer, actual)
   claim if result is some(after) {
-    after == next_state(model, state, offer) and after.worlds.has(actual) and after.fits(model)
+    after == next_state(model, state, offer) and after.versions.has(actual) and after.fits(model)
   }
 
   // An offer either changes nothing, or gets somewhere.
   claim if result is some(after) {
     after.listeners == state.listeners
-      and after.worlds.size <= state.worlds.size
+      and after.versions.size <= state.versions.size
       and (after == state or uncertainty(model, after) < uncertainty(model, state))
       and (after == state
-        or after.worlds.size < state.worlds.size
+        or after.versions.size < state.versions.size
         or not state.listeners.is_empty())
   }
 
@@ -52,20 +55,22 @@ pub fn after_offer(model: Model, state: State, offer: Offer, actual: World) -> S
 }
 
 // Returns the state after an announcement, or none if it's false.
-pub fn after_saying(model: Model, state: State, said: Statement, actual: World) -> State? {
-  proved require state.fits(model) and model.defines(said) and state.worlds.has(actual)
+pub fn after_saying(model: Model, state: State, said: Statement, actual: Version) -> State? {
+  proved require state.fits(model) and model.defines(said) and state.versions.has(actual)
 
   claim (result is not none) == holds(model, state, said, actual)
   claim if result is some(left) {
-    follows_announcement(model, state, said, left) and left.worlds.has(actual) and left.fits(model)
+    follows_announcement(model, state, said, left)
+      and left.versions.has(actual)
+      and left.fits(model)
   }
 
   claim if result is some(left) { left.listeners == state.listeners }
 
   truths = truths_of(model, state, said)
   if not truths[state.position_of(actual)] { return none }
-  prove every world in state.worlds {
-    state.is_marked(world, truths) == holds(model, state, said, world)
+  prove every version in state.versions {
+    state.is_marked(version, truths) == holds(model, state, said, version)
   }
 
   state.keeping(truths)
@@ -79,10 +84,10 @@ pub fn after_telling(model: Model, state: State, listeners: [Text], topics: [Top
   claim follows_telling(model, state, listeners, topics, result) and result.fits(model)
   claim result.listeners == state.listeners
 
-  var answers = Partition.of(List.filled(state.worlds.size, true))
+  var answers = Partition.of(List.filled(state.versions.size, true))
   for done, topic in topics {
-    invariant answers.labels.size == state.worlds.size and every a, one in state.worlds {
-      every b, other in state.worlds {
+    invariant answers.labels.size == state.versions.size and every a, one in state.versions {
+      every b, other in state.versions {
         (answers.labels[a] == answers.labels[b])
           == every earlier in 0..done { has_same_answer(model, state, topics[earlier], one, other) }
       }
@@ -94,13 +99,13 @@ pub fn after_telling(model: Model, state: State, listeners: [Text], topics: [Top
   state.hearing(listeners, answers.labels)
 }
 
-// Returns a number for each remaining world, which stands for the topic's answer there.
+// Returns a number for each remaining version, which stands for the topic's answer there.
 fn answers_to(model: Model, state: State, topic: Topic) -> List<u32> {
   proved require state.fits(model) and model.defines_topic(topic)
 
-  claim result.size == state.worlds.size
-  claim every a, one in state.worlds {
-    every b, other in state.worlds {
+  claim result.size == state.versions.size
+  claim every a, one in state.versions {
+    every b, other in state.versions {
       (result[a] == result[b]) == has_same_answer(model, state, topic, one, other)
     }
   }
@@ -109,42 +114,44 @@ fn answers_to(model: Model, state: State, topic: Topic) -> List<u32> {
     :whether(statement) => truths_of(model, state, statement).map(is_true => u32(Int(is_true)))
     :value(variable) => {
       values = model.variables[variable]
-      state.worlds.map(world => values.labels[world])
+      state.versions.map(version => values.labels[version])
     }
   }
 }
 
-// Returns whether the statement is true in each remaining world, in order.
+// Returns whether the statement is true in each remaining version, in order.
 pub fn truths_of(model: Model, state: State, statement: Statement) -> List<Bool> {
   proved require state.fits(model) and model.defines(statement)
 
-  claim result.size == state.worlds.size
-  claim every at, world in state.worlds { result[at] == holds(model, state, statement, world) }
+  claim result.size == state.versions.size
+  claim every at, version in state.versions {
+    result[at] == holds(model, state, statement, version)
+  }
 
   match statement {
     :fact(name) => {
       truths = model.facts[name]
-      state.worlds.map(world => truths[world])
+      state.versions.map(version => truths[version])
     }
     :not(inner) => truths_of(model, state, inner).map(is_true => not is_true)
     :all(parts) => {
-      var truths = List.filled(state.worlds.size, true)
+      var truths = List.filled(state.versions.size, true)
       for done, part in parts {
-        invariant every at, world in state.worlds {
-          truths[at] == every earlier in 0..done { holds(model, state, parts[earlier], world) }
+        invariant every at, version in state.versions {
+          truths[at] == every earlier in 0..done { holds(model, state, parts[earlier], version) }
         }
 
         next = truths_of(model, state, part)
-        truths = List.filled_by(state.worlds.size, at => truths[at] & next[at])
+        truths = List.filled_by(state.versions.size, at => truths[at] & next[at])
       }
 
       truths
     }
     :any(parts) => {
-      var truths = List.filled(state.worlds.size, false)
+      var truths = List.filled(state.versions.size, false)
       for part in parts {
         next = truths_of(model, state, part)
-        truths = List.filled_by(state.worlds.size, at => truths[at] | next[at])
+        truths = List.filled_by(state.versions.size, at => truths[at] | next[at])
       }
 
       truths
@@ -153,7 +160,7 @@ pub fn truths_of(model: Model, state: State, statement: Statement) -> List<Bool>
       truths_around(model, state, statement, truths_of(model, state, inner))
     :knows_value(agent, variable) => {
       values = model.variables[variable]
-      settled(state.view_of(model, agent), state.worlds.map(world => values.labels[world]))
+      settled(state.view_of(model, agent), state.versions.map(version => values.labels[version]))
     }
   }
 }
@@ -191,11 +198,12 @@ pub spec fn are_truths_of(
   statement: Statement,
   truths: [Bool],
 ) -> Bool {
-  truths.size == state.worlds.size
-    and every at, world in state.worlds { truths[at] == holds(model, state, statement, world) }
+  truths.size == state.versions.size and every at, version in state.versions {
+    truths[at] == holds(model, state, statement, version)
+  }
 }
 
-// Returns, for each world, whether `truths` is true throughout that world's group.
+// Returns, for each version, whether `truths` is true throughout that version's group.
 fn known(view: Partition, truths: [Bool]) -> List<Bool> {
   proved require truths.size == view.labels.size
 
@@ -220,7 +228,7 @@ fn known(view: Partition, truths: [Bool]) -> List<Bool> {
   view.labels.map(label => is_known[label])
 }
 
-// Returns, for each world, whether `values` is the same throughout that world's group.
+// Returns, for each version, whether `values` is the same throughout that version's group.
 fn settled(view: Partition, values: [u32]) -> List<Bool> {
   proved require values.size == view.labels.size
 

@@ -1,29 +1,46 @@
-// Ties each of the logic's worlds, which after a showing are versions, to the user's world that
-// it's a version of.
+// A showing splits a world into versions, so the logic reasons about versions throughout. This ties
+// each of them to the user's world that it's a version of.
 
-import ./partition { Partition, World, are_in_given_order, max_worlds }
+import ./partition { Partition }
 
-// Until there's a showing, each world is its own only version, and `origins` is empty.
-pub type Versions {
-  pub readonly count: Size,
-  origins: List<World>,
+// A position in the list of worlds that the user gave.
+pub type World = u32
+
+// A position among all the versions that the last showing left. Until there's a showing, each world
+// is its own only version, and has the same number.
+pub type Version = u32
+
+pub const max_versions = 0xffff_ffff
+pub const max_worlds = max_versions
+
+// Whether these worlds or versions are in their order, with none repeated.
+pub spec fn are_ascending(numbers: [u32]) -> Bool {
+  every at, number in numbers {
+    every before in 0..at { numbers[before] < number }
+  }
+}
+
+// Where each version came from. Until there's a showing, `worlds` is empty.
+pub type Origins {
+  pub readonly version_count: Size,
+  worlds: List<World>,
 
   // For each showing, the position that was shown in each version.
   shown: List<List<Size>>,
 }
-  claim @count <= max_worlds and (@shown.is_empty() or @origins.size == @count)
-  claim every positions in @shown { positions.size == @count }
+  claim @version_count <= max_versions and (@shown.is_empty() or @worlds.size == @version_count)
+  claim every positions in @shown { positions.size == @version_count }
 
   // Versions go by their world's order, then by the position at each showing in turn.
-  claim every later in 0..@count {
+  claim every later in 0..@version_count {
     every sooner in 0..later {
-      @shown.is_empty() or comes_before(@origins, @shown, sooner, later)
+      @shown.is_empty() or comes_before(@worlds, @shown, sooner, later)
     }
   }
 
-spec fn comes_before(origins: [World], shown: [List<Size>], a: Int, b: Int) -> Bool {
-  one = origins.get(a) else return false
-  other = origins.get(b) else return false
+spec fn comes_before(worlds: [World], shown: [List<Size>], a: Int, b: Int) -> Bool {
+  one = worlds.get(a) else return false
+  other = worlds.get(b) else return false
   if one != other { return one < other }
   any at, positions in shown {
     positions.get(a) is some(low)
@@ -33,17 +50,17 @@ spec fn comes_before(origins: [World], shown: [List<Size>], a: Int, b: Int) -> B
   }
 }
 
-pub fn Versions.new(world_count: Size) -> Versions {
+pub fn Origins.new(world_count: Size) -> Origins {
   require world_count <= max_worlds
 
-  Versions { count: world_count, origins: [], shown: [] }
+  Origins { version_count: world_count, worlds: [], shown: [] }
 }
 
 // Returns the versions that a showing leaves. Each goes on from one of `sources`, with the position
 // that's at the same place in `positions`.
-pub fn Versions.after_showing(self, sources: [World], take positions: List<Size>) -> Versions {
-  proved require sources.size == positions.size and sources.size <= max_worlds
-  proved require every source in sources { source < @count }
+pub fn Origins.after_showing(self, sources: [Version], take positions: List<Size>) -> Origins {
+  proved require sources.size == positions.size and sources.size <= max_versions
+  proved require every source in sources { source < @version_count }
   proved require every later, source in sources {
     every sooner in 0..later {
       sources[sooner] < source
@@ -51,28 +68,28 @@ pub fn Versions.after_showing(self, sources: [World], take positions: List<Size>
     }
   }
 
-  claim result.count == sources.size
+  claim result.version_count == sources.size
   claim every at, source in sources {
-    result.origin(World(at)) == @origin(source)
-      and result.history(World(at)) == @history(source) + [(old positions)[at]]
+    result.origin(Version(at)) == @origin(source)
+      and result.history(Version(at)) == @history(source) + [(old positions)[at]]
   }
 
   var shown = @shown.map(earlier => sources.map(source => earlier[source]))
   shown.push(positions)
-  Versions { count: sources.size, origins: sources.map(source => @world_of(source)), shown }
+  Origins { version_count: sources.size, worlds: sources.map(source => @world_of(source)), shown }
 }
 
-pub fn Versions.world_of(self, version: World) -> World {
-  proved require version < @count
+pub fn Origins.world_of(self, version: Version) -> World {
+  proved require version < @version_count
 
   claim result == @origin(version)
 
-  if @shown.is_empty() { version } else { @origins[version] }
+  if @shown.is_empty() { version } else { @worlds[version] }
 }
 
 // Returns the position that was shown in this version at each showing so far.
-pub fn Versions.shown_in(self, version: World) -> List<Size> {
-  proved require version < @count
+pub fn Origins.shown_in(self, version: Version) -> List<Size> {
+  proved require version < @version_count
 
   claim result == @history(version)
 
@@ -80,9 +97,9 @@ pub fn Versions.shown_in(self, version: World) -> List<Size> {
 }
 
 // Returns the values of the worlds that these are versions of, each once.
-pub fn Versions.values_of<W: Owned + Copy>(self, versions: [World], values: [W]) -> List<W> {
-  proved require are_in_given_order(versions) and @are_of(values.size)
-  proved require every version in versions { version < @count }
+pub fn Origins.values_of<W: Owned + Copy>(self, versions: [Version], values: [W]) -> List<W> {
+  proved require are_ascending(versions) and @are_of(values.size)
+  proved require every version in versions { version < @version_count }
 
   claim never panics
   claim terminates
@@ -94,12 +111,12 @@ pub fn Versions.values_of<W: Owned + Copy>(self, versions: [World], values: [W])
 }
 
 // This is apart from `values_of`, which each importer proves again for its own type.
-fn Versions.worlds_of(self, versions: [World]) -> List<World> {
-  proved require not @shown.is_empty() and every version in versions { version < @count }
+fn Origins.worlds_of(self, versions: [Version]) -> List<World> {
+  proved require not @shown.is_empty() and every version in versions { version < @version_count }
 
   claim result == @worlds_among(versions)
 
-  var worlds = versions.map(version => @origins[version])
+  var worlds = versions.map(version => @worlds[version])
   worlds.dedup()
   worlds
 }
@@ -114,48 +131,48 @@ pub fn value_at<W: Owned + Copy>(values: [W], world: World) -> W {
 }
 
 // Takes groups of worlds, and puts each version in its world's group.
-pub fn Versions.spread_groups(self, take groups: Partition) -> Partition {
+pub fn Origins.spread_groups(self, take groups: Partition) -> Partition {
   proved require @are_of(groups.labels.size)
 
-  if @shown.is_empty() { groups } else { groups.among(@origins) }
+  if @shown.is_empty() { groups } else { groups.among(@worlds) }
 }
 
 // Takes a truth for each world, and returns one for each version.
-pub fn Versions.spread_truths(self, take truths: List<Bool>) -> List<Bool> {
+pub fn Origins.spread_truths(self, take truths: List<Bool>) -> List<Bool> {
   proved require @are_of(truths.size)
 
-  if @shown.is_empty() { truths } else { @origins.map(world => truths[world]) }
+  if @shown.is_empty() { truths } else { @worlds.map(world => truths[world]) }
 }
 
 // The world that this is a version of.
-pub spec fn Versions.origin(self, version: World) -> World {
-  if @shown.is_empty() { version } else { @origins.get(version) else version }
+pub spec fn Origins.origin(self, version: Version) -> World {
+  if @shown.is_empty() { version } else { @worlds.get(version) else version }
 }
 
 // The positions that were shown in this version.
-pub spec fn Versions.history(self, version: World) -> [Size] {
+pub spec fn Origins.history(self, version: Version) -> [Size] {
   @shown.map(positions => positions.get(version) else 0)
 }
 
 // The worlds that these are versions of.
-pub spec fn Versions.worlds_among(self, versions: [World]) -> [World] {
+pub spec fn Origins.worlds_among(self, versions: [Version]) -> [World] {
   versions.map(version => @origin(version)).deduped()
 }
 
 // Whether these are versions of a list of this many worlds.
-pub spec fn Versions.are_of(self, world_count: Int) -> Bool {
+pub spec fn Origins.are_of(self, world_count: Int) -> Bool {
   if @shown.is_empty() {
-    @count == world_count
+    @version_count == world_count
   } else {
-    every world in @origins { world < world_count }
+    every world in @worlds { world < world_count }
   }
 }
 
 // A list of worlds has each one that has a version here, once, in the order given.
-pub proof fn Versions.lists_each_once(self, versions: [World]) {
-  require are_in_given_order(versions) and every version in versions { version < @count }
+pub proof fn Origins.lists_each_once(self, versions: [Version]) {
+  require are_ascending(versions) and every version in versions { version < @version_count }
 
-  claim are_in_given_order(@worlds_among(versions))
+  claim are_ascending(@worlds_among(versions))
   claim if @shown.is_empty() { @worlds_among(versions) == versions }
   claim every world: World {
     @worlds_among(versions).has(world) == any version in versions { @origin(version) == world }
@@ -168,15 +185,15 @@ pub proof fn Versions.lists_each_once(self, versions: [World]) {
 }
 
 // Whether each of `these` is a version of a world that one of `those` is, among `other`.
-pub spec fn Versions.are_among(self, these: [World], other: Versions, those: [World]) -> Bool {
+pub spec fn Origins.are_among(self, these: [Version], other: Origins, those: [Version]) -> Bool {
   every version in these {
     any its in those { @origin(version) == other.origin(its) }
   }
 }
 
-pub proof fn Versions.lists_the_same(self, these: [World], other: Versions, those: [World]) {
-  require are_in_given_order(these) and every version in these { version < @count }
-  require are_in_given_order(those) and every version in those { version < other.count }
+pub proof fn Origins.lists_the_same(self, these: [Version], other: Origins, those: [Version]) {
+  require are_ascending(these) and every version in these { version < @version_count }
+  require are_ascending(those) and every version in those { version < other.version_count }
   require @are_among(these, other, those) and other.are_among(those, self, these)
 
   claim @worlds_among(these) == other.worlds_among(those)

@@ -4,11 +4,11 @@ part of knows
 
 // Until something is said or shown, each world remains as its own only version.
 internal proof fn Situation.lists_all(self) {
-  require @versions == Versions.new(@values.size) and @state == State.new(@values.size)
+  require @origins == Origins.new(@values.size) and @state == State.new(@values.size)
 
-  claim identical(@listed(@state.worlds), @values)
+  claim identical(@listed(@state.versions), @values)
 
-  @versions.lists_each_once(@state.worlds)
+  @origins.lists_each_once(@state.versions)
 }
 
 // A telling leaves an agent who isn't a listener with the same possible worlds.
@@ -25,9 +25,9 @@ internal proof fn Situation.told_nothing(
   claim @group_of(agent, @actual) == before.group_of(agent, before.actual)
 
   filter_same(
-    @state.worlds,
-    world => confuses(@model, @state, agent, @actual, world),
-    world => confuses(@model, before.state, agent, @actual, world),
+    @state.versions,
+    version => confuses(@model, @state, agent, @actual, version),
+    version => confuses(@model, before.state, agent, @actual, version),
   )
 }
 
@@ -52,33 +52,33 @@ internal proof fn Situation.shown_nothing(
 
   group = @state.group_of(@model, agent, @actual)
   expected = announced.state.group_of(before.model, agent, before.actual)
-  prove every world: World {
-    expected.has(world)
-      == is_left_open(before.model, before.state, statements, agent, before.actual, world)
+  prove every version: Version {
+    expected.has(version)
+      == is_left_open(before.model, before.state, statements, agent, before.actual, version)
   }
 
   prove every choices: List<Choice> {
     if @is_after_showing(before, listeners, statements, position, choices) {
-      @versions.worlds_among(group) == before.versions.worlds_among(expected)
+      @origins.worlds_among(group) == before.origins.worlds_among(expected)
     }
   } by {
     @continues(before, listeners, statements, position, choices, agent, expected)
-    @versions.lists_the_same(group, before.versions, expected)
+    @origins.lists_the_same(group, before.origins, expected)
   }
 }
 
-// Whether the agent couldn't rule the world out, and one of the statements was true in it.
+// Whether the agent couldn't rule the version out, and one of the statements was true in it.
 spec fn is_left_open(
   model: Model,
   state: State,
   statements: [Statement],
   agent: Str,
-  here: World,
-  world: World,
+  here: Version,
+  version: Version,
 ) -> Bool {
-  state.worlds.has(world)
-    and confuses(model, state, agent, here, world)
-    and any statement in statements { holds(model, state, statement, world) }
+  state.versions.has(version)
+    and confuses(model, state, agent, here, version)
+    and any statement in statements { holds(model, state, statement, version) }
 }
 
 // The versions that an onlooker considers possible are of just the worlds that were left open.
@@ -90,37 +90,42 @@ proof fn Situation.continues(
   position: Int,
   choices: [Choice],
   agent: Text,
-  open: [World],
+  open: [Version],
 ) {
   require @is_after_showing(before, listeners, statements, position, choices)
     and not listeners.has(agent)
-  require every world: World {
-    open.has(world)
-      == is_left_open(before.model, before.state, statements, agent, before.actual, world)
+  require every version: Version {
+    open.has(version)
+      == is_left_open(before.model, before.state, statements, agent, before.actual, version)
   }
 
   spec group = @state.group_of(@model, agent, @actual)
-  claim @versions.are_among(group, before.versions, open)
-  claim before.versions.are_among(open, @versions, group)
+  claim @origins.are_among(group, before.origins, open)
+  claim before.origins.are_among(open, @origins, group)
 
-  prove @actual < choices.size and before.state.worlds.get(choices[@actual].at) == before.actual
+  prove @actual < choices.size and before.state.versions.get(choices[@actual].at) == before.actual
   prove every choice in choices {
     choices.has(choice) and can_show(before.model, before.state, statements, choice)
   }
 
   prove every at, choice in choices {
-    confuses(@model, @state, agent, @actual, @state.worlds[at])
-      == confuses(before.model, before.state, agent, before.actual, before.state.worlds[choice.at])
+    confuses(@model, @state, agent, @actual, @state.versions[at]) == confuses(
+      before.model,
+      before.state,
+      agent,
+      before.actual,
+      before.state.versions[choice.at],
+    )
   }
 
   prove every at, choice in choices {
-    group.has(@state.worlds[at]) == open.has(before.state.worlds[choice.at])
+    group.has(@state.versions[at]) == open.has(before.state.versions[choice.at])
   }
 
   prove every source in open {
-    any choice in choices { before.state.worlds[choice.at] == source }
+    any choice in choices { before.state.versions[choice.at] == source }
   } by {
-    if before.state.worlds.find(source) is some(at)
+    if before.state.versions.find(source) is some(at)
         and statements.find_where(statement => holds(before.model, before.state, statement, source))
           is some(shown) {
       prove choices.has(Choice { at: u32(at), position: shown })
@@ -133,7 +138,7 @@ internal spec fn Situation.is_same_as(self, other: Situation<W>) -> Bool {
   identical(self, Situation { ..other, state: @state }) and are_same(@model, other.state, @state)
 }
 
-// Each statement of a round that's old news is true in every world, so it removes none.
+// Each statement of a round that's old news is true in every version, so it removes none.
 internal proof fn Situation.has_heard(
   self,
   settled: Situation<W>,
@@ -142,7 +147,7 @@ internal proof fn Situation.has_heard(
 ) {
   require @is_same_as(settled) and is_old_news(@model, settled.state, round) and round.has(said)
 
-  claim holds(@model, @state, said, @actual) and survivors(@model, @state, said) == @state.worlds
+  claim holds(@model, @state, said, @actual) and survivors(@model, @state, said) == @state.versions
 
   holds_in_both(@model, settled.state, @state, said)
 }

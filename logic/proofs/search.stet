@@ -10,7 +10,7 @@ spec fn Problem.is_level(self, nodes: [Node], depth: Int) -> Bool {
       and uncertainty(@model, node.state) + depth <= uncertainty(@model, @start)
       and node.state.listeners == @start.listeners
       and node.state.fits(@model)
-      and node.state.worlds.has(@actual)
+      and node.state.versions.has(@actual)
   }
 }
 
@@ -46,11 +46,11 @@ spec fn is_in(state: State, nodes: [Node]) -> Bool {
 
 // Whether `seen` still has every visited state that's small enough to come up again.
 spec fn remembers(seen: Set<State>, visited: [State], max_size: Int) -> Bool {
-  every state in visited { state.worlds.size >= max_size or seen.has(state) }
+  every state in visited { state.versions.size >= max_size or seen.has(state) }
 }
 
 spec fn fit_in(nodes: [Node], max_size: Int) -> Bool {
-  max_size >= 0 and every node in nodes { node.state.worlds.size <= max_size }
+  max_size >= 0 and every node in nodes { node.state.versions.size <= max_size }
 }
 
 // Whether these are different states, the start first, that are each reached within `length` steps.

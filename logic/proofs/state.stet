@@ -17,8 +17,8 @@ pub proof fn same_states_are_equal(model: Model, one: State, other: State) {
 pub proof fn labels_are_groups(model: Model, state: State, listener: Size) {
   require state.fits(model) and listener < state.listeners.size
 
-  claim every a, one in state.worlds {
-    every b, other in state.worlds {
+  claim every a, one in state.versions {
+    every b, other in state.versions {
       (state.groups[listener].labels[a] == state.groups[listener].labels[b])
         == confuses(model, state, state.listeners[listener], one, other)
     }
@@ -59,7 +59,7 @@ proof fn told_follows(model: Model, state: State, listeners: [Text], topics: [To
 pub proof fn holds_in_both(model: Model, one: State, other: State, statement: Statement) {
   require are_same(model, one, other)
 
-  claim every here in one.worlds {
+  claim every here in one.versions {
     holds(model, one, statement, here) == holds(model, other, statement, here)
   }
 
@@ -69,7 +69,7 @@ pub proof fn holds_in_both(model: Model, one: State, other: State, statement: St
       holds_in_both(model, one, other, inner)
     :all(parts) | :any(parts) => {
       prove every part in parts {
-        every here in one.worlds {
+        every here in one.versions {
           holds(model, one, part, here) == holds(model, other, part, here)
         }
       } by {
@@ -79,8 +79,8 @@ pub proof fn holds_in_both(model: Model, one: State, other: State, statement: St
     :common_knowledge(group, inner) => {
       holds_in_both(model, one, other, inner)
       prove every hops: Size {
-        every from in one.worlds {
-          every to in one.worlds {
+        every from in one.versions {
+          every to in one.versions {
             is_within(model, one, group, hops, from, to)
               == is_within(model, other, group, hops, from, to)
           }
@@ -95,8 +95,8 @@ pub proof fn holds_in_both(model: Model, one: State, other: State, statement: St
 proof fn is_within_in_both(model: Model, one: State, other: State, group: [Text], hops: Size) {
   require are_same(model, one, other)
 
-  claim every from in one.worlds {
-    every to in one.worlds {
+  claim every from in one.versions {
+    every to in one.versions {
       is_within(model, one, group, hops, from, to) == is_within(model, other, group, hops, from, to)
     }
   }
@@ -119,8 +119,8 @@ pub proof fn follows_from_both(model: Model, one: State, other: State, offer: Of
     }
     :tell(_, topics) => {
       prove every topic in topics {
-        every a in one.worlds {
-          every b in one.worlds {
+        every a in one.versions {
+          every b in one.versions {
             has_same_answer(model, one, topic, a, b) == has_same_answer(model, other, topic, a, b)
           }
         }
@@ -143,30 +143,30 @@ pub proof fn one_state_follows(
   claim are_same(model, one, other)
 }
 
-// How many worlds remain, and how many pairs of them each listener confuses.
+// How many versions remain, and how many pairs of them each listener confuses.
 pub spec fn uncertainty(model: Model, state: State) -> Int {
   opaque
 
   claim result >= 0
 
-  state.worlds.size + state.listeners.sum(agent => confused_pairs(model, state, agent))
+  state.versions.size + state.listeners.sum(agent => confused_pairs(model, state, agent))
 }
 
 spec fn confused_pairs(model: Model, state: State, agent: Str) -> Int {
   claim result >= 0
 
-  range_list(0, model.world_count).sum(a => confused_with(model, state, agent, a))
+  range_list(0, model.version_count).sum(a => confused_with(model, state, agent, a))
 }
 
 spec fn confused_with(model: Model, state: State, agent: Str, a: Int) -> Int {
   claim result >= 0
 
-  range_list(0, model.world_count).sum(b => Int(is_confused(model, state, agent, a, b)))
+  range_list(0, model.version_count).sum(b => Int(is_confused(model, state, agent, a, b)))
 }
 
 spec fn is_confused(model: Model, state: State, agent: Str, a: Int, b: Int) -> Bool {
-  any one in state.worlds {
-    any other in state.worlds {
+  any one in state.versions {
+    any other in state.versions {
       one == a and other == b and confuses(model, state, agent, one, other)
     }
   }
@@ -177,13 +177,13 @@ pub proof fn offers_make_progress(model: Model, before: State, offer: Offer, aft
   require before.fits(model) and after.listeners == before.listeners
   require follows_offer(model, before, offer, after)
 
-  claim after.worlds.size <= before.worlds.size
+  claim after.versions.size <= before.versions.size
   claim after == before or uncertainty(model, after) < uncertainty(model, before)
-  claim if before.listeners.is_empty() and after.worlds.size == before.worlds.size {
+  claim if before.listeners.is_empty() and after.versions.size == before.versions.size {
     after == before
   }
 
-  // Offers only remove worlds and split groups, so no count goes up.
+  // Offers only remove versions and split groups, so no count goes up.
   prove is_clearer(model, before, after)
   prove every agent in before.listeners {
     confused_pairs(model, after, agent) <= confused_pairs(model, before, agent)
@@ -193,17 +193,17 @@ pub proof fn offers_make_progress(model: Model, before: State, offer: Offer, aft
     confuses_fewer(model, before, after, agent)
   }
 
-  if after.worlds == before.worlds
+  if after.versions == before.versions
       and every agent in before.listeners { is_as_confused(model, before, after, agent) } {
     same_states_are_equal(model, before, after)
   }
 }
 
-// Whether no world has come back, and nobody confuses two worlds that they could tell apart.
+// Whether no version has come back, and nobody confuses two versions that they could tell apart.
 spec fn is_clearer(model: Model, before: State, after: State) -> Bool {
-  (every world in after.worlds { before.worlds.has(world) }) and every agent: Text {
-    every a in after.worlds {
-      every b in after.worlds {
+  (every version in after.versions { before.versions.has(version) }) and every agent: Text {
+    every a in after.versions {
+      every b in after.versions {
         if confuses(model, after, agent, a, b) { confuses(model, before, agent, a, b) }
       }
     }
@@ -211,8 +211,8 @@ spec fn is_clearer(model: Model, before: State, after: State) -> Bool {
 }
 
 spec fn is_as_confused(model: Model, before: State, after: State, agent: Str) -> Bool {
-  every a in after.worlds {
-    every b in after.worlds {
+  every a in after.versions {
+    every b in after.versions {
       confuses(model, after, agent, a, b) == confuses(model, before, agent, a, b)
     }
   }
@@ -225,7 +225,7 @@ proof fn confuses_fewer(model: Model, before: State, after: State, agent: Text) 
   claim confused_pairs(model, after, agent) < confused_pairs(model, before, agent)
     or is_as_confused(model, before, after, agent)
 
-  all = range_list(0, model.world_count)
+  all = range_list(0, model.version_count)
   prove every a in all {
     confused_with(model, after, agent, a) <= confused_with(model, before, agent, a)
       and (confused_with(model, after, agent, a) < confused_with(model, before, agent, a)
@@ -245,7 +245,7 @@ proof fn confuses_fewer(model: Model, before: State, after: State, agent: Text) 
     a => confused_with(model, after, agent, a),
     a => confused_with(model, before, agent, a),
   )
-  prove every world in after.worlds { all[world] == world }
+  prove every version in after.versions { all[version] == version }
 }
 
 proof fn smaller_sum<T: Exact>(items: [T], less: fn(T) -> Int, more: fn(T) -> Int) {
