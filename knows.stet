@@ -187,7 +187,7 @@ pub fn Situation.possible_for(self, agent: Str) -> List<W> fails UnknownName {
     }
   }
 
-  _ = @model.view_of(agent)
+  @model.check_agent(agent)
   @values_of(@state.alike(@model, agent, @actual))
 }
 
@@ -215,7 +215,7 @@ pub fn Situation.groups_for(self, agent: Str) -> List<List<W>> fails UnknownName
     }
   }
 
-  _ = @model.view_of(agent)
+  @model.check_agent(agent)
   groups = @state.groups_of(@model, agent)
   spec entries = groups.entry_list()
   spec samples = entries.map(entry => entry.value[0])
@@ -292,7 +292,7 @@ pub fn Situation.ask(self, question: Statement) -> Answer<W> fails UnknownName {
     }
   }
 
-  @model.check_names(question)
+  @model.check_statement(question)
   (is_true, found) = answer_at(@model, @state, question, @actual)
   Answer { is_true, doubts: found.map(each => @with_values(each)) }
 }
@@ -346,7 +346,7 @@ pub fn Situation.announce(edit self, said: Statement) fails UnknownName | FalseA
   claim if fails { identical(self, old self) }
   claim identical(self, Situation { ..old self, state: @state })
 
-  @model.check_names(said)
+  @model.check_statement(said)
   @state = after_saying(@model, @state, said, @actual) else fail FalseAnnouncement {}
 }
 
@@ -368,7 +368,7 @@ pub fn Situation.repeat_round(edit self, round: [Statement]) -> Size
   claim if fails { identical(self, old self) }
   claim identical(self, Situation { ..old self, state: @state })
 
-  for said in round { @model.check_names(said) }
+  for said in round { @model.check_statement(said) }
   (state, count) = after_repeating(@model, @state, round, @actual) else fail FalseAnnouncement {}
   @state = state
   count
@@ -416,8 +416,7 @@ pub fn Situation.show(edit self, listeners: [Text], statements: [Statement], pos
     }
   }
 
-  for agent in listeners { _ = @model.view_of(agent) }
-  for statement in statements { @model.check_names(statement) }
+  @model.check_showing(listeners, statements)
   if statements.get(position) is none { fail PositionNotListed { position } }
 
   choices = choices_in(@model, @state, statements)
@@ -576,8 +575,7 @@ pub fn Situation.plan_with_tellings(
     }
   }
 
-  @model.check_names(goal)
-  for offer in offers { @model.check_offer(offer) }
+  @model.check_search(offers, goal)
   @problem(offers, goal).shortest_plan(max_states)
 }
 

@@ -101,39 +101,46 @@ pub fn Model.copied_from(self, sources: [Version], take agents: Map<Text, Partit
   Model { version_count: sources.size, agents, facts, variables }
 }
 
-pub fn Model.view_of(self, agent: Str) -> read Partition fails UnknownName {
-  @agents.get(agent) else fail :agent(agent)
+pub fn Model.check_agent(self, agent: Str) fails UnknownName {
+  if not @agents.has(agent) { fail :agent(agent) }
 }
 
 // Fails if the statement uses a name that hasn't been added, even in a part that can't affect its
 // truth.
-pub fn Model.check_names(self, statement: Statement) fails UnknownName {
+pub fn Model.check_statement(self, statement: Statement) fails UnknownName {
   claim succeeds == @defines(statement)
 
   match statement {
     :fact(name) => if not @facts.has(name) { fail :fact(name) }
-    :not(inner) => @check_names(inner)
-    :all(parts) | :any(parts) => for part in parts { @check_names(part) }
+    :not(inner) => @check_statement(inner)
+    :all(parts) | :any(parts) => for part in parts { @check_statement(part) }
     :knows(agent, inner) | :knows_whether(agent, inner) => {
-      _ = @view_of(agent)
-      @check_names(inner)
+      @check_agent(agent)
+      @check_statement(inner)
     }
     :knows_value(agent, variable) => {
-      _ = @view_of(agent)
+      @check_agent(agent)
       if not @variables.has(variable) { fail :variable(variable) }
     }
     :common_knowledge(group, inner) => {
-      for agent in group { _ = @view_of(agent) }
-      @check_names(inner)
+      for agent in group { @check_agent(agent) }
+      @check_statement(inner)
     }
   }
 }
 
-pub fn Model.check_offer(self, offer: Offer) fails UnknownName {
+pub fn Model.check_search(self, offers: [Offer], goal: Statement) fails UnknownName {
+  claim succeeds == @defines_search(offers, goal)
+
+  @check_statement(goal)
+  for offer in offers { @check_offer(offer) }
+}
+
+fn Model.check_offer(self, offer: Offer) fails UnknownName {
   claim succeeds == @defines_offer(offer)
 
   match offer {
-    :announce(said) => @check_names(said)
+    :announce(said) => @check_statement(said)
     :tell(listeners, topics) => @check_telling(listeners, topics)
   }
 }
@@ -141,13 +148,20 @@ pub fn Model.check_offer(self, offer: Offer) fails UnknownName {
 pub fn Model.check_telling(self, listeners: [Text], topics: [Topic]) fails UnknownName {
   claim succeeds == @defines_telling(listeners, topics)
 
-  for agent in listeners { _ = @view_of(agent) }
+  for agent in listeners { @check_agent(agent) }
   for topic in topics {
     match topic {
-      :whether(statement) => @check_names(statement)
+      :whether(statement) => @check_statement(statement)
       :value(variable) => if not @variables.has(variable) { fail :variable(variable) }
     }
   }
+}
+
+pub fn Model.check_showing(self, listeners: [Text], statements: [Statement]) fails UnknownName {
+  claim succeeds == @defines_showing(listeners, statements)
+
+  for agent in listeners { @check_agent(agent) }
+  for statement in statements { @check_statement(statement) }
 }
 
 // Whether every name in the statement has been added.
