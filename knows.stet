@@ -216,7 +216,7 @@ pub fn Situation.groups_for(self, agent: Str) -> List<List<W>> fails UnknownName
   }
 
   @model.check_agent(agent)
-  groups = @state.groups_of(@model, agent)
+  groups = @state.versions_by_group(@model, agent)
   spec entries = groups.entry_list()
   spec samples = entries.map(entry => entry.value[0])
   prove every at, sample in samples {

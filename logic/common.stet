@@ -1,4 +1,4 @@
-// Common knowledge: everyone in a group knows, everyone knows that everyone knows, and so on.
+// Common knowledge: some agents all know, they all know that they all know, and so on.
 
 import ./meaning { are_connected, confuses, is_within }
 import ./members { Members }
@@ -16,22 +16,22 @@ pub data Link<W: Owned> {
   shown: List<Size> = [],
 }
 
-// Returns, for each version, whether `truths` is true in every version that the group connects it
+// Returns, for each version, whether `truths` is true in every version that the agents connect it
 // to.
-pub fn commonly_known(model: Model, state: State, group: [Text], truths: [Bool]) -> List<Bool> {
-  proved require can_walk(model, state, group, truths)
+pub fn commonly_known(model: Model, state: State, agents: [Text], truths: [Bool]) -> List<Bool> {
+  proved require can_walk(model, state, agents, truths)
 
   claim result.size == state.versions.size
   claim every at, here in state.versions {
-    result[at] == is_true_around(model, state, group, truths, here)
+    result[at] == is_true_around(model, state, agents, truths, here)
   }
 
-  views = views_of(model, state, group)
-  routes = routes_to_false(views, truths)
+  agent_groups = groups_of_each(model, state, agents)
+  routes = routes_to_false(agent_groups, truths)
   prove every at, here in state.versions {
-    (routes[at] is none) == is_true_around(model, state, group, truths, here)
+    (routes[at] is none) == is_true_around(model, state, agents, truths, here)
   } by {
-    routes_decide(model, state, group, truths, views, routes, at)
+    routes_decide(model, state, agents, truths, agent_groups, routes, at)
   }
 
   routes.map(route => route is none)
@@ -42,43 +42,43 @@ pub fn commonly_known(model: Model, state: State, group: [Text], truths: [Bool])
 pub fn chain_to_false(
   model: Model,
   state: State,
-  group: [Text],
+  agents: [Text],
   truths: [Bool],
   start: Size,
 ) -> (List<Link<Version>>, Size)? {
-  proved require can_walk(model, state, group, truths) and start < state.versions.size
+  proved require can_walk(model, state, agents, truths) and start < state.versions.size
 
-  claim (result is none) == is_true_around(model, state, group, truths, state.versions[start])
+  claim (result is none) == is_true_around(model, state, agents, truths, state.versions[start])
   claim if result is some((chain, end)) {
     end < state.versions.size
       and not truths[end]
-      and is_chain(model, state, group, state.versions[start], chain, state.versions[end])
+      and is_chain(model, state, agents, state.versions[start], chain, state.versions[end])
   }
 
   claim if result is some((chain, _)) {
     every end in 0..state.versions.size {
       every hops in 0..chain.size {
-        if is_within(model, state, group, hops, state.versions[start], state.versions[end]) {
+        if is_within(model, state, agents, hops, state.versions[start], state.versions[end]) {
           truths[end]
         }
       }
     }
   }
 
-  views = views_of(model, state, group)
-  routes = routes_to_false(views, truths)
-  proof routes_decide(model, state, group, truths, views, routes, start)
+  agent_groups = groups_of_each(model, state, agents)
+  routes = routes_to_false(agent_groups, truths)
+  proof routes_decide(model, state, agents, truths, agent_groups, routes, start)
 
   var chain = List<Link<Version>>(), at = start, route = try routes[start]
   spec length = route.length
   prove every end in 0..state.versions.size {
     every hops in 0..length {
-      if is_within(model, state, group, hops, state.versions[start], state.versions[end]) {
+      if is_within(model, state, agents, hops, state.versions[start], state.versions[end]) {
         truths[end]
       }
     }
   } by {
-    no_route_is_missed(model, state, group, truths, views, routes, start, hops, end)
+    no_route_is_missed(model, state, agents, truths, agent_groups, routes, start, hops, end)
   }
 
   while route.first is some(hop) {
@@ -86,7 +86,7 @@ pub fn chain_to_false(
     invariant chain.size + route.length <= length
     decreases route.length
 
-    chain.push(Link { agent: group[hop.agent], world: state.versions[hop.to] })
+    chain.push(Link { agent: agents[hop.agent], world: state.versions[hop.to] })
     at = hop.to
     route = routes[at] else panic("a hop leads to a version that has a route")
   }
@@ -94,29 +94,31 @@ pub fn chain_to_false(
   (chain, at)
 }
 
-fn views_of(model: Model, state: State, group: [Text]) -> List<Members> {
-  proved require state.fits(model) and every agent in group { model.agents.has(agent) }
+fn groups_of_each(model: Model, state: State, agents: [Text]) -> List<Members> {
+  proved require state.fits(model) and every agent in agents { model.agents.has(agent) }
 
-  claim are_views_of(model, state, group, result)
+  claim are_groups_of_each(model, state, agents, result)
 
-  var views = List<Members>()
-  for agent in group { views.push(Members.new(state.view_of(model, agent))) }
+  var agent_groups = List<Members>()
+  for agent in agents {
+    agent_groups.push(Members.new(state.groups_of(model, agent)))
+  }
 
-  views
+  agent_groups
 }
 
-// Whether each link is to a remaining version, which a member of the group can't tell from the one
+// Whether each link is to a remaining version, which one of the agents can't tell from the one
 // before.
 pub spec fn is_chain(
   model: Model,
   state: State,
-  group: [Text],
+  agents: [Text],
   from: Version,
   chain: [Link<Version>],
   to: Version,
 ) -> Bool {
   to == (chain.last()?.world else from) and every at, link in chain {
-    group.has(link.agent)
+    agents.has(link.agent)
       and state.versions.has(link.world)
       and confuses(
         model,
@@ -131,27 +133,32 @@ pub spec fn is_chain(
 pub spec fn is_true_around(
   model: Model,
   state: State,
-  group: [Text],
+  agents: [Text],
   truths: [Bool],
   here: Version,
 ) -> Bool {
   every at, there in state.versions {
-    if are_connected(model, state, group, here, there) { truths.get(at) == true }
+    if are_connected(model, state, agents, here, there) { truths.get(at) == true }
   }
 }
 
-pub spec fn can_walk(model: Model, state: State, group: [Text], truths: [Bool]) -> Bool {
+pub spec fn can_walk(model: Model, state: State, agents: [Text], truths: [Bool]) -> Bool {
   state.fits(model)
-    and (every agent in group { model.agents.has(agent) })
+    and (every agent in agents { model.agents.has(agent) })
     and truths.size == state.versions.size
 }
 
-spec fn are_views_of(model: Model, state: State, group: [Text], views: [Members]) -> Bool {
-  views.size == group.size and every agent, view in views {
-    view.labels.size == state.versions.size and every a in 0..state.versions.size {
+spec fn are_groups_of_each(
+  model: Model,
+  state: State,
+  agents: [Text],
+  agent_groups: [Members],
+) -> Bool {
+  agent_groups.size == agents.size and every agent, groups in agent_groups {
+    groups.labels.size == state.versions.size and every a in 0..state.versions.size {
       every b in 0..state.versions.size {
-        (view.labels[a] == view.labels[b])
-          == confuses(model, state, group[agent], state.versions[a], state.versions[b])
+        (groups.labels[a] == groups.labels[b])
+          == confuses(model, state, agents[agent], state.versions[a], state.versions[b])
       }
     }
   }
@@ -160,31 +167,32 @@ spec fn are_views_of(model: Model, state: State, group: [Text], views: [Members]
 proof fn routes_decide(
   model: Model,
   state: State,
-  group: [Text],
+  agents: [Text],
   truths: [Bool],
-  views: [Members],
+  agent_groups: [Members],
   routes: [Route?],
   at: Size,
 ) {
-  require can_walk(model, state, group, truths) and are_views_of(model, state, group, views)
-  require are_sound(views, truths, routes)
-    and are_complete(views, routes)
+  require can_walk(model, state, agents, truths)
+    and are_groups_of_each(model, state, agents, agent_groups)
+  require are_sound(agent_groups, truths, routes)
+    and are_complete(agent_groups, routes)
     and at < state.versions.size
-  require are_shortest(views, truths, routes)
+  require are_shortest(agent_groups, truths, routes)
 
-  claim (routes[at] is none) == is_true_around(model, state, group, truths, state.versions[at])
+  claim (routes[at] is none) == is_true_around(model, state, agents, truths, state.versions[at])
 
   if routes[at] is some(route) {
-    a_route_connects(model, state, group, truths, views, routes, at, route)
+    a_route_connects(model, state, agents, truths, agent_groups, routes, at, route)
   } else {
     prove every end in 0..state.versions.size {
       every hops: Size {
-        if is_within(model, state, group, hops, state.versions[at], state.versions[end]) {
+        if is_within(model, state, agents, hops, state.versions[at], state.versions[end]) {
           truths[end]
         }
       }
     } by {
-      no_route_is_missed(model, state, group, truths, views, routes, at, hops, end)
+      no_route_is_missed(model, state, agents, truths, agent_groups, routes, at, hops, end)
     }
   }
 }
@@ -192,31 +200,34 @@ proof fn routes_decide(
 proof fn a_route_connects(
   model: Model,
   state: State,
-  group: [Text],
+  agents: [Text],
   truths: [Bool],
-  views: [Members],
+  agent_groups: [Members],
   routes: [Route?],
   at: Size,
   route: Route,
 ) {
-  require are_views_of(model, state, group, views) and truths.size == state.versions.size
-  require are_sound(views, truths, routes) and at < state.versions.size and routes[at] == route
+  require are_groups_of_each(model, state, agents, agent_groups)
+    and truths.size == state.versions.size
+  require are_sound(agent_groups, truths, routes)
+    and at < state.versions.size
+    and routes[at] == route
 
   claim any end in 0..state.versions.size {
     not truths[end] and any hops: Size {
       hops <= route.length
-        and is_within(model, state, group, hops, state.versions[at], state.versions[end])
+        and is_within(model, state, agents, hops, state.versions[at], state.versions[end])
     }
   }
 
   decreases route.length
 
   if route.first is some(hop) and routes[hop.to] is some(onward) {
-    a_route_connects(model, state, group, truths, views, routes, hop.to, onward)
+    a_route_connects(model, state, agents, truths, agent_groups, routes, hop.to, onward)
     prove every end in 0..state.versions.size {
       every hops: Size {
-        if is_within(model, state, group, hops, state.versions[hop.to], state.versions[end]) {
-          is_within(model, state, group, hops + 1, state.versions[at], state.versions[end])
+        if is_within(model, state, agents, hops, state.versions[hop.to], state.versions[end]) {
+          is_within(model, state, agents, hops + 1, state.versions[at], state.versions[end])
         }
       }
     }
@@ -231,19 +242,20 @@ spec fn is_longer(entry: Route?, hops: Int) -> Bool {
 proof fn no_route_is_missed(
   model: Model,
   state: State,
-  group: [Text],
+  agents: [Text],
   truths: [Bool],
-  views: [Members],
+  agent_groups: [Members],
   routes: [Route?],
   at: Size,
   hops: Size,
   end: Size,
 ) {
-  require can_walk(model, state, group, truths) and are_views_of(model, state, group, views)
-  require are_sound(views, truths, routes) and are_complete(views, routes)
-  require are_shortest(views, truths, routes)
+  require can_walk(model, state, agents, truths)
+    and are_groups_of_each(model, state, agents, agent_groups)
+  require are_sound(agent_groups, truths, routes) and are_complete(agent_groups, routes)
+  require are_shortest(agent_groups, truths, routes)
   require at < state.versions.size and end < state.versions.size and is_longer(routes[at], hops)
-  require is_within(model, state, group, hops, state.versions[at], state.versions[end])
+  require is_within(model, state, agents, hops, state.versions[at], state.versions[end])
 
   claim truths[end]
   decreases hops
@@ -251,11 +263,11 @@ proof fn no_route_is_missed(
   if hops > 0 {
     prove every next in 0..state.versions.size {
       if is_longer(routes[next], hops - 1)
-          and is_within(model, state, group, hops - 1, state.versions[next], state.versions[end]) {
+          and is_within(model, state, agents, hops - 1, state.versions[next], state.versions[end]) {
         truths[end]
       }
     } by {
-      no_route_is_missed(model, state, group, truths, views, routes, next, hops - 1, end)
+      no_route_is_missed(model, state, agents, truths, agent_groups, routes, next, hops - 1, end)
     }
   }
 }

@@ -171,43 +171,26 @@ fn doubt_about(
     :knows(agent, _) => {
       // If the thing simply isn't so, that's the clearest reason.
       if truths[state.position_of(here)] {
-        try first_alike(model, state, agent, here, at => not truths[at])
+        try state.first_alike(model, agent, here, at => not truths[at])
       } else {
         here
       }
     }
     :knows_whether(agent, _) => {
       is_true_here = truths[state.position_of(here)]
-      try first_alike(model, state, agent, here, at => truths[at] != is_true_here)
+      try state.first_alike(model, agent, here, at => truths[at] != is_true_here)
     }
     :knows_value(agent, variable) => {
       labels = model.variables[variable].labels
-      try first_alike(model, state, agent, here, at => labels[state.versions[at]] != labels[here])
+      try state.first_alike(model, agent, here, at => labels[state.versions[at]] != labels[here])
     }
-    :common_knowledge(group, _) => {
-      (chain, end) = try chain_to_false(model, state, group, truths, state.position_of(here))
+    :common_knowledge(agents, _) => {
+      (chain, end) = try chain_to_false(model, state, agents, truths, state.position_of(here))
       return Doubt { statement, from: here, world: state.versions[end], chain }
     }
   }
 
   Doubt { statement, from: here, world: version }
-}
-
-// Returns the first version that looks like `here`, and whose position passes the test.
-inline fn first_alike(
-  model: Model,
-  state: State,
-  agent: Str,
-  here: Version,
-  passes: pure fn(Size) -> Bool,
-) -> Version? {
-  labels = state.labels_of(model, agent)
-  label_here = labels.of(state.position_of(here), here)
-  for at, there in state.versions {
-    if labels.of(at, there) == label_here and passes(at) { return there }
-  }
-
-  none
 }
 
 spec fn are_truths_inside(
@@ -243,8 +226,8 @@ pub spec fn is_genuine(model: Model, state: State, doubt: Doubt<Version>) -> Boo
         and holds(model, state, inner, doubt.world) != holds(model, state, inner, doubt.from)
       :knows_value(agent, variable) => confuses(model, state, agent, doubt.from, doubt.world)
         and not has_same_value(model, variable, doubt.from, doubt.world)
-      :common_knowledge(group, inner) => is_chain(
-        model, state, group, doubt.from, doubt.chain, doubt.world,
+      :common_knowledge(agents, inner) => is_chain(
+        model, state, agents, doubt.from, doubt.chain, doubt.world,
       ) and not holds(model, state, inner, doubt.world)
     }
 }
@@ -261,9 +244,9 @@ pub spec fn is_clearest(model: Model, state: State, doubt: Doubt<Version>) -> Bo
         not is_genuine(model, state, Doubt { ..doubt, world: there })
       }
     }
-    :common_knowledge(group, inner) => every there in state.versions {
+    :common_knowledge(agents, inner) => every there in state.versions {
       every hops in 0..doubt.chain.size {
-        if is_within(model, state, group, hops, doubt.from, there) {
+        if is_within(model, state, agents, hops, doubt.from, there) {
           holds(model, state, inner, there)
         }
       }

@@ -27,8 +27,8 @@ pub spec fn holds(model: Model, state: State, statement: Statement, here: Versio
     :knows_value(agent, variable) => every there in state.versions {
       if confuses(model, state, agent, here, there) { has_same_value(model, variable, here, there) }
     }
-    :common_knowledge(group, inner) => every there in state.versions {
-      if are_connected(model, state, group, here, there) { holds(model, state, inner, there) }
+    :common_knowledge(agents, inner) => every there in state.versions {
+      if are_connected(model, state, agents, here, there) { holds(model, state, inner, there) }
     }
   }
 }
@@ -69,22 +69,22 @@ pub spec fn has_same_value(model: Model, variable: Str, a: Version, b: Version) 
   model.variables.get(variable) is some(values) and values.are_alike(a, b)
 }
 
-// Whether someone in the group considers it possible that someone in it considers it possible, and
+// Whether one of the agents considers it possible that one of them considers it possible, and
 // so on for any number of hops, that the version is `to`.
 pub spec fn are_connected(
   model: Model,
   state: State,
-  group: [Text],
+  agents: [Text],
   from: Version,
   to: Version,
 ) -> Bool {
-  any hops: Size { is_within(model, state, group, hops, from, to) }
+  any hops: Size { is_within(model, state, agents, hops, from, to) }
 }
 
 pub spec fn is_within(
   model: Model,
   state: State,
-  group: [Text],
+  agents: [Text],
   hops: Int,
   from: Version,
   to: Version,
@@ -93,8 +93,8 @@ pub spec fn is_within(
 
   if hops <= 0 { return from == to }
   any next in state.versions {
-    (any agent in group { confuses(model, state, agent, from, next) })
-      and is_within(model, state, group, hops - 1, next, to)
+    (any agent in agents { confuses(model, state, agent, from, next) })
+      and is_within(model, state, agents, hops - 1, next, to)
   }
 }
 

@@ -12,7 +12,7 @@ pub type Model {
   pub readonly facts: Map<Text, List<Bool>>,
   pub readonly variables: Map<Text, Partition>,
 }
-  claim every _, view in @agents { view.labels.size == @version_count }
+  claim every _, groups in @agents { groups.labels.size == @version_count }
   claim every _, truths in @facts { truths.size == @version_count }
   claim every _, values in @variables { values.labels.size == @version_count }
 
@@ -38,11 +38,11 @@ pub fn Model.new(version_count: Size) -> Model {
   Model { version_count, agents: Map(), facts: Map(), variables: Map() }
 }
 
-pub fn Model.add_agent(edit self, name: Str, take view: Partition) fails NameTaken {
-  proved require view.labels.size == @version_count
+pub fn Model.add_agent(edit self, name: Str, take groups: Partition) fails NameTaken {
+  proved require groups.labels.size == @version_count
 
   if @agents.has(name) { fail NameTaken { name } }
-  @agents[name] = view
+  @agents[name] = groups
 }
 
 pub fn Model.add_fact(edit self, name: Str, take truths: List<Bool>) fails NameTaken {
@@ -63,7 +63,7 @@ pub fn Model.add_variable(edit self, name: Str, take values: Partition) fails Na
 // facts and values as it.
 pub fn Model.copied_from(self, sources: [Version], take agents: Map<Text, Partition>) -> Model {
   proved require @has_versions(sources)
-    and every _, view in agents { view.labels.size == sources.size }
+    and every _, groups in agents { groups.labels.size == sources.size }
 
   claim result.version_count == sources.size and identical(result.agents, old agents)
   claim are_copies(self, sources, result)
@@ -122,8 +122,8 @@ pub fn Model.check_statement(self, statement: Statement) fails UnknownName {
       @check_agent(agent)
       if not @variables.has(variable) { fail :variable(variable) }
     }
-    :common_knowledge(group, inner) => {
-      for agent in group { @check_agent(agent) }
+    :common_knowledge(agents, inner) => {
+      for agent in agents { @check_agent(agent) }
       @check_statement(inner)
     }
   }
@@ -172,8 +172,8 @@ pub spec fn Model.defines(self, statement: Statement) -> Bool {
     :all(parts) | :any(parts) => every part in parts { @defines(part) }
     :knows(agent, inner) | :knows_whether(agent, inner) => @agents.has(agent) and @defines(inner)
     :knows_value(agent, variable) => @agents.has(agent) and @variables.has(variable)
-    :common_knowledge(group, inner) => @defines(inner)
-      and every agent in group { @agents.has(agent) }
+    :common_knowledge(agents, inner) => @defines(inner)
+      and every agent in agents { @agents.has(agent) }
   }
 }
 

@@ -1,4 +1,4 @@
-import ./statement { Statement, Topic, group_text, nested_text }
+import ./statement { Statement, Topic, agents_text, nested_text }
 
 // A step that a plan may take.
 pub type Offer =
@@ -24,7 +24,7 @@ Offer is Shown {
   fn text(self) -> Text {
     match self {
       :announce(said) => "announce that {nested_text(said)}"
-      :tell(listeners, topics) => "tell {group_text(listeners)} {topics_text(topics)}"
+      :tell(listeners, topics) => "tell {agents_text(listeners)} {topics_text(topics)}"
     }
   }
 }

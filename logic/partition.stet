@@ -4,7 +4,7 @@
 
 import ./versions { max_versions }
 
-// Two members are in the same group if they have the same label.
+// A label is a group's number, so two members are in the same group if they have the same label.
 pub type Partition { pub readonly labels: List<u32>, pub readonly group_count: Size }
   claim every label in @labels { label < @group_count }
 

@@ -2,7 +2,7 @@
 // something is false. It's common knowledge among them everywhere else.
 //
 // Versions are referred to by their positions among those that remain, and agents by their
-// positions in `views`.
+// positions in `agent_groups`, which has the groups that each can't tell apart.
 
 import ./members { Members }
 
@@ -14,11 +14,11 @@ pub data Route { length: Size, first: Hop? }
 
 // Returns a shortest route from each version to a false one, if there is any. This is a
 // breadth-first search back from all the false versions, which visits each agent's group once.
-pub fn routes_to_false(views: [Members], truths: [Bool]) -> List<Route?> {
-  proved require every view in views { view.labels.size == truths.size }
+pub fn routes_to_false(agent_groups: [Members], truths: [Bool]) -> List<Route?> {
+  proved require every groups in agent_groups { groups.labels.size == truths.size }
 
-  claim are_sound(views, truths, result) and are_complete(views, result)
-  claim are_shortest(views, truths, result)
+  claim are_sound(agent_groups, truths, result) and are_complete(agent_groups, result)
+  claim are_shortest(agent_groups, truths, result)
 
   var routes: List<Route?> =
     truths.map(is_true => if is_true { none } else { some(Route { length: 0, first: none }) })
@@ -32,40 +32,47 @@ pub fn routes_to_false(views: [Members], truths: [Bool]) -> List<Route?> {
     if not is_true { queue.push(at) }
   }
 
-  var is_visited = views.map(_ => List.filled(truths.size, false)), head = 0
+  var is_visited = agent_groups.map(_ => List.filled(truths.size, false)), head = 0
   while queue.get(head) is some(at) {
     invariant 0 <= head <= queue.size
-      and are_sound(views, truths, routes)
+      and are_sound(agent_groups, truths, routes)
       and lists_reached(queue, routes)
-    invariant every agent, view in views { marks_spread(view, is_visited[agent], routes) }
+    invariant every agent, groups in agent_groups {
+      marks_spread(groups, is_visited[agent], routes)
+    }
 
-    invariant are_shortest(views, truths, routes) and is_nearest_first(queue, head, routes)
+    invariant are_shortest(agent_groups, truths, routes) and is_nearest_first(queue, head, routes)
     decreases routes.count(route => route is none) + queue.size - head
 
     // The versions before `head` have passed their routes on, so all have when the queue runs out.
     invariant every done in 0..head {
-      every view in views { has_spread(view, routes, queue[done]) }
+      every groups in agent_groups { has_spread(groups, routes, queue[done]) }
     }
 
     spec left = routes.count(route => route is none) + queue.size
-    for agent, view in views {
+    for agent, groups in agent_groups {
       invariant head < queue.size
         and queue[head] == at
-        and are_sound(views, truths, routes)
+        and are_sound(agent_groups, truths, routes)
         and lists_reached(queue, routes)
-      invariant every each, its_view in views { marks_spread(its_view, is_visited[each], routes) }
-      invariant every done in 0..head {
-        every each in views { has_spread(each, routes, queue[done]) }
+      invariant every each, its_groups in agent_groups {
+        marks_spread(its_groups, is_visited[each], routes)
       }
 
-      invariant every done in 0..agent { has_spread(views[done], routes, at) }
+      invariant every done in 0..head {
+        every each in agent_groups { has_spread(each, routes, queue[done]) }
+      }
+
+      invariant every done in 0..agent { has_spread(agent_groups[done], routes, at) }
       invariant routes.count(route => route is none) + queue.size == left
 
       if is_visited[agent][at] { continue }
       spec routes_before = routes
       spec queue_before = queue
-      spread(view, Hop { agent, to: at }, edit routes, edit queue, edit is_visited[agent])
-      proof stay_shortest(views, truths, agent, head, queue_before, queue, routes_before, routes)
+      spread(groups, Hop { agent, to: at }, edit routes, edit queue, edit is_visited[agent])
+      proof stay_shortest(
+        agent_groups, truths, agent, head, queue_before, queue, routes_before, routes,
+      )
     }
 
     head += 1
@@ -77,19 +84,19 @@ pub fn routes_to_false(views: [Members], truths: [Bool]) -> List<Route?> {
 // Gives a route that begins with `hop` to each version that has none, in the group that it leads
 // to.
 fn spread(
-  view: Members,
+  groups: Members,
   hop: Hop,
   edit routes: List<Route?>,
   edit queue: List<Size>,
   edit is_visited: List<Bool>,
 ) {
-  proved require routes.size == view.labels.size
+  proved require routes.size == groups.labels.size
     and hop.to < routes.size
     and routes[hop.to] is not none
-  proved require lists_reached(queue, routes) and marks_spread(view, is_visited, routes)
+  proved require lists_reached(queue, routes) and marks_spread(groups, is_visited, routes)
 
-  claim only_gained(view, hop, old routes, routes) and has_spread(view, routes, hop.to)
-  claim lists_reached(queue, routes) and marks_spread(view, is_visited, routes)
+  claim only_gained(groups, hop, old routes, routes) and has_spread(groups, routes, hop.to)
+  claim lists_reached(queue, routes) and marks_spread(groups, is_visited, routes)
   claim (old queue).is_prefix_of(queue)
   claim every added in old queue.size..queue.size { (old routes)[queue[added]] is none }
   claim routes.count(route => route is none) + queue.size
@@ -97,11 +104,11 @@ fn spread(
 
   onward = routes[hop.to] else panic("a hop leads to a version that has a route")
   route = Route { length: onward.length + 1, first: hop }
-  members = view.alike(hop.to)
+  members = groups.alike(hop.to)
   for member in members {
     invariant every other, mark in is_visited {
       if mark {
-        (old is_visited)[other] or view.labels[other] == view.labels[hop.to]
+        (old is_visited)[other] or groups.labels[other] == groups.labels[hop.to]
       }
     }
 
@@ -114,12 +121,12 @@ fn spread(
 }
 
 // Whether every false version has a route, and every route really leads to a false version.
-pub spec fn are_sound(views: [Members], truths: [Bool], routes: [Route?]) -> Bool {
+pub spec fn are_sound(agent_groups: [Members], truths: [Bool], routes: [Route?]) -> Bool {
   routes.size == truths.size and every at, entry in routes {
     if entry is some(route) {
       if route.first is some(hop) {
-        views.get(hop.agent) is some(view)
-          and view.labels.get(at) == view.labels.get(hop.to)
+        agent_groups.get(hop.agent) is some(groups)
+          and groups.labels.get(at) == groups.labels.get(hop.to)
           and routes.get(hop.to) is some(some(onward))
           and onward.length < route.length
       } else {
@@ -132,21 +139,21 @@ pub spec fn are_sound(views: [Members], truths: [Bool], routes: [Route?]) -> Boo
 }
 
 // Whether every version that's one hop from a version with a route has one too.
-pub spec fn are_complete(views: [Members], routes: [Route?]) -> Bool {
+pub spec fn are_complete(agent_groups: [Members], routes: [Route?]) -> Bool {
   every at, route in routes {
     if route is not none {
-      every view in views { has_spread(view, routes, at) }
+      every groups in agent_groups { has_spread(groups, routes, at) }
     }
   }
 }
 
 // Whether a false version's route is empty, and no route could be cut short by another first hop.
-pub spec fn are_shortest(views: [Members], truths: [Bool], routes: [Route?]) -> Bool {
+pub spec fn are_shortest(agent_groups: [Members], truths: [Bool], routes: [Route?]) -> Bool {
   every at, entry in routes {
     if entry is some(route) {
-      (truths.get(at) == true or route.length == 0) and every view in views {
+      (truths.get(at) == true or route.length == 0) and every groups in agent_groups {
         every other, its_entry in routes {
-          if view.labels.get(other) == view.labels.get(at) and its_entry is some(onward) {
+          if groups.labels.get(other) == groups.labels.get(at) and its_entry is some(onward) {
             route.length <= onward.length + 1
           }
         }
@@ -156,15 +163,15 @@ pub spec fn are_shortest(views: [Members], truths: [Bool], routes: [Route?]) -> 
 }
 
 // Whether every version in the same group as the one at `at` has a route.
-pub spec fn has_spread(view: Members, routes: [Route?], at: Int) -> Bool {
+pub spec fn has_spread(groups: Members, routes: [Route?], at: Int) -> Bool {
   every other, route in routes {
-    if view.labels.get(other) == view.labels.get(at) { route is not none }
+    if groups.labels.get(other) == groups.labels.get(at) { route is not none }
   }
 }
 
-spec fn marks_spread(view: Members, is_visited: [Bool], routes: [Route?]) -> Bool {
+spec fn marks_spread(groups: Members, is_visited: [Bool], routes: [Route?]) -> Bool {
   is_visited.size == routes.size and every at, mark in is_visited {
-    if mark { has_spread(view, routes, at) }
+    if mark { has_spread(groups, routes, at) }
   }
 }
 
@@ -176,11 +183,11 @@ spec fn lists_reached(queue: [Size], routes: [Route?]) -> Bool {
 }
 
 // Whether no route was changed, and each new one is the route from `hop.to` with `hop` before it.
-spec fn only_gained(view: Members, hop: Hop, before: [Route?], after: [Route?]) -> Bool {
+spec fn only_gained(groups: Members, hop: Hop, before: [Route?], after: [Route?]) -> Bool {
   after.size == before.size and every at, entry in after {
     entry == before[at]
       or (before[at] is none
-        and view.labels.get(at) == view.labels.get(hop.to)
+        and groups.labels.get(at) == groups.labels.get(hop.to)
         and entry is some(route)
         and route.first == hop
         and before.get(hop.to) is some(some(onward))
@@ -205,7 +212,7 @@ spec fn is_nearest_first(queue: [Size], head: Int, routes: [Route?]) -> Bool {
 }
 
 proof fn stay_shortest(
-  views: [Members],
+  agent_groups: [Members],
   truths: [Bool],
   agent: Size,
   head: Size,
@@ -214,24 +221,24 @@ proof fn stay_shortest(
   before: [Route?],
   after: [Route?],
 ) {
-  require agent < views.size and head < queue.size and queue.is_prefix_of(longer_queue)
-  require are_sound(views, truths, before) and are_shortest(views, truths, before)
+  require agent < agent_groups.size and head < queue.size and queue.is_prefix_of(longer_queue)
+  require are_sound(agent_groups, truths, before) and are_shortest(agent_groups, truths, before)
   require lists_reached(queue, before) and lists_reached(longer_queue, after)
   require is_nearest_first(queue, head, before)
-  require only_gained(views[agent], Hop { agent, to: queue[head] }, before, after)
+  require only_gained(agent_groups[agent], Hop { agent, to: queue[head] }, before, after)
   require every added in queue.size..longer_queue.size { before[longer_queue[added]] is none }
   require every done in 0..head {
-    every view in views { has_spread(view, before, queue[done]) }
+    every groups in agent_groups { has_spread(groups, before, queue[done]) }
   }
 
-  claim are_shortest(views, truths, after) and is_nearest_first(longer_queue, head, after)
+  claim are_shortest(agent_groups, truths, after) and is_nearest_first(longer_queue, head, after)
 
   near = length_from(queue[head], before)
   prove every at in 0..before.size { length_from(at, before) <= near + 1 }
 
   prove every at, entry in before {
     if entry is some(route) and route.length < near {
-      every view in views { has_spread(view, before, at) }
+      every groups in agent_groups { has_spread(groups, before, at) }
     }
   }
 }

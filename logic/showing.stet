@@ -52,11 +52,11 @@ pub fn after_showing(
       agents.has(each) == (model.agents.has(each) and not _rest.has(each))
     }
 
-    invariant every each, view in agents {
-      is_view_after(model, state, listeners, choices, each, view)
+    invariant every each, groups in agents {
+      are_groups_after(model, state, listeners, choices, each, groups)
     }
 
-    agents[agent] = view_after(model, state, listeners, choices, agent)
+    agents[agent] = groups_after(model, state, listeners, choices, agent)
   }
 
   sources = choices.map(choice => state.versions[choice.at])
@@ -64,7 +64,7 @@ pub fn after_showing(
   (model.copied_from(sources, agents), State.new(choices.size))
 }
 
-fn view_after(
+fn groups_after(
   model: Model,
   state: State,
   listeners: [Text],
@@ -74,23 +74,27 @@ fn view_after(
   proved require state.fits(model) and model.agents.has(agent)
   proved require every choice in choices { choice.at < state.versions.size }
 
-  claim is_view_after(model, state, listeners, choices, agent, result)
+  claim are_groups_after(model, state, listeners, choices, agent, result)
 
-  view = state.view_of(model, agent).among(choices.map(choice => choice.at))
-  if listeners.has(agent) { view.split_by(choices.map(choice => choice.position)) } else { view }
+  groups = state.groups_of(model, agent).among(choices.map(choice => choice.at))
+  if listeners.has(agent) {
+    groups.split_by(choices.map(choice => choice.position))
+  } else {
+    groups
+  }
 }
 
-spec fn is_view_after(
+spec fn are_groups_after(
   model: Model,
   state: State,
   listeners: [Text],
   choices: [Choice],
   agent: Str,
-  view: Partition,
+  groups: Partition,
 ) -> Bool {
-  view.labels.size == choices.size and every a, one in choices {
+  groups.labels.size == choices.size and every a, one in choices {
     every b, other in choices {
-      (view.labels[a] == view.labels[b])
+      (groups.labels[a] == groups.labels[b])
         == (confuses(
           model,
           state,

@@ -13,18 +13,20 @@ import ./partition { Partition, tidy_labels_are_equal }
 import ./statement { Statement, Topic }
 import ./versions { Version, are_ascending, max_versions }
 
-// Each of `listeners` has its entry in `groups`, with a label for each position in `versions`. Any
-// other agent goes by what it observes, and so takes no time or memory here.
+// Each of `listeners` has its entry in `listener_groups`, with a label for each position in
+// `versions`. Any other agent goes by what it observes, and so takes no time or memory here.
 pub type State {
   pub readonly versions: List<Version>,
   pub readonly listeners: List<Text>,
-  pub readonly groups: List<Partition>,
+  pub readonly listener_groups: List<Partition>,
 }
   claim are_ascending(@versions) and @versions.size <= max_versions
-  claim @groups.size == @listeners.size and @listeners.all_distinct(agent => agent)
+  claim @listener_groups.size == @listeners.size and @listeners.all_distinct(agent => agent)
 
   // A search compares states with `==`, so the same groups have to have the same labels.
-  claim every view in @groups { view.labels.size == @versions.size and view.is_tidy() }
+  claim every groups in @listener_groups {
+    groups.labels.size == @versions.size and groups.is_tidy()
+  }
 
 pub fn State.new(version_count: Size) -> State {
   require version_count <= max_versions
@@ -32,11 +34,15 @@ pub fn State.new(version_count: Size) -> State {
   claim result.versions.size == version_count and result.listeners.is_empty()
   claim every at, version in result.versions { version == at }
 
-  State { versions: List.filled_by(version_count, at => Version(at)), listeners: [], groups: [] }
+  State {
+    versions: List.filled_by(version_count, at => Version(at)),
+    listeners: [],
+    listener_groups: [],
+  }
 }
 
 // Returns the groups that the agent can't tell apart, with a label for each position in `versions`.
-pub fn State.view_of(self, model: Model, agent: Str) -> Partition {
+pub fn State.groups_of(self, model: Model, agent: Str) -> Partition {
   require model.agents.has(agent)
   proved require @fits(model)
 
@@ -47,36 +53,11 @@ pub fn State.view_of(self, model: Model, agent: Str) -> Partition {
     }
   }
 
-  if @listeners.find_where(listener => listener == agent) is some(at) { return @groups[at] }
-  model.agents[agent].among(@versions)
-}
-
-// One agent's labels, where they're kept. A single pass reads these faster than it could make a
-// view.
-pub data Labels { labels: [u32], are_by_position: Bool }
-
-pub fn State.labels_of(self, model: Model, agent: Str) -> Labels {
-  proved require @fits(model) and model.agents.has(agent)
-
-  claim result.labels.size
-    == if result.are_by_position { @versions.size } else { model.version_count }
-  claim every at, version in @versions {
-    result.labels.get(if result.are_by_position { at } else { version })
-      == label_of(model, self, agent, version)
-  }
-
   if @listeners.find_where(listener => listener == agent) is some(at) {
-    return Labels { labels: @groups[at].labels, are_by_position: true }
+    return @listener_groups[at]
   }
 
-  Labels { labels: model.agents[agent].labels, are_by_position: false }
-}
-
-// Returns the label of `world`, whose position among those that remain is `at`.
-pub fn Labels.of(self, at: Size, version: Version) -> u32 {
-  proved require (if @are_by_position { at } else { version }) < @labels.size
-
-  @labels[if @are_by_position { at } else { version }]
+  model.agents[agent].among(@versions)
 }
 
 // Returns the remaining versions that the agent can't tell from `here`.
@@ -85,18 +66,36 @@ pub fn State.alike(self, model: Model, agent: Str, here: Version) -> List<Versio
 
   claim result == @group_of(model, agent, here)
 
-  labels = @labels_of(model, agent)
-  label_here = labels.of(@position_of(here), here)
+  reader = @label_reader(model, agent)
+  label_here = reader.label_at(@position_of(here), here)
   var found = List<Version>()
   for at, version in @versions {
-    if labels.of(at, version) == label_here { found.push(version) }
+    if reader.label_at(at, version) == label_here { found.push(version) }
   }
 
   found
 }
 
+// Returns the first remaining version that the agent can't tell from `here`, and whose position
+// passes the test.
+pub inline fn State.first_alike(
+  self,
+  model: Model,
+  agent: Str,
+  here: Version,
+  passes: pure fn(Size) -> Bool,
+) -> Version? {
+  reader = @label_reader(model, agent)
+  label_here = reader.label_at(@position_of(here), here)
+  for at, there in @versions {
+    if reader.label_at(at, there) == label_here and passes(at) { return there }
+  }
+
+  none
+}
+
 // Splits the remaining versions into the groups that the agent can't tell apart, by their labels.
-pub fn State.groups_of(self, model: Model, agent: Str) -> Map<u32, List<Version>> {
+pub fn State.versions_by_group(self, model: Model, agent: Str) -> Map<u32, List<Version>> {
   proved require @fits(model) and model.agents.has(agent)
 
   claim every label, group in result {
@@ -110,13 +109,42 @@ pub fn State.groups_of(self, model: Model, agent: Str) -> Map<u32, List<Version>
     label_of(model, self, agent, version) is some(label) and result.has(label)
   }
 
-  labels = @labels_of(model, agent)
+  reader = @label_reader(model, agent)
   var groups = Map<u32, List<Version>>()
   for at, version in @versions {
-    groups.get_or_insert(labels.of(at, version), []).push(version)
+    groups.get_or_insert(reader.label_at(at, version), []).push(version)
   }
 
   groups
+}
+
+// Lets the three methods above read an agent's labels where they're kept, which is by position for
+// a listener, and by version for anyone else. Each takes one pass, so it's done sooner than
+// `groups_of` could copy them.
+data LabelReader { labels: [u32], are_by_position: Bool }
+
+fn State.label_reader(self, model: Model, agent: Str) -> LabelReader {
+  proved require @fits(model) and model.agents.has(agent)
+
+  claim result.labels.size
+    == if result.are_by_position { @versions.size } else { model.version_count }
+  claim every at, version in @versions {
+    result.labels.get(if result.are_by_position { at } else { version })
+      == label_of(model, self, agent, version)
+  }
+
+  if @listeners.find_where(listener => listener == agent) is some(at) {
+    return LabelReader { labels: @listener_groups[at].labels, are_by_position: true }
+  }
+
+  LabelReader { labels: model.agents[agent].labels, are_by_position: false }
+}
+
+// Returns the label of `version`, whose position among those that remain is `at`.
+fn LabelReader.label_at(self, at: Size, version: Version) -> u32 {
+  proved require (if @are_by_position { at } else { version }) < @labels.size
+
+  @labels[if @are_by_position { at } else { version }]
 }
 
 pub spec fn State.group_of(self, model: Model, agent: Str, here: Version) -> [Version] {
@@ -140,9 +168,9 @@ pub fn State.add_listener(edit self, model: Model, agent: Str) {
   claim @listeners.has(agent) and (old @listeners).is_prefix_of(@listeners)
 
   if @listeners.has(agent) { return }
-  view = @view_of(model, agent).tidied()
+  groups = @groups_of(model, agent).tidied()
   @listeners.push(agent)
-  @groups.push(view)
+  @listener_groups.push(groups)
 }
 
 // Does the same for each of these agents that has been added to the model.
@@ -176,7 +204,7 @@ pub fn State.keeping(self, truths: [Bool]) -> State {
 
   var versions = List<Version>(), positions = List<u32>()
   versions.reserve(truths.count(is_true => is_true))
-  has_groups = not @groups.is_empty()
+  has_groups = not @listener_groups.is_empty()
   for at, version in @versions {
     invariant versions == @versions[..at].filter(done => @is_marked(done, truths))
     invariant if has_groups { positions.size == versions.size }
@@ -190,8 +218,8 @@ pub fn State.keeping(self, truths: [Bool]) -> State {
     }
   }
 
-  groups = @groups.map(view => view.among(positions).tidied())
-  State { versions, listeners: copy @listeners, groups }
+  listener_groups = @listener_groups.map(groups => groups.among(positions).tidied())
+  State { versions, listeners: copy @listeners, listener_groups }
 }
 
 // Returns the state in which `listeners` can also tell apart any versions whose answers differ.
@@ -209,11 +237,15 @@ pub fn State.hearing(self, listeners: [Text], answers: [u32]) -> State {
     }
   }
 
-  groups = List.filled_by(@groups.size, at => {
-    if listeners.has(@listeners[at]) { @groups[at].split_by(answers).tidied() } else { @groups[at] }
+  listener_groups = List.filled_by(@listener_groups.size, at => {
+    if listeners.has(@listeners[at]) {
+      @listener_groups[at].split_by(answers).tidied()
+    } else {
+      @listener_groups[at]
+    }
   })
 
-  State { versions: copy @versions, listeners: copy @listeners, groups }
+  State { versions: copy @versions, listeners: copy @listeners, listener_groups }
 }
 
 // Whether the version has true at its position.
@@ -227,7 +259,7 @@ pub spec fn State.are_grouped(self, listener: Int, a: Version, b: Version) -> Bo
 }
 
 pub spec fn State.heard_label(self, listener: Int, version: Version) -> u32? {
-  (try @groups.get(listener)).labels.get(try @versions.find(version))
+  (try @listener_groups.get(listener)).labels.get(try @versions.find(version))
 }
 
 // The state after an offer is carried out.
@@ -242,22 +274,22 @@ pub spec fn next_state(model: Model, state: State, offer: Offer) -> State {
 
 spec fn announced(model: Model, state: State, said: Statement) -> State {
   versions = survivors(model, state, said)
-  groups = state.listeners.map(agent => {
+  listener_groups = state.listeners.map(agent => {
     Partition.relating(versions, (a, b) => confuses(model, state, agent, a, b))
   })
 
-  State { versions, listeners: state.listeners, groups }
+  State { versions, listeners: state.listeners, listener_groups }
 }
 
 spec fn told(model: Model, state: State, listeners: [Text], topics: [Topic]) -> State {
-  groups = state.listeners.map(agent => {
+  listener_groups = state.listeners.map(agent => {
     Partition.relating(
       state.versions,
       (a, b) => confuses_once_told(model, state, listeners, topics, agent, a, b),
     )
   })
 
-  State { versions: state.versions, listeners: state.listeners, groups }
+  State { versions: state.versions, listeners: state.listeners, listener_groups }
 }
 
 // Whether the offer's names have all been added, and its listeners have groups of their own.

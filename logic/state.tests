@@ -9,10 +9,10 @@ test "a listener's groups start as what it observes, and lose the versions that 
   model = five_versions()
   var state = State.new(5)
   state.add_listener(model, "Ann")
-  expect state.view_of(model, "Ann").labels == [0, 1, 0, 1, 1]
+  expect state.groups_of(model, "Ann").labels == [0, 1, 0, 1, 1]
 
   left = state.keeping([false, true, true, false, true])
-  expect left.versions == [1, 2, 4] and left.view_of(model, "Ann").labels == [0, 1, 0]
+  expect left.versions == [1, 2, 4] and left.groups_of(model, "Ann").labels == [0, 1, 0]
 }
 
 test "states with the same versions and groups are equal, however they were reached" {

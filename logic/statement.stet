@@ -22,8 +22,8 @@ Statement is Shown {
       :knows(agent, inner) => "{agent} knows that {nested_text(inner)}"
       :knows_whether(agent, inner) => "{agent} knows whether {nested_text(inner)}"
       :knows_value(agent, variable) => "{agent} knows {variable}"
-      :common_knowledge(group, inner) =>
-        "it's common knowledge among {group_text(group)} that {nested_text(inner)}"
+      :common_knowledge(agents, inner) =>
+        "it's common knowledge among {agents_text(agents)} that {nested_text(inner)}"
     }
   }
 }
@@ -33,8 +33,8 @@ fn negated_text(statement: Statement) -> Text {
     :knows(agent, inner) => "{agent} doesn't know that {nested_text(inner)}"
     :knows_whether(agent, inner) => "{agent} doesn't know whether {nested_text(inner)}"
     :knows_value(agent, variable) => "{agent} doesn't know {variable}"
-    :common_knowledge(group, inner) =>
-      "it isn't common knowledge among {group_text(group)} that {nested_text(inner)}"
+    :common_knowledge(agents, inner) =>
+      "it isn't common knowledge among {agents_text(agents)} that {nested_text(inner)}"
     :fact(_) | :not(_) | :all(_) | :any(_) => "it's false that {nested_text(statement)}"
   }
 }
@@ -51,6 +51,6 @@ pub fn nested_text(statement: Statement) -> Text {
   if statement is :all(_) | :any(_) { "({statement})" } else { "{statement}" }
 }
 
-pub fn group_text(group: [Text]) -> Text {
-  if group.is_empty() { "nobody" } else { group.join(", ") }
+pub fn agents_text(agents: [Text]) -> Text {
+  if agents.is_empty() { "nobody" } else { agents.join(", ") }
 }

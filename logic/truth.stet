@@ -160,7 +160,7 @@ pub fn truths_of(model: Model, state: State, statement: Statement) -> List<Bool>
       truths_around(model, state, statement, truths_of(model, state, inner))
     :knows_value(agent, variable) => {
       values = model.variables[variable]
-      settled(state.view_of(model, agent), state.versions.map(version => values.labels[version]))
+      settled(state.groups_of(model, agent), state.versions.map(version => values.labels[version]))
     }
   }
 }
@@ -181,13 +181,13 @@ pub inline fn truths_around(
   claim are_truths_of(model, state, statement, result)
 
   match statement {
-    :knows(agent, _) => known(state.view_of(model, agent), inside)
+    :knows(agent, _) => known(state.groups_of(model, agent), inside)
     :knows_whether(agent, _) => {
       values = inside.map(is_true => u32(Int(is_true)))
       _ = take inside
-      settled(state.view_of(model, agent), values)
+      settled(state.groups_of(model, agent), values)
     }
-    :common_knowledge(group, _) => commonly_known(model, state, group, inside)
+    :common_knowledge(agents, _) => commonly_known(model, state, agents, inside)
     :fact(_) | :not(_) | :all(_) | :any(_) | :knows_value(_, _) => never
   }
 }
@@ -204,52 +204,52 @@ pub spec fn are_truths_of(
 }
 
 // Returns, for each version, whether `truths` is true throughout that version's group.
-fn known(view: Partition, truths: [Bool]) -> List<Bool> {
-  proved require truths.size == view.labels.size
+fn known(groups: Partition, truths: [Bool]) -> List<Bool> {
+  proved require truths.size == groups.labels.size
 
   claim result.size == truths.size
-  claim every at, label in view.labels {
-    result[at] == every other, its_label in view.labels {
+  claim every at, label in groups.labels {
+    result[at] == every other, its_label in groups.labels {
       if its_label == label { truths[other] }
     }
   }
 
-  var is_known = List.filled(view.group_count, true)
-  for at, label in view.labels {
-    invariant every each in 0..view.group_count {
+  var is_known = List.filled(groups.group_count, true)
+  for at, label in groups.labels {
+    invariant every each in 0..groups.group_count {
       is_known[each] == every done in 0..at {
-        if view.labels[done] == each { truths[done] }
+        if groups.labels[done] == each { truths[done] }
       }
     }
 
     if not truths[at] { is_known[label] = false }
   }
 
-  view.labels.map(label => is_known[label])
+  groups.labels.map(label => is_known[label])
 }
 
 // Returns, for each version, whether `values` is the same throughout that version's group.
-fn settled(view: Partition, values: [u32]) -> List<Bool> {
-  proved require values.size == view.labels.size
+fn settled(groups: Partition, values: [u32]) -> List<Bool> {
+  proved require values.size == groups.labels.size
 
   claim result.size == values.size
-  claim every at, label in view.labels {
-    result[at] == every other, its_label in view.labels {
+  claim every at, label in groups.labels {
+    result[at] == every other, its_label in groups.labels {
       if its_label == label { values[other] == values[at] }
     }
   }
 
   // A group's values are all the same if each equals any one of them.
-  var sample = List.filled(view.group_count, u32(0))
-  for at, label in view.labels {
+  var sample = List.filled(groups.group_count, u32(0))
+  for at, label in groups.labels {
     invariant every done in 0..at {
       any other in 0..at {
-        view.labels[other] == view.labels[done] and sample[view.labels[done]] == values[other]
+        groups.labels[other] == groups.labels[done] and sample[groups.labels[done]] == values[other]
       }
     }
 
     sample[label] = values[at]
   }
 
-  known(view, List.filled_by(values.size, at => values[at] == sample[view.labels[at]]))
+  known(groups, List.filled_by(values.size, at => values[at] == sample[groups.labels[at]]))
 }

@@ -8,9 +8,11 @@ pub proof fn same_states_are_equal(model: Model, one: State, other: State) {
 
   claim one == other
 
-  prove every at in 0..one.groups.size { one.groups[at] == other.groups[at] } by {
+  prove every at in 0..one.listener_groups.size {
+    one.listener_groups[at] == other.listener_groups[at]
+  } by {
     labels_are_groups(model, one, at)
-    tidy_labels_are_equal(one.groups[at], other.groups[at])
+    tidy_labels_are_equal(one.listener_groups[at], other.listener_groups[at])
   }
 }
 
@@ -19,7 +21,7 @@ pub proof fn labels_are_groups(model: Model, state: State, listener: Size) {
 
   claim every a, one in state.versions {
     every b, other in state.versions {
-      (state.groups[listener].labels[a] == state.groups[listener].labels[b])
+      (state.listener_groups[listener].labels[a] == state.listener_groups[listener].labels[b])
         == confuses(model, state, state.listeners[listener], one, other)
     }
   }
@@ -76,34 +78,35 @@ pub proof fn holds_in_both(model: Model, one: State, other: State, statement: St
         holds_in_both(model, one, other, part)
       }
     }
-    :common_knowledge(group, inner) => {
+    :common_knowledge(agents, inner) => {
       holds_in_both(model, one, other, inner)
       prove every hops: Size {
         every from in one.versions {
           every to in one.versions {
-            is_within(model, one, group, hops, from, to)
-              == is_within(model, other, group, hops, from, to)
+            is_within(model, one, agents, hops, from, to)
+              == is_within(model, other, agents, hops, from, to)
           }
         }
       } by {
-        is_within_in_both(model, one, other, group, hops)
+        is_within_in_both(model, one, other, agents, hops)
       }
     }
   }
 }
 
-proof fn is_within_in_both(model: Model, one: State, other: State, group: [Text], hops: Size) {
+proof fn is_within_in_both(model: Model, one: State, other: State, agents: [Text], hops: Size) {
   require are_same(model, one, other)
 
   claim every from in one.versions {
     every to in one.versions {
-      is_within(model, one, group, hops, from, to) == is_within(model, other, group, hops, from, to)
+      is_within(model, one, agents, hops, from, to)
+        == is_within(model, other, agents, hops, from, to)
     }
   }
 
   decreases hops
 
-  if hops > 0 { is_within_in_both(model, one, other, group, hops - 1) }
+  if hops > 0 { is_within_in_both(model, one, other, agents, hops - 1) }
 }
 
 // An offer does the same to two states that are the same.
