@@ -3,10 +3,10 @@
 import ./common { Link, chain_to_false, is_chain }
 import ./meaning { confuses, has_same_value, holds, is_within }
 import ./model { Model }
-import ./notes { Notes, Worked, are_notes_on }
+import ./notes { Notebook, are_notes_on, max_passes }
 import ./state { State }
 import ./statement { Statement }
-import ./truth { are_truths_of }
+import ./truth { are_truths_of, work_out }
 import ./versions { Version }
 
 // Why a statement about knowledge is false in the world `from`: `world` hasn't been ruled out.
@@ -46,10 +46,6 @@ fn version_text<W: Owned + Shown>(world: W, shown: [Size]) -> Text {
   "{world} with {noun} {shown.map(position => "{position}").join(" then ")} shown"
 }
 
-// No part of a question is worked out more often than this. A question that's no deeper needs no
-// notes.
-const max_passes = 4
-
 // Returns whether the statement is true, and a doubt for each part of it that says someone knows,
 // and is false. What's inside such a part is explained next, in the version that causes the doubt.
 pub fn answer_at(
@@ -65,8 +61,8 @@ pub fn answer_at(
   claim every doubt in result.1 { is_clearest(model, state, doubt) }
   claim explains(model, state, result.1, statement, here)
 
-  var doubts = List<Doubt<Version>>()
-  is_true = explain(model, state, statement, here, :blank, max_passes, edit doubts)
+  var doubts = List<Doubt<Version>>(), notebook = Notebook { spare_passes: max_passes }
+  is_true = explain(model, state, statement, here, edit notebook, edit doubts)
   (is_true, doubts)
 }
 
@@ -76,12 +72,11 @@ fn explain(
   state: State,
   statement: Statement,
   here: Version,
-  notes: Notes,
-  spare: Size,
+  edit notebook: Notebook,
   edit doubts: List<Doubt<Version>>,
 ) -> Bool {
   proved require state.fits(model) and model.defines(statement) and state.versions.has(here)
-  proved require are_notes_on(model, state, statement, notes, spare)
+  proved require are_notes_on(model, state, statement, notebook.notes, notebook.spare_passes)
   proved require are_right(model, state, doubts)
 
   claim result == holds(model, state, statement, here)
@@ -90,58 +85,77 @@ fn explain(
 
   match statement {
     :fact(name) => model.facts[name][here]
-    :not(inner) => not explain(model, state, inner, here, notes, spare, edit doubts)
+    :not(inner) => not explain(model, state, inner, here, edit notebook, edit doubts)
     :all(parts) | :any(parts) => {
-      var is_all_true = true, is_any_true = false
+      // This many more parts have to be true. Every part is explained, even once that's settled.
+      var still_needed: Int = if statement is :all(_) { parts.size } else { 1 }
       for at, part in parts {
-        invariant is_all_true == every done in 0..at { holds(model, state, parts[done], here) }
-        invariant is_any_true == any done in 0..at { holds(model, state, parts[done], here) }
+        invariant if statement is :all(_) {
+          still_needed >= parts.size - at
+            and (still_needed == parts.size - at)
+              == every done in 0..at { holds(model, state, parts[done], here) }
+        } else {
+          1 - at <= still_needed <= 1
+            and (still_needed < 1) == any done in 0..at { holds(model, state, parts[done], here) }
+        }
 
         spec before = doubts
-        is_true = explain(model, state, part, here, notes.on_part(at), spare, edit doubts)
+        var part_notebook = notebook.take_part(at)
+        still_needed -= Int(explain(model, state, part, here, edit part_notebook, edit doubts))
         prove every done in 0..at { explains(model, state, doubts, parts[done], here) } by {
           more_doubts_still_explain(model, state, before, doubts, parts[done], here)
         }
-
-        if is_true { is_any_true = true } else { is_all_true = false }
       }
 
-      if statement is :all(_) { is_all_true } else { is_any_true }
+      still_needed <= 0
     }
     :knows(_, inner) | :knows_whether(_, inner) | :common_knowledge(_, inner) => {
-      if notes is :inside(truths, deeper) {
-        there = add_doubt(model, state, statement, here, truths, edit doubts)
-        _ = explain(model, state, inner, there else here, deeper, spare, edit doubts)
-        return there is none
-      }
-
-      var worked = Worked {}
-      worked.work_out(model, state, inner, spare - 1)
-      there = add_doubt(model, state, statement, here, worked.truths, edit doubts)
-      _ = take worked.truths
-      _ = explain(model, state, inner, there else here, worked.notes, spare - 1, edit doubts)
+      there = add_doubt(model, state, statement, here, edit notebook, edit doubts)
+      _ = explain(model, state, inner, there else here, edit notebook, edit doubts)
       there is none
     }
-    :knows_value(_, _) => add_doubt(model, state, statement, here, [], edit doubts) is none
+    :knows_value(_, _) =>
+      add_doubt(model, state, statement, here, edit notebook, edit doubts) is none
   }
 }
 
 // If a statement about knowledge is false, this adds its doubt, and returns that doubt's version.
+// The table of truths is freed on return, so that the levels of a question don't each hold one.
 fn add_doubt(
   model: Model,
   state: State,
   statement: Statement,
   here: Version,
-  truths: [Bool],
+  edit notebook: Notebook,
   edit doubts: List<Doubt<Version>>,
 ) -> Version? {
   proved require state.fits(model) and model.defines(statement) and state.versions.has(here)
-  proved require are_truths_inside(model, state, statement, truths)
+  proved require statement is not (:fact(_) | :not(_) | :all(_) | :any(_))
+  proved require are_notes_on(model, state, statement, notebook.notes, notebook.spare_passes)
 
+  truths = truths_inside(model, state, statement, edit notebook)
   doubt = try doubt_about(model, state, statement, here, truths)
   there = doubt.world
   doubts.push(doubt)
   there
+}
+
+// Returns the truths of the statement inside a "knows", if it has one, and moves the notebook on to
+// that statement. If they weren't noted, it takes a pass to work them out.
+fn truths_inside(
+  model: Model,
+  state: State,
+  statement: Statement,
+  edit notebook: Notebook,
+) -> List<Bool> {
+  proved require state.fits(model) and model.defines(statement)
+  proved require are_notes_on(model, state, statement, notebook.notes, notebook.spare_passes)
+
+  :knows(_, inner) | :knows_whether(_, inner) | :common_knowledge(_, inner) =
+    statement else return []
+  if notebook.take_level() is some(truths) { return truths }
+  notebook = Notebook { spare_passes: notebook.spare_passes - 1 }
+  work_out(model, state, inner, edit notebook)
 }
 
 // Returns why a statement about knowledge is false, or none if it's true. `truths` are those of the

@@ -44,11 +44,11 @@ test "notes change no answer or doubt, however few passes there are" (seed: u32)
   question = random_statement(edit rng, 8)
   here = Version(rng.below(8))
 
-  var expected = List<Doubt<Version>>()
-  is_true = explain(model, state, question, here, :blank, 100, edit expected)
-  for passes in 1..=max_passes {
-    var doubts = List<Doubt<Version>>()
-    expect explain(model, state, question, here, :blank, passes, edit doubts) == is_true
+  var expected = List<Doubt<Version>>(), unused = Notebook { spare_passes: 100 }
+  is_true = explain(model, state, question, here, edit unused, edit expected)
+  for spare_passes in 1..=max_passes {
+    var doubts = List<Doubt<Version>>(), notebook = Notebook { spare_passes }
+    expect explain(model, state, question, here, edit notebook, edit doubts) == is_true
     expect doubts == expected
   }
 }

@@ -4,6 +4,7 @@
 import ./common { commonly_known }
 import ./meaning { follows_announcement, follows_telling, has_same_answer, holds, is_allowed }
 import ./model { Model }
+import ./notes { Notebook, are_notes_on, are_notes_on_first }
 import ./offer { Offer }
 import ./partition { Partition }
 import ./state {
@@ -123,50 +124,92 @@ fn answers_to(model: Model, state: State, topic: Topic) -> List<u32> {
 pub fn truths_of(model: Model, state: State, statement: Statement) -> List<Bool> {
   proved require state.fits(model) and model.defines(statement)
 
-  claim result.size == state.versions.size
-  claim every at, version in state.versions {
-    result[at] == holds(model, state, statement, version)
-  }
+  claim are_truths_of(model, state, statement, result)
+
+  var notebook = Notebook.unused()
+  work_out(model, state, statement, edit notebook)
+}
+
+// Does the same, and keeps the truths of some of its parts in a blank notebook.
+//
+// How deep a statement can be depends on the size of this function's frame. That's why the notes
+// aren't returned, and why the work on the tables is done by helpers.
+pub fn work_out(
+  model: Model,
+  state: State,
+  statement: Statement,
+  edit notebook: Notebook,
+) -> List<Bool> {
+  proved require state.fits(model) and model.defines(statement)
+  proved require notebook.notes is :blank and notebook.depth == 0
+
+  claim are_truths_of(model, state, statement, result)
+  claim are_notes_on(model, state, statement, notebook.notes, notebook.spare_passes)
+  claim notebook.spare_passes == old notebook.spare_passes and notebook.is_frugal()
 
   match statement {
-    :fact(name) => {
-      truths = model.facts[name]
-      state.versions.map(version => truths[version])
-    }
-    :not(inner) => truths_of(model, state, inner).map(is_true => not is_true)
-    :all(parts) => {
-      var truths = List.filled(state.versions.size, true)
-      for done, part in parts {
-        invariant every at, version in state.versions {
-          truths[at] == every earlier in 0..done { holds(model, state, parts[earlier], version) }
-        }
+    :fact(name) => truths_of_fact(model, state, name)
+    :knows_value(agent, variable) => truths_of_knowing_value(model, state, agent, variable)
+    :not(inner) => negated(work_out(model, state, inner, edit notebook))
+    :all(parts) | :any(parts) => {
+      needs_all = statement is :all(_)
+      var truths = List.filled(state.versions.size, needs_all)
+      notebook.start_list()
+      for position, part in parts {
+        invariant are_combined(model, state, parts, position, needs_all, truths)
+        invariant notebook.spare_passes == old notebook.spare_passes and notebook.is_frugal()
+        invariant are_notes_on_first(model, state, parts, position, notebook)
 
-        next = truths_of(model, state, part)
-        truths = List.filled_by(state.versions.size, at => truths[at] & next[at])
+        var part_notebook = Notebook { spare_passes: notebook.spare_passes }
+        combine(edit truths, work_out(model, state, part, edit part_notebook), needs_all)
+        notebook.add_part(position, part_notebook)
       }
 
       truths
     }
-    :any(parts) => {
-      var truths = List.filled(state.versions.size, false)
-      for part in parts {
-        next = truths_of(model, state, part)
-        truths = List.filled_by(state.versions.size, at => truths[at] | next[at])
-      }
-
-      truths
-    }
-    :knows(_, inner) | :knows_whether(_, inner) | :common_knowledge(_, inner) =>
-      truths_around(model, state, statement, truths_of(model, state, inner))
-    :knows_value(agent, variable) => {
-      values = model.variables[variable]
-      settled(state.groups_of(model, agent), state.versions.map(version => values.labels[version]))
+    :knows(_, inner) | :knows_whether(_, inner) | :common_knowledge(_, inner) => {
+      inside = work_out(model, state, inner, edit notebook)
+      notebook.add_level(inside)
+      truths_around(model, state, statement, inside)
     }
   }
 }
 
+fn truths_of_fact(model: Model, state: State, name: Str) -> List<Bool> {
+  proved require state.fits(model) and model.facts.has(name)
+
+  truths = model.facts[name]
+  state.versions.map(version => truths[version])
+}
+
+fn truths_of_knowing_value(model: Model, state: State, agent: Str, variable: Str) -> List<Bool> {
+  proved require state.fits(model) and model.agents.has(agent) and model.variables.has(variable)
+
+  values = model.variables[variable]
+  settled(state.groups_of(model, agent), state.versions.map(version => values.labels[version]))
+}
+
+fn negated(take truths: List<Bool>) -> List<Bool> {
+  for edit is_true in truths { is_true = not is_true }
+
+  truths
+}
+
+// Joins one more part to an `:all` if `needs_all`, and otherwise to an `:any`.
+fn combine(edit truths: [Bool], part: [Bool], needs_all: Bool) {
+  proved require part.size == truths.size
+
+  claim every at, before in old truths {
+    truths[at] == if needs_all { before and part[at] } else { before or part[at] }
+  }
+
+  for at, edit is_true in truths {
+    is_true = if needs_all { is_true & part[at] } else { is_true | part[at] }
+  }
+}
+
 // Returns the truths of a statement about knowledge, given those of the statement inside it.
-pub inline fn truths_around(
+fn truths_around(
   model: Model,
   state: State,
   statement: Statement,
@@ -184,7 +227,7 @@ pub inline fn truths_around(
     :knows(agent, _) => known(state.groups_of(model, agent), inside)
     :knows_whether(agent, _) => {
       values = inside.map(is_true => u32(Int(is_true)))
-      _ = take inside
+      _ = take inside  // This frees the table before the next ones are made.
       settled(state.groups_of(model, agent), values)
     }
     :common_knowledge(agents, _) => commonly_known(model, state, agents, inside)
@@ -192,6 +235,7 @@ pub inline fn truths_around(
   }
 }
 
+// Whether these say if the statement is true in each remaining version, in order.
 pub spec fn are_truths_of(
   model: Model,
   state: State,
@@ -203,14 +247,35 @@ pub spec fn are_truths_of(
   }
 }
 
+// Whether these are the truths of an `:all` or an `:any` of the first `count` parts.
+spec fn are_combined(
+  model: Model,
+  state: State,
+  parts: [Statement],
+  count: Size,
+  needs_all: Bool,
+  truths: [Bool],
+) -> Bool {
+  count <= parts.size
+    and truths.size == state.versions.size
+    and every at, version in state.versions {
+      truths[at]
+        == if needs_all {
+          every done in 0..count { holds(model, state, parts[done], version) }
+        } else {
+          any done in 0..count { holds(model, state, parts[done], version) }
+        }
+    }
+}
+
 // Returns, for each version, whether `truths` is true throughout that version's group.
-fn known(groups: Partition, truths: [Bool]) -> List<Bool> {
+fn known(groups: Partition, take truths: List<Bool>) -> List<Bool> {
   proved require truths.size == groups.labels.size
 
-  claim result.size == truths.size
+  claim result.size == groups.labels.size
   claim every at, label in groups.labels {
     result[at] == every other, its_label in groups.labels {
-      if its_label == label { truths[other] }
+      if its_label == label { (old truths)[other] }
     }
   }
 
@@ -225,7 +290,9 @@ fn known(groups: Partition, truths: [Bool]) -> List<Bool> {
     if not truths[at] { is_known[label] = false }
   }
 
-  groups.labels.map(label => is_known[label])
+  for at, label in groups.labels { truths[at] = is_known[label] }
+
+  truths
 }
 
 // Returns, for each version, whether `values` is the same throughout that version's group.
