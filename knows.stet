@@ -480,100 +480,39 @@ pub fn Situation.carry_out(edit self, offer: Offer) fails UnknownName | FalseAnn
 // Finds a shortest series of announcements after which `goal` is true, and returns their positions
 // in `offers`, or none if no series can do it. An offer may be used whenever it's true, even again.
 //
-// The number of states, which are the different situations that can be reached, may be exponential
-// in the number of offers. With `max_states`, the search gives up rather than try more than that.
+// A state is which versions remain, and how each agent groups them. The number of states that can
+// be reached may be exponential in the number of offers. With `max_states`, the search gives up
+// rather than try more than that.
 pub fn Situation.plan(
   self,
   offers: [Statement],
   goal: Statement,
   max_states: Size? = none,
 ) -> List<Size>? fails UnknownName | GaveUp {
-  spec is_defined = @model.defines(goal) and every said in offers { @model.defines(said) }
+  spec problem = @problem(announcing(offers), goal)
 
   claim terminates
-  claim if max_states is none { succeeds == is_defined }
-  claim (fails UnknownName) == not is_defined
-
-  spec problem = @problem(announcing(offers), goal)
-  claim if succeeds and result is some(plan) {
-    problem.is_solved_by(plan) and every other: List<Size> {
-      if problem.is_solved_by(other) { other.size >= plan.size }
-    }
-  }
-
-  claim if succeeds and result is some(plan) { problem.has_no_plan_before(plan) }
-  claim if succeeds and result is none {
-    every plan: List<Size> { not problem.is_solved_by(plan) }
-  }
-
-  claim if fails GaveUp(gave_up) {
-    max_states == gave_up.max_states and every plan: List<Size> {
-      if problem.is_solved_by(plan) { plan.size > gave_up.steps_ruled_out }
-    }
-  }
-
-  // It gives up only if the limit is too small for series of one more step than it ruled out.
-  claim if fails GaveUp(gave_up) {
-    problem.has_more_states_than(gave_up.max_states, gave_up.steps_ruled_out + 1)
-  }
-
-  // It never goes past the limit to rule out a length of plan.
-  claim if succeeds and max_states is some(limit) {
-    every length: Size {
-      if problem.has_more_states_than(limit, length) {
-        result is some(plan) and plan.size <= length
-      }
-    }
-  }
+  claim (fails UnknownName)
+    == not (@model.defines(goal) and every said in offers { @model.defines(said) })
+  claim if succeeds { problem.is_right_answer(result, max_states) }
+  claim if fails GaveUp(gave_up) { problem.is_right_to_give_up(gave_up, max_states) }
 
   @plan_with_tellings(announcing(offers), goal, max_states)
 }
 
-// Like `plan`, but an offer may be an announcement or a telling. Two states differ if different
-// versions remain, or some agent groups them differently.
+// Like `plan`, but an offer may be an announcement or a telling.
 pub fn Situation.plan_with_tellings(
   self,
   offers: [Offer],
   goal: Statement,
   max_states: Size? = none,
 ) -> List<Size>? fails UnknownName | GaveUp {
-  spec is_defined = @model.defines_search(offers, goal)
+  spec problem = @problem(offers, goal)
 
   claim terminates
-  claim if max_states is none { succeeds == is_defined }
-  claim (fails UnknownName) == not is_defined
-
-  spec problem = @problem(offers, goal)
-  claim if succeeds and result is some(plan) {
-    problem.is_solved_by(plan) and every other: List<Size> {
-      if problem.is_solved_by(other) { other.size >= plan.size }
-    }
-  }
-
-  claim if succeeds and result is some(plan) { problem.has_no_plan_before(plan) }
-  claim if succeeds and result is none {
-    every plan: List<Size> { not problem.is_solved_by(plan) }
-  }
-
-  claim if fails GaveUp(gave_up) {
-    max_states == gave_up.max_states and every plan: List<Size> {
-      if problem.is_solved_by(plan) { plan.size > gave_up.steps_ruled_out }
-    }
-  }
-
-  // It gives up only if the limit is too small for series of one more step than it ruled out.
-  claim if fails GaveUp(gave_up) {
-    problem.has_more_states_than(gave_up.max_states, gave_up.steps_ruled_out + 1)
-  }
-
-  // It never goes past the limit to rule out a length of plan.
-  claim if succeeds and max_states is some(limit) {
-    every length: Size {
-      if problem.has_more_states_than(limit, length) {
-        result is some(plan) and plan.size <= length
-      }
-    }
-  }
+  claim (fails UnknownName) == not @model.defines_search(offers, goal)
+  claim if succeeds { problem.is_right_answer(result, max_states) }
+  claim if fails GaveUp(gave_up) { problem.is_right_to_give_up(gave_up, max_states) }
 
   @model.check_search(offers, goal)
   @problem(offers, goal).shortest_plan(max_states)

@@ -294,7 +294,7 @@ test "a search that reaches its limit gives up, and doesn't say that there's no 
 }
 
 test "a search gives up at the caller's limit, and no sooner" {
-  // Each offer turns off one of ten switches, so they lead to 1,023 sets of worlds.
+  // Each offer turns off one of ten switches, so they lead to 1,023 states.
   var switches = Situation<Int>.new(List.filled_by(1 << 10, world => world), 0)
   for bit in 0..10 {
     switches.add_fact("{bit} is off", world => (world & (1 << bit)) == 0)
@@ -310,7 +310,7 @@ test "a search gives up at the caller's limit, and no sooner" {
   expect switches.plan(offers, goal, 1022) fails GaveUp { max_states: 1022, steps_ruled_out: 9 }
 }
 
-test "a set of worlds counts once, even if a longer series leads to it again" {
+test "a state counts once, even if a longer series leads to it again" {
   var numbers = Situation<Int>.new([0, 1, 2, 3], 0)
   numbers.add_fact("below 3", number => number < 3)
   numbers.add_fact("below 2", number => number < 2)
@@ -322,7 +322,7 @@ test "a set of worlds counts once, even if a longer series leads to it again" {
   }
 }
 
-test "the starting worlds, false offers and old news don't count toward the limit" {
+test "the starting state, false offers and old news don't count toward the limit" {
   coins = two_coins("HT")
   expect coins.plan([first], first, max_states: 0) is some([])
   expect coins.plan([second, :all([])], :knows("Bo", first), max_states: 0) is none

@@ -38,33 +38,8 @@ data Node { state: State, steps: List<Size> }
 pub fn Problem.shortest_plan(self, max_states: Size?) -> List<Size>? fails GaveUp {
   proved require @is_well_formed()
 
-  claim if succeeds and result is some(plan) {
-    @is_solved_by(plan) and every other: List<Size> {
-      if @is_solved_by(other) { other.size >= plan.size }
-    }
-  }
-
-  claim if succeeds and result is some(plan) { @has_no_plan_before(plan) }
-  claim if succeeds and result is none {
-    every plan: List<Size> { not @is_solved_by(plan) }
-  }
-
-  claim if max_states is none { succeeds }
-  claim if fails GaveUp(gave_up) {
-    max_states == gave_up.max_states and every plan: List<Size> {
-      if @is_solved_by(plan) { plan.size > gave_up.steps_ruled_out }
-    }
-  }
-
-  claim if fails GaveUp(gave_up) {
-    @has_more_states_than(gave_up.max_states, gave_up.steps_ruled_out + 1)
-  }
-
-  claim if succeeds and max_states is some(limit) {
-    every length: Size {
-      if @has_more_states_than(limit, length) { result is some(plan) and plan.size <= length }
-    }
-  }
+  claim if succeeds { @is_right_answer(result, max_states) }
+  claim if fails GaveUp(gave_up) { @is_right_to_give_up(gave_up, max_states) }
 
   if is_true_at(@model, @start, @goal, @actual) { return [] }
 
@@ -175,6 +150,33 @@ pub fn Problem.shortest_plan(self, max_states: Size?) -> List<Size>? fails GaveU
   }
 
   none
+}
+
+// What a search promises if it returns. It gives the first of the shortest plans, or none if
+// there's no plan at all, and it never goes past the limit to rule out a length of plan.
+pub spec fn Problem.is_right_answer(self, answer: List<Size>?, max_states: Size?) -> Bool {
+  is_best = if answer is some(plan) {
+    @is_solved_by(plan) and @has_no_plan_before(plan) and every other: List<Size> {
+      if @is_solved_by(other) { other.size >= plan.size }
+    }
+  } else {
+    every plan: List<Size> { not @is_solved_by(plan) }
+  }
+
+  limit = max_states else return is_best
+  is_best and every length: Size {
+    if @has_more_states_than(limit, length) { answer is some(plan) and plan.size <= length }
+  }
+}
+
+// What a search promises if it gives up. It was given a limit, it has really ruled out as many
+// steps as it says, and the limit is too small for series of one step more.
+pub spec fn Problem.is_right_to_give_up(self, gave_up: GaveUp, max_states: Size?) -> Bool {
+  max_states == gave_up.max_states
+    and (every plan: List<Size> {
+      if @is_solved_by(plan) { plan.size > gave_up.steps_ruled_out }
+    })
+    and @has_more_states_than(gave_up.max_states, gave_up.steps_ruled_out + 1)
 }
 
 // The state after these offers are carried out in turn, or none if one isn't on offer, or is an

@@ -8,7 +8,7 @@ import ../tests/samples { numbers_below, search_bytes_by_rule }
 const listeners = 20
 const max_states = 500_000
 
-// Each offer tells one more agent, so each set of them is a situation of its own.
+// Each offer tells one more agent, so each set of them is a state of its own.
 fn search(worlds: Size) {
   var numbers = numbers_below(worlds, actual: 0)
   numbers.add_fact("it's 0", n => n == 0)

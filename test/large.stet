@@ -95,7 +95,7 @@ fn many_states(count: Int) {
   })
 }
 
-// Times a search through the 2^13 sets of 14 worlds, which are all that remain of `count`.
+// Times a search through the 2^13 states of 14 worlds, which are all that remain of `count`.
 fn time_among_few(count: Size) -> Duration {
   var numbers = numbers_below(count, 0)
   numbers.add_agent("Ann", n => n)

@@ -51,7 +51,7 @@ test "a search stays within the rule, with few or many worlds and listeners" {
   listeners = each(0, 1, 4, 20)
   var rng = random.new(each(0..3))
 
-  // Each of these offers removes one world, so situations stay nearly as large as they can be.
+  // Each of these offers removes one world, so states stay nearly as large as they can be.
   var numbers = numbers_below(worlds, actual: 0)
   var offers = List<Offer>()
   for other in 1..min(worlds, 12) {

@@ -101,8 +101,8 @@ test "a plan can tell one agent, and keep the secret from another" {
   }
 }
 
-test "a situation counts once, even if only one way to it has a telling" {
-  // Announcing the first coin leaves the same situation, whether or not Cy was told it before.
+test "a state counts once, even if only one way to it has a telling" {
+  // Announcing the first coin leaves the same state, whether or not Cy was told it before.
   offers: List<Offer> = [:tell(["Cy"], [:whether(first)]), :announce(first)]
   expect two_coins().plan_with_tellings(offers, :any([]), max_states: 2) is none
   expect two_coins().plan_with_tellings(offers, :any([]), max_states: 1) fails GaveUp { .. }

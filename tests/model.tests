@@ -151,7 +151,7 @@ fn game_among(worlds: [Version], place: Size, shown: [Size]) -> Game? {
   Game { worlds, actual }
 }
 
-// Situations differ exactly when different versions remain, or some agent groups those differently.
+// States differ exactly when different versions remain, or some agent groups those differently.
 fn outline(game: Game) -> List<List<(Size, List<Size>)>> {
   agents
     .flat_map(agent => groups(game.worlds, agent))
@@ -178,7 +178,7 @@ fn extended(all: [Series], offers: [Offer]) -> List<Series> {
 }
 
 // Tries every series, shortest first. Returns the first that reaches the goal, and how many steps
-// it takes to reach each different situation up to that one.
+// it takes to reach each different state up to that one.
 fn search(start: Game, offers: [Offer], goal: Statement) -> (List<Size>?, List<Size>) {
   var all: List<Series> = [Series { steps: [], game: start }]
   var tried = Set.of([outline(start)]), lengths = List<Size>()
@@ -464,7 +464,7 @@ test "a plan is the first of the shortest that trying every series finds" (seed:
   expect situation_of(worlds, worlds[0]).plan(offers, goal) == expected
 }
 
-test "a search gives up exactly when it needs more sets of worlds than its limit" (seed: u32) {
+test "a search gives up exactly when it needs more states than its limit" (seed: u32) {
   var rng = random.new(seed)
   worlds = random_worlds(edit rng)
   actual = worlds[rng.below(worlds.size)]
