@@ -6,6 +6,7 @@ part proofs/search
 import ./meaning { follows_offer, holds, is_allowed }
 import ./model { Model }
 import ./offer { Offer }
+import ./seen { Seen, max_size_after }
 import ./state {
   State, are_same, next_state, next_state_follows, same_states_are_equal, uncertainty,
 }
@@ -34,6 +35,10 @@ GaveUp is Shown {
 // A state, and the offers that lead to it from the start.
 data Node { state: State, steps: List<Size> }
 
+// `frontier` has the new states that `depth` steps lead to, and `next` has those that one more step
+// has led to so far.
+data Search { depth: Size = 0, frontier: List<Node>, next: List<Node> = [], seen: Seen }
+
 // Returns the positions in `offers` of a shortest series that reaches the goal, if any does.
 pub fn Problem.shortest_plan(self, max_states: Size?) -> List<Size>? fails GaveUp {
   proved require @is_well_formed()
@@ -43,113 +48,50 @@ pub fn Problem.shortest_plan(self, max_states: Size?) -> List<Size>? fails GaveU
 
   if is_true_at(@model, @start, @goal, @actual) { return [] }
 
-  var frontier: List<Node> = [Node { state: @start, steps: [] }]
-  var seen = Set<State>(), state_count = 0, depth: Size = 0
+  var search = Search { frontier: [Node { state: @start, steps: [] }], seen: Seen.new(@start) }
+  while not search.frontier.is_empty() {
+    invariant @has_got_to(search, 0, 0, max_states) and search.next.is_empty()
+    decreases uncertainty(@model, @start) - search.depth
 
-  // A telling can change a state without removing a version, but only if there are listeners.
-  can_regroup = not @start.listeners.is_empty()
-  if can_regroup { seen.add(@start) }
-
-  spec var visited: List<State> = [@start]
-  spec var max_size: Int = @start.versions.size  // No state in the frontier is larger.
-  while not frontier.is_empty() {
-    invariant @is_level(frontier, depth) and @is_tracked(visited, seen, frontier)
-    invariant every state in visited { is_in(state, frontier) or @is_expanded(state, visited) }
-    invariant remembers(seen, visited, max_size + Int(can_regroup)) and fit_in(frontier, max_size)
-    invariant @lists_states(visited, depth) and is_counted(visited, state_count, max_states)
-    invariant are_in_order(frontier) and @are_earliest(frontier)
-    decreases uncertainty(@model, @start) - depth
-
-    // Every series this short has been accounted for, so the next one to succeed is a shortest.
-    invariant @covers(visited, depth)
-
-    var next = List<Node>()
-    spec earlier = visited
-    for at, node in frontier {
-      invariant @is_level(next, depth + 1) and @is_tracked(visited, seen, next)
-      invariant earlier.is_prefix_of(visited)
-      invariant every state in visited { earlier.has(state) or is_in(state, next) }
-      invariant remembers(seen, visited, max_size + Int(can_regroup)) and fit_in(next, max_size)
-      invariant @lists_states(visited, depth + 1) and is_counted(visited, state_count, max_states)
-      invariant are_in_order(next) and @are_earliest(next)
-      invariant every later in at..frontier.size { come_before(next, frontier[later].steps, 0) }
+    for at, node in search.frontier {
+      invariant @has_got_to(search, at, 0, max_states)
 
       for step, offer in @offers {
-        invariant @is_level(next, depth + 1) and @is_tracked(visited, seen, next)
-        invariant every done in 0..at { @is_expanded(frontier[done].state, visited) }
-        invariant every done in 0..step { @leads_into(node.state, @offers[done], visited) }
-        invariant remembers(seen, visited, max_size + Int(can_regroup)) and fit_in(next, max_size)
-        invariant @lists_states(visited, depth + 1) and is_counted(visited, state_count, max_states)
-        invariant are_in_order(next) and @are_earliest(next) and come_before(next, node.steps, step)
-        invariant every later in at + 1..frontier.size {
-          come_before(next, frontier[later].steps, 0)
+        invariant @has_got_to(search, at, step, max_states)
+
+        state = after_offer(@model, node.state, offer, @actual) else continue
+        if not search.seen.is_new(state, from: node.state) { continue }
+
+        found = Node { state, steps: node.steps + [step] }
+        proof @may_stop_at(search, at, step, max_states, found)
+        if max_states is some(limit) and search.seen.count >= limit {
+          fail GaveUp { max_states: limit, steps_ruled_out: search.depth }
         }
 
-        left = after_offer(@model, node.state, offer, @actual) else continue
-        if left.versions.size == node.state.versions.size and not can_regroup { continue }
-        if seen.has(left) { continue }
+        if is_true_at(@model, found.state, @goal, @actual) { return take found.steps }
 
-        steps = node.steps + [step]
-
-        // The state is new, since it's smaller than any that `seen` has dropped.
-        prove not visited.has(left)
-        prove @outcome(steps) == left
-        prove @reaches(left, depth + 1)
-        prove @lists_states(visited + [left], depth + 1)
-        state_count += 1
-        if max_states is some(limit) and state_count > limit {
-          proof @counts_states(States { states: visited + [left] }, depth + 1, limit)
-          fail GaveUp { max_states: limit, steps_ruled_out: depth }
-        }
-
-        // No earlier series reaches this state, or the goal.
-        prove every other: List<Size> {
-          if precedes(other, steps) and @outcome(other) is some(state) { visited.has(state) }
-        } by {
-          @skips_nothing(
-            States { states: earlier },
-            States { states: visited },
-            frontier,
-            at,
-            step,
-            other,
-          )
-        }
-
-        if is_true_at(@model, left, @goal, @actual) {
-          proof @has_no_more_states(States { states: visited }, depth)
-          return steps
-        }
-
-        spec visited = visited + [left]
-        seen.add(left)
-        next.push(Node { state: left, steps })
+        spec before = search
+        search.seen.add(found.state)
+        search.next.push(found)
+        proof @may_go_on(before, at, step, max_states, search)
       }
     }
 
-    proof @one_step_further(earlier, visited, depth)
-
-    // States never grow, so those that are too large to come up again needn't be kept.
-    largest = next.map(node => node.state.versions.size).max() else 0
-    prove largest <= max_size  // So none that was dropped earlier is needed again.
-    seen.retain(state => state.versions.size < largest + Int(can_regroup))
-    spec max_size = largest
-    frontier = next
-    depth += 1
+    proof @covers_one_more_step(search, max_states)
+    search.go_deeper()
   }
 
-  prove every plan: List<Size> { not @is_solved_by(plan) } by { @stays_within(visited, plan) }
-  prove every length: Size { not @has_more_states_than(state_count, length) } by {
-    prove every steps: List<Size> {
-      if @outcome(steps) is some(left) { visited.has(left) }
-    } by {
-      @stays_within(visited, steps)
-    }
-
-    @has_no_more_states(States { states: visited }, length)
-  }
-
+  proof @has_no_plan(search, max_states)
   none
+}
+
+fn Search.go_deeper(edit self) {
+  proved require every node in @next { max_size_after(node.state) <= @seen.max_size }
+
+  largest = @next.map(node => max_size_after(node.state)).max()
+  if largest is some(size) { @seen.forget_larger_than(size) }
+  @frontier = replace(edit @next, [])
+  @depth += 1
 }
 
 // What a search promises if it returns. It gives the first of the shortest plans, or none if

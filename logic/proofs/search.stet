@@ -2,23 +2,48 @@
 
 part of search
 
-// Whether each node is reached by its steps, of which there are `depth`.
-spec fn Problem.is_level(self, nodes: [Node], depth: Int) -> Bool {
-  every node in nodes {
-    node.steps.size == depth
-      and @outcome(node.steps) == node.state
-      and uncertainty(@model, node.state) + depth <= uncertainty(@model, @start)
-      and node.state.listeners == @start.listeners
-      and node.state.fits(@model)
-      and node.state.versions.has(@actual)
-  }
+// All that's true when the search is about to try the offer `step` from the frontier's node `at`.
+spec fn Problem.has_got_to(self, search: Search, at: Size, step: Size, max_states: Size?) -> Bool {
+  visited = search.seen.all
+  @is_level(search.frontier, search.depth, search.seen)
+    and @is_level(search.next, search.depth + 1, search.seen)
+    and @lists_states(visited, search.depth + 1)
+    and @covers(visited, search.depth)
+    and search.seen.count <= (max_states else search.seen.count)
+    and (every state in visited { not holds(@model, state, @goal, @actual) })
+    and (every state in visited {
+      is_in(state, search.frontier) or is_in(state, search.next) or @is_expanded(state, visited)
+    })
+    and every place, node in search.frontier {
+      if place < at {
+        @is_expanded(node.state, visited)
+      } else if place == at {
+        come_before(search.next, node.steps, step) and every done, offer in @offers {
+          if done < step { @leads_into(node.state, offer, visited) }
+        }
+      } else {
+        come_before(search.next, node.steps, 0)
+      }
+    }
 }
 
-// Whether `visited` has every state that the search is holding, and none where the goal is true.
-spec fn Problem.is_tracked(self, visited: [State], seen: Set<State>, nodes: [Node]) -> Bool {
-  (every state in visited { not holds(@model, state, @goal, @actual) })
-    and (every state in seen { visited.has(state) })
-    and every node in nodes { visited.has(node.state) }
+// Whether these nodes are in order, and each has the earliest series that leads to its state.
+spec fn Problem.is_level(self, nodes: [Node], depth: Int, seen: Seen) -> Bool {
+  are_in_order(nodes)
+    and @are_earliest(nodes)
+    and every node in nodes { @is_node(node, depth, seen) }
+}
+
+// Whether the node's `depth` steps lead to its state, which has been seen, and can be followed up.
+spec fn Problem.is_node(self, node: Node, depth: Int, seen: Seen) -> Bool {
+  node.steps.size == depth
+    and @outcome(node.steps) == node.state
+    and uncertainty(@model, node.state) + depth <= uncertainty(@model, @start)
+    and node.state.listeners == @start.listeners
+    and node.state.fits(@model)
+    and node.state.versions.has(@actual)
+    and seen.all.has(node.state)
+    and max_size_after(node.state) <= seen.max_size
 }
 
 // Whether every series of at most `depth` offers ends in one of the states.
@@ -44,24 +69,11 @@ spec fn is_in(state: State, nodes: [Node]) -> Bool {
   any node in nodes { node.state == state }
 }
 
-// Whether `seen` still has every visited state that's small enough to come up again.
-spec fn remembers(seen: Set<State>, visited: [State], max_size: Int) -> Bool {
-  every state in visited { state.versions.size >= max_size or seen.has(state) }
-}
-
-spec fn fit_in(nodes: [Node], max_size: Int) -> Bool {
-  max_size >= 0 and every node in nodes { node.state.versions.size <= max_size }
-}
-
 // Whether these are different states, the start first, that are each reached within `length` steps.
 spec fn Problem.lists_states(self, states: [State], length: Int) -> Bool {
   states.first() == @start
     and states.all_distinct(state => state)
     and every state in states { @reaches(state, length) }
-}
-
-spec fn is_counted(visited: [State], count: Int, max_states: Size?) -> Bool {
-  count == visited.size - 1 and count <= (max_states else count)
 }
 
 spec fn are_in_order(nodes: [Node]) -> Bool {
@@ -84,38 +96,119 @@ spec fn come_before(nodes: [Node], steps: [Size], step: Size) -> Bool {
   every node in nodes { precedes(node.steps, steps + [step]) }
 }
 
-// Every series before the one that the search is trying ends in a state that it has visited.
-proof fn Problem.skips_nothing(
+// Whether the offer `step` leads from the frontier's node `at` to `found`, which hasn't been seen.
+spec fn Problem.has_found(self, search: Search, at: Size, step: Size, found: Node) -> Bool {
+  search.frontier.get(at) is some(node)
+    and step < @offers.size
+    and found.steps == node.steps + [step]
+    and @outcome(found.steps) == found.state
+    and not search.seen.all.has(found.state)
+}
+
+// At a new state, the search may give up if it's at its limit, or return if the goal is true there.
+proof fn Problem.may_stop_at(
   self,
-  earlier: States,
-  visited: States,
-  frontier: [Node],
+  search: Search,
   at: Size,
   step: Size,
+  max_states: Size?,
+  found: Node,
+) {
+  require @has_got_to(search, at, step, max_states) and @has_found(search, at, step, found)
+
+  claim if max_states is some(limit) and search.seen.count >= limit {
+    @is_right_to_give_up(GaveUp { max_states: limit, steps_ruled_out: search.depth }, max_states)
+  }
+
+  claim if holds(@model, found.state, @goal, @actual) { @is_right_answer(found.steps, max_states) }
+
+  visited = search.seen.all
+  @is_first_way(search, at, step, max_states, found)
+  @counts_states(States { states: visited + [found.state] }, search.depth + 1, search.seen.count)
+  @has_no_more_states(States { states: visited }, search.depth)
+}
+
+// Otherwise it adds the state to those that it has seen, and goes on to the next offer.
+proof fn Problem.may_go_on(
+  self,
+  search: Search,
+  at: Size,
+  step: Size,
+  max_states: Size?,
+  after: Search,
+) {
+  require not after.next.is_empty()
+
+  spec found = after.next[after.next.size - 1]
+
+  require @has_got_to(search, at, step, max_states) and @has_found(search, at, step, found)
+  require @is_node(found, search.depth + 1, after.seen)
+    and not holds(@model, found.state, @goal, @actual)
+  require after.seen.all == search.seen.all + [found.state]
+    and after.seen.max_size == search.seen.max_size
+  require after.seen.count <= (max_states else after.seen.count)
+  require after.depth == search.depth
+    and after.frontier == search.frontier
+    and after.next == search.next + [found]
+
+  claim @has_got_to(after, at, step + 1, max_states)
+
+  @is_first_way(search, at, step, max_states, found)
+  prove precedes(found.steps, search.frontier[at].steps + [step + 1])
+  prove every later in at + 1..search.frontier.size {
+    precedes(found.steps, search.frontier[later].steps + [0])
+  }
+
+  prove every node in search.next {
+    precedes(node.steps, search.frontier[at].steps + [step + 1])
+  } by {
+    precedes_is_transitive(node.steps, found.steps, search.frontier[at].steps + [step + 1])
+  }
+}
+
+// No earlier series leads to a new state, or to any other that hasn't been seen.
+proof fn Problem.is_first_way(
+  self,
+  search: Search,
+  at: Size,
+  step: Size,
+  max_states: Size?,
+  found: Node,
+) {
+  require @has_got_to(search, at, step, max_states) and @has_found(search, at, step, found)
+
+  claim @lists_states(search.seen.all + [found.state], search.depth + 1)
+  claim every other: List<Size> {
+    if precedes(other, found.steps) and @outcome(other) is some(state) {
+      search.seen.all.has(state)
+    }
+  } by {
+    @skips_nothing(search, at, step, max_states, other)
+  }
+
+  prove @reaches(found.state, search.depth + 1)
+}
+
+// Every series before the one that the search is trying ends in a state that it has seen.
+proof fn Problem.skips_nothing(
+  self,
+  search: Search,
+  at: Size,
+  step: Size,
+  max_states: Size?,
   other: [Size],
 ) {
-  require at < frontier.size and step <= @offers.size
-  require are_in_order(frontier) and @are_earliest(frontier)
-  require @covers(earlier.states, frontier[at].steps.size)
-    and earlier.states.is_prefix_of(visited.states)
-  require every state in earlier.states {
-    is_in(state, frontier) or @is_expanded(state, earlier.states)
-  }
+  require @has_got_to(search, at, step, max_states)
+  require at < search.frontier.size and precedes(other, search.frontier[at].steps + [step])
 
-  require every done in 0..at { @is_expanded(frontier[done].state, visited.states) }
-  require every done in 0..step {
-    @leads_into(frontier[at].state, @offers[done], visited.states)
-  }
+  claim if @outcome(other) is some(left) { search.seen.all.has(left) }
 
-  require precedes(other, frontier[at].steps + [step])
-
-  claim if @outcome(other) is some(left) { visited.states.has(left) }
-
+  frontier = search.frontier
   steps = frontier[at].steps
   if other.size > steps.size and other.last() is some(last) and @outcome(other) is some(left) {
     start = other[..other.size - 1]
     if @outcome(start) is some(state) {
-      prove earlier.states.has(state)
+      prove search.seen.all.has(state) and not is_in(state, search.next)
       if frontier.find_where(node => node.state == state) is some(found) {
         precedes_is_transitive(start, steps, frontier[found].steps)
 
@@ -149,11 +242,36 @@ proof fn Problem.has_no_more_states(self, visited: States, length: Int) {
   }
 }
 
-proof fn Problem.one_step_further(self, earlier: [State], later: [State], depth: Size) {
-  require @covers(earlier, depth) and earlier.is_prefix_of(later)
-  require every state in earlier { @is_expanded(state, later) }
+// Once the whole frontier has been tried, so has every series that's one step longer.
+proof fn Problem.covers_one_more_step(self, search: Search, max_states: Size?) {
+  require @has_got_to(search, search.frontier.size, 0, max_states)
 
-  claim @covers(later, depth + 1)
+  claim @covers(search.seen.all, search.depth + 1)
+
+  prove every steps: List<Size> {
+    if steps.size <= search.depth and @outcome(steps) is some(state) {
+      not is_in(state, search.next) and @is_expanded(state, search.seen.all)
+    }
+  }
+}
+
+// With no states left to follow up, every series ends in one that has been seen.
+proof fn Problem.has_no_plan(self, search: Search, max_states: Size?) {
+  require @has_got_to(search, 0, 0, max_states)
+  require search.frontier.is_empty() and search.next.is_empty()
+
+  claim @is_right_answer(none, max_states)
+
+  visited = search.seen.all
+  prove every steps: List<Size> {
+    if @outcome(steps) is some(left) { visited.has(left) }
+  } by {
+    @stays_within(visited, steps)
+  }
+
+  prove every length: Size { not @has_more_states_than(search.seen.count, length) } by {
+    @has_no_more_states(States { states: visited }, length)
+  }
 }
 
 proof fn Problem.stays_within(self, states: [State], steps: [Size]) {
