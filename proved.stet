@@ -47,37 +47,28 @@ pub fn groups_of(situation: Situation<Int>, agent: Text) -> List<List<Int>> {
   situation.groups_for(agent)
 }
 
-// Whatever is said or refused, the actual world stays the same, and remains.
-pub fn say_anything(edit situation: Situation<Int>, statements: [Statement]) {
+// A call that says, tells or shows something.
+pub type Event =
+  | announce(Statement)
+  | repeat_round(List<Statement>)
+  | tell(List<Text>, List<Topic>)
+  | show(List<Text>, List<Statement>, Int)
+
+// Whatever happens or is refused, the actual world stays the same, and remains.
+pub fn keeps_the_actual_world(edit situation: Situation<Int>, events: [Event]) {
   claim situation.actual_world() == (old situation).actual_world()
   claim situation.remaining().has(situation.actual_world())
 
-  for said in statements {
-    situation.announce(said) catch _ {}
+  for event in events {
+    match event {
+      :announce(said) => situation.announce(said) catch _ {}
+      :repeat_round(round) => _ = situation.repeat_round(round) catch _ { continue }
+      :tell(listeners, topics) => situation.tell(listeners, topics) catch _ {}
+      :show(listeners, statements, position) => situation.show(
+        listeners, statements, position,
+      ) catch _ {}
+    }
   }
-}
-
-// The same goes for any messages, whether they're passed or refused.
-pub fn pass_anything(
-  edit situation: Situation<Int>,
-  listeners: [Text],
-  topics: [Topic],
-  statements: [Statement],
-  position: Int,
-) {
-  claim situation.actual_world() == (old situation).actual_world()
-  claim situation.remaining().has(situation.actual_world())
-
-  situation.tell(listeners, topics) catch _ {}
-  situation.show(listeners, statements, position) catch _ {}
-}
-
-// And for any round, whether it's repeated or refused.
-pub fn repeat_anything(edit situation: Situation<Int>, round: [Statement]) {
-  claim situation.actual_world() == (old situation).actual_world()
-  claim situation.remaining().has(situation.actual_world())
-
-  _ = situation.repeat_round(round) catch _ { return }
 }
 
 // Once a round has been repeated, announcing it one more time is never refused, and changes
@@ -147,43 +138,50 @@ pub fn still_knows(
   not knew or situation.ask(:knows_value(agent, variable)).is_true
 }
 
-// Announcing a plan's steps is never refused, and makes the goal true.
-pub fn follow_plan(edit situation: Situation<Int>, offers: [Statement], goal: Statement) -> Bool {
-  claim succeeds and result
+// The offers for one of the two public searches, so that each law about plans covers both.
+pub type Offers = announcements(List<Statement>) | with_tellings(List<Offer>)
 
-  plan = (situation.plan(offers, goal) catch _ { none }) else return true
-  spec problem = situation.problem(announcing(offers), goal)
-  for at, step in plan {
-    invariant situation.is_partway(problem, plan[..at])
-
-    spec before = situation
-    proof problem.starts_well(plan, at + 1)
-    proof situation.judges_alike(problem, plan[..at])
-    situation.announce(offers[step])
-    proof situation.keeps_up(before, problem, plan[..at], step)
+fn Offers.list(self) -> List<Offer> {
+  match self {
+    :announcements(statements) => announcing(statements)
+    :with_tellings(offers) => offers
   }
-
-  proof situation.judges_alike(problem, plan)
-  situation.ask(goal).is_true
 }
 
-// The same goes for carrying out a plan that has tellings.
-pub fn follow_plan_with_tellings(
-  edit situation: Situation<Int>,
-  offers: [Offer],
+fn Offers.search(
+  self,
+  situation: Situation<Int>,
   goal: Statement,
-) -> Bool {
+  limit: Size? = none,
+) -> List<Size>? {
+  match self {
+    :announcements(statements) => situation.plan(statements, goal, limit)
+    :with_tellings(offers) => situation.plan_with_tellings(offers, goal, limit)
+  }
+}
+
+fn Offers.take_step(self, edit situation: Situation<Int>, step: Size) {
+  proved require step < @list().size
+
+  match self {
+    :announcements(statements) => situation.announce(statements[step])
+    :with_tellings(offers) => situation.carry_out(offers[step])
+  }
+}
+
+// Taking a plan's steps is never refused, and makes the goal true.
+pub fn follow_plan(edit situation: Situation<Int>, offers: Offers, goal: Statement) -> Bool {
   claim succeeds and result
 
-  plan = (situation.plan_with_tellings(offers, goal) catch _ { none }) else return true
-  spec problem = situation.problem(offers, goal)
+  plan = (offers.search(situation, goal) catch _ { none }) else return true
+  spec problem = situation.problem(offers.list(), goal)
   for at, step in plan {
     invariant situation.is_partway(problem, plan[..at])
 
     spec before = situation
     proof problem.starts_well(plan, at + 1)
     proof situation.judges_alike(problem, plan[..at])
-    situation.carry_out(offers[step])
+    offers.take_step(edit situation, step)
     proof situation.keeps_up(before, problem, plan[..at], step)
   }
 
@@ -191,23 +189,23 @@ pub fn follow_plan_with_tellings(
   situation.ask(goal).is_true
 }
 
-// If carrying out any series of offers makes the goal true, then the search finds a plan that's no
-// longer.
+// If taking any series of steps makes the goal true, then the search finds a plan that's no longer.
 pub fn misses_no_plan(
   edit situation: Situation<Int>,
-  offers: [Offer],
+  offers: Offers,
   goal: Statement,
   steps: [Size],
 ) -> Bool {
   claim if succeeds { result }
 
-  found = situation.plan_with_tellings(offers, goal)
-  spec problem = situation.problem(offers, goal)
+  found = offers.search(situation, goal)
+  spec problem = situation.problem(offers.list(), goal)
   for at, step in steps {
     invariant situation.is_partway(problem, steps[..at])
 
+    if step >= offers.list().size { return true }
     spec before = situation
-    situation.carry_out(offers.get(step) else return true)
+    offers.take_step(edit situation, step)
     proof situation.keeps_up(before, problem, steps[..at], step)
   }
 
@@ -218,50 +216,24 @@ pub fn misses_no_plan(
 // A limit can stop a search, but can't change its answer or mislead about how long a plan would be.
 pub proof fn limit_changes_no_answer(
   situation: Situation<Int>,
-  offers: [Statement],
+  offers: Offers,
   goal: Statement,
   limit: Size,
 ) {
-  claim if situation.plan(offers, goal, limit) returns _ {
-    not (situation.plan(offers, goal) fails _)
+  claim if offers.search(situation, goal, limit) returns _ {
+    not (offers.search(situation, goal) fails _)
   }
 
-  claim if situation.plan(offers, goal, limit) returns answer {
-    if situation.plan(offers, goal) returns unlimited { answer == unlimited }
+  claim if offers.search(situation, goal, limit) returns answer {
+    if offers.search(situation, goal) returns unlimited { answer == unlimited }
   }
 
-  claim if situation.plan(offers, goal, limit) fails GaveUp(gave_up) {
-    if situation.plan(offers, goal) is some(plan) { plan.size > gave_up.steps_ruled_out }
+  claim if offers.search(situation, goal, limit) fails GaveUp(gave_up) {
+    if offers.search(situation, goal) is some(plan) { plan.size > gave_up.steps_ruled_out }
   }
 
-  if situation.plan(offers, goal, limit) returns limited
-      and situation.plan(offers, goal) returns full {
-    if limited is some(plan) and full is some(other) { one_precedes(plan, other) }
-  }
-}
-
-pub proof fn limit_changes_no_answer_with_tellings(
-  situation: Situation<Int>,
-  offers: [Offer],
-  goal: Statement,
-  limit: Size,
-) {
-  claim if situation.plan_with_tellings(offers, goal, limit) returns _ {
-    not (situation.plan_with_tellings(offers, goal) fails _)
-  }
-
-  claim if situation.plan_with_tellings(offers, goal, limit) returns answer {
-    if situation.plan_with_tellings(offers, goal) returns unlimited { answer == unlimited }
-  }
-
-  claim if situation.plan_with_tellings(offers, goal, limit) fails GaveUp(gave_up) {
-    if situation.plan_with_tellings(offers, goal) is some(plan) {
-      plan.size > gave_up.steps_ruled_out
-    }
-  }
-
-  if situation.plan_with_tellings(offers, goal, limit) returns limited
-      and situation.plan_with_tellings(offers, goal) returns full {
+  if offers.search(situation, goal, limit) returns limited
+      and offers.search(situation, goal) returns full {
     if limited is some(plan) and full is some(other) { one_precedes(plan, other) }
   }
 }
