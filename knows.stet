@@ -169,8 +169,7 @@ fn Situation.value_of(self, version: Version) -> W {
 
 // Returns the worlds that nothing has removed, in the order that they were given.
 pub fn Situation.remaining(self) -> List<W> {
-  claim identical(result, @listed(@state.versions)) and has_identical(result, @actual_world())
-  claim every version in @state.versions { has_identical(result, @value_of(version)) }
+  claim identical(result, @listed(@state.versions))
 
   @values_of(@state.versions)
 }
@@ -179,13 +178,6 @@ pub fn Situation.remaining(self) -> List<W> {
 pub fn Situation.possible_for(self, agent: Str) -> List<W> fails UnknownName {
   claim succeeds == @model.agents.has(agent)
   claim if succeeds { identical(result, @group_of(agent, @actual)) }
-  claim if succeeds {
-    every version in @state.versions {
-      if confuses(@model, @state, agent, @actual, version) {
-        has_identical(result, @value_of(version))
-      }
-    }
-  }
 
   @model.check_agent(agent)
   @values_of(@state.alike(@model, agent, @actual))
@@ -195,25 +187,7 @@ pub fn Situation.possible_for(self, agent: Str) -> List<W> fails UnknownName {
 // several if the agent can tell its versions apart.
 pub fn Situation.groups_for(self, agent: Str) -> List<List<W>> fails UnknownName {
   claim succeeds == @model.agents.has(agent)
-  claim if succeeds {
-    any group in result { identical(group, @group_of(agent, @actual)) }
-  }
-
-  claim if succeeds {
-    every group in result {
-      every value in group {
-        any version in @state.versions { identical(value, @value_of(version)) }
-      }
-    }
-  }
-
-  claim if succeeds {
-    any samples: List<Version> {
-      has_one_of_each_group(@model, @state, agent, samples)
-        and result.size == samples.size
-        and every at, sample in samples { identical(result[at], @group_of(agent, sample)) }
-    }
-  }
+  claim if succeeds { @lists_each_group(agent, result) }
 
   @model.check_agent(agent)
   groups = @state.versions_by_group(@model, agent)
@@ -227,7 +201,6 @@ pub fn Situation.groups_for(self, agent: Str) -> List<List<W>> fails UnknownName
 
   prove has_one_of_each_group(@model, @state, agent, samples)
   prove every at, sample in samples { entries[at].value == @state.group_of(@model, agent, sample) }
-  prove any at in 0..samples.size { entries[at].value == @state.group_of(@model, agent, @actual) }
 
   // With `groups.map`, an importer's release would have to meet `values_of`'s needs for any Map.
   var lists = List<List<W>>()
@@ -242,18 +215,32 @@ fn Situation.values_of(self, versions: [Version]) -> List<W> {
   proved require every version in versions { @state.versions.has(version) }
 
   claim identical(result, @listed(versions))
-  claim every version in versions { has_identical(result, @value_of(version)) }
-  claim every value in result {
-    any version in @state.versions { identical(value, @value_of(version)) }
-  }
 
-  proof @origins.lists_each_once(versions)
   @origins.values_of(versions, @values)
 }
 
-// Unlike `has`, this finds a value that doesn't equal itself, such as NaN.
-spec fn has_identical<W: Owned>(values: [W], value: W) -> Bool {
-  any listed in values { identical(listed, value) }
+// Whether these are all the agent's groups, each listed once.
+spec fn Situation.lists_each_group(self, agent: Str, groups: [List<W>]) -> Bool {
+  // It follows that they include the actual world's, and bring back no world that was removed.
+  claim if result {
+    any group in groups { identical(group, @group_of(agent, @actual)) }
+  }
+
+  claim if result {
+    every group in groups {
+      every value in group {
+        any version in @state.versions { identical(value, @value_of(version)) }
+      }
+    }
+  }
+
+  proof @groups_are_sound(agent)
+
+  any samples: List<Version> {
+    has_one_of_each_group(@model, @state, agent, samples)
+      and groups.size == samples.size
+      and every at, sample in samples { identical(groups[at], @group_of(agent, sample)) }
+  }
 }
 
 // The remaining worlds that the agent can't tell from `here`.
@@ -263,7 +250,20 @@ spec fn Situation.group_of(self, agent: Str, here: Version) -> [W] {
 
 // The worlds that these are versions of.
 spec fn Situation.listed(self, versions: [Version]) -> [W] {
+  require every version in versions { version < @origins.version_count }
+
+  // It follows that none of them is left out, and nothing else is listed.
+  claim every version in versions { has_identical(result, @value_of(version)) }
+  claim every value in result {
+    any version in versions { identical(value, @value_of(version)) }
+  }
+
   @origins.worlds_among(versions).map(world => @values[world])
+}
+
+// Unlike `has`, this finds a value that doesn't equal itself, such as NaN.
+internal spec fn has_identical<W: Owned>(values: [W], value: W) -> Bool {
+  any listed in values { identical(listed, value) }
 }
 
 // Says whether a statement is true in the actual world, and which worlds cause any doubts in it.
@@ -280,15 +280,6 @@ pub fn Situation.ask(self, question: Statement) -> Answer<W> fails UnknownName {
             and is_clearest(@model, @state, each)
             and @gives(each, result.doubts[at])
         }
-    }
-  }
-
-  claim if succeeds and question is :knows(agent, _) and not result.is_true {
-    any doubt in result.doubts {
-      identical(doubt.from, @actual_world()) and any version in @state.versions {
-        confuses(@model, @state, agent, @actual, version)
-          and identical(doubt.world, @value_of(version))
-      }
     }
   }
 

@@ -1,21 +1,9 @@
 // Laws about several calls, stated as a user would see them. This file is only here for its proofs.
 
-import ./knows { GaveUp, Offer, Situation, Statement, Topic }
+import ./knows { GaveUp, Offer, Situation, Statement, Topic, has_identical }
 import ./logic/offer { announcing }
 import ./logic/search { one_precedes }
 import ./logic/versions { max_worlds }
-
-// A new situation has all the worlds that it was given, in their order. This isn't a claim of
-// `new`, since importers would prove that again for their own types, and some of those proofs fail.
-pub fn starts_with_all<W: Owned + Copy + Equal>(worlds: [W], actual: W) -> Situation<W> {
-  require worlds.size <= max_worlds
-
-  claim if succeeds { identical(result.remaining(), worlds) }
-
-  situation = Situation<W>.new(worlds, actual)
-  proof situation.lists_all()
-  situation
-}
 
 // Nobody knows something that's false.
 pub proof fn knowledge_is_true(situation: Situation<Int>, agent: Text, statement: Statement) {
@@ -25,11 +13,15 @@ pub proof fn knowledge_is_true(situation: Situation<Int>, agent: Text, statement
 }
 
 // An answer of "doesn't know" is never left without a doubt, which is about the actual world.
-pub proof fn ignorance_is_explained(situation: Situation<Int>, agent: Text, statement: Statement) {
+pub proof fn ignorance_is_explained<W: Owned + Copy + Equal>(
+  situation: Situation<W>,
+  agent: Text,
+  statement: Statement,
+) {
   claim if situation.ask(:knows(agent, statement)) returns answer and not answer.is_true {
     possible = situation.possible_for(agent)
     any doubt in answer.doubts {
-      doubt.from == situation.actual_world() and possible.has(doubt.world)
+      identical(doubt.from, situation.actual_world()) and has_identical(possible, doubt.world)
     }
   }
 }
@@ -256,23 +248,50 @@ pub fn knows_it_is_lucky(numbers: [Int], actual: Int) -> Bool {
   game.ask(:knows("Ann", :fact("lucky"))).is_true
 }
 
+// A generic claim is only proved for the types and functions that it's given, so the rest of this
+// file gives each call three types of world. See "Keeping importers releasable" in AGENTS.md.
+
+// A new situation has all the worlds that it was given, in their order. This would be a claim of
+// `new`, if importers could all prove it again.
+fn starts_with_all<W: Owned + Copy + Equal>(worlds: [W], actual: W) -> Situation<W> {
+  require worlds.size <= max_worlds
+
+  claim if succeeds { identical(result.remaining(), worlds) }
+
+  situation = Situation<W>.new(worlds, actual)
+  proof situation.lists_all()
+  situation
+}
+
+fn make_every_call<W: Owned + Copy + Equal>(
+  edit situation: Situation<W>,
+  agent: Text,
+  said: Statement,
+) {
+  proof ignorance_is_explained(situation, agent, said)
+  _ = (situation.remaining(), situation.actual_world(), situation.ask(said))
+  _ = (situation.possible_for(agent), situation.groups_for(agent))
+  _ = (situation.plan([said], said), situation.plan_with_tellings([:announce(said)], said))
+  _ = situation.repeat_round([said])
+  situation.announce(said)
+  situation.tell([agent], [:whether(said)])
+  situation.show([agent], [said], 0)
+  situation.carry_out(:announce(said))
+}
+
+pub fn with_ints(edit situation: Situation<Int>, said: Statement) {
+  make_every_call(edit situation, "Ann", said)
+}
+
+// An Item may not equal itself, as its price could be NaN.
 pub data Item { name: Text, price: F64 }
 
-// Makes every call with worlds that may not equal themselves, so that the calls' claims have to
-// hold for those too. An importer's release may need any of them.
-pub fn with_floats(items: [Item], actual: Item, said: Statement) -> Situation<Item> {
+pub fn with_floats(items: [Item], actual: Item, said: Statement) {
   require items.size <= max_worlds
 
   var shop = starts_with_all(items, actual)
   shop.add_agent("Ann", item => item.name)
   shop.add_fact("dear", item => item.price > 2.0)
   shop.add_variable("the price", item => item.price.bits())
-  _ = (shop.remaining(), shop.actual_world(), shop.possible_for("Ann"), shop.groups_for("Ann"))
-  _ = (shop.ask(said), shop.plan([said], said), shop.plan_with_tellings([:announce(said)], said))
-  _ = shop.repeat_round([said])
-  shop.announce(said)
-  shop.tell(["Ann"], [:whether(said)])
-  shop.show(["Ann"], [said], 0)
-  shop.carry_out(:announce(said))
-  shop
+  make_every_call(edit shop, "Ann", said)
 }

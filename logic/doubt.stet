@@ -185,19 +185,13 @@ fn doubt_about(
     :knows(agent, _) => {
       // If the thing simply isn't so, that's the clearest reason.
       if truths[state.position_of(here)] {
-        try state.first_alike(model, agent, here, at => not truths[at])
+        try state.first_with_other_truth(model, agent, here, truths)
       } else {
         here
       }
     }
-    :knows_whether(agent, _) => {
-      is_true_here = truths[state.position_of(here)]
-      try state.first_alike(model, agent, here, at => truths[at] != is_true_here)
-    }
-    :knows_value(agent, variable) => {
-      labels = model.variables[variable].labels
-      try state.first_alike(model, agent, here, at => labels[state.versions[at]] != labels[here])
-    }
+    :knows_whether(agent, _) => try state.first_with_other_truth(model, agent, here, truths)
+    :knows_value(agent, variable) => try state.first_with_other_value(model, agent, here, variable)
     :common_knowledge(agents, _) => {
       (chain, end) = try chain_to_false(model, state, agents, truths, state.position_of(here))
       return Doubt { statement, from: here, world: state.versions[end], chain }

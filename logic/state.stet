@@ -76,9 +76,38 @@ pub fn State.alike(self, model: Model, agent: Str, here: Version) -> List<Versio
   found
 }
 
-// Returns the first remaining version that the agent can't tell from `here`, and whose position
-// passes the test.
-pub inline fn State.first_alike(
+// Returns the first remaining version that the agent can't tell from `here`, and that differs from
+// it in `truths`, which has an entry for each position.
+pub fn State.first_with_other_truth(
+  self,
+  model: Model,
+  agent: Str,
+  here: Version,
+  truths: [Bool],
+) -> Version? {
+  proved require @fits(model) and model.agents.has(agent) and @versions.has(here)
+  proved require truths.size == @versions.size
+
+  is_true_here = truths[@position_of(here)]
+  @first_alike(model, agent, here, at => truths[at] != is_true_here)
+}
+
+// The same, for one where the variable has another value.
+pub fn State.first_with_other_value(
+  self,
+  model: Model,
+  agent: Str,
+  here: Version,
+  variable: Str,
+) -> Version? {
+  proved require @fits(model) and model.agents.has(agent) and @versions.has(here)
+  proved require model.variables.has(variable)
+
+  labels = model.variables[variable].labels
+  @first_alike(model, agent, here, at => labels[@versions[at]] != labels[here])
+}
+
+inline fn State.first_alike(
   self,
   model: Model,
   agent: Str,
@@ -118,7 +147,7 @@ pub fn State.versions_by_group(self, model: Model, agent: Str) -> Map<u32, List<
   groups
 }
 
-// Lets the three methods above read an agent's labels where they're kept, which is by position for
+// Lets the loops above read an agent's labels where they're kept, which is by position for
 // a listener, and by version for anyone else. Each takes one pass, so it's done sooner than
 // `groups_of` could copy them.
 data LabelReader { labels: [u32], are_by_position: Bool }

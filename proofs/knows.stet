@@ -11,6 +11,27 @@ internal proof fn Situation.lists_all(self) {
   @origins.lists_each_once(@state.versions)
 }
 
+// Any version of a group gives the same list, which has only worlds that remain.
+proof fn Situation.groups_are_sound(self, agent: Str) {
+  claim every sample: Version {
+    if confuses(@model, @state, agent, sample, @actual) {
+      identical(@group_of(agent, sample), @group_of(agent, @actual))
+    }
+  } by {
+    filter_same(
+      @state.versions,
+      version => confuses(@model, @state, agent, sample, version),
+      version => confuses(@model, @state, agent, @actual, version),
+    )
+  }
+
+  claim every sample: Version {
+    every value in @group_of(agent, sample) {
+      any version in @state.versions { identical(value, @value_of(version)) }
+    }
+  }
+}
+
 // A telling leaves an agent who isn't a listener with the same possible worlds.
 internal proof fn Situation.told_nothing(
   self,
