@@ -295,3 +295,16 @@ pub fn with_floats(items: [Item], actual: Item, said: Statement) {
   shop.add_variable("the price", item => item.price.bits())
   make_every_call(edit shop, "Ann", said)
 }
+
+// This has the same shape as the demo's dates.
+pub data Date { month: Text, day: Int }
+
+pub fn with_dates(dates: [Date], actual: Date, said: Statement) {
+  require dates.size <= max_worlds
+
+  var puzzle = starts_with_all(dates, actual)
+  puzzle.add_agent("Ann", date => date.month)
+  puzzle.add_fact("early", date => date.day < 15)
+  puzzle.add_variable("the date", date => date)
+  make_every_call(edit puzzle, "Ann", said)
+}
