@@ -63,9 +63,6 @@ FalseShowing is Shown {
 pub data Answer<W: Owned> { is_true: Bool, doubts: List<Doubt<W>> }
 
 // Some possible worlds, each a value of your own type W, and the agents who wonder which is actual.
-//
-// Each importer's release checks generic code again for its own W, and a page's rejects any guard
-// there that takes a claim to prove. So such a guard belongs in a function that isn't generic.
 pub type Situation<W: Owned + Copy + Equal> {
   values: List<W>,
   origins: Origins,
@@ -202,7 +199,7 @@ pub fn Situation.groups_for(self, agent: Str) -> List<List<W>> fails UnknownName
   prove has_one_of_each_group(@model, @state, agent, samples)
   prove every at, sample in samples { entries[at].value == @state.group_of(@model, agent, sample) }
 
-  // With `groups.map`, an importer's release would have to meet `values_of`'s needs for any Map.
+  // This can't be `groups.map`. See "Keeping importers releasable" in AGENTS.md.
   var lists = List<List<W>>()
   lists.reserve(groups.size)
   for _, group in groups { lists.push(@values_of(group)) }

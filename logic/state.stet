@@ -202,7 +202,8 @@ pub fn State.add_listener(edit self, model: Model, agent: Str) {
   @listener_groups.push(groups)
 }
 
-// Does the same for each of these agents that has been added to the model.
+// Does the same for each of these agents. Callers that run have checked the names, but a search's
+// claims speak of its Problem even when one is unknown, so such a name is skipped and can't panic.
 pub fn State.add_listeners(edit self, model: Model, agents: [Text]) {
   proved require @fits(model)
 

@@ -110,7 +110,8 @@ pub fn Origins.values_of<W: Owned + Copy>(self, versions: [Version], values: [W]
   @worlds_of(versions).map(world => value_at(values, world))
 }
 
-// This is apart from `values_of`, which each importer proves again for its own type.
+// This and `value_at` keep guards out of `values_of`, which is generic. See "Keeping importers
+// releasable" in AGENTS.md.
 fn Origins.worlds_of(self, versions: [Version]) -> List<World> {
   proved require not @shown.is_empty() and every version in versions { version < @version_count }
 
@@ -121,7 +122,6 @@ fn Origins.worlds_of(self, versions: [Version]) -> List<World> {
   worlds
 }
 
-// A page's release would reject a plain index here. See the note on `Situation`.
 pub fn value_at<W: Owned + Copy>(values: [W], world: World) -> W {
   proved require world < values.size
 

@@ -2,6 +2,8 @@
 # Releases separate programs that have added this package, and checks what they say. A release
 # proves parts of the package again for the program's own types, which no test in here can show.
 #
+# AGENTS.md lists what has broken it before, under "Keeping importers releasable".
+#
 # Run it from the project's top. With a WORD, it tries only the programs whose titles contain that.
 
 set -eu
@@ -156,6 +158,36 @@ fn report() -> Text {
   shop.announce(:fact("the price is over 2"))
   after = "{shop.remaining().size} {shop.ask(ann_knows).is_true}"
   "{answer.is_true} {other.name} {other.price}; {after}"
+}
+END
+
+# Its indexes and its claim are proved from the package's claims.
+command_reports "proofs of its own" "HH HH 3 HT true" <<'END'
+must only panic explicitly
+
+import games/knows { Situation }
+
+fn first_of_each(coins: Situation<Text>) -> Text {
+  answer = coins.ask(:knows("Ann", :fact("two heads")))
+  other = if answer.is_true { "" } else { answer.doubts[0].world }
+  possible = coins.possible_for("Ann")
+  "{coins.remaining()[0]} {possible[0]} {coins.groups_for("Ann")[0].size} {other}"
+}
+
+fn is_explained(coins: Situation<Text>) -> Bool {
+  claim if succeeds { result }
+
+  answer = coins.ask(:knows("Ann", :fact("two heads")))
+  possible = coins.possible_for("Ann")
+  answer.is_true
+    or answer.doubts.any(doubt => doubt.from == coins.actual_world() and possible.has(doubt.world))
+}
+
+fn report() -> Text {
+  var coins = Situation<Text>.new(["HH", "HT", "TH", "TT"], actual: "HH")
+  coins.add_agent("Ann", world => world.has('H'))
+  coins.add_fact("two heads", world => world == "HH")
+  "{first_of_each(coins)} {is_explained(coins)}"
 }
 END
 
