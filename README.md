@@ -1,8 +1,17 @@
 # knows
 
-A Stet package that tracks who knows what. You give it some possible worlds, the actual one, and what each agent can observe. It answers nested questions about knowledge, removes worlds as true things are announced, passes private messages, and finds a shortest series of announcements and tellings that reaches a goal.
+This Stet package tracks who knows what, including what each party knows about what the others know. It's for deduction games, tutoring tools and coordination plans.
 
-Add it to a program with `stet add PATH_TO_THIS_FOLDER games/knows`.
+A *world* is one way that things might be, such as one deal of the cards, and it's a value of your own type. You list all the worlds, say which is the *actual* one, and say what each *agent* can observe. An agent considers a world possible if it looks just like the actual one, and knows something if it's true in all of those. You can then ask what the agents know, tell them things, and search for a shortest series of things to say that reaches a goal.
+
+## A first program
+Create a program, and add the package to it.
+```sh
+stet new coins tool empty
+cd coins
+stet add PATH_TO_THIS_FOLDER games/knows
+```
+Save this as src/main.stet, and run it with `stet run src/main.stet`. It asks whether Ann knows both coins, and then finds what could be said so that she does.
 
 ```stet
 import games/knows { Situation, Statement }
@@ -33,11 +42,9 @@ there's a head: HH HT TH
 Bo doesn't know both coins: HH TH
 ```
 
-demo/main.stet solves Cheryl's birthday. Build it with `stet build demo/main.stet -o tmp/demo`, and run `tmp/demo`.
+demo/main.stet solves Cheryl's birthday, and `stet run demo/main.stet` runs it from this folder.
 
 ## Calls
-A world is a value of your own type. A Situation is a value too, so to try something out, announce it to a copy.
-
 | Call | What it does |
 |-|-|
 | `Situation<W>.new(worlds, actual)` | Starts with every world possible. It fails with `ActualNotListed` if `actual` isn't one of them. |
@@ -46,61 +53,44 @@ A world is a value of your own type. A Situation is a value too, so to try somet
 | `add_variable(name, value_in)` | Names something that has a value in each world. |
 | `ask(question)` | Returns `is_true`, and `doubts`, with one for each "doesn't know" in the question. |
 | `announce(said)` | Removes the worlds where `said` is false. It fails with `FalseAnnouncement` if the actual world is one. |
-| `repeat_round(round)` | Announces a list of statements in turn, again and again, until a whole round removes nothing. Returns how many rounds removed something. It fails with `FalseAnnouncement` if a statement is false in the actual world at its turn. |
+| `repeat_round(round)` | Announces a list of statements in turn, again and again, until a whole round removes nothing. Returns how many rounds removed something. |
 | `tell(listeners, topics)` | Gives the listeners the answer to each topic, which is `:whether(statement)` or `:value(variable)`. |
 | `show(listeners, statements, position)` | Shows the listeners that the statement at `position` is true. It fails with `PositionNotListed` if there's none there, or `FalseShowing` if it's false. |
-| `plan(offers, goal)` | Returns the positions in `offers` of a shortest series that makes `goal` true, or none if there's no such series. With `max_states: n`, it fails with `GaveUp` rather than try more than n situations. |
-| `plan_with_tellings(offers, goal)` | The same, but each offer is an Offer: `:announce(said)` or `:tell(listeners, topics)`. Offers print in English. |
+| `plan(offers, goal)` | Returns the positions in `offers` of a shortest series of announcements that makes `goal` true, or none if there's no such series. |
+| `plan_with_tellings(offers, goal)` | Does the same, but each offer is an Offer, which is `:announce(said)` or `:tell(listeners, topics)`. |
 | `carry_out(offer)` | Makes an Offer's announcement or telling. |
 | `remaining()`, `actual_world()` | Return the worlds that are left, and the actual one. |
-| `possible_for(agent)`, `groups_for(agent)` | Return the worlds that the agent still considers possible, and all the groups that it can't tell apart. |
+| `possible_for(agent)`, `groups_for(agent)` | Return the worlds that the agent considers possible, and all the groups of worlds that it can't tell apart. |
 
-Adding a name twice fails with `NameTaken`, and using one that wasn't added fails with `UnknownName`, before any other refusal. A call that fails changes nothing. A function that you pass with a name is called on every world that you started with, even one that's been removed.
+Adding a name twice fails with `NameTaken`, and using one that wasn't added fails with `UnknownName`, before any other refusal. A call that fails changes nothing. A Situation is a value, so to try something out, announce it to a copy.
 
-## Statements
-Questions, announcements and goals are all Statements, which nest freely and print in English.
+## Statements and doubts
+Questions, announcements and goals are all Statements, which nest freely. They print in English, as Offers and doubts do.
 
 | Statement | It's true when |
 |-|-|
-| `:fact(name)` | The fact is. |
-| `:not(s)`, `:all([s, t])`, `:any([s, t])` | s isn't, each is, or at least one is. |
+| `:fact(name)` | The fact is true. |
+| `:not(s)`, `:all([s, t])`, `:any([s, t])` | s is false, each is true, or at least one is. |
 | `:knows(agent, s)` | s is true in every world that the agent considers possible. |
 | `:knows_whether(agent, s)` | The agent knows s, or knows `:not(s)`. |
 | `:knows_value(agent, variable)` | The variable has one value in all the worlds that the agent considers possible. |
 | `:common_knowledge([agent, other], s)` | They all know s, all know that they all know it, and so on. |
 
-Everyone hears every announcement. If an agent is the speaker, announce `:knows(speaker, s)`, since listeners also learn that the speaker knew it. If several agents speak at once, announce one `:all([…])`.
+Everyone hears every announcement. If an agent is the speaker, announce `:knows(speaker, s)`, since the others also learn that the speaker knew it. If several agents speak at once, announce one `:all([…])`.
 
-A Doubt says that its `statement` is false in the world `from`, because its `world` hasn't been ruled out. If Ann doesn't know that Bo knows something, the first doubt has a world that Ann considers possible, and the second has the world that would make Bo doubt there. If Bo does know there, there's no second doubt, even if he doesn't know in the actual world. For common knowledge, `chain` lists each agent and world on the way.
-
-## Repeated rounds
-In many puzzles the same things are said round after round, until that tells nobody anything.
-
-```stet
-import games/knows { Situation, Statement }
-
-fn main() {
-  var digits = Situation<Int>.new([11, 12, 21, 22, 23, 33, 34, 44], actual: 11)
-  digits.add_agent("Ann", number => number / 10)
-  digits.add_agent("Bo", number => number % 10)
-  digits.add_variable("the number", number => number)
-
-  ann_is_unsure: Statement = :not(:knows_value("Ann", "the number"))
-  bo_is_unsure: Statement = :not(:knows_value("Bo", "the number"))
-  rounds = digits.repeat_round([ann_is_unsure, bo_is_unsure])
-  Console.print("{rounds} rounds leave {digits.remaining()}")
-}
-```
-```text
-2 rounds leave [11, 12, 21, 22]
-```
-
-- Each statement is judged after the earlier ones have been heard. The last, idle round isn't counted, and after a showing, a round that removes only a version is.
-- If a statement is false in the actual world at its turn, in any round, the whole call is refused and nothing has been said. Had the number been 23 here, Bo would have known it in the second round. To say something only until it's false, call `announce` in a loop, or use `plan`.
-- A plan can't offer a repeated round.
+A Doubt says that its `statement` is false in the world `from`, because its `world` hasn't been ruled out. For common knowledge, its `chain` lists each agent and world on the way. A nested "doesn't know" is explained in the world of the doubt around it, so it has no doubt if the agent would know there.
 
 ## Private messages
-Everyone sees that a message is passed, to whom, and what it's about. Only its listeners hear the answer. Here's a turn of Clue:
+Everyone sees that a message is passed, to whom, and what it's about, but only its listeners hear the answer. An agent who's added later was an onlooker of all earlier messages.
+
+A *telling* gives its listeners some answers, all judged just before it, and removes no world.
+
+A *showing* reveals one of several statements, as when a player chooses a card to show. List whoever shows it as a listener too. It removes the worlds where none was true. A world where several were true goes on in a *version* for each, which only the listeners can tell apart.
+- Each version then counts as a world, here and in the rest of this page. It has its world's facts and variables.
+- But `remaining`, `possible_for` and each group list a world only once. So a world may be in several groups, and two groups may list the same worlds.
+- A Doubt's `from_shown` and `world_shown`, and each link's `shown`, name a version by the position shown at each showing so far.
+
+Here's a turn of Clue.
 
 ```stet
 import games/knows { Offer, Situation, Statement }
@@ -140,76 +130,56 @@ given BBE with position 1 shown, Ann doesn't know whether Bo has the rope, as it
 tell Ann whether Bo has the rope
 ```
 
-A **telling** removes no world. Its answers are all judged just before it, and from then on a listener tells two worlds apart if an answer differed in them.
+## Limits
+- A plan can't offer a showing or a repeated round, though it can come after them.
+- If a statement in a repeated round is ever false at its turn, the whole call fails with `FalseAnnouncement`. To say something only until it's false, call `announce` in a loop, or use `plan`.
+- A function that you pass with a name is called on every world, even one that's been removed.
+- Worlds may hold floats. The actual world is the first listed that's `==` to yours, so NaN can't be actual. An observation or a variable's value can't hold a float, so round it to an Int, or return its `bits()`, which tell 0.0 from -0.0.
+- Your names are printed as they are, so one with "and" or "or" in it can mislead.
+- Statements and Offers have no JSON form, so a record that holds one can't be `Json`.
+- A library for Python has to catch `UnknownName`, since an `export fn` can't pass it on.
+- A statement that's deep enough to fill the stack panics, as a million levels does. So a program that calls the package can't say `must not panic`, but it can say `must only panic explicitly`.
+- Having more than 2^32 - 1 worlds panics, though showings will usually run out of memory first.
 
-A **showing** removes the worlds where all its statements were false. List whoever shows it as a listener too. Bo could have shown either card, so BBE goes on in two *versions*, which only listeners can tell apart.
-- Knowledge, announcements and later messages treat each version as a world. Facts and variables are the same in all versions of a world.
-- `remaining`, `possible_for` and each group list a world once, however many of its versions they hold. So a world may be in several groups, and two groups may list just the same worlds.
-- A Doubt's `from_shown` and `world_shown`, and the `shown` of each link in its chain, give the position shown at each showing so far.
-- A plan can come after showings, but can't offer them.
+### How large a search can be
+A search may have to try exponentially many *states*. Two states differ if different worlds remain, or some agent groups those differently. If you don't control the offers, pass `max_states: n` to either search, which then fails with `GaveUp` rather than try more than n states besides the starting one.
 
-An agent who's added later was an onlooker of all earlier messages.
+Choose that limit by your memory, since a search takes at most **`max_states` × (listeners + 1) × (300 + 12 × worlds) bytes.** That's measured for native programs, and nothing enforces it.
+- Count the worlds that remain, and each listener of an offer, or of a telling since the last showing.
+- The rule leaves out the Situation, the offers, and what it takes to carry out one offer or judge the goal.
+- It allows for listeners' names of 16 bytes and series of 20 steps. Beyond those, each state takes up to three times the length of each name, and 8 bytes a step.
 
-## Releasing your program
-A command or a page can be released with any of these calls, and needs no proof of its own. Its worlds may hold floats. The actual world is the first listed that's `==` to yours, so NaN may be listed but can't be actual. Two uses are refused:
-- **`must not panic` over code that calls the package.** Statements have no limit on their depth, so one could fill the stack. Write `must only panic explicitly` instead.
-- **An observation or a variable's value that holds a float,** since those have to be keys. Return the float's `bits()`, which tell 0.0 from -0.0, or round it to an Int.
+### What other calls cost
+Most calls take about a second or less with a million worlds and 20 agents, and common knowledge among them all takes a few. test/large.stet and test/deep.stet print the times on your machine.
+- Questions, messages and searches cost only as much as the worlds that remain. Adding a name or copying a Situation costs as much as all that you started with, plus the versions that the last showing left.
+- There can be as many rounds as worlds, and each costs as much as its announcements. If each removes just one world, the time grows with the square of their number.
+- A telling takes a pass over the worlds for each topic and each listener. It keeps 4 bytes a world for each listener, which later announcements have to update.
+- Showings multiply the versions, and only announcements and showings remove any. So k showings of 3 statements can make 3^k of one world, even if they show the same card again.
+- Each version keeps about 8 bytes, and 4 more for each agent and variable, 1 for each fact and 8 for each showing. A showing holds the old ones until it has made the new.
+- Asking takes at most about four times as long as announcing the same statement, apart from writing out the doubts. It takes about as much memory too, if it has up to four levels of knowledge. A deeper question also keeps up to a byte a world for each `:knows`, `:knows_whether` or `:common_knowledge` in it.
+- Each doubt holds a copy of its statement, so doubts at every level take time and memory that grow with the square of the depth. At 10,000 levels, that's gigabytes.
 
 ## What's proved
-logic/meaning.stet defines what a statement means and what each announcement and message does, and the code is proved to agree with it. The calls themselves are proved for a few types of world, as "Where the proofs stop" explains. In these rules, each version of a world counts as a world, and a world that you listed twice counts as two.
+logic/meaning.stet defines what each statement, announcement and message means, and the code is proved to agree with it. In these rules, a world that you listed twice counts as two.
+- **Knowledge.** An agent knows something exactly when it's true in every world that the agent considers possible, at any depth. Nobody knows something false.
+- **Doubts.** Every "doesn't know" comes with a remaining world that the agent can't rule out, and that's at odds with the statement. A nested one is judged in the outer doubt's world. If a `:knows` fails because the thing is false, that's the world where it was asked. Otherwise it's the first that will do, or for common knowledge, the end of a shortest chain. The doubt names the right versions.
+- **Worlds.** A new situation lists all its worlds, and the actual one is never removed. Worlds stay in the order given, and their versions go by the position at each showing in turn. `groups_for` lists each of the agent's groups once, and `possible_for` is the actual world's.
+- **Names.** A new name goes just by your function, whatever was said before, and changes no other name. A call fails with `UnknownName` exactly when it uses a name that wasn't added.
+- **Refusals.** Every question, announcement, repeated round, message and search comes to an end, and changes nothing if it's refused.
+- **Announcements.** A false one is refused. A true one removes just the worlds where it was false, and changes nobody's groups of the rest.
+- **Rounds.** A repeated round leaves just what announcing its statements in turn would. Each round that it counts removed something, and one more would remove nothing. Once its names are known, it's refused exactly when some round would remove the actual world.
+- **Messages.** Tellings and showings leave just the worlds described above, and are refused only for the reasons given. A listener then tells two apart exactly if it could before, or heard something different in them. Anyone else considers the same worlds possible after a telling as before it, and after a showing, the same as if "one of these is true" had been announced.
+- **Plans.** A plan's steps are never refused, and make the goal true. No shorter series would do, and `none` means that no series would. Of several shortest plans, you get the one with the earlier offer where they first differ.
+- **Giving up.** `max_states` can stop a search, but can't change its answer. If it gives up, any plan has more steps than `steps_ruled_out`, and series of up to one step more lead to more states than your limit. It always gives up if series that are shorter than any plan already do.
 
-**Knowledge**
-- An agent knows something exactly when it's true in every world that the agent still considers possible, at any depth of nesting. Nobody knows something false.
-- `groups_for` lists each group of remaining worlds that the agent can't tell apart, once, and nothing else. `possible_for` is the actual world's group. Those lists and `remaining` give a world once, however many of its versions they hold.
-- Every "doesn't know" comes with a world that remains, that the agent can't rule out, and that's at odds with what the agent was said to know. For one that's nested in another, this holds in the outer doubt's world, and not in the actual one.
-- If a `:knows` fails because the thing is false, the doubt's world is the one where that was asked. Otherwise it's the first that will do, or for common knowledge, the end of a shortest chain. A doubt gives the right positions shown for each of its worlds.
+The proofs are about calls that return, and don't cover time, memory or the stack. The reasoning works on numbered worlds, so it's proved whatever your type is. Turning your worlds into numbers and back is proved only for Ints, a record that holds a float and a record like the demo's dates, and only for the sample functions that this project passes. Most rules that span several calls, such as carrying out a plan, are proved only for Ints.
 
-**Names and worlds**
-- A new agent, fact or variable goes just by your function's answer for each world, whatever was said or shown before. Adding it changes no other name.
-- A question, an announcement, a repeated round, a message or a search fails with `UnknownName` exactly when it uses a name that wasn't added. Each of those calls comes to an end, and changes nothing if it's refused.
-- The actual world is never removed, and nor is its actual version. The worlds that remain stay in the order given, and a world's versions are in order of the position at the first showing, then the second, and so on.
-
-**Announcements and messages,** once their names have all been added
-- A false announcement is refused. A true one removes just the worlds where it was false, and changes nobody's groups of the rest.
-- A repeated round leaves just what announcing its statements in turn would, for as many rounds as it returns. Each of those rounds removed something, and one more would remove nothing. It's refused exactly when some round would remove the actual world.
-- A telling removes no world. After it, a listener tells two worlds apart exactly if they could before, or some answer differed in them just before it.
-- A showing leaves one version for each remaining world and each statement that was true there, with the same facts and values. An agent tells two apart exactly if they could before, or is a listener and the positions differ. It's refused exactly when the position isn't listed or its statement is false.
-- An agent who isn't a listener considers the same worlds possible after a telling as before it, and after a showing, the same as if "one of these is true" had been announced.
-
-**Plans,** with or without tellings on offer
-- Carrying out a plan's steps is never refused, and makes the goal true.
-- No shorter series of your offers would do. If the search returns `none`, no series of any length would. Of several shortest plans, you get the one with the earlier offer where they first differ.
-- `max_states` can stop a search, but can't change its answer. `GaveUp` reports your limit, and any plan has more steps than its `steps_ruled_out`.
-- A search doesn't give up early: if it does give up, series of up to `steps_ruled_out + 1` steps lead to more than `max_states` different situations. It always gives up if series that are shorter than any plan already lead to more than that. The starting situation isn't counted, and two differ exactly when different worlds remain, or some agent groups those differently.
-
-### Where the proofs stop
-- **Your own types and functions aren't covered.** The reasoning works on numbered worlds, so its proofs hold whatever your type is. But the calls above also turn your worlds into those numbers and back, and that part is proved only for Ints, for a record that holds a float, and for the demo's dates in the calls that the demo makes. Rules that span several calls, such as carrying out a plan, are proved only for Ints. `add_agent`, `add_fact` and `add_variable` are proved only for the sample functions that this project passes them. Yours go through the same code.
-- Your program's `stet release` proves the parts that it relies on again, for your types. That it succeeds is only tested, by slow/importers.sh, which releases a command and a page for each of 16 types of world.
-- The rules are about calls that return. They don't cover time, memory, or a statement that's deep enough to fill the stack.
-- The limit of 2^32 - 1 worlds or versions is checked at run time, by a panic. Showings will usually run out of memory long before it.
-
-### What's only tested
-The tests use published puzzles, and random situations that are compared with a slow version written from the specification. These rest on the tests alone:
-- Whether a search gives up when it passes `max_states` only among series as long as the plan. It counts the situations up to and including the one that the plan ends in.
-- That an answer has no extra doubts, that outer ones come first, and that only common knowledge has a chain.
-- That removed worlds don't slow questions and searches, and what "Size" says of a question's time and memory, and of a search's memory.
-- That a printed statement reads back as itself. Your names are printed as they are, so one with "and" or "or" in it can still mislead.
-- The order of the groups from `groups_for`.
-- Which name or position a failure reports, and the wording of printed text. These have just example tests.
-
-## Size
-With 20 agents and a million worlds, a question about each agent takes about 0.1 s, common knowledge among them all about 5 s, and a plan of 20 steps about 1 s (test/large.stet).
-- Questions, messages and searches cost only as much as the worlds that remain. Adding a name or copying a Situation costs as much as all that you started with, plus the versions that the last showing left.
-- A search may have to try exponentially many situations, so pass `max_states` if you don't control the offers. Choose it by your memory, since a search takes at most **`max_states` × (listeners + 1) × (300 + 12 × worlds) bytes.**
-  - Count the worlds that remain, and each agent who's a listener of an offer, or of a telling since the last showing. With 2 worlds, 20 listeners and a limit of 500,000, that gives 3.4 GB, and the search takes 1.5 GB. With a million worlds, no listeners and a limit of 300, it gives 3.6 GB for 2.4 GB.
-  - It leaves out the Situation and the offers themselves, and the memory to carry out one offer or judge the goal, which is what that takes outside a search.
-  - It allows for listeners' names of up to 16 bytes, and series of up to 20 steps. Beyond those, each situation takes up to three times the length of each name, and 8 bytes a step.
-  - It's measured for native programs, and nothing enforces it.
-- A repeated round costs as much as announcing each of its statements in each round, and there can be as many rounds as worlds. With 20 agents and a million worlds, 19 rounds take 0.7 s. If each round removes just one world, the time grows with the square of their number, so 10,000 take 0.3 s and 100,000 take 32 s.
-- A telling takes a pass over the worlds for each topic and each listener, and keeps 4 bytes a world for each listener, which later announcements update. With a million worlds, telling 19 listeners 20 topics takes about 1 s.
-- **Showings multiply the versions,** and all that's said here of worlds then goes for versions. Each version becomes one for each statement that's true in it, so k showings of 3 statements can make 3^k of one world, even if they show the same card again. Only announcements and showings remove any.
-- A showing rebuilds the tables of every name, and holds the old ones until it's done. Each version keeps about 8 bytes, and 4 more for each agent and variable, 1 for each fact and 8 for each showing so far. With 6 agents and 20 facts, six showings that turn a million worlds into 12 million versions take 2.3 s and 1.7 GB.
-- Asking takes at most about four times as long as announcing the same statement, at any depth, apart from writing out the doubts. With a million worlds, 200 nested `:knows` take 1 s to ask, and 0.6 s to announce.
-- A question with up to four levels of `:knows`, `:knows_whether` or `:common_knowledge` takes about as much memory as announcing it, however many parts it has. A deeper one also keeps up to a byte a world for each of those that's in it, which is 200 MB for the question above.
-- Each doubt holds a copy of its statement, so doubts at every level take time and memory that grow with the square of the depth. A depth of 1,000 takes 0.1 s, and 10,000 takes 9 s and 6.5 GB.
-- Statements are walked by recursion, so one that's deep enough to fill the stack panics, as a million levels does.
+## What's only tested
+The tests use published puzzles, and compare random situations with a slow, plain implementation. Run them with `stet test --scripts`. These things rest on the tests alone:
+- A command or a page that uses the package can be released, with no proof of its own. Your `stet release` proves parts of the package again for your types, and slow/importers.sh tries that for 16 types of world.
+- A search counts the states up to and including the one that its plan ends in, which decides whether it gives up among series as long as the plan.
+- An answer has no extra doubts, outer ones come first, and only common knowledge has a chain.
+- Questions and searches keep to the time and memory given above, and removed worlds don't slow them.
+- A printed statement reads back as itself.
+- `groups_for` lists the groups in the order of their first worlds.
+- The wording of printed text, and which name or position a failure reports, are checked only by examples.
