@@ -268,7 +268,7 @@ fn make_every_call<W: Owned + Copy + Equal>(
   agent: Text,
   said: Statement,
 ) {
-  proof ignorance_is_explained(situation, agent, said)
+  proof ignorance_is_explained(situation, agent, said)  // This has that law proved for W.
   _ = (situation.remaining(), situation.actual_world(), situation.ask(said))
   _ = (situation.possible_for(agent), situation.groups_for(agent))
   _ = (situation.plan([said], said), situation.plan_with_tellings([:announce(said)], said))

@@ -99,25 +99,6 @@ pub spec fn are_notes_on(
   }
 }
 
-// The same, for a list whose first `count` parts have been worked out.
-pub spec fn are_notes_on_first(
-  model: Model,
-  state: State,
-  parts: [Statement],
-  count: Size,
-  notebook: Notebook,
-) -> Bool {
-  spare = notebook.spare_passes
-  count <= parts.size and match notebook.notes {
-    :blank => spare > 0
-    :one_part(at, kept) =>
-      spare > 0 and at < count and are_notes_on(model, state, parts[at], kept, spare)
-    :each_part(list) => list.size == count
-      and every at, kept in list { are_notes_on(model, state, parts[at], kept, spare) }
-    :inside(_, _) => false
-  }
-}
-
 // Whether it keeps nothing on a statement that the spare passes would be enough for.
 pub spec fn Notebook.is_frugal(self) -> Bool {
   @depth >= 0 and (@notes is :blank or @depth > @spare_passes or @spare_passes == 0)

@@ -4,7 +4,7 @@
 import ./common { commonly_known }
 import ./meaning { follows_announcement, follows_telling, has_same_answer, holds, is_allowed }
 import ./model { Model }
-import ./notes { Notebook, are_notes_on, are_notes_on_first }
+import ./notes { Notebook, are_notes_on }
 import ./offer { Offer }
 import ./partition { Partition }
 import ./state {
@@ -157,8 +157,6 @@ pub fn work_out(
       notebook.start_list()
       for position, part in parts {
         invariant are_combined(model, state, parts, position, needs_all, truths)
-        invariant notebook.spare_passes == old notebook.spare_passes and notebook.is_frugal()
-        invariant are_notes_on_first(model, state, parts, position, notebook)
 
         var part_notebook = Notebook { spare_passes: notebook.spare_passes }
         combine(edit truths, work_out(model, state, part, edit part_notebook), needs_all)

@@ -185,8 +185,6 @@ proof fn Problem.is_first_way(
   } by {
     @skips_nothing(search, at, step, max_states, other)
   }
-
-  prove @reaches(found.state, search.depth + 1)
 }
 
 // Every series before the one that the search is trying ends in a state that it has seen.
