@@ -19,7 +19,7 @@ import ./logic/offer as offering { announcing }
 import ./logic/partition { Partition }
 import ./logic/round { after_repeating }
 import ./logic/search { Problem }
-import ./logic/showing { Choice, after_showing, choices_in }
+import ./logic/showing { Choice, after_showing, choices_in, version_for }
 import ./logic/state { State, are_same, follows_from_both, holds_in_both, one_state_follows }
 import ./logic/statement
 import ./logic/truth { after_saying, after_telling }
@@ -411,12 +411,11 @@ pub fn Situation.show(edit self, listeners: [Text], statements: [Statement], pos
   here = @state.position_of(@actual)
   prove choices.has(Choice { at: u32(here), position })
     == holds(@model, @state, statements[position], @actual)
-  actual = choices.find_where(choice => choice.at == here and choice.position == position)
-    else fail FalseShowing {}
+  actual = version_for(choices, here, position) else fail FalseShowing {}
   sources = choices.map(choice => @state.versions[choice.at])
   @origins = @origins.after_showing(sources, choices.map(choice => choice.position))
   (@model, @state) = after_showing(@model, @state, listeners, choices)
-  @actual = Version(actual)
+  @actual = actual
 }
 
 spec fn Situation.is_after_showing(

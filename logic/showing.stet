@@ -7,7 +7,7 @@ import ./partition { Partition }
 import ./state { State }
 import ./statement { Statement }
 import ./truth { truths_of }
-import ./versions { max_versions }
+import ./versions { Version, max_versions }
 
 // A new version: the remaining version that's `at` this place, with the statement at `position`
 // shown.
@@ -30,6 +30,13 @@ pub fn choices_in(model: Model, state: State, statements: [Statement]) -> List<C
 
   if choices.size > max_versions { panic("a showing can't leave more than 2^32 - 1 versions") }
   choices
+}
+
+// Returns the version that a choice becomes, or none if it isn't one of these.
+pub fn version_for(choices: [Choice], at: Size, position: Int) -> Version? {
+  proved require choices.size <= max_versions
+
+  Version(try choices.find_where(choice => choice.at == at and choice.position == position))
 }
 
 // Returns a model and a state that have a version for each choice. What the new model's agents
